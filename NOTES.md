@@ -1,0 +1,15 @@
+# Notes
+
+## Open questions about the spec
+- **What becomes of a block that the player removes?** The spec allows only standing, falling and rubble, so it's counted as rubble.
+- **What is the ground?** Everything below y = 0, and any block of a material that the game marks as ground, such as the rock of a cliff.
+- **What becomes of a chunk that lands?** It never stands again. Each of its blocks turns to rubble when something stops it.
+
+## Rules that must always hold
+1. **Nothing floats.** Once checking finishes, every standing block has a connection to the ground.
+2. **Nothing falls that's still attached.** A block comes loose only when it has no connection to the ground.
+3. **Nothing breaks by surprise.** An overloaded block gives its whole warning before it breaks, unless a falling chunk strikes it.
+4. **No block goes missing.** Every block that was placed is standing, falling or counted as rubble.
+5. **All the weight reaches the ground.** Sharing a load among supports neither loses weight nor makes any.
+6. **A tick keeps to its allowance.** A smaller allowance makes things happen later, and doesn't change what happens.
+7. **A collapse can be explained.** Its chain leads back, through failures that really happened, to an edit of the player's.
