@@ -1,0 +1,30 @@
+// What blocks are made of. A game gives F32s and the library works in F64s, so no load can
+// overflow.
+
+// A material's position in the list that the world was made with.
+pub type MaterialId = u32
+
+pub data Material {
+  // One block's weight, in any unit.
+  weight: F32,
+  // The most weight that a block can carry, including its own.
+  strength: F32,
+  // The most leverage that a block can bear, as weight times cells of overhang.
+  bending_strength: F32,
+  // How many ticks a block lasts when it's just overloaded. At twice its limit, it lasts half as
+  // long.
+  endurance: F32,
+  // Such a block is part of the ground. It needs no support, and only the player can remove it.
+  is_ground: Bool = false,
+}
+
+pub fn Material.is_valid(self) -> Bool {
+  is_zero_or_more(@weight)
+    and is_positive(@strength)
+    and is_positive(@bending_strength)
+    and is_positive(@endurance)
+}
+
+pub fn is_positive(number: F32) -> Bool { number.is_finite() and number > 0.0 }
+
+pub fn is_zero_or_more(number: F32) -> Bool { number.is_finite() and number >= 0.0 }

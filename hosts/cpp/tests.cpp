@@ -1,0 +1,48 @@
+// Tests the library as a C++ game sees it.
+#include <cstdio>
+#include <cstdlib>
+
+#include "roof.hpp"
+
+#define EXPECT(condition) \
+  ((condition) ? (void)0 : (std::printf("line %d: expected %s\n", __LINE__, #condition), std::exit(1)))
+
+namespace {
+
+enum : uint32_t { stone, wood };
+
+const std::vector<roof::Material> materials = {
+    {.weight = 4, .strength = 4000, .bending_strength = 2000, .endurance = 20, .is_ground = false},
+    {.weight = 1, .strength = 100, .bending_strength = 10, .endurance = 10, .is_ground = false},
+};
+
+void edits_are_counted_or_refused() {
+  roof::World world(materials);
+  EXPECT(world.place({0, 0, 0}, stone) == roof::Edit::done);
+  EXPECT(world.place({0, 0, 0}, wood) == roof::Edit::occupied);
+  EXPECT(world.place({0, -1, 0}, wood) == roof::Edit::underground);
+  EXPECT(world.place({1, 0, 0}, 99) == roof::Edit::unknown_material);
+  EXPECT(world.remove({1, 0, 0}) == roof::Edit::no_block);
+
+  roof::World moved = std::move(world);
+  EXPECT(moved.remove({0, 0, 0}) == roof::Edit::done);
+  roof::Census census = moved.census();
+  EXPECT(census.placed == 1 && census.standing == 0 && census.falling == 0 && census.rubble == 1);
+}
+
+void a_bad_material_is_refused() {
+  try {
+    roof::World world({materials[stone], roof::Material{}});
+    EXPECT(false);
+  } catch (const std::invalid_argument &error) {
+    EXPECT(error.what() == std::string("material 1 is out of range"));
+  }
+}
+
+}  // namespace
+
+int main() {
+  edits_are_counted_or_refused();
+  a_bad_material_is_refused();
+  std::puts("The C++ tests passed.");
+}

@@ -1,0 +1,32 @@
+// Materials and builders that the tests share.
+
+import /engine/cell { Cell }
+import /engine/material { Material, MaterialId }
+import /roof { World }
+
+pub const stone: MaterialId = 0
+pub const wood: MaterialId = 1
+pub const glass: MaterialId = 2
+pub const lead: MaterialId = 3
+pub const bedrock: MaterialId = 4
+
+pub const materials: List<Material> = [
+  Material { weight: 4, strength: 4000, bending_strength: 2000, endurance: 20 },
+  Material { weight: 1, strength: 100, bending_strength: 10, endurance: 10 },
+  Material { weight: 1, strength: 4, bending_strength: 2, endurance: 1 },
+  Material { weight: 50, strength: 1000, bending_strength: 100, endurance: 5 },
+  Material { weight: 4, strength: 100, bending_strength: 100, endurance: 1, is_ground: true },
+]
+
+pub fn new_world() -> World { World.new(materials) }
+
+pub fn at(x: Int, y: Int, z: Int = 0) -> Cell { Cell { x: i32(x), y: i32(y), z: i32(z) } }
+
+// Fills the box that has these two corners.
+pub fn fill(edit world: World, low: Cell, high: Cell, material: MaterialId) {
+  for y in low.y..=high.y {
+    for z in low.z..=high.z {
+      for x in low.x..=high.x { world.place(at(x, y, z), material) }
+    }
+  }
+}
