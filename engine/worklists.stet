@@ -1,0 +1,67 @@
+// Lists of blocks that are waiting for some work. A block is on a list at most once, however often
+// it's added.
+
+import ./grid { Id }
+
+// Gives blocks back in the order in which they were added.
+pub type Queue { ids: Deque<Id> = Deque(), is_listed: List<Bool> = [] }
+
+pub fn Queue.new() -> Queue { Queue {} }
+
+pub fn Queue.is_empty(self) -> Bool { @ids.is_empty() }
+
+pub fn Queue.size(self) -> Size { @ids.size }
+
+pub fn Queue.has(self, id: Id) -> Bool { id < @is_listed.size and @is_listed[id] }
+
+pub fn Queue.add(edit self, id: Id) {
+  if @has(id) { return }
+  @is_listed.grow_to(Int(id) + 1, false)
+  @is_listed[id] = true
+  @ids.push_back(id)
+}
+
+pub fn Queue.first(self) -> Id? { @ids.first() }
+
+pub fn Queue.pop(edit self) -> Id? {
+  id = try @ids.pop_front()
+  @is_listed[id] = false
+  id
+}
+
+// A position in an Agenda's order.
+pub type Turn = Int where it < unlisted
+
+const unlisted = Int.max_value()
+
+data Entry { turn: Int, id: Id }
+
+// Gives back the block with the lowest turn first. When a block's turn changes, its old entry stays
+// in the heap, and is skipped when it comes up.
+pub type Agenda { entries: Heap<Entry> = Heap(), turns: List<Int> = [] }
+
+pub fn Agenda.new() -> Agenda { Agenda {} }
+
+pub fn Agenda.is_empty(self) -> Bool { @entries.is_empty() }
+
+pub fn Agenda.has(self, id: Id) -> Bool { id < @turns.size and @turns[id] != unlisted }
+
+// Lists a block. If it's listed already, it keeps the earlier of the two turns.
+pub fn Agenda.add(edit self, id: Id, turn: Turn) {
+  @turns.grow_to(Int(id) + 1, unlisted)
+  if @turns[id] <= turn { return }
+  @turns[id] = turn
+  @entries.push(Entry { turn, id }, comes_first)
+}
+
+// Removes one entry, and returns its block and turn. It returns none for an entry that's out of
+// date, and doesn't look further, so that one call is always a small piece of work.
+pub fn Agenda.pop(edit self) -> (Id, Int)? {
+  entry = try @entries.pop(comes_first)
+  if @turns[entry.id] != entry.turn { return none }
+  @turns[entry.id] = unlisted
+  (entry.id, entry.turn)
+}
+
+// Ties go by id, since blocks that were placed together lie together in memory.
+fn comes_first(a: Entry, b: Entry) -> Bool { a.turn < b.turn or (a.turn == b.turn and a.id < b.id) }
