@@ -1,0 +1,148 @@
+// Finds each standing block's best path to the ground, a small step at a time.
+//
+// A block's *reach* counts the sideways and hanging steps on that path. Resting on a block is free,
+// so a column that stands on the ground has a reach of 0. A block's *supports* are the neighbors
+// that give it its reach, and a block that has no reach is *lost*.
+//
+// An edit only visits the blocks whose reach it changes, and their neighbors. First, each block
+// that has no support left is lost. Then reach spreads back from the blocks that kept theirs, as in
+// Dijkstra's algorithm. What's still lost after that has no connection to the ground. Edits may
+// come between any two steps.
+
+import ./cell { Cell, Side, opposite }
+import ./grid { Grid, Id, put_at }
+import ./worklists { Agenda, Queue }
+
+pub type Reach = u32
+
+type Footing { reach: Reach?, is_ground: Bool }
+
+pub type Paths {
+  pub readonly grid: Grid = Grid.new(),
+  footings: List<Footing> = [],
+  // Blocks that have lost a support.
+  doubted: Queue = Queue.new(),
+  // Lost blocks that haven't looked at their neighbors yet.
+  seeking: Queue = Queue.new(),
+  // Blocks that a neighbor can give a better reach, in order of that reach.
+  offers: Agenda = Agenda.new(),
+  // Every lost block, and some that have since been found or removed.
+  strays: Queue = Queue.new(),
+}
+
+pub fn Paths.new() -> Paths { Paths {} }
+
+pub fn Paths.reach(self, id: Id) -> Reach? { @footings[id].reach }
+
+// Whether the block is part of the ground, or lies directly on the bottom of the world.
+pub fn Paths.is_rooted(self, id: Id) -> Bool { @footings[id].is_ground or @grid.cell(id).y == 0 }
+
+// Whether the neighbor on that side is one of the block's supports. Rooted blocks have none, but
+// this doesn't test for them.
+pub fn Paths.leans(self, id: Id, side: Side) -> Bool {
+  @reach(id) is some(reach) and @offer(id, side) is some(offer) and offer <= reach
+}
+
+// Whether `search` has more to do. If it hasn't, every reach is right.
+pub fn Paths.is_searching(self) -> Bool {
+  not (@doubted.is_empty() and @seeking.is_empty() and @offers.is_empty())
+}
+
+// Whether `find_loose` has more to do.
+pub fn Paths.has_strays(self) -> Bool { not @strays.is_empty() }
+
+// Adds a block in an empty cell. It's lost until the search finds it.
+pub fn Paths.add(edit self, cell: Cell, is_ground: Bool) -> Id {
+  id = @grid.add(cell)
+  put_at(edit @footings, id, Footing { reach: none, is_ground })
+  @seeking.add(id)
+  @strays.add(id)
+  id
+}
+
+pub fn Paths.remove(edit self, id: Id) {
+  @doubt_dependents(id)
+  @grid.remove(id)
+}
+
+// Takes one step, and returns the block that it gave a new reach, if any.
+pub fn Paths.search(edit self) -> Id? {
+  if @doubted.pop() is some(id) {
+    if @grid.has(id) and @reach(id) is not none and not @is_held(id) { @lose(id) }
+    return none
+  }
+
+  if @seeking.pop() is some(id) {
+    if @better_reach(id) is some(reach) { @offers.add(id, reach) }
+    return none
+  }
+
+  (id, turn) = try @offers.pop()
+  reach = try @better_reach(id)
+
+  // The neighbor that made the offer has gone, so blocks with better offers go first.
+  if reach > turn {
+    @offers.add(id, reach)
+    return none
+  }
+
+  @accept(id, reach)
+  id
+}
+
+// Takes one step, once the search is over, and returns a block that has no connection to the
+// ground, if it finds one. It returns the same block until that's removed.
+pub fn Paths.find_loose(edit self) -> Id? {
+  id = try @strays.first()
+  if @grid.has(id) and @reach(id) is none { return id }
+  _ = @strays.pop()
+  none
+}
+
+// Returns the reach that a block would have by way of its neighbor on that side.
+fn Paths.offer(self, id: Id, side: Side) -> Reach? {
+  reach = try @reach(try @grid.neighbor(id, side))
+  if side is :below { reach } else { reach + 1 }
+}
+
+fn Paths.is_held(self, id: Id) -> Bool { @is_rooted(id) or Side.all.any(side => @leans(id, side)) }
+
+// Returns the best reach that a block could have now, if that's better than the one that it has.
+fn Paths.better_reach(self, id: Id) -> Reach? {
+  if not @grid.has(id) { return none }
+
+  var best: Reach? = if @is_rooted(id) { 0 } else { none }
+  for side in Side.all {
+    offer = @offer(id, side)
+    if is_better(offer, best) { best = offer }
+  }
+
+  if is_better(best, @reach(id)) { best } else { none }
+}
+
+fn is_better(reach: Reach?, other: Reach?) -> Bool {
+  reach is some(steps) and (other is not some(other_steps) or steps < other_steps)
+}
+
+fn Paths.lose(edit self, id: Id) {
+  @doubt_dependents(id)
+  @footings[id].reach = none
+  @seeking.add(id)
+  @strays.add(id)
+}
+
+fn Paths.doubt_dependents(edit self, id: Id) {
+  for side in Side.all {
+    neighbor = @grid.neighbor(id, side) else continue
+    if @leans(neighbor, opposite(side)) { @doubted.add(neighbor) }
+  }
+}
+
+fn Paths.accept(edit self, id: Id, reach: Reach) {
+  @footings[id].reach = reach
+  for side in Side.all {
+    neighbor = @grid.neighbor(id, side) else continue
+    offer = if side is :above { reach } else { reach + 1 }
+    if is_better(offer, @reach(neighbor)) { @offers.add(neighbor, offer) }
+  }
+}

@@ -1,0 +1,65 @@
+type Across = i32 where 0 <= it <= 3
+type Deep = i32 where 0 <= it <= 1
+
+// Adds or removes a block, and then takes a few steps, so that edits land in the middle of
+// searches.
+data Toggle { x: Across, y: Across, z: Deep, is_ground: Bool, steps: Across }
+
+// Works out every reach from nothing. The blocks' values say which are ground.
+fn plain_reaches(blocks: Map<Cell, Bool>) -> Map<Cell, Int> {
+  var reaches = Map<Cell, Int>()
+  for cell, is_ground in blocks {
+    if is_ground or cell.y == 0 { reaches[cell] = 0 }
+  }
+
+  for _ in 0..blocks.size {
+    for cell, _ in blocks {
+      for side in Side.all {
+        next = cell.beside(side) else continue
+        reach = (reaches.get(next) else continue) + Int(side != :below)
+        reaches[cell] = min(reaches.get(cell) else reach, reach)
+      }
+    }
+  }
+
+  reaches
+}
+
+test "the search agrees with a plain one, whenever the edits come" (toggles: List<Toggle>) {
+  var paths = Paths.new(), blocks = Map<Cell, Bool>()
+  wall = List.filled_by(16, i => Toggle {
+    x: i32(i % 4),
+    y: i32(i / 4),
+    z: 0,
+    is_ground: false,
+    steps: 3,
+  })
+
+  for toggle in wall + toggles {
+    cell = Cell { x: toggle.x, y: toggle.y, z: toggle.z }
+    if paths.grid.find(cell) is some(id) {
+      paths.remove(id)
+      blocks.swap_remove(cell)
+    } else {
+      _ = paths.add(cell, toggle.is_ground)
+      blocks[cell] = toggle.is_ground
+    }
+
+    for _ in 0..toggle.steps * toggle.steps { _ = paths.search() }
+  }
+
+  while paths.is_searching() { _ = paths.search() }
+  expected = plain_reaches(blocks)
+  for cell, _ in blocks {
+    id = paths.grid.find(cell) else panic("a block is missing")
+    expect paths.reach(id).map(reach => Int(reach)) == expected.get(cell)
+  }
+
+  while paths.has_strays() {
+    id = paths.find_loose() else continue
+    expect not expected.has(paths.grid.cell(id))
+    paths.remove(id)
+  }
+
+  expect paths.grid.block_count() == expected.size
+}
