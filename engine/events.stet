@@ -1,0 +1,28 @@
+// What a tick tells the game.
+
+import ./cell { Cell }
+
+// Chunks are numbered from 0, in the order in which they come loose.
+pub type ChunkId = Size
+
+// A block of a chunk, which is known by the cell that it stood in.
+pub data ChunkBlock { chunk: ChunkId, origin: Cell }
+
+pub data Collapse { chunk: ChunkId, block_count: Size }
+
+// `drop` is how many cells the chunk is below where it stood.
+pub data Fall { chunk: ChunkId, drop: F64 }
+
+// `cell` is where the block came to rest.
+pub data Debris { chunk: ChunkId, origin: Cell, cell: Cell }
+
+pub type Event =
+  // A block has no connection to the ground, and is now part of a chunk. Its cell is empty.
+  | loosened(ChunkBlock)
+  // All of a chunk's blocks have been loosened, and it starts to fall.
+  | released(Collapse)
+  | fell(Fall)
+  // A falling block was stopped, and is now rubble. The rest of its chunk falls on.
+  | shattered(Debris)
+  // The last of a chunk's blocks has shattered.
+  | landed(ChunkId)

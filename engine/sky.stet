@@ -1,0 +1,88 @@
+// The falling chunks. A chunk drops straight down and crumbles as it goes: each block that's
+// stopped turns to rubble, and the others fall on.
+
+import ./cell { Cell }
+import ./events { ChunkId, Debris, Event, Fall }
+
+// One block of a chunk.
+pub data Piece { origin: Cell }
+
+pub data Chunk {
+  id: ChunkId,
+  pieces: List<Piece> = [],
+  speed: F64 = 0,
+  drop: F64 = 0,
+  // How many cells it has begun to enter, which is `drop` rounded up.
+  cells_entered: Size = 0,
+}
+
+// What a piece met in the cell that it was entering.
+pub type Outcome = clear | stopped
+
+// A round moves each chunk once, last first. When a chunk gets to the next cell down, each of its
+// pieces is tried against that cell before another chunk moves.
+pub type Sky {
+  chunks: List<Chunk> = [],
+  pub readonly block_count: Size = 0,
+  // How many chunks haven't moved in this round. The one that moved last is at this position.
+  chunks_left: Size = 0,
+  // How many pieces of that chunk haven't been tried.
+  pieces_left: Size = 0,
+}
+
+// A chunk never skips a cell, so it can't pass through a floor.
+const top_speed = 1.0
+
+pub fn Sky.new() -> Sky { Sky {} }
+
+// Adds a chunk, which first moves in the next round.
+pub fn Sky.release(edit self, take chunk: Chunk) {
+  @block_count += chunk.pieces.size
+  @chunks.push(chunk)
+}
+
+pub fn Sky.begin_round(edit self) { @chunks_left = @chunks.size }
+
+pub fn Sky.has_chunk_to_move(self) -> Bool { @chunks_left > 0 }
+
+pub fn Sky.has_piece_to_try(self) -> Bool { @pieces_left > 0 }
+
+pub fn Sky.move_chunk(edit self, gravity: F64, edit events: List<Event>) {
+  @chunks_left -= 1
+  edit chunk = @chunks[@chunks_left]
+  chunk.speed = min(chunk.speed + gravity, top_speed)
+  chunk.drop += chunk.speed
+  events.push(:fell(Fall { chunk: chunk.id, drop: chunk.drop }))
+  if chunk.drop > F64(chunk.cells_entered) {
+    chunk.cells_entered += 1
+    @pieces_left = chunk.pieces.size
+  }
+}
+
+// Returns the cell that the next piece is entering. It may be just below the bottom of the world.
+pub fn Sky.target(self) -> Cell {
+  chunk = @chunks[@chunks_left]
+  origin = chunk.pieces[@pieces_left - 1].origin
+  Cell { ..origin, y: i32(origin.y - chunk.cells_entered) }
+}
+
+// Applies what the next piece met, and goes on to the piece after it.
+pub fn Sky.resolve(edit self, outcome: Outcome, edit events: List<Event>) {
+  target = @target()
+  @pieces_left -= 1
+  match outcome {
+    :clear => {}
+    :stopped => @shatter(Cell { ..target, y: target.y + 1 }, edit events)
+  }
+}
+
+fn Sky.shatter(edit self, cell: Cell, edit events: List<Event>) {
+  edit chunk = @chunks[@chunks_left]
+  piece = chunk.pieces.swap_remove(@pieces_left)
+  @block_count -= 1
+  events.push(:shattered(Debris { chunk: chunk.id, origin: piece.origin, cell }))
+  if chunk.pieces.is_empty() {
+    events.push(:landed(chunk.id))
+    _ = @chunks.swap_remove(@chunks_left)
+  }
+}
