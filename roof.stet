@@ -1,14 +1,25 @@
 // Passes weight through a player's block building, and brings down what can't hold.
 
-import ./engine/cell { Cell }
-import ./engine/grid { Grid, put_at }
-import ./engine/material { Material, MaterialId }
+part engine/jobs
+
+import ./engine/building { Building }
+import ./engine/cell { Cell, Side }
+import ./engine/events { ChunkBlock, ChunkId, Collapse, Event }
+import ./engine/material { Material, MaterialId, is_positive }
+import ./engine/sky { Chunk, Outcome, Piece, Sky }
+
+pub data Settings {
+  // How much speed a chunk gains in a tick, in cells per tick. It never falls faster than 1.
+  gravity: F32,
+}
 
 // Why a world couldn't be made.
 pub type SetupError =
   // The material at this position has a number that's negative or not finite, or a strength or an
   // endurance of 0.
   | bad_material(Size)
+  // A setting is negative or not finite, or is 0 and mustn't be.
+  | bad_settings
 
 // Why an edit was refused. A refused edit changes nothing.
 pub type EditError = unknown_material | underground | occupied | no_block
@@ -16,40 +27,79 @@ pub type EditError = unknown_material | underground | occupied | no_block
 // Where all the blocks are. The last three add up to the first.
 pub data Census { placed: Size, standing: Size, falling: Size, rubble: Size }
 
+pub data Report {
+  // What happened, in order.
+  events: List<Event>,
+  // How many steps of the allowance were used.
+  work: Size,
+  // Whether checking has finished. If so, every standing block has a connection to the ground.
+  is_checked: Bool,
+  // Whether nothing more will happen until the next edit.
+  is_at_rest: Bool,
+}
+
 pub type World {
-  materials: List<Material>,
-  grid: Grid = Grid.new(),
-  made_of: List<MaterialId> = [],
+  settings: Settings,
+  building: Building,
+  sky: Sky = Sky.new(),
+  loosening: Loosening? = none,
+  next_chunk: ChunkId = 0,
+  // Whether the last tick ran out of allowance.
+  is_behind: Bool = false,
   placed: Size = 0,
   rubble: Size = 0,
 }
 
+// Returns settings for blocks of one meter, at 60 ticks a second.
+export fn default_settings() -> Settings { Settings { gravity: 9.8 / (60.0 * 60.0) } }
+
 // Makes an empty world. A block's material is given by its position in `materials`.
-export fn World.new(materials: [Material]) -> World fails SetupError {
+export fn World.new(materials: [Material], settings: Settings) -> World fails SetupError {
   if materials.find_where(material => not material.is_valid()) is some(at) {
     fail :bad_material(at)
   }
 
-  World { materials }
+  if not is_positive(settings.gravity) { fail :bad_settings }
+  World { settings, building: Building.new(materials) }
 }
 
-// Adds a block.
+// Adds a block. Later ticks find out whether it can stay there.
 export fn World.place(edit self, cell: Cell, material: MaterialId) fails EditError {
-  if material >= @materials.size { fail :unknown_material }
+  if material >= @building.materials.size { fail :unknown_material }
   if cell.y < 0 { fail :underground }
-  if @grid.find(cell) is not none { fail :occupied }
+  if @building.find(cell) is not none { fail :occupied }
 
-  put_at(edit @made_of, @grid.add(cell), material)
+  @building.add(cell, material)
   @placed += 1
+  if edit @loosening is some(loosening) { loosening.newcomers.add(cell) }
 }
 
 // Removes a standing block, which is then counted as rubble.
 export fn World.remove(edit self, cell: Cell) fails EditError {
-  id = @grid.find(cell) else fail :no_block
-  @grid.remove(id)
+  id = @building.find(cell) else fail :no_block
+  @building.remove(id)
   @rubble += 1
 }
 
+// Moves the world on by one tick, in at most `allowance` steps. A step deals with one block or one
+// chunk. If that isn't enough, later ticks finish this one's work before time moves on again.
+export fn World.tick(edit self, allowance: u32) -> Report {
+  if not @is_behind { @begin_round() }
+
+  var events = List<Event>(), work: Size = 0
+  while work < allowance and @next_job() is some(job) {
+    @do_step(job, edit events)
+    work += 1
+  }
+
+  @is_behind = @next_job() is not none
+  is_at_rest = not @is_behind and @sky.block_count == 0
+  Report { events, work, is_checked: @checking_job() is none, is_at_rest }
+}
+
+export fn World.is_standing(self, cell: Cell) -> Bool { @building.find(cell) is not none }
+
 export fn World.census(self) -> Census {
-  Census { placed: @placed, standing: @grid.block_count(), falling: 0, rubble: @rubble }
+  falling = @sky.block_count + (@loosening?.chunk.pieces.size else 0)
+  Census { placed: @placed, standing: @building.block_count(), falling, rubble: @rubble }
 }

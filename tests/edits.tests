@@ -1,6 +1,6 @@
-import ./helpers { at, fill, materials, new_world, stone, wood }
+import ./helpers { at, fill, materials, new_world, settings, stone, wood }
 import /engine/material { Material }
-import /roof { Census, World }
+import /roof { Census, Settings, World, default_settings }
 
 test "a removed block is counted as rubble, and its cell can be used again" {
   var world = new_world()
@@ -34,6 +34,13 @@ test "a material with an impossible number is refused" {
     Material { ..good, endurance: 0 },
   )
 
-  expect World.new([good, bad]) fails :bad_material(1)
-  expect World.new([Material { ..good, weight: 0 }]) succeeds
+  expect World.new([good, bad], settings) fails :bad_material(1)
+  expect World.new([Material { ..good, weight: 0 }], settings) succeeds
+}
+
+test "impossible settings are refused" {
+  number: F32 = each(F32(-1), F32.infinity(), F32(0) / F32(0))
+  bad = each(Settings { ..settings, gravity: number }, Settings { ..settings, gravity: 0 })
+  expect World.new(materials, bad) fails :bad_settings
+  expect World.new(materials, default_settings()) succeeds
 }

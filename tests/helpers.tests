@@ -2,7 +2,8 @@
 
 import /engine/cell { Cell }
 import /engine/material { Material, MaterialId }
-import /roof { World }
+import /engine/events { Event }
+import /roof { Settings, World }
 
 pub const stone: MaterialId = 0
 pub const wood: MaterialId = 1
@@ -18,7 +19,9 @@ pub const materials: List<Material> = [
   Material { weight: 4, strength: 100, bending_strength: 100, endurance: 1, is_ground: true },
 ]
 
-pub fn new_world() -> World { World.new(materials) }
+pub const settings = Settings { gravity: 0.5 }
+
+pub fn new_world() -> World { World.new(materials, settings) }
 
 pub fn at(x: Int, y: Int, z: Int = 0) -> Cell { Cell { x: i32(x), y: i32(y), z: i32(z) } }
 
@@ -29,4 +32,18 @@ pub fn fill(edit world: World, low: Cell, high: Cell, material: MaterialId) {
       for x in low.x..=high.x { world.place(at(x, y, z), material) }
     }
   }
+}
+
+pub const plenty: u32 = 1_000_000
+
+// Ticks until nothing more will happen, and returns all that did.
+pub fn settle(edit world: World, allowance: u32 = plenty) -> List<Event> {
+  var events = List<Event>()
+  for _ in 0..1_000_000 {
+    report = world.tick(allowance)
+    events.extend(report.events)
+    if report.is_at_rest { return events }
+  }
+
+  panic("the world never came to rest")
 }

@@ -6,6 +6,7 @@
 #include <memory>
 #include <stdexcept>
 #include <string>
+#include <utility>
 #include <vector>
 
 // Otherwise the types are hidden, and GCC warns about each class of the game that holds one.
@@ -18,7 +19,9 @@ namespace roof {
 
 using Cell = roof_Cell;
 using Census = roof_Census;
+using Event = roof_Event;
 using Material = roof_Material;
+using Settings = roof_Settings;
 
 // How an edit ended. Anything but `done` changed nothing.
 enum class Edit {
@@ -29,12 +32,33 @@ enum class Edit {
   no_block = roof_EditError_no_block,
 };
 
+// What one tick did. Loop over it for the events, which last as long as it does.
+class Report {
+ public:
+  explicit Report(roof_Report report) : report_(report) {}
+  Report(Report &&other) noexcept : report_(other.report_), is_owner_(std::exchange(other.is_owner_, false)) {}
+  ~Report() {
+    if (is_owner_) roof_drop_Report(&report_);
+  }
+
+  const Event *begin() const { return report_.events.data; }
+  const Event *end() const { return report_.events.data + report_.events.size; }
+  int64_t work() const { return report_.work; }
+  bool is_checked() const { return report_.is_checked; }
+  bool is_at_rest() const { return report_.is_at_rest; }
+
+ private:
+  roof_Report report_;
+  bool is_owner_ = true;
+};
+
 class World {
  public:
   // Throws std::invalid_argument if a number is out of range.
-  explicit World(const std::vector<Material> &materials) {
-    roof_WorldOrSetupError made = roof_World_new({materials.data(), materials.size()});
+  explicit World(const std::vector<Material> &materials, Settings settings = roof_default_settings()) {
+    roof_WorldOrSetupError made = roof_World_new({materials.data(), materials.size()}, &settings);
     if (made.kind == roof_WorldOrSetupError_failed) {
+      if (made.failed.kind == roof_SetupError_bad_settings) throw std::invalid_argument("a setting is out of range");
       throw std::invalid_argument("material " + std::to_string(made.failed.bad_material) + " is out of range");
     }
     world_.reset(new roof_World(made.ok));
@@ -43,6 +67,9 @@ class World {
   Edit place(Cell cell, uint32_t material) { return outcome(roof_World_place(world_.get(), &cell, material)); }
   Edit remove(Cell cell) { return outcome(roof_World_remove(world_.get(), &cell)); }
 
+  Report tick(uint32_t allowance) { return Report(roof_World_tick(world_.get(), allowance)); }
+
+  bool is_standing(Cell cell) const { return roof_World_is_standing(world_.get(), &cell); }
   Census census() const { return roof_World_census(world_.get()); }
 
  private:

@@ -39,10 +39,27 @@ void a_bad_material_is_refused() {
   }
 }
 
+void a_cut_column_falls_within_its_allowance() {
+  roof::World world(materials);
+  for (int y = 0; y < 5; y++) world.place({0, y, 0}, stone);
+  world.remove({0, 1, 0});
+
+  int shattered = 0;
+  for (bool is_at_rest = false; !is_at_rest;) {
+    roof::Report report = world.tick(3);
+    EXPECT(report.work() <= 3);
+    for (const roof::Event &event : report) shattered += event.kind == roof_Event_shattered;
+    is_at_rest = report.is_at_rest();
+  }
+  EXPECT(shattered == 3 && world.census().rubble == 4);
+  EXPECT(world.is_standing({0, 0, 0}) && !world.is_standing({0, 2, 0}));
+}
+
 }  // namespace
 
 int main() {
   edits_are_counted_or_refused();
   a_bad_material_is_refused();
+  a_cut_column_falls_within_its_allowance();
   std::puts("The C++ tests passed.");
 }

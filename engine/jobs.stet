@@ -1,0 +1,84 @@
+// The work of a tick, in steps that each deal with one block or one chunk.
+//
+// Time moves in *rounds*. A round moves the falling chunks, and then checks the building. It takes
+// one tick if the allowance is enough, and otherwise several, so the allowance has no effect on the
+// order of the steps.
+
+part of roof
+
+type Job = try_piece | move_chunk | search | loosen | find_loose
+
+// A chunk whose blocks are still being taken out of the building.
+type Loosening {
+  chunk: Chunk,
+  // Cells to look at. They aren't ids, since an edit may give an id to a block somewhere else.
+  frontier: List<Cell>,
+  // Blocks that were placed since it began. They stay out, or two blocks could share an origin.
+  newcomers: Set<Cell> = Set(),
+}
+
+fn World.begin_round(edit self) { @sky.begin_round() }
+
+// Returns the most urgent work that's left in this round.
+fn World.next_job(self) -> Job? {
+  if @sky.has_piece_to_try() { return :try_piece }
+  if @sky.has_chunk_to_move() { return :move_chunk }
+  @checking_job()
+}
+
+fn World.checking_job(self) -> Job? {
+  if @building.paths.is_searching() { return :search }
+  if @loosening is not none { return :loosen }
+  if @building.paths.has_strays() { return :find_loose }
+  none
+}
+
+fn World.do_step(edit self, job: Job, edit events: List<Event>) {
+  match job {
+    :try_piece => @try_piece(edit events)
+    :move_chunk => @sky.move_chunk(@settings.gravity, edit events)
+    :search => @building.search()
+    :loosen => @loosen(edit events)
+    :find_loose => @find_loose()
+  }
+}
+
+fn World.try_piece(edit self, edit events: List<Event>) {
+  target = @sky.target()
+  outcome: Outcome = if target.y < 0 or @is_standing(target) { :stopped } else { :clear }
+  if outcome is :stopped { @rubble += 1 }
+  @sky.resolve(outcome, edit events)
+}
+
+fn World.find_loose(edit self) {
+  id = @building.find_loose() else return
+  frontier: List<Cell> = [@building.paths.grid.cell(id)]
+  @loosening = Loosening { chunk: Chunk { id: @next_chunk }, frontier }
+  @next_chunk += 1
+}
+
+// Adds a block to the chunk that's coming loose, or lets the chunk go if it has them all.
+fn World.loosen(edit self, edit events: List<Event>) {
+  edit loosening = @loosening else panic("a chunk is coming loose")
+  cell = loosening.frontier.pop() else return @release(edit events)
+
+  // A prop that the player has put up in the meantime saves the blocks that are still standing.
+  id = @building.find(cell) else return
+  if @building.paths.reach(id) is not none or loosening.newcomers.has(cell) { return }
+
+  for side in Side.all {
+    neighbor = @building.paths.grid.neighbor(id, side) else continue
+    loosening.frontier.push(@building.paths.grid.cell(neighbor))
+  }
+
+  @building.remove(id)
+  loosening.chunk.pieces.push(Piece { origin: cell })
+  events.push(:loosened(ChunkBlock { chunk: loosening.chunk.id, origin: cell }))
+}
+
+fn World.release(edit self, edit events: List<Event>) {
+  Loosening { chunk, .. } = @loosening.take() else panic("a chunk is coming loose")
+  if chunk.pieces.is_empty() { return }
+  events.push(:released(Collapse { chunk: chunk.id, block_count: chunk.pieces.size }))
+  @sky.release(chunk)
+}
