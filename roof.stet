@@ -27,12 +27,22 @@ pub type EditError = unknown_material | underground | occupied | no_block
 // Where all the blocks are. The last three add up to the first.
 pub data Census { placed: Size, standing: Size, falling: Size, rubble: Size }
 
+// A standing block, as of the last time that it was checked.
+pub data Block {
+  material: MaterialId,
+  // The weight on it, including its own.
+  load: F64,
+  // Over 1 is overloaded.
+  stress: F64,
+}
+
 pub data Report {
   // What happened, in order.
   events: List<Event>,
   // How many steps of the allowance were used.
   work: Size,
-  // Whether checking has finished. If so, every standing block has a connection to the ground.
+  // Whether checking has finished. If so, every standing block has a connection to the ground, and
+  // every stress is up to date.
   is_checked: Bool,
   // Whether nothing more will happen until the next edit.
   is_at_rest: Bool,
@@ -65,7 +75,7 @@ export fn World.new(materials: [Material], settings: Settings) -> World fails Se
 
 // Adds a block. Later ticks find out whether it can stay there.
 export fn World.place(edit self, cell: Cell, material: MaterialId) fails EditError {
-  if material >= @building.materials.size { fail :unknown_material }
+  if material >= @building.loads.materials.size { fail :unknown_material }
   if cell.y < 0 { fail :underground }
   if @building.find(cell) is not none { fail :occupied }
 
@@ -98,6 +108,13 @@ export fn World.tick(edit self, allowance: u32) -> Report {
 }
 
 export fn World.is_standing(self, cell: Cell) -> Bool { @building.find(cell) is not none }
+
+// Returns the block that stands in a cell, if there is one.
+export fn World.block(self, cell: Cell) -> Block? {
+  id = try @building.find(cell)
+  bearing = @building.loads.bearing(id)
+  Block { material: bearing.material, load: bearing.load, stress: bearing.stress }
+}
 
 export fn World.census(self) -> Census {
   falling = @sky.block_count + (@loosening?.chunk.pieces.size else 0)

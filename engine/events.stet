@@ -5,6 +5,8 @@ import ./cell { Cell }
 // Chunks are numbered from 0, in the order in which they come loose.
 pub type ChunkId = Size
 
+pub data Level { cell: Cell, level: F64 }
+
 // A block of a chunk, which is known by the cell that it stood in.
 pub data ChunkBlock { chunk: ChunkId, origin: Cell }
 
@@ -17,6 +19,8 @@ pub data Fall { chunk: ChunkId, drop: F64 }
 pub data Debris { chunk: ChunkId, origin: Cell, cell: Cell }
 
 pub type Event =
+  // A standing block's stress has changed. It starts at 0, and over 1 is overloaded.
+  | stressed(Level)
   // A block has no connection to the ground, and is now part of a chunk. Its cell is empty.
   | loosened(ChunkBlock)
   // All of a chunk's blocks have been loosened, and it starts to fall.

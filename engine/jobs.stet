@@ -6,7 +6,7 @@
 
 part of roof
 
-type Job = try_piece | move_chunk | search | loosen | find_loose
+type Job = try_piece | move_chunk | search | loosen | find_loose | weigh
 
 // A chunk whose blocks are still being taken out of the building.
 type Loosening {
@@ -30,6 +30,7 @@ fn World.checking_job(self) -> Job? {
   if @building.paths.is_searching() { return :search }
   if @loosening is not none { return :loosen }
   if @building.paths.has_strays() { return :find_loose }
+  if @building.loads.is_weighing() { return :weigh }
   none
 }
 
@@ -40,6 +41,7 @@ fn World.do_step(edit self, job: Job, edit events: List<Event>) {
     :search => @building.search()
     :loosen => @loosen(edit events)
     :find_loose => @find_loose()
+    :weigh => @building.weigh(edit events)
   }
 }
 

@@ -3,7 +3,7 @@
 import /engine/cell { Cell }
 import /engine/material { Material, MaterialId }
 import /engine/events { Event }
-import /roof { Settings, World }
+import /roof { Block, Settings, World }
 
 pub const stone: MaterialId = 0
 pub const wood: MaterialId = 1
@@ -47,3 +47,9 @@ pub fn settle(edit world: World, allowance: u32 = plenty) -> List<Event> {
 
   panic("the world never came to rest")
 }
+
+pub fn block_at(world: World, cell: Cell) -> Block {
+  world.block(cell) else panic("no block stands at {cell}")
+}
+
+pub fn is_close(a: F64, b: F64) -> Bool { (a - b).abs() <= 1e-9 * max(a.abs(), b.abs()) }

@@ -4,6 +4,7 @@
 
 #include <cstdint>
 #include <memory>
+#include <optional>
 #include <stdexcept>
 #include <string>
 #include <utility>
@@ -17,6 +18,7 @@
 
 namespace roof {
 
+using Block = roof_Block;
 using Cell = roof_Cell;
 using Census = roof_Census;
 using Event = roof_Event;
@@ -70,6 +72,10 @@ class World {
   Report tick(uint32_t allowance) { return Report(roof_World_tick(world_.get(), allowance)); }
 
   bool is_standing(Cell cell) const { return roof_World_is_standing(world_.get(), &cell); }
+  std::optional<Block> block(Cell cell) const {
+    roof_BlockOrNone found = roof_World_block(world_.get(), &cell);
+    return found.is_some ? std::optional(found.value) : std::nullopt;
+  }
   Census census() const { return roof_World_census(world_.get()); }
 
  private:

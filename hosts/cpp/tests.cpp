@@ -53,6 +53,7 @@ void a_cut_column_falls_within_its_allowance() {
   }
   EXPECT(shattered == 3 && world.census().rubble == 4);
   EXPECT(world.is_standing({0, 0, 0}) && !world.is_standing({0, 2, 0}));
+  EXPECT(world.block({0, 0, 0})->load == 4 && !world.block({0, 2, 0}));
 }
 
 }  // namespace

@@ -1,0 +1,125 @@
+// Passes weight down the paths, and works out each block's stress.
+//
+// A block shares its load among its supports, in proportion to their strength. Each sideways step
+// adds that load to a *moment*, which travels with it until it gets to a column that stands on the
+// ground. So the moment at the root of a beam grows with the square of its length.
+//
+// Blocks are weighed from the top of the paths down, and only if something near them has changed.
+
+import ./cell { Side, opposite }
+import ./grid { Id, put_at }
+import ./material { Material, MaterialId }
+import ./paths { Paths }
+import ./worklists { Agenda }
+
+// What a block passes to a support, for each unit of that support's strength.
+data Share { load: F64 = 0, moment: F64 = 0 }
+
+pub type Bearing {
+  pub readonly material: MaterialId,
+  // The weight on the block, including its own.
+  pub readonly load: F64 = 0,
+  // Over 1 is overloaded.
+  pub readonly stress: F64 = 0,
+  share: Share = Share {},
+}
+
+pub type Loads {
+  pub readonly materials: List<Material>,
+  bearings: List<Bearing> = [],
+  unweighed: Agenda = Agenda.new(),
+}
+
+pub fn Loads.new(materials: [Material]) -> Loads { Loads { materials } }
+
+pub fn Loads.bearing(self, id: Id) -> read Bearing { @bearings[id] }
+
+pub fn Loads.material(self, id: Id) -> read Material { @materials[@bearings[id].material] }
+
+pub fn Loads.is_weighing(self) -> Bool { not @unweighed.is_empty() }
+
+pub fn Loads.add(edit self, id: Id, material: MaterialId) {
+  put_at(edit @bearings, id, Bearing { material })
+}
+
+// Lists a block to be weighed again. A lost block is left until the search finds it.
+pub fn Loads.mark(edit self, paths: Paths, id: Id) {
+  if turn_to_weigh(paths, id) is some(turn) { @unweighed.add(id, turn) }
+}
+
+pub fn Loads.mark_neighbors(edit self, paths: Paths, id: Id) {
+  for side in Side.all {
+    if paths.grid.neighbor(id, side) is some(neighbor) { @mark(paths, neighbor) }
+  }
+}
+
+// Takes one step, once no block is lost, and returns the block whose stress it changed, if any.
+pub fn Loads.weigh_next(edit self, paths: Paths) -> Id? {
+  (id, turn) = try @unweighed.pop()
+  if not paths.grid.has(id) { return none }
+
+  // An edit has moved the block down the paths since it was listed.
+  if turn_to_weigh(paths, id) != turn {
+    @mark(paths, id)
+    return none
+  }
+
+  before = @bearings[id]
+  after = @weigh(paths, id)
+  @bearings[id] = after
+  if after.share != before.share {
+    for side in Side.all {
+      support = paths.grid.neighbor(id, side) else continue
+      if paths.leans(id, side) { @mark(paths, support) }
+    }
+  }
+
+  if after.stress != before.stress { id } else { none }
+}
+
+// A support has less reach than the block that leans on it, or else is lower. So in this order, a
+// block comes before all that hold it up.
+fn turn_to_weigh(paths: Paths, id: Id) -> Int? {
+  reach = try paths.reach(id)
+  -((Int(reach) << 31) + paths.grid.cell(id).y)
+}
+
+fn Loads.weigh(self, paths: Paths, id: Id) -> Bearing {
+  material = @material(id)
+  strength = F64(material.strength)
+  var load = F64(material.weight), moment = 0.0
+  var support_strength = 0.0, sideways_strength = 0.0
+  for side in Side.all {
+    neighbor = paths.grid.neighbor(id, side) else continue
+    is_sideways = side is not :below | :above
+    if paths.leans(neighbor, opposite(side)) {
+      share = @bearings[neighbor].share
+      load += share.load * strength
+      moment += (share.moment + if is_sideways { share.load } else { 0.0 }) * strength
+    } else if paths.leans(id, side) {
+      support_strength += @material(neighbor).strength
+      if is_sideways { sideways_strength += @material(neighbor).strength }
+    }
+  }
+
+  var bearing = Bearing { ..@bearings[id], load }
+  if material.is_ground { return bearing }
+
+  bearing.stress = load / strength
+  if paths.is_rooted(id) { return bearing }
+
+  bearing.share.load = load / support_strength
+  bearing.share.moment = 0
+  if paths.reach(id) == 0 { return bearing }
+
+  bearing.share.moment = moment / support_strength
+  bearing.stress += (moment + bearing.share.load * sideways_strength) / @bending_limit(paths, id)
+  bearing
+}
+
+// A deep beam is stiffer than a thin one, by the square of its depth. Only the blocks directly
+// above and below are counted.
+fn Loads.bending_limit(self, paths: Paths, id: Id) -> F64 {
+  depth = 1 + [Side.below, :above].count(side => paths.grid.neighbor(id, side) is not none)
+  F64(@material(id).bending_strength) * F64(depth * depth)
+}
