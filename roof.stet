@@ -11,6 +11,8 @@ import ./engine/sky { Chunk, Outcome, Piece, Sky }
 pub data Settings {
   // How much speed a chunk gains in a tick, in cells per tick. It never falls faster than 1.
   gravity: F32,
+  // The fewest ticks from an overloaded block's warning to its break. It can't be 0.
+  warning_ticks: u32,
 }
 
 // Why a world couldn't be made.
@@ -34,6 +36,9 @@ pub data Block {
   load: F64,
   // Over 1 is overloaded.
   stress: F64,
+  // From 0 to 1. At 1 it breaks, if it's overloaded and has given its whole warning.
+  cracks: F64,
+  is_warning: Bool,
 }
 
 pub data Report {
@@ -44,7 +49,7 @@ pub data Report {
   // Whether checking has finished. If so, every standing block has a connection to the ground, and
   // every stress is up to date.
   is_checked: Bool,
-  // Whether nothing more will happen until the next edit.
+  // If this is true, nothing more will happen until the next edit.
   is_at_rest: Bool,
 }
 
@@ -61,7 +66,9 @@ pub type World {
 }
 
 // Returns settings for blocks of one meter, at 60 ticks a second.
-export fn default_settings() -> Settings { Settings { gravity: 9.8 / (60.0 * 60.0) } }
+export fn default_settings() -> Settings {
+  Settings { gravity: 9.8 / (60.0 * 60.0), warning_ticks: 90 }
+}
 
 // Makes an empty world. A block's material is given by its position in `materials`.
 export fn World.new(materials: [Material], settings: Settings) -> World fails SetupError {
@@ -69,8 +76,8 @@ export fn World.new(materials: [Material], settings: Settings) -> World fails Se
     fail :bad_material(at)
   }
 
-  if not is_positive(settings.gravity) { fail :bad_settings }
-  World { settings, building: Building.new(materials) }
+  if not is_positive(settings.gravity) or settings.warning_ticks == 0 { fail :bad_settings }
+  World { settings, building: Building.new(materials, settings.warning_ticks) }
 }
 
 // Adds a block. Later ticks find out whether it can stay there.
@@ -103,7 +110,7 @@ export fn World.tick(edit self, allowance: u32) -> Report {
   }
 
   @is_behind = @next_job() is not none
-  is_at_rest = not @is_behind and @sky.block_count == 0
+  is_at_rest = not @is_behind and @sky.block_count == 0 and @building.cracks.is_quiet()
   Report { events, work, is_checked: @checking_job() is none, is_at_rest }
 }
 
@@ -113,7 +120,13 @@ export fn World.is_standing(self, cell: Cell) -> Bool { @building.find(cell) is 
 export fn World.block(self, cell: Cell) -> Block? {
   id = try @building.find(cell)
   bearing = @building.loads.bearing(id)
-  Block { material: bearing.material, load: bearing.load, stress: bearing.stress }
+  Block {
+    material: bearing.material,
+    load: bearing.load,
+    stress: bearing.stress,
+    cracks: @building.cracks.damage(id),
+    is_warning: @building.cracks.is_warning(id),
+  }
 }
 
 export fn World.census(self) -> Census {

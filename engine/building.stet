@@ -1,15 +1,22 @@
 // All that's known about the standing blocks, kept in step as they come and go.
 
 import ./cell { Cell }
-import ./events { Event, Level }
+import ./cracks { Cracks }
+import ./events { Event, Failure, Level }
 import ./grid { Id }
 import ./loads { Loads }
 import ./material { Material, MaterialId }
 import ./paths { Paths }
 
-pub type Building { pub readonly paths: Paths = Paths.new(), pub readonly loads: Loads }
+pub type Building {
+  pub readonly paths: Paths = Paths.new(),
+  pub readonly loads: Loads,
+  pub readonly cracks: Cracks,
+}
 
-pub fn Building.new(materials: [Material]) -> Building { Building { loads: Loads.new(materials) } }
+pub fn Building.new(materials: [Material], warning_rounds: u32) -> Building {
+  Building { loads: Loads.new(materials), cracks: Cracks.new(warning_rounds) }
+}
 
 pub fn Building.block_count(self) -> Size { @paths.grid.block_count() }
 
@@ -19,12 +26,16 @@ pub fn Building.find(self, cell: Cell) -> Id? { @paths.grid.find(cell) }
 pub fn Building.add(edit self, cell: Cell, material: MaterialId) {
   id = @paths.add(cell, @loads.materials[material].is_ground)
   @loads.add(id, material)
+  @cracks.reset(id)
 }
 
 pub fn Building.remove(edit self, id: Id) {
   @loads.mark_neighbors(@paths, id)
   @paths.remove(id)
+  @cracks.reset(id)
 }
+
+pub fn Building.begin_round(edit self) { @cracks.begin_round() }
 
 pub fn Building.search(edit self) {
   id = @paths.search() else return
@@ -36,5 +47,22 @@ pub fn Building.find_loose(edit self) -> Id? { @paths.find_loose() }
 
 pub fn Building.weigh(edit self, edit events: List<Event>) {
   id = @loads.weigh_next(@paths) else return
-  events.push(:stressed(Level { cell: @paths.grid.cell(id), level: @loads.bearing(id).stress }))
+  cell = @paths.grid.cell(id)
+  stress = @loads.bearing(id).stress
+  events.push(:stressed(Level { cell, level: stress }))
+  @cracks.observe(id, cell, stress, edit events)
+}
+
+pub fn Building.crack(edit self, edit events: List<Event>) {
+  id = @cracks.next_to_crack() else return
+  @cracks.crack(id, @loads.bearing(id).stress, @loads.material(id).endurance)
+  events.push(:cracked(Level { cell: @paths.grid.cell(id), level: @cracks.damage(id) }))
+}
+
+// Takes one step, and returns whether it broke a block.
+pub fn Building.break_next(edit self, edit events: List<Event>) -> Bool {
+  id = @cracks.next_to_break() else return false
+  events.push(:broke(Failure { cell: @paths.grid.cell(id), reason: :overloaded }))
+  @remove(id)
+  true
 }

@@ -7,6 +7,10 @@ pub type ChunkId = Size
 
 pub data Level { cell: Cell, level: F64 }
 
+pub type Reason = overloaded
+
+pub data Failure { cell: Cell, reason: Reason }
+
 // A block of a chunk, which is known by the cell that it stood in.
 pub data ChunkBlock { chunk: ChunkId, origin: Cell }
 
@@ -21,6 +25,14 @@ pub data Debris { chunk: ChunkId, origin: Cell, cell: Cell }
 pub type Event =
   // A standing block's stress has changed. It starts at 0, and over 1 is overloaded.
   | stressed(Level)
+  // A block has become overloaded. Its warning lasts until it's eased or leaves its cell.
+  | warned(Cell)
+  // A block is no longer overloaded. It keeps its cracks.
+  | eased(Cell)
+  // An overloaded block's cracks have grown, from 0 toward 1.
+  | cracked(Level)
+  // A standing block has broken, and is now rubble.
+  | broke(Failure)
   // A block has no connection to the ground, and is now part of a chunk. Its cell is empty.
   | loosened(ChunkBlock)
   // All of a chunk's blocks have been loosened, and it starts to fall.

@@ -1,12 +1,13 @@
 // The work of a tick, in steps that each deal with one block or one chunk.
 //
-// Time moves in *rounds*. A round moves the falling chunks, and then checks the building. It takes
-// one tick if the allowance is enough, and otherwise several, so the allowance has no effect on the
-// order of the steps.
+// Time moves in *rounds*. A round moves the falling chunks, checks the building, and cracks the
+// overloaded blocks. Those that are ready then break one at a time, with a check after each. A
+// round takes one tick if the allowance is enough, and otherwise several, so the allowance has no
+// effect on the order of the steps.
 
 part of roof
 
-type Job = try_piece | move_chunk | search | loosen | find_loose | weigh
+type Job = try_piece | move_chunk | search | loosen | find_loose | weigh | crack | break_next
 
 // A chunk whose blocks are still being taken out of the building.
 type Loosening {
@@ -17,13 +18,19 @@ type Loosening {
   newcomers: Set<Cell> = Set(),
 }
 
-fn World.begin_round(edit self) { @sky.begin_round() }
+fn World.begin_round(edit self) {
+  @sky.begin_round()
+  @building.begin_round()
+}
 
 // Returns the most urgent work that's left in this round.
 fn World.next_job(self) -> Job? {
   if @sky.has_piece_to_try() { return :try_piece }
   if @sky.has_chunk_to_move() { return :move_chunk }
-  @checking_job()
+  if @checking_job() is some(job) { return job }
+  if @building.cracks.has_block_to_crack() { return :crack }
+  if @building.cracks.has_block_to_break() { return :break_next }
+  none
 }
 
 fn World.checking_job(self) -> Job? {
@@ -42,6 +49,8 @@ fn World.do_step(edit self, job: Job, edit events: List<Event>) {
     :loosen => @loosen(edit events)
     :find_loose => @find_loose()
     :weigh => @building.weigh(edit events)
+    :crack => @building.crack(edit events)
+    :break_next => if @building.break_next(edit events) { @rubble += 1 }
   }
 }
 

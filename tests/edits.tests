@@ -40,7 +40,11 @@ test "a material with an impossible number is refused" {
 
 test "impossible settings are refused" {
   number: F32 = each(F32(-1), F32.infinity(), F32(0) / F32(0))
-  bad = each(Settings { ..settings, gravity: number }, Settings { ..settings, gravity: 0 })
+  bad = each(
+    Settings { ..settings, gravity: number },
+    Settings { ..settings, gravity: 0 },
+    Settings { ..settings, warning_ticks: 0 },
+  )
   expect World.new(materials, bad) fails :bad_settings
   expect World.new(materials, default_settings()) succeeds
 }

@@ -2,7 +2,7 @@
 
 import /engine/cell { Cell }
 import /engine/material { Material, MaterialId }
-import /engine/events { Event }
+import /engine/events { Event, Failure }
 import /roof { Block, Settings, World }
 
 pub const stone: MaterialId = 0
@@ -19,7 +19,7 @@ pub const materials: List<Material> = [
   Material { weight: 4, strength: 100, bending_strength: 100, endurance: 1, is_ground: true },
 ]
 
-pub const settings = Settings { gravity: 0.5 }
+pub const settings = Settings { gravity: 0.5, warning_ticks: 3 }
 
 pub fn new_world() -> World { World.new(materials, settings) }
 
@@ -53,3 +53,7 @@ pub fn block_at(world: World, cell: Cell) -> Block {
 }
 
 pub fn is_close(a: F64, b: F64) -> Bool { (a - b).abs() <= 1e-9 * max(a.abs(), b.abs()) }
+
+pub fn breaks(events: [Event]) -> List<Failure> {
+  events.filter_map(event => if event is :broke(failure) { failure } else { none })
+}

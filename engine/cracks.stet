@@ -1,0 +1,89 @@
+// Warns of overloaded blocks, cracks them a little in each round, and says when one may break.
+
+import ./cell { Cell }
+import ./events { Event }
+import ./grid { Id, put_at }
+import ./worklists { Agenda, Queue }
+
+type Wear {
+  // This runs from 0 to 1, and never heals.
+  damage: F64 = 0,
+  // The round in which the block's warning began, if it's overloaded.
+  warned_at: Size? = none,
+}
+
+pub type Cracks {
+  warning_rounds: u32,
+  round: Size = 0,
+  wear: List<Wear> = [],
+  // Every block that's warning, and some that have stopped.
+  groaning: Queue = Queue.new(),
+  // How many of those haven't been cracked in this round.
+  groaning_left: Size = 0,
+  // Blocks that were ready to break when they were last cracked, the most stressed first.
+  ripe: Agenda = Agenda.new(),
+}
+
+pub fn Cracks.new(warning_rounds: u32) -> Cracks { Cracks { warning_rounds } }
+
+pub fn Cracks.damage(self, id: Id) -> F64 { @wear[id].damage }
+
+pub fn Cracks.is_warning(self, id: Id) -> Bool { @wear[id].warned_at is not none }
+
+pub fn Cracks.is_quiet(self) -> Bool { @groaning.is_empty() }
+
+pub fn Cracks.has_block_to_crack(self) -> Bool { @groaning_left > 0 }
+
+pub fn Cracks.has_block_to_break(self) -> Bool { not @ripe.is_empty() }
+
+// Call this when a block comes, and when it goes.
+pub fn Cracks.reset(edit self, id: Id) { put_at(edit @wear, id, Wear {}) }
+
+pub fn Cracks.begin_round(edit self) {
+  @round += 1
+  @groaning_left = @groaning.size()
+}
+
+// Begins or ends a block's warning, to match its new stress.
+pub fn Cracks.observe(edit self, id: Id, cell: Cell, stress: F64, edit events: List<Event>) {
+  if is_overloaded(stress) == @is_warning(id) { return }
+  if is_overloaded(stress) {
+    @wear[id].warned_at = @round
+    @groaning.add(id)
+    events.push(:warned(cell))
+  } else {
+    @wear[id].warned_at = none
+    events.push(:eased(cell))
+  }
+}
+
+// Takes one step, and returns a block to crack in this round, if it finds one.
+pub fn Cracks.next_to_crack(edit self) -> Id? {
+  @groaning_left -= 1
+  id = @groaning.pop() else panic("the queue holds the blocks that are left")
+  start = try @wear[id].warned_at
+  @groaning.add(id)
+
+  // A warning that's new in this round may have taken over an earlier one's place in the queue.
+  if start < @round { id } else { none }
+}
+
+pub fn Cracks.crack(edit self, id: Id, stress: F64, endurance: F64) {
+  @wear[id].damage = min(@damage(id) + stress / endurance, 1.0)
+
+  // Positive floats are in the same order as their bits.
+  if @may_break(id) { @ripe.add(id, -Int(stress.bits())) }
+}
+
+// Takes one step, and returns a block that breaks now, if it finds one. An earlier break in this
+// round may have eased one that was ready.
+pub fn Cracks.next_to_break(edit self) -> Id? {
+  (id, _) = try @ripe.pop()
+  if @may_break(id) { id } else { none }
+}
+
+fn Cracks.may_break(self, id: Id) -> Bool {
+  @damage(id) >= 1.0 and @wear[id].warned_at is some(start) and @round - start >= @warning_rounds
+}
+
+pub fn is_overloaded(stress: F64) -> Bool { stress > 1.0 }
