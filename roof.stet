@@ -5,12 +5,15 @@ part engine/jobs
 import ./engine/building { Building }
 import ./engine/cell { Cell, Side }
 import ./engine/events { ChunkBlock, ChunkId, Collapse, Event }
-import ./engine/material { Material, MaterialId, is_positive }
-import ./engine/sky { Chunk, Outcome, Piece, Sky }
+import ./engine/material { Material, MaterialId, is_positive, is_zero_or_more }
+import ./engine/sky { Chunk, Sky }
 
 pub data Settings {
   // How much speed a chunk gains in a tick, in cells per tick. It never falls faster than 1.
   gravity: F32,
+  // A falling block strikes with its weight, and with this many times more for each cell it has
+  // dropped.
+  impact: F32,
   // The fewest ticks from an overloaded block's warning to its break. It can't be 0.
   warning_ticks: u32,
 }
@@ -34,12 +37,19 @@ pub data Block {
   material: MaterialId,
   // The weight on it, including its own.
   load: F64,
+  // How much of that is rubble that has landed on it.
+  rubble_weight: F64,
   // Over 1 is overloaded.
   stress: F64,
   // From 0 to 1. At 1 it breaks, if it's overloaded and has given its whole warning.
   cracks: F64,
   is_warning: Bool,
 }
+
+pub data FallingBlock { origin: Cell, material: MaterialId }
+
+// Draw each block `drop` cells below its origin.
+pub data FallingChunk { id: ChunkId, drop: F64, blocks: List<FallingBlock> }
 
 pub data Report {
   // What happened, in order.
@@ -67,7 +77,7 @@ pub type World {
 
 // Returns settings for blocks of one meter, at 60 ticks a second.
 export fn default_settings() -> Settings {
-  Settings { gravity: 9.8 / (60.0 * 60.0), warning_ticks: 90 }
+  Settings { gravity: 9.8 / (60.0 * 60.0), impact: 4, warning_ticks: 90 }
 }
 
 // Makes an empty world. A block's material is given by its position in `materials`.
@@ -77,6 +87,7 @@ export fn World.new(materials: [Material], settings: Settings) -> World fails Se
   }
 
   if not is_positive(settings.gravity) or settings.warning_ticks == 0 { fail :bad_settings }
+  if not is_zero_or_more(settings.impact) { fail :bad_settings }
   World { settings, building: Building.new(materials, settings.warning_ticks) }
 }
 
@@ -96,6 +107,11 @@ export fn World.remove(edit self, cell: Cell) fails EditError {
   id = @building.find(cell) else fail :no_block
   @building.remove(id)
   @rubble += 1
+}
+
+// Takes the weight of rubble off a standing block. The rubble is still counted.
+export fn World.clear_rubble(edit self, cell: Cell) fails EditError {
+  @building.clear_rubble(@building.find(cell) else fail :no_block)
 }
 
 // Moves the world on by one tick, in at most `allowance` steps. A step deals with one block or one
@@ -123,10 +139,27 @@ export fn World.block(self, cell: Cell) -> Block? {
   Block {
     material: bearing.material,
     load: bearing.load,
+    rubble_weight: bearing.rubble,
     stress: bearing.stress,
     cracks: @building.cracks.damage(id),
     is_warning: @building.cracks.is_warning(id),
   }
+}
+
+// Returns a copy of every falling chunk, including one that's still coming loose.
+export fn World.falling(self) -> List<FallingChunk> {
+  var chunks = @sky.chunks.map(describe)
+  if @loosening is some(loosening) and not loosening.chunk.pieces.is_empty() {
+    chunks.push(describe(loosening.chunk))
+  }
+
+  chunks
+}
+
+fn describe(chunk: Chunk) -> FallingChunk {
+  blocks =
+    chunk.pieces.map(piece => FallingBlock { origin: piece.origin, material: piece.material })
+  FallingChunk { id: chunk.id, drop: chunk.drop, blocks }
 }
 
 export fn World.census(self) -> Census {

@@ -1,12 +1,13 @@
 // All that's known about the standing blocks, kept in step as they come and go.
 
 import ./cell { Cell }
-import ./cracks { Cracks }
+import ./cracks { Cracks, is_overloaded }
 import ./events { Event, Failure, Level }
 import ./grid { Id }
 import ./loads { Loads }
 import ./material { Material, MaterialId }
 import ./paths { Paths }
+import ./sky { Outcome, Piece }
 
 pub type Building {
   pub readonly paths: Paths = Paths.new(),
@@ -33,6 +34,39 @@ pub fn Building.remove(edit self, id: Id) {
   @loads.mark_neighbors(@paths, id)
   @paths.remove(id)
   @cracks.reset(id)
+}
+
+// Removes a block, and returns it with its rubble.
+pub fn Building.loosen(edit self, id: Id) -> Piece {
+  origin = @paths.grid.cell(id)
+  piece = Piece { origin, material: @loads.bearing(id).material, weight: @loads.weight(id) }
+  @remove(id)
+  piece
+}
+
+pub fn Building.clear_rubble(edit self, id: Id) { @loads.set_rubble(@paths, id, 0) }
+
+// Lets a falling piece enter a cell. A block there breaks at once if the blow overloads it. If it
+// holds, it has to carry the piece's rubble from then on.
+pub fn Building.strike(
+  edit self,
+  cell: Cell,
+  piece: Piece,
+  impact: F64,
+  edit events: List<Event>,
+) -> Outcome {
+  if cell.y < 0 { return :stopped }
+  id = @find(cell) else return :clear
+  force = piece.weight * (1.0 + impact * F64(piece.run_up))
+  if @loads.material(id).is_ground or not is_overloaded(@loads.stress_under_blow(id, force)) {
+    @loads.set_rubble(@paths, id, @loads.bearing(id).rubble + piece.weight)
+    return :stopped
+  }
+
+  weight = @loads.weight(id)
+  events.push(:broke(Failure { cell, reason: :struck }))
+  @remove(id)
+  :broke_through(weight)
 }
 
 pub fn Building.begin_round(edit self) { @cracks.begin_round() }

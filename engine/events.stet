@@ -7,7 +7,7 @@ pub type ChunkId = Size
 
 pub data Level { cell: Cell, level: F64 }
 
-pub type Reason = overloaded
+pub type Reason = overloaded | struck
 
 pub data Failure { cell: Cell, reason: Reason }
 

@@ -55,9 +55,10 @@ fn World.do_step(edit self, job: Job, edit events: List<Event>) {
 }
 
 fn World.try_piece(edit self, edit events: List<Event>) {
-  target = @sky.target()
-  outcome: Outcome = if target.y < 0 or @is_standing(target) { :stopped } else { :clear }
-  if outcome is :stopped { @rubble += 1 }
+  outcome = @building.strike(@sky.target(), @sky.next_piece(), @settings.impact, edit events)
+
+  // If they met, either the piece or the block has turned to rubble.
+  if outcome is not :clear { @rubble += 1 }
   @sky.resolve(outcome, edit events)
 }
 
@@ -82,8 +83,7 @@ fn World.loosen(edit self, edit events: List<Event>) {
     loosening.frontier.push(@building.paths.grid.cell(neighbor))
   }
 
-  @building.remove(id)
-  loosening.chunk.pieces.push(Piece { origin: cell })
+  loosening.chunk.pieces.push(@building.loosen(id))
   events.push(:loosened(ChunkBlock { chunk: loosening.chunk.id, origin: cell }))
 }
 

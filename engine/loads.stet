@@ -17,11 +17,15 @@ data Share { load: F64 = 0, moment: F64 = 0 }
 
 pub type Bearing {
   pub readonly material: MaterialId,
+  // The weight of the rubble that has landed on it.
+  pub readonly rubble: F64 = 0,
   // The weight on the block, including its own.
   pub readonly load: F64 = 0,
   // Over 1 is overloaded.
   pub readonly stress: F64 = 0,
   share: Share = Share {},
+  // The stress that a blow adds, for each unit of its force.
+  stress_per_blow: F64,
 }
 
 pub type Loads {
@@ -36,10 +40,25 @@ pub fn Loads.bearing(self, id: Id) -> read Bearing { @bearings[id] }
 
 pub fn Loads.material(self, id: Id) -> read Material { @materials[@bearings[id].material] }
 
+// Returns the block's own weight and that of its rubble.
+pub fn Loads.weight(self, id: Id) -> F64 { F64(@material(id).weight) + @bearings[id].rubble }
+
+pub fn Loads.stress_under_blow(self, id: Id, force: F64) -> F64 {
+  @bearings[id].stress + force * @bearings[id].stress_per_blow
+}
+
 pub fn Loads.is_weighing(self) -> Bool { not @unweighed.is_empty() }
 
 pub fn Loads.add(edit self, id: Id, material: MaterialId) {
-  put_at(edit @bearings, id, Bearing { material })
+  put_at(edit @bearings, id, Bearing {
+    material,
+    stress_per_blow: 1.0 / F64(@materials[material].strength),
+  })
+}
+
+pub fn Loads.set_rubble(edit self, paths: Paths, id: Id, weight: F64) {
+  @bearings[id].rubble = weight
+  @mark(paths, id)
 }
 
 // Lists a block to be weighed again. A lost block is left until the search finds it.
@@ -87,7 +106,7 @@ fn turn_to_weigh(paths: Paths, id: Id) -> Int? {
 fn Loads.weigh(self, paths: Paths, id: Id) -> Bearing {
   material = @material(id)
   strength = F64(material.strength)
-  var load = F64(material.weight), moment = 0.0
+  var load = @weight(id), moment = 0.0
   var support_strength = 0.0, sideways_strength = 0.0
   for side in Side.all {
     neighbor = paths.grid.neighbor(id, side) else continue
@@ -105,15 +124,19 @@ fn Loads.weigh(self, paths: Paths, id: Id) -> Bearing {
   var bearing = Bearing { ..@bearings[id], load }
   if material.is_ground { return bearing }
 
+  // A blow acts with the leverage of the whole overhang, so the middle of a span is its weak spot.
+  reach = paths.reach(id) else panic("no block is lost while blocks are weighed")
+  bending_limit = @bending_limit(paths, id)
+  bearing.stress_per_blow = 1.0 / strength + F64(reach) / bending_limit
   bearing.stress = load / strength
   if paths.is_rooted(id) { return bearing }
 
   bearing.share.load = load / support_strength
   bearing.share.moment = 0
-  if paths.reach(id) == 0 { return bearing }
+  if reach == 0 { return bearing }
 
   bearing.share.moment = moment / support_strength
-  bearing.stress += (moment + bearing.share.load * sideways_strength) / @bending_limit(paths, id)
+  bearing.stress += (moment + bearing.share.load * sideways_strength) / bending_limit
   bearing
 }
 

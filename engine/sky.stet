@@ -3,9 +3,17 @@
 
 import ./cell { Cell }
 import ./events { ChunkId, Debris, Event, Fall }
+import ./material { MaterialId }
 
 // One block of a chunk.
-pub data Piece { origin: Cell }
+pub data Piece {
+  origin: Cell,
+  material: MaterialId,
+  // This includes the rubble that it carries, and all that it has broken through.
+  weight: F64,
+  // How many cells it has dropped since it came loose, or last broke a block.
+  run_up: Size = 0,
+}
 
 pub data Chunk {
   id: ChunkId,
@@ -16,13 +24,14 @@ pub data Chunk {
   cells_entered: Size = 0,
 }
 
-// What a piece met in the cell that it was entering.
-pub type Outcome = clear | stopped
+// What a piece met in the cell that it was entering. It takes on the weight of a block that it
+// breaks, so a collapse gets heavier with each floor.
+pub type Outcome = clear | broke_through(F64) | stopped
 
 // A round moves each chunk once, last first. When a chunk gets to the next cell down, each of its
 // pieces is tried against that cell before another chunk moves.
 pub type Sky {
-  chunks: List<Chunk> = [],
+  pub readonly chunks: List<Chunk> = [],
   pub readonly block_count: Size = 0,
   // How many chunks haven't moved in this round. The one that moved last is at this position.
   chunks_left: Size = 0,
@@ -59,19 +68,25 @@ pub fn Sky.move_chunk(edit self, gravity: F64, edit events: List<Event>) {
   }
 }
 
+pub fn Sky.next_piece(self) -> read Piece { @chunks[@chunks_left].pieces[@pieces_left - 1] }
+
 // Returns the cell that the next piece is entering. It may be just below the bottom of the world.
 pub fn Sky.target(self) -> Cell {
-  chunk = @chunks[@chunks_left]
-  origin = chunk.pieces[@pieces_left - 1].origin
-  Cell { ..origin, y: i32(origin.y - chunk.cells_entered) }
+  origin = @next_piece().origin
+  Cell { ..origin, y: i32(origin.y - @chunks[@chunks_left].cells_entered) }
 }
 
 // Applies what the next piece met, and goes on to the piece after it.
 pub fn Sky.resolve(edit self, outcome: Outcome, edit events: List<Event>) {
   target = @target()
   @pieces_left -= 1
+  edit piece = @chunks[@chunks_left].pieces[@pieces_left]
   match outcome {
-    :clear => {}
+    :clear => piece.run_up += 1
+    :broke_through(weight) => {
+      piece.weight += weight
+      piece.run_up = 0
+    }
     :stopped => @shatter(Cell { ..target, y: target.y + 1 }, edit events)
   }
 }

@@ -1,5 +1,5 @@
 fn pieces_at(heights: [i32]) -> List<Piece> {
-  heights.map(y => Piece { origin: Cell { x: 0, y, z: 0 } })
+  heights.map(y => Piece { origin: Cell { x: 0, y, z: 0 }, material: 0, weight: 1 })
 }
 
 // Runs one round over bare ground.

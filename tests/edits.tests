@@ -18,6 +18,7 @@ test "a refused edit changes nothing" {
   expect world.place(at(0, -1), wood) fails :underground
   expect world.place(at(1, 0), u32(materials.size)) fails :unknown_material
   expect world.remove(at(1, 0)) fails :no_block
+  expect world.clear_rubble(at(1, 0)) fails :no_block
   expect world.census() == Census { placed: 1, standing: 1, falling: 0, rubble: 0 }
 }
 
@@ -43,6 +44,7 @@ test "impossible settings are refused" {
   bad = each(
     Settings { ..settings, gravity: number },
     Settings { ..settings, gravity: 0 },
+    Settings { ..settings, impact: number },
     Settings { ..settings, warning_ticks: 0 },
   )
   expect World.new(materials, bad) fails :bad_settings

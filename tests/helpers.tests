@@ -19,7 +19,7 @@ pub const materials: List<Material> = [
   Material { weight: 4, strength: 100, bending_strength: 100, endurance: 1, is_ground: true },
 ]
 
-pub const settings = Settings { gravity: 0.5, warning_ticks: 3 }
+pub const settings = Settings { gravity: 0.5, impact: 1, warning_ticks: 3 }
 
 pub fn new_world() -> World { World.new(materials, settings) }
 

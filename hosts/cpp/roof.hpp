@@ -34,6 +34,13 @@ enum class Edit {
   no_block = roof_EditError_no_block,
 };
 
+// Draw each block `drop` cells below its origin.
+struct FallingChunk {
+  int64_t id;
+  double drop;
+  std::vector<roof_FallingBlock> blocks;
+};
+
 // What one tick did. Loop over it for the events, which last as long as it does.
 class Report {
  public:
@@ -68,6 +75,7 @@ class World {
 
   Edit place(Cell cell, uint32_t material) { return outcome(roof_World_place(world_.get(), &cell, material)); }
   Edit remove(Cell cell) { return outcome(roof_World_remove(world_.get(), &cell)); }
+  Edit clear_rubble(Cell cell) { return outcome(roof_World_clear_rubble(world_.get(), &cell)); }
 
   Report tick(uint32_t allowance) { return Report(roof_World_tick(world_.get(), allowance)); }
 
@@ -75,6 +83,15 @@ class World {
   std::optional<Block> block(Cell cell) const {
     roof_BlockOrNone found = roof_World_block(world_.get(), &cell);
     return found.is_some ? std::optional(found.value) : std::nullopt;
+  }
+  std::vector<FallingChunk> falling() const {
+    roof_FallingChunkList list = roof_World_falling(world_.get());
+    std::unique_ptr<roof_FallingChunkList, void (*)(roof_FallingChunkList *)> owner(&list, roof_drop_FallingChunkList);
+    std::vector<FallingChunk> chunks;
+    for (const roof_FallingChunk *chunk = list.data; chunk != list.data + list.size; chunk++) {
+      chunks.push_back({chunk->id, chunk->drop, {chunk->blocks.data, chunk->blocks.data + chunk->blocks.size}});
+    }
+    return chunks;
   }
   Census census() const { return roof_World_census(world_.get()); }
 

@@ -49,11 +49,17 @@ void a_cut_column_falls_within_its_allowance() {
     roof::Report report = world.tick(3);
     EXPECT(report.work() <= 3);
     for (const roof::Event &event : report) shattered += event.kind == roof_Event_shattered;
+    size_t falling = 0;
+    for (const roof::FallingChunk &chunk : world.falling()) falling += chunk.blocks.size();
+    EXPECT(int64_t(falling) == world.census().falling);
     is_at_rest = report.is_at_rest();
   }
   EXPECT(shattered == 3 && world.census().rubble == 4);
   EXPECT(world.is_standing({0, 0, 0}) && !world.is_standing({0, 2, 0}));
-  EXPECT(world.block({0, 0, 0})->load == 4 && !world.block({0, 2, 0}));
+
+  EXPECT(world.block({0, 0, 0})->load == 16 && !world.block({0, 2, 0}));
+  EXPECT(world.clear_rubble({0, 0, 0}) == roof::Edit::done);
+  EXPECT(world.tick(100).is_checked() && world.block({0, 0, 0})->load == 4);
 }
 
 }  // namespace

@@ -1,0 +1,80 @@
+import ./helpers {
+  at, bedrock, block_at, breaks, fill, glass, lead, new_world, plenty, settle, stone, wood,
+}
+import /engine/events { Failure }
+import /roof { FallingBlock, FallingChunk, World }
+
+// Two stone walls, with a wooden floor five blocks long at each of these heights.
+fn house(floors: [Int]) -> World {
+  var world = new_world()
+  for x in [0, 6] { fill(edit world, at(x, 0), at(x, 12), stone) }
+  for y in floors { fill(edit world, at(1, y), at(5, y), wood) }
+  expect breaks(settle(edit world)).is_empty()
+  world
+}
+
+test "a floor survives a short fall, and not a long one" {
+  var world = house([2])
+  world.place(at(3, 4), wood)
+  expect breaks(settle(edit world)).is_empty() and block_at(world, at(3, 2)).rubble_weight == 1.0
+
+  world = house([2])
+  world.place(at(3, 5), wood)
+  expect breaks(settle(edit world)) == [Failure { cell: at(3, 2), reason: :struck }]
+}
+
+test "a blow that breaks the middle of a span doesn't break its end" {
+  x = each(1, 3)
+  var world = house([12])
+  world.place(at(x, 15), wood)
+  expect breaks(settle(edit world)).size == Int(x == 3)
+}
+
+test "a floor that falls brings down the floors below" {
+  var world = house([2, 6, 10])
+  for x in [0, 6] {
+    for y in 10..=12 { world.remove(at(x, y)) }
+  }
+
+  _ = settle(edit world)
+  for y in [2, 6, 10] {
+    expect every x in 2..=4 { not world.is_standing(at(x, y)) }
+  }
+
+  expect world.is_standing(at(0, 9)) and world.census().falling == 0
+}
+
+test "rubble weighs on what holds it, and may overload something further down" {
+  var world = new_world()
+  world.place(at(0, 0), glass)
+  world.place(at(0, 1), wood)
+  world.place(at(0, 3), stone)
+  events = settle(edit world)
+  expect events.has(:warned(at(0, 0)))
+  expect breaks(events) == [Failure { cell: at(0, 0), reason: :overloaded }]
+}
+
+test "clearing the rubble in time saves it" {
+  var world = new_world()
+  world.place(at(0, 0), glass)
+  world.place(at(0, 1), wood)
+  world.place(at(0, 3), stone)
+  while not block_at(world, at(0, 0)).is_warning { _ = world.tick(plenty) }
+  world.clear_rubble(at(0, 1))
+  expect breaks(settle(edit world)).is_empty() and world.census().rubble == 1
+}
+
+test "no blow breaks the ground" {
+  var world = new_world()
+  world.place(at(0, 0), bedrock)
+  world.place(at(0, 200), lead)
+  expect breaks(settle(edit world)).is_empty() and world.is_standing(at(0, 0))
+}
+
+test "the game can ask what's falling" {
+  var world = new_world()
+  world.place(at(3, 9), lead)
+  for _ in 0..3 { _ = world.tick(plenty) }
+  blocks: List<FallingBlock> = [FallingBlock { origin: at(3, 9), material: lead }]
+  expect world.falling() == [FallingChunk { id: 0, drop: 1.5, blocks }]
+}
