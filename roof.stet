@@ -3,8 +3,9 @@
 part engine/jobs
 
 import ./engine/building { Building }
+import ./engine/cause { Cause, caused_by_player }
 import ./engine/cell { Cell, Side }
-import ./engine/events { ChunkBlock, ChunkId, Collapse, Event }
+import ./engine/events { ChunkBlock, ChunkId, Collapse, Event, Failure }
 import ./engine/material { Material, MaterialId, is_positive, is_zero_or_more }
 import ./engine/sky { Chunk, Sky }
 
@@ -105,7 +106,7 @@ export fn World.place(edit self, cell: Cell, material: MaterialId) fails EditErr
 // Removes a standing block, which is then counted as rubble.
 export fn World.remove(edit self, cell: Cell) fails EditError {
   id = @building.find(cell) else fail :no_block
-  @building.remove(id)
+  @building.remove(id, caused_by_player(cell, :removed))
   @rubble += 1
 }
 

@@ -1,8 +1,9 @@
 // All that's known about the standing blocks, kept in step as they come and go.
 
+import ./cause { Cause, caused_by, caused_by_player }
 import ./cell { Cell }
 import ./cracks { Cracks, is_overloaded }
-import ./events { Event, Failure, Level }
+import ./events { Event, Failure, Level, Reason }
 import ./grid { Id }
 import ./loads { Loads }
 import ./material { Material, MaterialId }
@@ -25,14 +26,15 @@ pub fn Building.find(self, cell: Cell) -> Id? { @paths.grid.find(cell) }
 
 // Adds a block in an empty cell.
 pub fn Building.add(edit self, cell: Cell, material: MaterialId) {
-  id = @paths.add(cell, @loads.materials[material].is_ground)
-  @loads.add(id, material)
+  placement = caused_by_player(cell, :placed)
+  id = @paths.add(cell, @loads.materials[material].is_ground, placement)
+  @loads.add(id, material, placement)
   @cracks.reset(id)
 }
 
-pub fn Building.remove(edit self, id: Id) {
-  @loads.mark_neighbors(@paths, id)
-  @paths.remove(id)
+pub fn Building.remove(edit self, id: Id, cause: Cause) {
+  @loads.mark_neighbors(@paths, id, cause)
+  @paths.remove(id, cause)
   @cracks.reset(id)
 }
 
@@ -40,11 +42,11 @@ pub fn Building.remove(edit self, id: Id) {
 pub fn Building.loosen(edit self, id: Id) -> Piece {
   origin = @paths.grid.cell(id)
   piece = Piece { origin, material: @loads.bearing(id).material, weight: @loads.weight(id) }
-  @remove(id)
+  @remove(id, @paths.cause(id))
   piece
 }
 
-pub fn Building.clear_rubble(edit self, id: Id) { @loads.set_rubble(@paths, id, 0) }
+pub fn Building.clear_rubble(edit self, id: Id) { @loads.clear_rubble(@paths, id) }
 
 // Lets a falling piece enter a cell. A block there breaks at once if the blow overloads it. If it
 // holds, it has to carry the piece's rubble from then on.
@@ -52,6 +54,7 @@ pub fn Building.strike(
   edit self,
   cell: Cell,
   piece: Piece,
+  cause: Cause,
   impact: F64,
   edit events: List<Event>,
 ) -> Outcome {
@@ -59,13 +62,12 @@ pub fn Building.strike(
   id = @find(cell) else return :clear
   force = piece.weight * (1.0 + impact * F64(piece.run_up))
   if @loads.material(id).is_ground or not is_overloaded(@loads.stress_under_blow(id, force)) {
-    @loads.set_rubble(@paths, id, @loads.bearing(id).rubble + piece.weight)
+    @loads.add_rubble(@paths, id, piece.weight, cause)
     return :stopped
   }
 
   weight = @loads.weight(id)
-  events.push(:broke(Failure { cell, reason: :struck }))
-  @remove(id)
+  @break_block(id, :struck, cause, edit events)
   :broke_through(weight)
 }
 
@@ -73,8 +75,9 @@ pub fn Building.begin_round(edit self) { @cracks.begin_round() }
 
 pub fn Building.search(edit self) {
   id = @paths.search() else return
-  @loads.mark(@paths, id)
-  @loads.mark_neighbors(@paths, id)
+  cause = @paths.cause(id)
+  @loads.mark(@paths, id, cause)
+  @loads.mark_neighbors(@paths, id, cause)
 }
 
 pub fn Building.find_loose(edit self) -> Id? { @paths.find_loose() }
@@ -96,7 +99,12 @@ pub fn Building.crack(edit self, edit events: List<Event>) {
 // Takes one step, and returns whether it broke a block.
 pub fn Building.break_next(edit self, edit events: List<Event>) -> Bool {
   id = @cracks.next_to_break() else return false
-  events.push(:broke(Failure { cell: @paths.grid.cell(id), reason: :overloaded }))
-  @remove(id)
+  @break_block(id, :overloaded, @loads.blame.overloader(id), edit events)
   true
+}
+
+fn Building.break_block(edit self, id: Id, reason: Reason, cause: Cause, edit events: List<Event>) {
+  failure = Failure { cell: @paths.grid.cell(id), reason }
+  events.push(:broke(failure))
+  @remove(id, caused_by(cause, failure))
 }

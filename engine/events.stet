@@ -7,14 +7,27 @@ pub type ChunkId = Size
 
 pub data Level { cell: Cell, level: F64 }
 
-pub type Reason = overloaded | struck
+pub type Reason =
+  // The player placed the block, in the air or where its weight was too much.
+  | placed
+  // The player removed it.
+  | removed
+  | overloaded
+  // A falling chunk struck it.
+  | struck
 
 pub data Failure { cell: Cell, reason: Reason }
 
 // A block of a chunk, which is known by the cell that it stood in.
 pub data ChunkBlock { chunk: ChunkId, origin: Cell }
 
-pub data Collapse { chunk: ChunkId, block_count: Size }
+pub data Collapse {
+  chunk: ChunkId,
+  block_count: Size,
+  // The failure that cut the chunk off, then the one that led to that, and so on. The last is an
+  // edit of the player's.
+  chain: List<Failure>,
+}
 
 // `drop` is how many cells the chunk is below where it stood.
 pub data Fall { chunk: ChunkId, drop: F64 }

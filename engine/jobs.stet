@@ -16,6 +16,9 @@ type Loosening {
   frontier: List<Cell>,
   // Blocks that were placed since it began. They stay out, or two blocks could share an origin.
   newcomers: Set<Cell> = Set(),
+  // The chunk's chain of failures is copied last, a link in each step.
+  chain: List<Failure> = [],
+  untraced: Cause?,
 }
 
 fn World.begin_round(edit self) {
@@ -55,7 +58,8 @@ fn World.do_step(edit self, job: Job, edit events: List<Event>) {
 }
 
 fn World.try_piece(edit self, edit events: List<Event>) {
-  outcome = @building.strike(@sky.target(), @sky.next_piece(), @settings.impact, edit events)
+  cause = @sky.moving_chunk().cause
+  outcome = @building.strike(@sky.target(), @sky.next_piece(), cause, @settings.impact, edit events)
 
   // If they met, either the piece or the block has turned to rubble.
   if outcome is not :clear { @rubble += 1 }
@@ -65,31 +69,48 @@ fn World.try_piece(edit self, edit events: List<Event>) {
 fn World.find_loose(edit self) {
   id = @building.find_loose() else return
   frontier: List<Cell> = [@building.paths.grid.cell(id)]
-  @loosening = Loosening { chunk: Chunk { id: @next_chunk }, frontier }
+  cause = @building.paths.cause(id)
+  @loosening = Loosening { chunk: Chunk { id: @next_chunk, cause }, frontier, untraced: cause }
   @next_chunk += 1
 }
 
-// Adds a block to the chunk that's coming loose, or lets the chunk go if it has them all.
+// Takes the next step with the chunk that's coming loose.
 fn World.loosen(edit self, edit events: List<Event>) {
   edit loosening = @loosening else panic("a chunk is coming loose")
-  cell = loosening.frontier.pop() else return @release(edit events)
+  if loosening.frontier.pop() is some(cell) {
+    loosening.gather(cell, edit @building, edit events)
+  } else if loosening.untraced is some(link) {
+    loosening.chain.push(link.failure)
+    loosening.untraced = link.earlier
+  } else {
+    @release(edit events)
+  }
+}
 
+fn Loosening.gather(edit self, cell: Cell, edit building: Building, edit events: List<Event>) {
   // A prop that the player has put up in the meantime saves the blocks that are still standing.
-  id = @building.find(cell) else return
-  if @building.paths.reach(id) is not none or loosening.newcomers.has(cell) { return }
+  id = building.find(cell) else return
+  if building.paths.reach(id) is not none or @newcomers.has(cell) { return }
 
   for side in Side.all {
-    neighbor = @building.paths.grid.neighbor(id, side) else continue
-    loosening.frontier.push(@building.paths.grid.cell(neighbor))
+    neighbor = building.paths.grid.neighbor(id, side) else continue
+    @frontier.push(building.paths.grid.cell(neighbor))
   }
 
-  loosening.chunk.pieces.push(@building.loosen(id))
-  events.push(:loosened(ChunkBlock { chunk: loosening.chunk.id, origin: cell }))
+  // A block that was placed on a doomed section isn't why it falls.
+  if @chunk.cause.failure.reason is :placed
+      and building.paths.cause(id).failure.reason is not :placed {
+    @chunk.cause = building.paths.cause(id)
+    @untraced = @chunk.cause
+  }
+
+  @chunk.pieces.push(building.loosen(id))
+  events.push(:loosened(ChunkBlock { chunk: @chunk.id, origin: cell }))
 }
 
 fn World.release(edit self, edit events: List<Event>) {
-  Loosening { chunk, .. } = @loosening.take() else panic("a chunk is coming loose")
+  Loosening { chunk, chain, .. } = @loosening.take() else panic("a chunk is coming loose")
   if chunk.pieces.is_empty() { return }
-  events.push(:released(Collapse { chunk: chunk.id, block_count: chunk.pieces.size }))
+  events.push(:released(Collapse { chunk: chunk.id, block_count: chunk.pieces.size, chain }))
   @sky.release(chunk)
 }

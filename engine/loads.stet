@@ -6,6 +6,8 @@
 //
 // Blocks are weighed from the top of the paths down, and only if something near them has changed.
 
+import ./blame { Blame }
+import ./cause { Cause }
 import ./cell { Side, opposite }
 import ./grid { Id, put_at }
 import ./material { Material, MaterialId }
@@ -32,6 +34,7 @@ pub type Loads {
   pub readonly materials: List<Material>,
   bearings: List<Bearing> = [],
   unweighed: Agenda = Agenda.new(),
+  pub readonly blame: Blame = Blame.new(),
 }
 
 pub fn Loads.new(materials: [Material]) -> Loads { Loads { materials } }
@@ -49,26 +52,38 @@ pub fn Loads.stress_under_blow(self, id: Id, force: F64) -> F64 {
 
 pub fn Loads.is_weighing(self) -> Bool { not @unweighed.is_empty() }
 
-pub fn Loads.add(edit self, id: Id, material: MaterialId) {
+pub fn Loads.add(edit self, id: Id, material: MaterialId, placement: Cause) {
+  @blame.add(id, placement, @materials[material].weight)
   put_at(edit @bearings, id, Bearing {
     material,
     stress_per_blow: 1.0 / F64(@materials[material].strength),
   })
 }
 
-pub fn Loads.set_rubble(edit self, paths: Paths, id: Id, weight: F64) {
-  @bearings[id].rubble = weight
-  @mark(paths, id)
+pub fn Loads.add_rubble(edit self, paths: Paths, id: Id, weight: F64, cause: Cause) {
+  @bearings[id].rubble += weight
+  @mark(paths, id, cause, weight)
 }
 
-// Lists a block to be weighed again. A lost block is left until the search finds it.
-pub fn Loads.mark(edit self, paths: Paths, id: Id) {
+pub fn Loads.clear_rubble(edit self, paths: Paths, id: Id) {
+  @bearings[id].rubble = 0
+  @schedule(paths, id)
+}
+
+// Lists a block to be weighed again, and says why, and how much load that's known to add.
+pub fn Loads.mark(edit self, paths: Paths, id: Id, cause: Cause, added: F64 = 0) {
+  @blame.suspect(id, cause, added)
+  @schedule(paths, id)
+}
+
+// A lost block is left until the search finds it.
+fn Loads.schedule(edit self, paths: Paths, id: Id) {
   if turn_to_weigh(paths, id) is some(turn) { @unweighed.add(id, turn) }
 }
 
-pub fn Loads.mark_neighbors(edit self, paths: Paths, id: Id) {
+pub fn Loads.mark_neighbors(edit self, paths: Paths, id: Id, cause: Cause) {
   for side in Side.all {
-    if paths.grid.neighbor(id, side) is some(neighbor) { @mark(paths, neighbor) }
+    if paths.grid.neighbor(id, side) is some(neighbor) { @mark(paths, neighbor, cause) }
   }
 }
 
@@ -79,17 +94,21 @@ pub fn Loads.weigh_next(edit self, paths: Paths) -> Id? {
 
   // An edit has moved the block down the paths since it was listed.
   if turn_to_weigh(paths, id) != turn {
-    @mark(paths, id)
+    @schedule(paths, id)
     return none
   }
 
   before = @bearings[id]
   after = @weigh(paths, id)
   @bearings[id] = after
+  @blame.judge(id, before.stress, after.stress)
   if after.share != before.share {
+    cause = @blame.latest(id)
     for side in Side.all {
       support = paths.grid.neighbor(id, side) else continue
-      if paths.leans(id, side) { @mark(paths, support) }
+      if not paths.leans(id, side) { continue }
+      added = (after.share.load - before.share.load) * F64(@material(support).strength)
+      @mark(paths, support, cause, added)
     }
   }
 

@@ -9,13 +9,19 @@
 // Dijkstra's algorithm. What's still lost after that has no connection to the ground. Edits may
 // come between any two steps.
 
+import ./cause { Cause }
 import ./cell { Cell, Side, opposite }
 import ./grid { Grid, Id, put_at }
 import ./worklists { Agenda, Queue }
 
 pub type Reach = u32
 
-type Footing { reach: Reach?, is_ground: Bool }
+type Footing {
+  reach: Reach?,
+  is_ground: Bool,
+  // What last took away one of its supports, or gave it a better one.
+  cause: Cause,
+}
 
 pub type Paths {
   pub readonly grid: Grid = Grid.new(),
@@ -33,6 +39,8 @@ pub type Paths {
 pub fn Paths.new() -> Paths { Paths {} }
 
 pub fn Paths.reach(self, id: Id) -> Reach? { @footings[id].reach }
+
+pub fn Paths.cause(self, id: Id) -> Cause { @footings[id].cause }
 
 // Whether the block is part of the ground, or lies directly on the bottom of the world.
 pub fn Paths.is_rooted(self, id: Id) -> Bool { @footings[id].is_ground or @grid.cell(id).y == 0 }
@@ -52,16 +60,16 @@ pub fn Paths.is_searching(self) -> Bool {
 pub fn Paths.has_strays(self) -> Bool { not @strays.is_empty() }
 
 // Adds a block in an empty cell. It's lost until the search finds it.
-pub fn Paths.add(edit self, cell: Cell, is_ground: Bool) -> Id {
+pub fn Paths.add(edit self, cell: Cell, is_ground: Bool, cause: Cause) -> Id {
   id = @grid.add(cell)
-  put_at(edit @footings, id, Footing { reach: none, is_ground })
+  put_at(edit @footings, id, Footing { reach: none, is_ground, cause })
   @seeking.add(id)
   @strays.add(id)
   id
 }
 
-pub fn Paths.remove(edit self, id: Id) {
-  @doubt_dependents(id)
+pub fn Paths.remove(edit self, id: Id, cause: Cause) {
+  @doubt_dependents(id, cause)
   @grid.remove(id)
 }
 
@@ -125,16 +133,18 @@ fn is_better(reach: Reach?, other: Reach?) -> Bool {
 }
 
 fn Paths.lose(edit self, id: Id) {
-  @doubt_dependents(id)
+  @doubt_dependents(id, @cause(id))
   @footings[id].reach = none
   @seeking.add(id)
   @strays.add(id)
 }
 
-fn Paths.doubt_dependents(edit self, id: Id) {
+fn Paths.doubt_dependents(edit self, id: Id, cause: Cause) {
   for side in Side.all {
     neighbor = @grid.neighbor(id, side) else continue
-    if @leans(neighbor, opposite(side)) { @doubted.add(neighbor) }
+    if not @leans(neighbor, opposite(side)) { continue }
+    @doubted.add(neighbor)
+    @footings[neighbor].cause = cause
   }
 }
 
@@ -143,6 +153,10 @@ fn Paths.accept(edit self, id: Id, reach: Reach) {
   for side in Side.all {
     neighbor = @grid.neighbor(id, side) else continue
     offer = if side is :above { reach } else { reach + 1 }
-    if is_better(offer, @reach(neighbor)) { @offers.add(neighbor, offer) }
+    if not is_better(offer, @reach(neighbor)) { continue }
+    @offers.add(neighbor, offer)
+
+    // A lost block is moving because of what cut it off, and not because of what finds it.
+    if @reach(neighbor) is not none { @footings[neighbor].cause = @cause(id) }
   }
 }

@@ -1,3 +1,5 @@
+import ./cause { caused_by_player }
+
 type Across = i32 where 0 <= it <= 3
 type Deep = i32 where 0 <= it <= 1
 
@@ -38,10 +40,10 @@ test "the search agrees with a plain one, whenever the edits come" (toggles: Lis
   for toggle in wall + toggles {
     cell = Cell { x: toggle.x, y: toggle.y, z: toggle.z }
     if paths.grid.find(cell) is some(id) {
-      paths.remove(id)
+      paths.remove(id, caused_by_player(cell, :removed))
       blocks.swap_remove(cell)
     } else {
-      _ = paths.add(cell, toggle.is_ground)
+      _ = paths.add(cell, toggle.is_ground, caused_by_player(cell, :placed))
       blocks[cell] = toggle.is_ground
     }
 
@@ -58,7 +60,7 @@ test "the search agrees with a plain one, whenever the edits come" (toggles: Lis
   while paths.has_strays() {
     id = paths.find_loose() else continue
     expect not expected.has(paths.grid.cell(id))
-    paths.remove(id)
+    paths.remove(id, paths.cause(id))
   }
 
   expect paths.grid.block_count() == expected.size

@@ -1,6 +1,7 @@
 // The falling chunks. A chunk drops straight down and crumbles as it goes: each block that's
 // stopped turns to rubble, and the others fall on.
 
+import ./cause { Cause }
 import ./cell { Cell }
 import ./events { ChunkId, Debris, Event, Fall }
 import ./material { MaterialId }
@@ -17,6 +18,7 @@ pub data Piece {
 
 pub data Chunk {
   id: ChunkId,
+  cause: Cause,
   pieces: List<Piece> = [],
   speed: F64 = 0,
   drop: F64 = 0,
@@ -68,12 +70,14 @@ pub fn Sky.move_chunk(edit self, gravity: F64, edit events: List<Event>) {
   }
 }
 
-pub fn Sky.next_piece(self) -> read Piece { @chunks[@chunks_left].pieces[@pieces_left - 1] }
+pub fn Sky.moving_chunk(self) -> read Chunk { @chunks[@chunks_left] }
+
+pub fn Sky.next_piece(self) -> read Piece { @moving_chunk().pieces[@pieces_left - 1] }
 
 // Returns the cell that the next piece is entering. It may be just below the bottom of the world.
 pub fn Sky.target(self) -> Cell {
   origin = @next_piece().origin
-  Cell { ..origin, y: i32(origin.y - @chunks[@chunks_left].cells_entered) }
+  Cell { ..origin, y: i32(origin.y - @moving_chunk().cells_entered) }
 }
 
 // Applies what the next piece met, and goes on to the piece after it.

@@ -1,5 +1,8 @@
-fn pieces_at(heights: [i32]) -> List<Piece> {
-  heights.map(y => Piece { origin: Cell { x: 0, y, z: 0 }, material: 0, weight: 1 })
+import ./cause { caused_by_player }
+
+fn chunk_at(id: ChunkId, heights: [i32]) -> Chunk {
+  pieces = heights.map(y => Piece { origin: Cell { x: 0, y, z: 0 }, material: 0, weight: 1 })
+  Chunk { id, cause: caused_by_player(pieces[0].origin, :placed), pieces }
 }
 
 // Runs one round over bare ground.
@@ -19,7 +22,7 @@ fn Sky.run_round(edit self, gravity: F64) -> List<Event> {
 
 test "a chunk speeds up to a cell for each round" {
   var sky = Sky.new()
-  sky.release(Chunk { id: 7, pieces: pieces_at([100]) })
+  sky.release(chunk_at(7, [100]))
   for drop in [0.25, 0.75, 1.5, 2.5, 3.5] {
     expect sky.run_round(0.25) == [:fell(Fall { chunk: 7, drop })]
   }
@@ -27,9 +30,9 @@ test "a chunk speeds up to a cell for each round" {
 
 test "chunks crumble from the bottom, and each lands once" {
   var sky = Sky.new(), counts = List<Int>(), landed = List<ChunkId>()
-  sky.release(Chunk { id: 0, pieces: pieces_at([1, 2, 3]) })
-  sky.release(Chunk { id: 1, pieces: pieces_at([2]) })
-  sky.release(Chunk { id: 2, pieces: pieces_at([5, 4]) })
+  sky.release(chunk_at(0, [1, 2, 3]))
+  sky.release(chunk_at(1, [2]))
+  sky.release(chunk_at(2, [5, 4]))
   for _ in 0..6 {
     for event in sky.run_round(1.0) {
       if event is :shattered(debris) { expect debris.cell.y == 0 }

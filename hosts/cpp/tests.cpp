@@ -62,11 +62,32 @@ void a_cut_column_falls_within_its_allowance() {
   EXPECT(world.tick(100).is_checked() && world.block({0, 0, 0})->load == 4);
 }
 
+void a_collapse_comes_with_its_chain() {
+  roof::World world(materials);
+  world.place({0, 0, 0}, stone);
+  for (int x = 0; x < 8; x++) world.place({x, 1, 0}, wood);
+  world.place({7, 0, 0}, stone);
+  EXPECT(world.tick(1000).is_checked());
+  world.remove({7, 0, 0});
+
+  std::vector<roof_Failure> chain;
+  while (chain.empty()) {
+    for (const roof::Event &event : world.tick(1000)) {
+      if (event.kind != roof_Event_released) continue;
+      chain.assign(event.released.chain.data, event.released.chain.data + event.released.chain.size);
+    }
+  }
+  EXPECT(chain.size() == 2);
+  EXPECT(chain[0].reason == roof_Reason_overloaded && chain[0].cell.x == 1);
+  EXPECT(chain[1].reason == roof_Reason_removed && chain[1].cell.x == 7);
+}
+
 }  // namespace
 
 int main() {
   edits_are_counted_or_refused();
   a_bad_material_is_refused();
   a_cut_column_falls_within_its_allowance();
+  a_collapse_comes_with_its_chain();
   std::puts("The C++ tests passed.");
 }

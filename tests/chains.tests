@@ -1,0 +1,90 @@
+import ./helpers { at, fill, glass, lead, new_world, plenty, settle, stone, wood }
+import /engine/events { Event }
+import /roof { World }
+
+// Describes each collapse's chain, from the player's edit onward.
+fn stories(events: [Event]) -> List<Text> {
+  events.filter_map(event => {
+    :released(collapse) = event else return none
+    collapse.chain.reversed().map(link => "{link.reason} {link.cell.x},{link.cell.y}").join(" > ")
+  })
+}
+
+// A wooden beam at y = 6, from a stone post at x = 0 to a prop at x = 6.
+fn propped_beam() -> World {
+  var world = new_world()
+  fill(edit world, at(0, 0), at(0, 6), stone)
+  fill(edit world, at(6, 0), at(6, 5), stone)
+  fill(edit world, at(1, 6), at(6, 6), wood)
+  expect stories(settle(edit world)).is_empty()
+  world
+}
+
+test "a block in the air falls because it was placed there" {
+  var world = new_world()
+  world.place(at(2, 5), wood)
+  expect stories(settle(edit world)) == ["placed 2,5"]
+}
+
+test "a section that's cut off falls because of the last cut" {
+  var world = propped_beam()
+  world.remove(at(3, 6))
+  _ = settle(edit world)
+  world.remove(at(6, 5))
+  expect stories(settle(edit world)) == ["removed 6,5"]
+}
+
+test "an overload leads back to the prop that was removed" {
+  var world = propped_beam()
+  world.remove(at(6, 5))
+  expect stories(settle(edit world)) == ["removed 6,5 > overloaded 1,6"]
+}
+
+test "an overload leads back to the heaviest block that was added" {
+  var world = propped_beam()
+  world.remove(at(3, 6))
+  _ = settle(edit world)
+  world.place(at(3, 7), wood)
+  world.place(at(2, 7), lead)
+  world.place(at(2, 8), wood)
+  expect stories(settle(edit world)) == ["placed 2,7 > overloaded 1,6"]
+}
+
+test "other edits at the same time don't take the blame" {
+  var world = propped_beam()
+  world.place(at(20, 0), wood)
+  world.remove(at(6, 5))
+  world.place(at(0, 7), lead)
+  world.remove(at(20, 0))
+  _ = world.tick(plenty)
+
+  // This adds a little to the overload of a beam that's already groaning.
+  world.place(at(2, 6, 1), glass)
+  expect stories(settle(edit world)) == ["removed 6,5 > overloaded 1,6"]
+}
+
+test "a block that's placed on a doomed section doesn't take the blame" {
+  var world = propped_beam()
+  world.place(at(5, 7), wood)
+  for cell in [at(3, 6), at(6, 5)] { world.remove(cell) }
+  expect stories(settle(edit world)) == ["removed 6,5"]
+}
+
+test "a chain goes on through an impact" {
+  var world = propped_beam()
+  fill(edit world, at(2, 0, 1), at(2, 1, 1), stone)
+  fill(edit world, at(2, 1, -2), at(2, 1, 0), wood)
+  expect stories(settle(edit world)).is_empty()
+
+  world.remove(at(6, 5))
+  first = "removed 6,5 > overloaded 1,6"
+  expect stories(settle(edit world)) == [first, "{first} > struck 2,1"]
+}
+
+test "a chain goes on through the weight of rubble" {
+  var world = new_world()
+  world.place(at(0, 0), glass)
+  world.place(at(0, 1), wood)
+  world.place(at(0, 3), stone)
+  expect stories(settle(edit world)) == ["placed 0,3", "placed 0,3 > overloaded 0,0"]
+}
