@@ -1,0 +1,60 @@
+// Random games, with a referee watching.
+
+import random
+import ./helpers { at, bedrock, glass, lead, plenty, stone, wood }
+import ./referee { Referee }
+import /engine/cell { Cell }
+import /engine/events { Event }
+import /engine/material { MaterialId }
+
+fn any_cell(edit rng: random.Rng) -> Cell { at(rng.below(6), rng.below(7), rng.below(2)) }
+
+fn any_material(edit rng: random.Rng) -> MaterialId {
+  choices = [wood, wood, wood, wood, wood, stone, stone, stone, glass, glass, lead, lead, bedrock]
+  choices[rng.below(choices.size)]
+}
+
+fn edit_at_random(edit referee: Referee, edit rng: random.Rng, count: Int) {
+  for _ in 0..count { referee.toggle(any_cell(edit rng), any_material(edit rng)) }
+}
+
+fn finish(edit referee: Referee, allowance: u32) -> List<Event> {
+  var events = List<Event>()
+  for _ in 0..100_000 {
+    report = referee.tick(allowance)
+    events.extend(report.events)
+    if report.is_at_rest { return events }
+  }
+
+  panic("the world never came to rest")
+}
+
+test "every rule holds, however edits and ticks are mixed" (seed: u64) {
+  set_time_limit(120s)
+  var rng = random.new(seed), referee = Referee.new()
+  edit_at_random(edit referee, edit rng, rng.below(90))
+  most_work = [5, 30, 200, 1000][rng.below(4)]
+  for _ in 0..80 {
+    if rng.below(3) == 0 { edit_at_random(edit referee, edit rng, 1 + rng.below(3)) }
+    if rng.below(8) == 0 { referee.clear_rubble(any_cell(edit rng)) }
+    _ = referee.tick(u32(rng.below(most_work)))
+  }
+
+  _ = finish(edit referee, plenty)
+}
+
+test "the allowance changes when things happen, and not what happens" (seed: u64) {
+  set_time_limit(120s)
+  var rng = random.new(seed), fast = Referee.new(), slow = Referee.new()
+  allowance = u32(1 + rng.below(12))
+  for count in [50, 5, 20] {
+    for _ in 0..count {
+      cell = any_cell(edit rng)
+      material = any_material(edit rng)
+      fast.toggle(cell, material)
+      slow.toggle(cell, material)
+    }
+
+    expect finish(edit slow, allowance) == finish(edit fast, plenty)
+  }
+}

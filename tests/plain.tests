@@ -1,0 +1,82 @@
+// A slow model of the building, which works everything out from nothing, as README.md describes it.
+// It calls none of the library's code.
+
+import /engine/cell { Cell }
+import /engine/material { Material }
+
+pub data PlainBlock { material: Material, rubble: F64 }
+
+pub data Strain { load: F64, moment: F64 = 0, stress: F64 = 0 }
+
+pub fn around(cell: Cell) -> [Cell; 6] {
+  [
+    Cell { ..cell, x: cell.x - 1 },
+    Cell { ..cell, x: cell.x + 1 },
+    Cell { ..cell, y: cell.y - 1 },
+    Cell { ..cell, y: cell.y + 1 },
+    Cell { ..cell, z: cell.z - 1 },
+    Cell { ..cell, z: cell.z + 1 },
+  ]
+}
+
+fn step_cost(from: Cell, to: Cell) -> Int { Int(to.y >= from.y) }
+
+// Returns the fewest sideways and hanging steps from each block to the ground, if it has a path.
+pub fn reaches(blocks: Map<Cell, PlainBlock>) -> Map<Cell, Int> {
+  var found = Map<Cell, Int>(), has_changed = true
+  for cell, block in blocks {
+    if cell.y == 0 or block.material.is_ground { found[cell] = 0 }
+  }
+
+  while has_changed {
+    has_changed = false
+    for cell, _ in blocks {
+      for next in around(cell) {
+        reach = (found.get(next) else continue) + step_cost(cell, next)
+        if found.get(cell) is some(known) and known <= reach { continue }
+        found[cell] = reach
+        has_changed = true
+      }
+    }
+  }
+
+  found
+}
+
+// Every block has to have a path to the ground.
+pub fn strains(blocks: Map<Cell, PlainBlock>) -> Map<Cell, Strain> {
+  reach = reaches(blocks)
+  var result = Map<Cell, Strain>()
+  for cell, block in blocks {
+    result[cell] = Strain { load: F64(block.material.weight) + block.rubble }
+  }
+
+  for cell in blocks.keys().sorted_by(cell => (-reach[cell], -cell.y)) {
+    material = blocks[cell].material
+    if material.is_ground { continue }
+
+    supports = around(cell)
+      .filter(next => reach.has(next) and reach[next] + step_cost(cell, next) == reach[cell])
+    total = supports.sum(next => F64(blocks[next].material.strength))
+    Strain { load, moment, .. } = result[cell]
+    var bending = 0.0
+    for next in supports {
+      part = F64(blocks[next].material.strength) / total
+      passed = if reach[cell] == 0 {
+        0.0
+      } else {
+        part * (moment + if next.y == cell.y { load } else { 0.0 })
+      }
+
+      result[next].load += part * load
+      result[next].moment += passed
+      bending += passed
+    }
+
+    depth = F64(1 + around(cell).count(next => next.y != cell.y and blocks.has(next)))
+    result[cell].stress =
+      load / F64(material.strength) + bending / (F64(material.bending_strength) * depth * depth)
+  }
+
+  result
+}
