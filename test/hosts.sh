@@ -12,3 +12,11 @@ compile() {
 
 compile tests -O1
 dist/tests
+
+compile bench -O2
+dist/bench 100
+
+compile demo -O1
+dist/demo > dist/demo.txt
+grep -q 'falls: removed 11,1 > overloaded 3,5' dist/demo.txt
+grep -q 'Of 51 blocks, 22 stand and 29 are rubble' dist/demo.txt
