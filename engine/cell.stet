@@ -25,3 +25,27 @@ pub fn Cell.beside(self, side: Side) -> Cell? {
     :south => Cell { ..self, z: try @z.checked_add(1) }
   }
 }
+
+// Two cells touch if they're one step apart along one axis.
+pub spec fn touches(a: Cell, b: Cell) -> Bool {
+  (Int(a.x) - b.x).abs() + (Int(a.y) - b.y).abs() + (Int(a.z) - b.z).abs() == 1
+}
+
+pub proof fn sides_are_the_touching_cells(a: Cell, b: Cell) {
+  claim touches(a, b) == any side: Side { a.beside(side) == b }
+
+  prove if touches(a, b) {
+    a.beside(:below) == b
+      or a.beside(:above) == b
+      or a.beside(:west) == b
+      or a.beside(:east) == b
+      or a.beside(:north) == b
+      or a.beside(:south) == b
+  }
+}
+
+pub proof fn sides_are_mutual() {
+  claim every a: Cell, side: Side {
+    if a.beside(side) is some(b) { b != a and b.beside(opposite(side)) == a }
+  }
+}

@@ -5,16 +5,27 @@ import ./grid { Id }
 
 // Gives blocks back in the order in which they were added.
 pub type Queue { ids: Deque<Id> = Deque(), is_listed: List<Bool> = [] }
+  claim every id: Id {
+    if @has(id) { @ids.items().has(id) }
+  }
 
 pub fn Queue.new() -> Queue { Queue {} }
 
-pub fn Queue.is_empty(self) -> Bool { @ids.is_empty() }
+pub fn Queue.is_empty(self) -> Bool {
+  claim if result {
+    every id: Id { not @has(id) }
+  }
+
+  @ids.is_empty()
+}
 
 pub fn Queue.size(self) -> Size { @ids.size }
 
 pub fn Queue.has(self, id: Id) -> Bool { id < @is_listed.size and @is_listed[id] }
 
 pub fn Queue.add(edit self, id: Id) {
+  claim every other: Id { @has(other) == (other == id or (old self).has(other)) }
+
   if @has(id) { return }
   @is_listed.grow_to(Int(id) + 1, false)
   @is_listed[id] = true
@@ -24,6 +35,9 @@ pub fn Queue.add(edit self, id: Id) {
 pub fn Queue.first(self) -> Id? { @ids.first() }
 
 pub fn Queue.pop(edit self) -> Id? {
+  claim result == old @first() and (result is none) == old @is_empty()
+  claim every other: Id { @has(other) == (result != other and (old self).has(other)) }
+
   id = try @ids.pop_front()
   @is_listed[id] = false
   id
@@ -39,15 +53,26 @@ data Entry { turn: Int, id: Id }
 // Gives back the block with the lowest turn first. When a block's turn changes, its old entry stays
 // in the heap, and is skipped when it comes up.
 pub type Agenda { entries: Heap<Entry> = Heap(), turns: List<Int> = [] }
+  claim every id: Id {
+    if @has(id) { @entries.items().has(Entry { turn: @turns[id], id }) }
+  }
 
 pub fn Agenda.new() -> Agenda { Agenda {} }
 
-pub fn Agenda.is_empty(self) -> Bool { @entries.is_empty() }
+pub fn Agenda.is_empty(self) -> Bool {
+  claim if result {
+    every id: Id { not @has(id) }
+  }
+
+  @entries.is_empty()
+}
 
 pub fn Agenda.has(self, id: Id) -> Bool { id < @turns.size and @turns[id] != unlisted }
 
 // Lists a block. If it's listed already, it keeps the earlier of the two turns.
 pub fn Agenda.add(edit self, id: Id, turn: Turn) {
+  claim every other: Id { @has(other) == (other == id or (old self).has(other)) }
+
   @turns.grow_to(Int(id) + 1, unlisted)
   if @turns[id] <= turn { return }
   @turns[id] = turn
@@ -57,6 +82,10 @@ pub fn Agenda.add(edit self, id: Id, turn: Turn) {
 // Removes one entry, and returns its block and turn. It returns none for an entry that's out of
 // date, and doesn't look further, so that one call is always a small piece of work.
 pub fn Agenda.pop(edit self) -> (Id, Int)? {
+  claim every other: Id {
+    @has(other) == ((old self).has(other) and not (result is some((id, _)) and id == other))
+  }
+
   entry = try @entries.pop(comes_first)
   if @turns[entry.id] != entry.turn { return none }
   @turns[entry.id] = unlisted
