@@ -9,8 +9,10 @@
 // Dijkstra's algorithm. What's still lost after that has no connection to the ground. Edits may
 // come between any two steps.
 
+part grounded
+
 import ./cause { Cause }
-import ./cell { Cell, Side, opposite }
+import ./cell { Cell, Side, opposite, sides_are_mutual, sides_are_the_touching_cells, touches }
 import ./grid { Grid, Id, put_at }
 import ./worklists { Agenda, Queue }
 
@@ -36,7 +38,11 @@ pub type Paths {
   strays: Queue = Queue.new(),
 }
 
-pub fn Paths.new() -> Paths { Paths {} }
+pub fn Paths.new() -> Paths {
+  claim result.is_sound() and result.grid.block_count() == 0
+
+  Paths {}
+}
 
 pub fn Paths.reach(self, id: Id) -> Reach? { @footings[id].reach }
 
@@ -48,6 +54,8 @@ pub fn Paths.is_rooted(self, id: Id) -> Bool { @footings[id].is_ground or @grid.
 // Whether the neighbor on that side is one of the block's supports. Rooted blocks have none, but
 // this doesn't test for them.
 pub fn Paths.leans(self, id: Id, side: Side) -> Bool {
+  claim if @grid.has(id) { result == @has_support(id, side) }
+
   @reach(id) is some(reach) and @offer(id, side) is some(offer) and offer <= reach
 }
 
@@ -61,6 +69,9 @@ pub fn Paths.has_strays(self) -> Bool { not @strays.is_empty() }
 
 // Adds a block in an empty cell. It's lost until the search finds it.
 pub fn Paths.add(edit self, cell: Cell, is_ground: Bool, cause: Cause) -> Id {
+  proved require @is_sound() and @grid.find(cell) is none
+  claim @is_sound() and @grid.block_count() == old @grid.block_count() + 1
+
   id = @grid.add(cell)
   put_at(edit @footings, id, Footing { reach: none, is_ground, cause })
   @seeking.add(id)
@@ -69,12 +80,18 @@ pub fn Paths.add(edit self, cell: Cell, is_ground: Bool, cause: Cause) -> Id {
 }
 
 pub fn Paths.remove(edit self, id: Id, cause: Cause) {
+  proved require @is_sound() and @grid.has(id)
+  claim @is_sound() and @grid.block_count() == old @grid.block_count() - 1
+
   @doubt_dependents(id, cause)
   @grid.remove(id)
 }
 
 // Takes one step, and returns the block that it gave a new reach, if any.
 pub fn Paths.search(edit self) -> Id? {
+  proved require @is_sound()
+  claim @is_sound() and identical(@grid, old @grid)
+
   if @doubted.pop() is some(id) {
     if @grid.has(id) and @reach(id) is not none and not @is_held(id) { @lose(id) }
     return none
@@ -101,6 +118,9 @@ pub fn Paths.search(edit self) -> Id? {
 // Takes one step, once the search is over, and returns a block that has no connection to the
 // ground, if it finds one. It returns the same block until that's removed.
 pub fn Paths.find_loose(edit self) -> Id? {
+  proved require @is_sound()
+  claim @is_sound() and identical(@grid, old @grid)
+
   id = try @strays.first()
   if @grid.has(id) and @reach(id) is none { return id }
   _ = @strays.pop()
@@ -113,14 +133,30 @@ fn Paths.offer(self, id: Id, side: Side) -> Reach? {
   if side is :below { reach } else { reach + 1 }
 }
 
-fn Paths.is_held(self, id: Id) -> Bool { @is_rooted(id) or Side.all.any(side => @leans(id, side)) }
+fn Paths.is_held(self, id: Id) -> Bool {
+  claim if @grid.has(id) { result == @has_hold(id) }
+
+  @is_rooted(id) or Side.all.any(side => @leans(id, side))
+}
 
 // Returns the best reach that a block could have now, if that's better than the one that it has.
 fn Paths.better_reach(self, id: Id) -> Reach? {
+  claim if @known_reach(id) is none and @can_be_found(id) { result is not none }
+  claim if result is some(reach) {
+    @grid.has(id) and @is_on_offer(id, reach) and (@known_reach(id) is not some(now) or reach < now)
+  }
+
   if not @grid.has(id) { return none }
 
   var best: Reach? = if @is_rooted(id) { 0 } else { none }
-  for side in Side.all {
+  for done, side in Side.all {
+    invariant if best is some(reach) {
+      @is_on_offer(id, reach)
+    } else {
+      not @has_root(id)
+        and every tried: Side { Int(tried) >= done or @reach_beside(id, tried) is none }
+    }
+
     offer = @offer(id, side)
     if is_better(offer, best) { best = offer }
   }
@@ -133,6 +169,8 @@ fn is_better(reach: Reach?, other: Reach?) -> Bool {
 }
 
 fn Paths.lose(edit self, id: Id) {
+  proved require @grid.has(id)
+
   @doubt_dependents(id, @cause(id))
   @footings[id].reach = none
   @seeking.add(id)
@@ -140,7 +178,32 @@ fn Paths.lose(edit self, id: Id) {
 }
 
 fn Paths.doubt_dependents(edit self, id: Id, cause: Cause) {
-  for side in Side.all {
+  proved require @grid.has(id)
+  claim identical(self, Paths { ..old self, doubted: @doubted, footings: @footings })
+  claim @has_same_reaches(old self)
+  claim every other: Id {
+    if (old @doubted).has(other) { @doubted.has(other) }
+  }
+
+  claim every other: Id, side: Side {
+    if (old self).has_support(other, side) and @grid.neighbor(other, side) == id {
+      @doubted.has(other)
+    }
+  }
+
+  proof sides_are_mutual()
+  for done, side in Side.all {
+    invariant @has_same_reaches(old self)
+    invariant every other: Id {
+      if (old @doubted).has(other) { @doubted.has(other) }
+    }
+
+    invariant every other: Id, toward: Side {
+      if (old self).has_support(other, toward) and @grid.neighbor(other, toward) == id {
+        Int(opposite(toward)) >= done or @doubted.has(other)
+      }
+    }
+
     neighbor = @grid.neighbor(id, side) else continue
     if not @leans(neighbor, opposite(side)) { continue }
     @doubted.add(neighbor)
@@ -149,8 +212,39 @@ fn Paths.doubt_dependents(edit self, id: Id, cause: Cause) {
 }
 
 fn Paths.accept(edit self, id: Id, reach: Reach) {
+  proved require @grid.has(id)
+
   @footings[id].reach = reach
-  for side in Side.all {
+  @offer_to_neighbors(id, reach)
+}
+
+fn Paths.offer_to_neighbors(edit self, id: Id, reach: Reach) {
+  proved require @grid.has(id)
+  claim identical(self, Paths { ..old self, offers: @offers, footings: @footings })
+  claim @has_same_reaches(old self)
+  claim every other: Id {
+    if (old @offers).has(other) { @offers.has(other) }
+  }
+
+  claim every other: Id, side: Side {
+    if @grid.has(other) and @known_reach(other) is none and @grid.neighbor(other, side) == id {
+      @offers.has(other)
+    }
+  }
+
+  proof sides_are_mutual()
+  for done, side in Side.all {
+    invariant @has_same_reaches(old self)
+    invariant every other: Id {
+      if (old @offers).has(other) { @offers.has(other) }
+    }
+
+    invariant every other: Id, toward: Side {
+      if @grid.has(other) and @known_reach(other) is none and @grid.neighbor(other, toward) == id {
+        Int(opposite(toward)) >= done or @offers.has(other)
+      }
+    }
+
     neighbor = @grid.neighbor(id, side) else continue
     offer = if side is :above { reach } else { reach + 1 }
     if not is_better(offer, @reach(neighbor)) { continue }
