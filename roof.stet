@@ -7,6 +7,7 @@ import ./engine/cause { Cause, caused_by_player }
 import ./engine/cell { Cell, Side }
 import ./engine/events { ChunkBlock, ChunkId, Collapse, Event, Failure }
 import ./engine/material { Material, MaterialId, is_positive, is_zero_or_more }
+import ./engine/paths { found_means_connected, nothing_floats }
 import ./engine/sky { Chunk, Sky }
 
 pub data Settings {
@@ -75,6 +76,9 @@ pub type World {
   placed: Size = 0,
   rubble: Size = 0,
 }
+  // **No block goes missing.**
+  claim @placed
+    == @building.block_count() + @sky.block_count + (@loosening?.chunk.pieces.size else 0) + @rubble
 
 // Returns settings for blocks of one meter, at 60 ticks a second.
 export fn default_settings() -> Settings {
@@ -94,6 +98,20 @@ export fn World.new(materials: [Material], settings: Settings) -> World fails Se
 
 // Adds a block. Later ticks find out whether it can stay there.
 export fn World.place(edit self, cell: Cell, material: MaterialId) fails EditError {
+  claim succeeds
+    == (material < old @building.loads.materials.size
+      and cell.y >= 0
+      and not old @is_standing(cell))
+  claim if fails {
+    identical(self, old self)
+  } else {
+    @placed == old @placed + 1 and @rubble == old @rubble
+  }
+
+  claim every other: Cell {
+    @is_standing(other) == ((old self).is_standing(other) or (succeeds and other == cell))
+  }
+
   if material >= @building.loads.materials.size { fail :unknown_material }
   if cell.y < 0 { fail :underground }
   if @building.find(cell) is not none { fail :occupied }
@@ -105,6 +123,17 @@ export fn World.place(edit self, cell: Cell, material: MaterialId) fails EditErr
 
 // Removes a standing block, which is then counted as rubble.
 export fn World.remove(edit self, cell: Cell) fails EditError {
+  claim succeeds == old @is_standing(cell)
+  claim if fails {
+    identical(self, old self)
+  } else {
+    @placed == old @placed and @rubble == old @rubble + 1
+  }
+
+  claim every other: Cell {
+    @is_standing(other) == ((old self).is_standing(other) and other != cell)
+  }
+
   id = @building.find(cell) else fail :no_block
   @building.remove(id, caused_by_player(cell, :removed))
   @rubble += 1
@@ -118,6 +147,19 @@ export fn World.clear_rubble(edit self, cell: Cell) fails EditError {
 // Moves the world on by one tick, in at most `allowance` steps. A step deals with one block or one
 // chunk. If that isn't enough, later ticks finish this one's work before time moves on again.
 export fn World.tick(edit self, allowance: u32) -> Report {
+  // **Nothing floats.**
+  claim if result.is_checked {
+    every cell: Cell {
+      if @is_standing(cell) { @building.paths.is_connected(cell) }
+    }
+  } by {
+    if result.is_checked { nothing_floats(@building.paths) }
+  }
+
+  // **A tick keeps to its allowance,** and only stops short of it when checking has finished.
+  claim result.work <= allowance and (result.work == allowance or result.is_checked)
+  claim @placed == old @placed
+
   if not @is_behind { @begin_round() }
 
   var events = List<Event>(), work: Size = 0
@@ -164,6 +206,9 @@ fn describe(chunk: Chunk) -> FallingChunk {
 }
 
 export fn World.census(self) -> Census {
+  claim result.placed == @placed
+    and result.placed == result.standing + result.falling + result.rubble
+
   falling = @sky.block_count + (@loosening?.chunk.pieces.size else 0)
   Census { placed: @placed, standing: @building.block_count(), falling, rubble: @rubble }
 }

@@ -15,6 +15,10 @@ pub type Building {
   pub readonly loads: Loads,
   pub readonly cracks: Cracks,
 }
+  claim @paths.is_sound()
+  claim every id: Id {
+    if @cracks.warned_at(id) is not none { @paths.grid.has(id) }
+  }
 
 pub fn Building.new(materials: [Material], warning_rounds: u32) -> Building {
   Building { loads: Loads.new(materials), cracks: Cracks.new(warning_rounds) }
@@ -26,6 +30,9 @@ pub fn Building.find(self, cell: Cell) -> Id? { @paths.grid.find(cell) }
 
 // Adds a block in an empty cell.
 pub fn Building.add(edit self, cell: Cell, material: MaterialId) {
+  proved require @find(cell) is none
+  claim @block_count() == old @block_count() + 1
+
   placement = caused_by_player(cell, :placed)
   id = @paths.add(cell, @loads.materials[material].is_ground, placement)
   @loads.add(id, material, placement)
@@ -33,6 +40,9 @@ pub fn Building.add(edit self, cell: Cell, material: MaterialId) {
 }
 
 pub fn Building.remove(edit self, id: Id, cause: Cause) {
+  proved require @paths.grid.has(id)
+  claim @block_count() == old @block_count() - 1
+
   @loads.mark_neighbors(@paths, id, cause)
   @paths.remove(id, cause)
   @cracks.reset(id)
@@ -40,6 +50,10 @@ pub fn Building.remove(edit self, id: Id, cause: Cause) {
 
 // Removes a block, and returns it with its rubble.
 pub fn Building.loosen(edit self, id: Id) -> Piece {
+  // **Nothing falls that's still attached.** This is the only way for a block to start falling.
+  proved require @paths.grid.has(id) and not @paths.is_connected(@paths.grid.cell(id))
+  claim @block_count() == old @block_count() - 1
+
   origin = @paths.grid.cell(id)
   piece = Piece { origin, material: @loads.bearing(id).material, weight: @loads.weight(id) }
   @remove(id, @paths.cause(id))
@@ -58,6 +72,8 @@ pub fn Building.strike(
   impact: F64,
   edit events: List<Event>,
 ) -> Outcome {
+  claim @block_count() == old @block_count() - Int(result is :broke_through(_))
+
   if cell.y < 0 { return :stopped }
   id = @find(cell) else return :clear
   force = piece.weight * (1.0 + impact * F64(piece.run_up))
@@ -98,12 +114,16 @@ pub fn Building.crack(edit self, edit events: List<Event>) {
 
 // Takes one step, and returns whether it broke a block.
 pub fn Building.break_next(edit self, edit events: List<Event>) -> Bool {
+  claim @block_count() == old @block_count() - Int(result)
+
   id = @cracks.next_to_break() else return false
   @break_block(id, :overloaded, @loads.blame.overloader(id), edit events)
   true
 }
 
 fn Building.break_block(edit self, id: Id, reason: Reason, cause: Cause, edit events: List<Event>) {
+  proved require @paths.grid.has(id)
+
   failure = Failure { cell: @paths.grid.cell(id), reason }
   events.push(:broke(failure))
   @remove(id, caused_by(cause, failure))

@@ -30,6 +30,8 @@ pub fn Cracks.damage(self, id: Id) -> F64 { @wear[id].damage }
 
 pub fn Cracks.is_warning(self, id: Id) -> Bool { @wear[id].warned_at is not none }
 
+pub spec fn Cracks.warned_at(self, id: Id) -> Size? { (try @wear.get(id)).warned_at }
+
 pub fn Cracks.is_quiet(self) -> Bool { @groaning.is_empty() }
 
 pub fn Cracks.has_block_to_crack(self) -> Bool { @groaning_left > 0 }
@@ -78,6 +80,10 @@ pub fn Cracks.crack(edit self, id: Id, stress: F64, endurance: F64) {
 // Takes one step, and returns a block that breaks now, if it finds one. An earlier break in this
 // round may have eased one that was ready.
 pub fn Cracks.next_to_break(edit self) -> Id? {
+  claim if result is some(id) {
+    @warned_at(id) is some(start) and @round - start >= @warning_rounds
+  }
+
   (id, _) = try @ripe.pop()
   if @may_break(id) { id } else { none }
 }

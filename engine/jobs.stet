@@ -45,6 +45,8 @@ fn World.checking_job(self) -> Job? {
 }
 
 fn World.do_step(edit self, job: Job, edit events: List<Event>) {
+  proved require @next_job() == job
+
   match job {
     :try_piece => @try_piece(edit events)
     :move_chunk => @sky.move_chunk(@settings.gravity, edit events)
@@ -67,6 +69,8 @@ fn World.try_piece(edit self, edit events: List<Event>) {
 }
 
 fn World.find_loose(edit self) {
+  proved require @loosening is none
+
   id = @building.find_loose() else return
   frontier: List<Cell> = [@building.paths.grid.cell(id)]
   cause = @building.paths.cause(id)
@@ -76,6 +80,8 @@ fn World.find_loose(edit self) {
 
 // Takes the next step with the chunk that's coming loose.
 fn World.loosen(edit self, edit events: List<Event>) {
+  proved require not @building.paths.is_searching()
+
   edit loosening = @loosening else panic("a chunk is coming loose")
   if loosening.frontier.pop() is some(cell) {
     loosening.gather(cell, edit @building, edit events)
@@ -88,6 +94,10 @@ fn World.loosen(edit self, edit events: List<Event>) {
 }
 
 fn Loosening.gather(edit self, cell: Cell, edit building: Building, edit events: List<Event>) {
+  proved require not building.paths.is_searching()
+  claim @chunk.pieces.size + building.block_count()
+    == old @chunk.pieces.size + old building.block_count()
+
   // A prop that the player has put up in the meantime saves the blocks that are still standing.
   id = building.find(cell) else return
   if building.paths.reach(id) is not none or @newcomers.has(cell) { return }
@@ -104,6 +114,7 @@ fn Loosening.gather(edit self, cell: Cell, edit building: Building, edit events:
     @untraced = @chunk.cause
   }
 
+  proof found_means_connected(building.paths, cell)
   @chunk.pieces.push(building.loosen(id))
   events.push(:loosened(ChunkBlock { chunk: @chunk.id, origin: cell }))
 }

@@ -89,6 +89,8 @@ pub fn Loads.mark_neighbors(edit self, paths: Paths, id: Id, cause: Cause) {
 
 // Takes one step, once no block is lost, and returns the block whose stress it changed, if any.
 pub fn Loads.weigh_next(edit self, paths: Paths) -> Id? {
+  claim if result is some(id) { paths.grid.has(id) }
+
   (id, turn) = try @unweighed.pop()
   if not paths.grid.has(id) { return none }
 

@@ -40,6 +40,7 @@ pub type Sky {
   // How many pieces of that chunk haven't been tried.
   pieces_left: Size = 0,
 }
+  claim @block_count == @chunks.sum(chunk => chunk.pieces.size)
 
 // A chunk never skips a cell, so it can't pass through a floor.
 const top_speed = 1.0
@@ -82,6 +83,8 @@ pub fn Sky.target(self) -> Cell {
 
 // Applies what the next piece met, and goes on to the piece after it.
 pub fn Sky.resolve(edit self, outcome: Outcome, edit events: List<Event>) {
+  claim @block_count == old @block_count - Int(outcome is :stopped)
+
   target = @target()
   @pieces_left -= 1
   edit piece = @chunks[@chunks_left].pieces[@pieces_left]
