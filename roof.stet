@@ -76,9 +76,12 @@ pub type World {
   placed: Size = 0,
   rubble: Size = 0,
 }
+  claim @building.cracks.warning_rounds == @settings.warning_ticks and @settings.warning_ticks > 0
   // **No block goes missing.**
   claim @placed
     == @building.block_count() + @sky.block_count + (@loosening?.chunk.pieces.size else 0) + @rubble
+  // Only a tick can start a warning or move time on.
+  claim every pub method except [tick] { @building.is_fair(old @building, [], []) }
 
 // Returns settings for blocks of one meter, at 60 ticks a second.
 export fn default_settings() -> Settings {
@@ -157,13 +160,34 @@ export fn World.tick(edit self, allowance: u32) -> Report {
   }
 
   // **A tick keeps to its allowance,** and only stops short of it when checking has finished.
+  claim World.do_step.calls.size == result.work
   claim result.work <= allowance and (result.work == allowance or result.is_checked)
   claim @placed == old @placed
 
+  // **Nothing breaks by surprise.** A tick is at most one round, and a block that breaks without a
+  // blow has been warning for `warning_ticks` rounds, since a tick that reported it.
+  claim @building.cracks.round <= old @building.cracks.round + 1
+  claim every event in result.events {
+    if event is :broke(failure) and failure.reason is not :struck {
+      (old @building).warned_at(failure.cell) is some(start)
+        and @building.cracks.round - start >= @settings.warning_ticks
+    }
+  }
+
+  claim every cell: Cell {
+    if @building.warned_at(cell) is some(start) {
+      (old @building).warned_at(cell) == start
+        or (start == @building.cracks.round and result.events.has(:warned(cell)))
+    }
+  }
+
   if not @is_behind { @begin_round() }
 
+  spec before = @building
   var events = List<Event>(), work: Size = 0
   while work < allowance and @next_job() is some(job) {
+    invariant @building.is_fair(before, events, [])
+
     @do_step(job, edit events)
     work += 1
   }

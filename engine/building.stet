@@ -20,6 +20,32 @@ pub type Building {
     if @cracks.warned_at(id) is not none { @paths.grid.has(id) }
   }
 
+// Returns the round in which a cell's block began its warning, if it's giving one.
+pub spec fn Building.warned_at(self, cell: Cell) -> Size? { @cracks.warned_at(try @find(cell)) }
+
+// Whether the work that led here from `before`, within one round, was fair to the player. It added
+// to the `earlier` events to make `events`.
+pub spec fn Building.is_fair(self, before: Building, events: [Event], earlier: [Event]) -> Bool {
+  earlier.is_prefix_of(events)
+    and @cracks.round == before.cracks.round
+    and @cracks.warning_rounds == before.cracks.warning_rounds
+    // A warning's time only starts when the game is told of it.
+    and (every cell: Cell {
+      if @warned_at(cell) is some(start) {
+        before.warned_at(cell) == start
+          or (start == @cracks.round
+            and any at in earlier.size..events.size { events[at] == :warned(cell) })
+      }
+    })
+    // A block only breaks by overload when that time is up.
+    and (every at in earlier.size..events.size {
+      if events[at] is :broke(failure) and failure.reason is not :struck {
+        before.warned_at(failure.cell) is some(start)
+          and @cracks.round - start >= @cracks.warning_rounds
+      }
+    })
+}
+
 pub fn Building.new(materials: [Material], warning_rounds: u32) -> Building {
   Building { loads: Loads.new(materials), cracks: Cracks.new(warning_rounds) }
 }
@@ -42,6 +68,7 @@ pub fn Building.add(edit self, cell: Cell, material: MaterialId) {
 pub fn Building.remove(edit self, id: Id, cause: Cause) {
   proved require @paths.grid.has(id)
   claim @block_count() == old @block_count() - 1
+  claim @is_fair(old self, [], [])
 
   @loads.mark_neighbors(@paths, id, cause)
   @paths.remove(id, cause)
@@ -53,6 +80,7 @@ pub fn Building.loosen(edit self, id: Id) -> Piece {
   // **Nothing falls that's still attached.** This is the only way for a block to start falling.
   proved require @paths.grid.has(id) and not @paths.is_connected(@paths.grid.cell(id))
   claim @block_count() == old @block_count() - 1
+  claim @is_fair(old self, [], [])
 
   origin = @paths.grid.cell(id)
   piece = Piece { origin, material: @loads.bearing(id).material, weight: @loads.weight(id) }
@@ -73,6 +101,7 @@ pub fn Building.strike(
   edit events: List<Event>,
 ) -> Outcome {
   claim @block_count() == old @block_count() - Int(result is :broke_through(_))
+  claim @is_fair(old self, events, old events)
 
   if cell.y < 0 { return :stopped }
   id = @find(cell) else return :clear
@@ -99,6 +128,8 @@ pub fn Building.search(edit self) {
 pub fn Building.find_loose(edit self) -> Id? { @paths.find_loose() }
 
 pub fn Building.weigh(edit self, edit events: List<Event>) {
+  claim @is_fair(old self, events, old events)
+
   id = @loads.weigh_next(@paths) else return
   cell = @paths.grid.cell(id)
   stress = @loads.bearing(id).stress
@@ -107,6 +138,8 @@ pub fn Building.weigh(edit self, edit events: List<Event>) {
 }
 
 pub fn Building.crack(edit self, edit events: List<Event>) {
+  claim @is_fair(old self, events, old events)
+
   id = @cracks.next_to_crack() else return
   @cracks.crack(id, @loads.bearing(id).stress, @loads.material(id).endurance)
   events.push(:cracked(Level { cell: @paths.grid.cell(id), level: @cracks.damage(id) }))
@@ -115,6 +148,7 @@ pub fn Building.crack(edit self, edit events: List<Event>) {
 // Takes one step, and returns whether it broke a block.
 pub fn Building.break_next(edit self, edit events: List<Event>) -> Bool {
   claim @block_count() == old @block_count() - Int(result)
+  claim @is_fair(old self, events, old events)
 
   id = @cracks.next_to_break() else return false
   @break_block(id, :overloaded, @loads.blame.overloader(id), edit events)

@@ -13,8 +13,8 @@ type Wear {
 }
 
 pub type Cracks {
-  warning_rounds: u32,
-  round: Size = 0,
+  pub readonly warning_rounds: u32,
+  pub readonly round: Size = 0,
   wear: List<Wear> = [],
   // Every block that's warning, and some that have stopped.
   groaning: Queue = Queue.new(),
