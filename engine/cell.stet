@@ -33,15 +33,6 @@ pub spec fn touches(a: Cell, b: Cell) -> Bool {
 
 pub proof fn sides_are_the_touching_cells(a: Cell, b: Cell) {
   claim touches(a, b) == any side: Side { a.beside(side) == b }
-
-  prove if touches(a, b) {
-    a.beside(:below) == b
-      or a.beside(:above) == b
-      or a.beside(:west) == b
-      or a.beside(:east) == b
-      or a.beside(:north) == b
-      or a.beside(:south) == b
-  }
 }
 
 pub proof fn sides_are_mutual() {

@@ -87,10 +87,7 @@ proof fn found_block_connects(paths: Paths, cell: Cell, steps: Int) {
     prove every side: Side {
       if paths.has_support(id, side) { paths.connects(cell, steps) }
     } by {
-      if cell.beside(side) is some(next) {
-        sides_are_the_touching_cells(cell, next)
-        found_block_connects(paths, next, steps - 1)
-      }
+      if cell.beside(side) is some(next) { found_block_connects(paths, next, steps - 1) }
     }
   }
 }
@@ -106,8 +103,6 @@ proof fn lost_block_never_connects(paths: Paths, cell: Cell, steps: Int) {
     prove every next: Cell {
       if touches(cell, next) { not paths.connects(next, steps - 1) }
     } by {
-      sides_are_the_touching_cells(cell, next)
-      prove every side: Side { paths.reach_beside(id, side) is none }
       lost_block_never_connects(paths, next, steps - 1)
     }
   }
