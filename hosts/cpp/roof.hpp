@@ -46,6 +46,11 @@ class Report {
  public:
   explicit Report(roof_Report report) : report_(report) {}
   Report(Report &&other) noexcept : report_(other.report_), is_owner_(std::exchange(other.is_owner_, false)) {}
+  Report &operator=(Report &&other) noexcept {
+    std::swap(report_, other.report_);
+    std::swap(is_owner_, other.is_owner_);
+    return *this;
+  }
   ~Report() {
     if (is_owner_) roof_drop_Report(&report_);
   }

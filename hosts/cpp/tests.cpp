@@ -71,8 +71,9 @@ void a_collapse_comes_with_its_chain() {
   world.remove({7, 0, 0});
 
   std::vector<roof_Failure> chain;
-  while (chain.empty()) {
-    for (const roof::Event &event : world.tick(1000)) {
+  for (roof::Report report = world.tick(1000); chain.empty(); report = world.tick(1000)) {
+    EXPECT(!report.is_at_rest());
+    for (const roof::Event &event : report) {
       if (event.kind != roof_Event_released) continue;
       chain.assign(event.released.chain.data, event.released.chain.data + event.released.chain.size);
     }
