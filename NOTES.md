@@ -13,3 +13,14 @@
 5. **All the weight reaches the ground.** Sharing a load among supports neither loses weight nor makes any.
 6. **A tick keeps to its allowance.** A smaller allowance makes things happen later, and doesn't change what happens.
 7. **A collapse can be explained.** Its chain leads back, through failures that really happened, to an edit of the player's.
+
+## Other rules
+- Blocks that are ready to break go one at a time, the most stressed first, so the first break may save the others.
+- A block that breaks is rubble at once. If it was struck, its weight goes on down with the block that struck it, and otherwise it weighs on nothing.
+- A blow only breaks the block that it strikes. What's further down feels just the rubble's weight, and warns before it breaks.
+- Rubble takes up no room. It falls with the block that it lies on, and is scattered if that block is removed or breaks by overload.
+- Chunks don't tip over or hit each other. A block that's placed in a cell that a falling block has already entered isn't struck by it.
+- A chunk falls at most one cell in a tick.
+- If a prop comes while a chunk is being loosened over several ticks, it saves only the blocks that are still standing.
+- A chain is a single line. An overload is blamed on what gave the block most of it, and a fall on a failure that took away one of the chunk's last supports.
+- Edits that need more work than the allowance gives, tick after tick, hold up all cracking and falling until they ease off.
