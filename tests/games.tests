@@ -6,6 +6,15 @@ import ./referee { Referee }
 import /engine/cell { Cell }
 import /engine/events { Event }
 import /engine/material { MaterialId }
+import /roof { Settings }
+
+fn any_settings(edit rng: random.Rng) -> Settings {
+  Settings {
+    gravity: [F32(0.15), 0.5, 2][rng.below(3)],
+    impact: [F32(0), 0.25, 1, 4][rng.below(4)],
+    warning_ticks: u32(1 + rng.below(4)),
+  }
+}
 
 fn any_cell(edit rng: random.Rng) -> Cell { at(rng.below(6), rng.below(7), rng.below(2)) }
 
@@ -31,7 +40,7 @@ fn finish(edit referee: Referee, allowance: u32) -> List<Event> {
 
 test "every rule holds, however edits and ticks are mixed" (seed: u64) {
   set_time_limit(120s)
-  var rng = random.new(seed), referee = Referee.new()
+  var rng = random.new(seed), referee = Referee.new(any_settings(edit rng))
   edit_at_random(edit referee, edit rng, rng.below(90))
   most_work = [5, 30, 200, 1000][rng.below(4)]
   for _ in 0..80 {
@@ -45,7 +54,9 @@ test "every rule holds, however edits and ticks are mixed" (seed: u64) {
 
 test "the allowance changes when things happen, and not what happens" (seed: u64) {
   set_time_limit(120s)
-  var rng = random.new(seed), fast = Referee.new(), slow = Referee.new()
+  var rng = random.new(seed)
+  settings = any_settings(edit rng)
+  var fast = Referee.new(settings), slow = Referee.new(settings)
   allowance = u32(1 + rng.below(12))
   for count in [50, 5, 20] {
     for _ in 0..count {

@@ -44,6 +44,45 @@ test "a floor that falls brings down the floors below" {
   expect world.is_standing(at(0, 9)) and world.census().falling == 0
 }
 
+test "a blow that takes a block exactly to its limit doesn't break it" {
+  height = each(3, 4)
+  var world = new_world()
+  world.place(at(0, 0), glass)
+  _ = settle(edit world)
+  world.place(at(0, height), wood)
+  expect breaks(settle(edit world)).size == Int(height == 4)
+}
+
+test "a block that breaks a floor takes on its weight, and that of its rubble" {
+  var world = new_world()
+  world.place(at(0, 0), stone)
+  world.place(at(0, 1), glass)
+  world.place(at(0, 3), wood)
+  expect breaks(settle(edit world)).is_empty()
+
+  world.place(at(0, 3), stone)
+  expect breaks(settle(edit world)) == [Failure { cell: at(0, 1), reason: :struck }]
+  expect block_at(world, at(0, 0)).rubble_weight == 4.0 + 1.0 + 1.0
+}
+
+test "breaking a floor uses up a block's run-up" {
+  var world = new_world()
+  fill(edit world, at(0, 0), at(0, 1), glass)
+  world.place(at(0, 9), wood)
+  expect breaks(settle(edit world)) == [Failure { cell: at(0, 1), reason: :struck }]
+}
+
+test "rubble falls with the block that it lies on" {
+  var world = new_world()
+  world.place(at(0, 5), bedrock)
+  world.place(at(1, 0), stone)
+  for y in [5, 7] { world.place(at(1, y), wood) }
+  _ = settle(edit world)
+  world.remove(at(0, 5))
+  _ = settle(edit world)
+  expect block_at(world, at(1, 0)).rubble_weight == 1.0 + 1.0
+}
+
 test "rubble weighs on what holds it, and may overload something further down" {
   var world = new_world()
   world.place(at(0, 0), glass)

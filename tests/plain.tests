@@ -6,7 +6,13 @@ import /engine/material { Material }
 
 pub data PlainBlock { material: Material, rubble: F64 }
 
-pub data Strain { load: F64, moment: F64 = 0, stress: F64 = 0 }
+pub data Strain {
+  load: F64,
+  moment: F64 = 0,
+  stress: F64 = 0,
+  // The stress that a blow adds, for each unit of its force.
+  fragility: F64 = 0,
+}
 
 pub fn around(cell: Cell) -> [Cell; 6] {
   [
@@ -74,8 +80,9 @@ pub fn strains(blocks: Map<Cell, PlainBlock>) -> Map<Cell, Strain> {
     }
 
     depth = F64(1 + around(cell).count(next => next.y != cell.y and blocks.has(next)))
-    result[cell].stress =
-      load / F64(material.strength) + bending / (F64(material.bending_strength) * depth * depth)
+    stiffness = F64(material.bending_strength) * depth * depth
+    result[cell].stress = load / F64(material.strength) + bending / stiffness
+    result[cell].fragility = 1.0 / F64(material.strength) + F64(reach[cell]) / stiffness
   }
 
   result

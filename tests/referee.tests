@@ -1,32 +1,48 @@
 // Plays the game's part. It keeps its own copy of the world from the edits and the events alone,
 // and checks each rule in NOTES.md against that copy.
 
-import ./helpers { block_at, is_close, materials, new_world, settings }
-import ./plain { PlainBlock, around, reaches, strains }
+import ./helpers { block_at, is_close, materials }
+import ./plain { PlainBlock, reaches, strains }
+import ./plain_sky { PlainSky }
 import /engine/cell { Cell }
-import /engine/events { ChunkId, Event, Failure }
+import /engine/events { Debris, Event, Failure }
 import /engine/material { MaterialId }
-import /roof { Census, Report, World }
+import /roof { Census, Report, Settings, World }
 
-data Standing { material: MaterialId, stress: F64 = 0, warned_at: Int? = none }
+data Standing {
+  material: MaterialId,
+  rubble: F64 = 0,
+  stress: F64 = 0,
+  // The stress that a blow adds for each unit of its force, as of the last check.
+  fragility: F64,
+  warned_at: Int? = none,
+}
+
+fn Standing.weight(self) -> F64 { F64(materials[@material].weight) + @rubble }
+
+fn Standing.stress_under_blow(self, force: F64) -> F64 { @stress + force * @fragility }
 
 pub type Referee {
-  pub readonly world: World = new_world(),
+  settings: Settings,
+  pub readonly world: World,
   standing: Map<Cell, Standing> = Map(),
-  falling: Set<(ChunkId, Cell)> = Set(),
+  sky: PlainSky,
   history: Set<Failure> = Set(),
   ticks: Int = 0,
   placed: Size = 0,
   rubble: Size = 0,
 }
 
-pub fn Referee.new() -> Referee { Referee {} }
+pub fn Referee.new(settings: Settings) -> Referee {
+  Referee { settings, world: World.new(materials, settings), sky: PlainSky.new(settings) }
+}
 
 // Removes the block that's in a cell, or places one if it's empty.
 pub fn Referee.toggle(edit self, cell: Cell, material: MaterialId) {
   if @standing.swap_remove(cell) is none {
     @world.place(cell, material)
-    @standing[cell] = Standing { material }
+    @standing[cell] = Standing { material, fragility: 1.0 / F64(materials[material].strength) }
+    @sky.build_on(cell)
     @history.add(Failure { cell, reason: :placed })
     @placed += 1
   } else {
@@ -37,7 +53,9 @@ pub fn Referee.toggle(edit self, cell: Cell, material: MaterialId) {
 }
 
 pub fn Referee.clear_rubble(edit self, cell: Cell) {
-  if @standing.has(cell) { @world.clear_rubble(cell) }
+  edit block = @standing.get(cell) else return
+  block.rubble = 0
+  @world.clear_rubble(cell)
 }
 
 pub fn Referee.tick(edit self, allowance: u32) -> Report {
@@ -45,27 +63,30 @@ pub fn Referee.tick(edit self, allowance: u32) -> Report {
   report = @world.tick(allowance)
   expect report.work <= allowance and report.events.size <= 2 * report.work
   for event in report.events { @follow(event) }
+  if report.work < allowance or report.is_at_rest { @pass_through() }
 
   census = Census {
     placed: @placed,
     standing: @standing.size,
-    falling: @falling.size,
+    falling: @sky.block_count(),
     rubble: @rubble,
   }
 
   expect @world.census() == census
   expect census.placed == census.standing + census.falling + census.rubble
-  drawn = @world.falling().flat_map(chunk => chunk.blocks.map(block => (chunk.id, block.origin)))
-  expect Set.of(drawn) == @falling
+  @sky.check_drawing(@world.falling())
   if report.is_checked { @check_building() }
   if report.is_at_rest {
-    expect @falling.is_empty() and @standing.all((_, block) => block.stress <= 1.0)
+    expect @sky.block_count() == 0 and @standing.all((_, block) => block.stress <= 1.0)
   }
 
   report
 }
 
 fn Referee.follow(edit self, event: Event) {
+  // Any other event shows that the last chunk to move has met all that it's going to.
+  if event is not :broke(Failure { reason: :struck, .. }) | :shattered(_) { @pass_through() }
+
   match event {
     :stressed(change) => @standing[change.cell].stress = change.level
     :warned(cell) => {
@@ -80,39 +101,52 @@ fn Referee.follow(edit self, event: Event) {
     :broke(failure) => @follow_break(failure)
     :loosened(block) => {
       expect @standing.has(block.origin) and not reaches(@blocks()).has(block.origin)
-      expect not @falling.has((block.chunk, block.origin))
+      @sky.loosen(block, @standing[block.origin].material, @standing[block.origin].weight())
       @standing.swap_remove(block.origin)
-      @falling.add((block.chunk, block.origin))
     }
     :released(collapse) => {
-      expect collapse.block_count == @falling.count(((chunk, _)) => chunk == collapse.chunk)
+      expect collapse.block_count == @sky.origins(collapse.chunk).size
+      @sky.release(collapse.chunk)
       expect not collapse.chain.is_empty()
       for at, failure in collapse.chain {
         expect @history.has(failure)
         expect (failure.reason is :placed | :removed) == (at == collapse.chain.size - 1)
       }
     }
-    :fell(fall) => expect @falling.any(((chunk, _)) => chunk == fall.chunk)
-    :shattered(debris) => {
-      expect debris.cell.y == 0 or @standing.has(Cell { ..debris.cell, y: debris.cell.y - 1 })
-      expect @falling.swap_remove((debris.chunk, debris.origin))
-      @rubble += 1
-    }
-    :landed(landed) => expect not @falling.any(((chunk, _)) => chunk == landed)
+    :fell(fall) => @sky.fall(fall)
+    :shattered(debris) => @follow_shatter(debris)
+    :landed(chunk) => @sky.land(chunk)
   }
+}
+
+// A falling block only passes through a cell without an event if the cell is empty.
+fn Referee.pass_through(edit self) {
+  for cell in @sky.pass_through() { expect cell.y >= 0 and not @standing.has(cell) }
+}
+
+fn Referee.follow_shatter(edit self, debris: Debris) {
+  floor = Cell { ..debris.cell, y: debris.cell.y - 1 }
+  force = @sky.force_on(floor)
+  weight = @sky.shatter(debris)
+  @rubble += 1
+  if debris.cell.y == 0 { return }
+
+  edit block = @standing.get(floor) else panic("nothing was there to stop {debris}")
+  stress = block.stress_under_blow(force)
+  expect materials[block.material].is_ground or stress <= 1.0 or is_close(stress, 1.0)
+  block.rubble += weight
 }
 
 fn Referee.follow_break(edit self, failure: Failure) {
   block = @standing.swap_remove(failure.cell) else panic("a block broke that wasn't standing")
   expect not materials[block.material].is_ground
   if failure.reason is :struck {
-    cell = failure.cell
-    expect @falling.any(
-      ((_, origin)) => origin.x == cell.x and origin.z == cell.z and origin.y > cell.y
-    )
+    stress = block.stress_under_blow(@sky.force_on(failure.cell))
+    expect stress > 1.0 or is_close(stress, 1.0)
+    @sky.break_through(failure.cell, block.weight())
   } else {
     expect failure.reason is :overloaded and block.stress > 1.0
-    expect block.warned_at is some(tick) and @ticks - tick >= settings.warning_ticks
+    expect block.warned_at is some(tick) and @ticks - tick >= @settings.warning_ticks
   }
 
   @history.add(failure)
@@ -121,17 +155,11 @@ fn Referee.follow_break(edit self, failure: Failure) {
 
 fn Referee.blocks(self) -> Map<Cell, PlainBlock> {
   Map.of_pairs(@standing.map((cell, block) => {
-    (
-      cell,
-      PlainBlock {
-        material: materials[block.material],
-        rubble: @world.block(cell)?.rubble_weight else 0.0,
-      },
-    )
+    (cell, PlainBlock { material: materials[block.material], rubble: block.rubble })
   }))
 }
 
-fn Referee.check_building(self) {
+fn Referee.check_building(edit self) {
   blocks = @blocks()
   expect reaches(blocks).size == blocks.size
 
@@ -142,7 +170,9 @@ fn Referee.check_building(self) {
     expect block.material == @standing[cell].material and block.stress == @standing[cell].stress
     expect block.is_warning == (block.stress > 1.0)
     expect block.is_warning == (@standing[cell].warned_at is not none)
-    weight += F64(blocks[cell].material.weight) + block.rubble_weight
+    expect block.rubble_weight == @standing[cell].rubble
+    @standing[cell].fragility = strain.fragility
+    weight += @standing[cell].weight()
     if cell.y == 0 or blocks[cell].material.is_ground { on_the_ground += block.load }
   }
 
