@@ -5,7 +5,7 @@ import ./helpers { block_at, is_close, materials }
 import ./plain { PlainBlock, reaches, strains }
 import ./plain_sky { PlainSky }
 import /engine/cell { Cell }
-import /engine/events { Debris, Event, Failure }
+import /engine/events { ChunkId, Debris, Event, Failure, Level }
 import /engine/material { MaterialId }
 import /roof { Census, Report, Settings, World }
 
@@ -15,10 +15,18 @@ data Standing {
   stress: F64 = 0,
   // The stress that a blow adds for each unit of its force, as of the last check.
   fragility: F64,
-  warned_at: Int? = none,
+  cracks: F64 = 0,
+  warning: Warning? = none,
 }
 
+// The tick that a warning began in, and how many times the block has cracked since.
+data Warning { tick: Int, rounds: Int = 0 }
+
 fn Standing.weight(self) -> F64 { F64(materials[@material].weight) + @rubble }
+
+fn Standing.is_ready_to_break(self, settings: Settings) -> Bool {
+  @cracks == 1.0 and @warning is some(warning) and warning.rounds >= settings.warning_ticks
+}
 
 fn Standing.stress_under_blow(self, force: F64) -> F64 { @stress + force * @fragility }
 
@@ -29,6 +37,8 @@ pub type Referee {
   sky: PlainSky,
   history: Set<Failure> = Set(),
   ticks: Int = 0,
+  // Whether the last tick left no work for the next.
+  has_caught_up: Bool = true,
   placed: Size = 0,
   rubble: Size = 0,
 }
@@ -60,10 +70,19 @@ pub fn Referee.clear_rubble(edit self, cell: Cell) {
 
 pub fn Referee.tick(edit self, allowance: u32) -> Report {
   @ticks += 1
+  flying = @sky.chunks()
+  groaning = @standing.filter((_, block) => block.warning is not none).keys()
   report = @world.tick(allowance)
   expect report.work <= allowance and report.events.size <= 2 * report.work
   for event in report.events { @follow(event) }
-  if report.work < allowance or report.is_at_rest { @pass_through() }
+
+  has_caught_up = report.work < allowance or report.is_at_rest
+  @check_pace(report.events, flying, groaning, @has_caught_up and has_caught_up)
+  @has_caught_up = has_caught_up
+  if has_caught_up {
+    @pass_through()
+    expect report.is_checked and not @standing.any((_, block) => block.is_ready_to_break(@settings))
+  }
 
   census = Census {
     placed: @placed,
@@ -83,6 +102,22 @@ pub fn Referee.tick(edit self, allowance: u32) -> Report {
   report
 }
 
+// A tick moves each chunk and cracks each block once at most. If all of its work fits, it leaves
+// none out.
+fn Referee.check_pace(self, events: [Event], flying: [ChunkId], groaning: [Cell], is_whole: Bool) {
+  moved = events.filter_map(event => if event is :fell(fall) { fall.chunk } else { none })
+  cracked = events.filter_map(event => if event is :cracked(change) { change.cell } else { none })
+  expect Set.of(moved).size == moved.size and Set.of(flying).has_all(Set.of(moved))
+  expect Set.of(cracked).size == cracked.size
+  if not is_whole { return }
+
+  expect moved.size == flying.size
+  for cell in groaning {
+    is_still_groaning = @standing.get(cell)?.warning is some(warning) and warning.tick < @ticks
+    expect cracked.has(cell) or not is_still_groaning
+  }
+}
+
 fn Referee.follow(edit self, event: Event) {
   // Any other event shows that the last chunk to move has met all that it's going to.
   if event is not :broke(Failure { reason: :struck, .. }) | :shattered(_) { @pass_through() }
@@ -90,14 +125,14 @@ fn Referee.follow(edit self, event: Event) {
   match event {
     :stressed(change) => @standing[change.cell].stress = change.level
     :warned(cell) => {
-      expect @standing[cell].stress > 1.0 and @standing[cell].warned_at is none
-      @standing[cell].warned_at = @ticks
+      expect @standing[cell].stress > 1.0 and @standing[cell].warning is none
+      @standing[cell].warning = Warning { tick: @ticks }
     }
     :eased(cell) => {
-      expect @standing[cell].stress <= 1.0 and @standing[cell].warned_at is not none
-      @standing[cell].warned_at = none
+      expect @standing[cell].stress <= 1.0 and @standing[cell].warning is not none
+      @standing[cell].warning = none
     }
-    :cracked(change) => expect @standing[change.cell].warned_at is not none
+    :cracked(change) => @follow_crack(change)
     :broke(failure) => @follow_break(failure)
     :loosened(block) => {
       expect @standing.has(block.origin) and not reaches(@blocks()).has(block.origin)
@@ -124,6 +159,15 @@ fn Referee.pass_through(edit self) {
   for cell in @sky.pass_through() { expect cell.y >= 0 and not @standing.has(cell) }
 }
 
+fn Referee.follow_crack(edit self, change: Level) {
+  edit block = @standing[change.cell]
+  edit warning = block.warning else panic("{change.cell} cracked without a warning")
+  expect warning.tick < @ticks
+  warning.rounds += 1
+  block.cracks = min(block.cracks + block.stress / F64(materials[block.material].endurance), 1.0)
+  expect change.level == block.cracks
+}
+
 fn Referee.follow_shatter(edit self, debris: Debris) {
   floor = Cell { ..debris.cell, y: debris.cell.y - 1 }
   force = @sky.force_on(floor)
@@ -146,7 +190,8 @@ fn Referee.follow_break(edit self, failure: Failure) {
     @sky.break_through(failure.cell, block.weight())
   } else {
     expect failure.reason is :overloaded and block.stress > 1.0
-    expect block.warned_at is some(tick) and @ticks - tick >= @settings.warning_ticks
+    expect block.warning is some(warning) and @ticks - warning.tick >= @settings.warning_ticks
+    expect block.is_ready_to_break(@settings)
   }
 
   @history.add(failure)
@@ -169,8 +214,8 @@ fn Referee.check_building(edit self) {
     expect is_close(block.load, strain.load) and is_close(block.stress, strain.stress)
     expect block.material == @standing[cell].material and block.stress == @standing[cell].stress
     expect block.is_warning == (block.stress > 1.0)
-    expect block.is_warning == (@standing[cell].warned_at is not none)
-    expect block.rubble_weight == @standing[cell].rubble
+    expect block.is_warning == (@standing[cell].warning is not none)
+    expect block.rubble_weight == @standing[cell].rubble and block.cracks == @standing[cell].cracks
     @standing[cell].fragility = strain.fragility
     weight += @standing[cell].weight()
     if cell.y == 0 or blocks[cell].material.is_ground { on_the_ground += block.load }
