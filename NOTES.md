@@ -15,8 +15,9 @@
 7. **A collapse can be explained.** Its chain leads back, through failures that really happened, to an edit of the player's.
 
 ## Other rules
-- Blocks that are ready to break go one at a time, the most stressed first, so the first break may save the others.
+- Blocks that are ready to break go one at a time, and the building is checked after each, so one break may save the others. The next to go is the ready block that's most stressed at that moment, and not the one that was when the tick began.
 - A block that breaks is rubble at once. If it was struck, its weight goes on down with the block that struck it, and otherwise it weighs on nothing.
+- A blow is judged by the stress and the overhang that the last check found. A block that was placed since then has neither.
 - A blow only breaks the block that it strikes. What's further down feels just the rubble's weight, and warns before it breaks.
 - Rubble takes up no room. It falls with the block that it lies on, and is scattered if that block is removed or breaks by overload.
 - Chunks don't tip over or hit each other. A block that's placed in a cell that a falling block has already entered isn't struck by it.

@@ -150,7 +150,7 @@ pub fn Building.break_next(edit self, edit events: List<Event>) -> Bool {
   claim @block_count() == old @block_count() - Int(result)
   claim @is_fair(old self, events, old events)
 
-  id = @cracks.next_to_break() else return false
+  id = @cracks.next_to_break(@loads) else return false
   @break_block(id, :overloaded, @loads.blame.overloader(id), edit events)
   true
 }

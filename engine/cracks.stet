@@ -3,6 +3,7 @@
 import ./cell { Cell }
 import ./events { Event }
 import ./grid { Id, put_at }
+import ./loads { Loads }
 import ./worklists { Agenda, Queue }
 
 type Wear {
@@ -20,7 +21,8 @@ pub type Cracks {
   groaning: Queue = Queue.new(),
   // How many of those haven't been cracked in this round.
   groaning_left: Size = 0,
-  // Blocks that were ready to break when they were last cracked, the most stressed first.
+  // Blocks that were ready to break when they were last cracked, the most stressed first. One whose
+  // stress has dropped since keeps its place until it comes up.
   ripe: Agenda = Agenda.new(),
 }
 
@@ -46,8 +48,9 @@ pub fn Cracks.begin_round(edit self) {
   @groaning_left = @groaning.size()
 }
 
-// Begins or ends a block's warning, to match its new stress.
+// Brings a block's warning, and its turn to break, in line with its new stress.
 pub fn Cracks.observe(edit self, id: Id, cell: Cell, stress: F64, edit events: List<Event>) {
+  if @ripe.has(id) { @ripe.add(id, turn_to_break(stress)) }
   if is_overloaded(stress) == @is_warning(id) { return }
   if is_overloaded(stress) {
     @wear[id].warned_at = @round
@@ -72,20 +75,26 @@ pub fn Cracks.next_to_crack(edit self) -> Id? {
 
 pub fn Cracks.crack(edit self, id: Id, stress: F64, endurance: F64) {
   @wear[id].damage = min(@damage(id) + stress / endurance, 1.0)
-
-  // Positive floats are in the same order as their bits.
-  if @may_break(id) { @ripe.add(id, -Int(stress.bits())) }
+  if @may_break(id) { @ripe.add(id, turn_to_break(stress)) }
 }
 
+// Positive floats are in the same order as their bits.
+fn turn_to_break(stress: F64) -> Int { -Int(stress.bits()) }
+
 // Takes one step, and returns a block that breaks now, if it finds one. An earlier break in this
-// round may have eased one that was ready.
-pub fn Cracks.next_to_break(edit self) -> Id? {
+// round may have eased one that was ready, or left it less stressed than another.
+pub fn Cracks.next_to_break(edit self, loads: Loads) -> Id? {
   claim if result is some(id) {
     @warned_at(id) is some(start) and @round - start >= @warning_rounds
   }
 
-  (id, _) = try @ripe.pop()
-  if @may_break(id) { id } else { none }
+  (id, listed_turn) = try @ripe.pop()
+  if not @may_break(id) { return none }
+
+  turn = turn_to_break(loads.bearing(id).stress)
+  if turn == listed_turn { return id }
+  @ripe.add(id, turn)
+  none
 }
 
 fn Cracks.may_break(self, id: Id) -> Bool {

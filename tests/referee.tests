@@ -192,6 +192,9 @@ fn Referee.follow_break(edit self, failure: Failure) {
     expect failure.reason is :overloaded and block.stress > 1.0
     expect block.warning is some(warning) and @ticks - warning.tick >= @settings.warning_ticks
     expect block.is_ready_to_break(@settings)
+    expect @standing.all(
+      (_, other) => other.stress <= block.stress or not other.is_ready_to_break(@settings)
+    )
   }
 
   @history.add(failure)
