@@ -4,7 +4,7 @@ import random
 import ./helpers { at, bedrock, glass, lead, plenty, stone, wood }
 import ./referee { Referee }
 import /engine/cell { Cell }
-import /engine/events { Event }
+import /engine/events { Event, Failure, Reason }
 import /engine/material { MaterialId }
 import /roof { Settings }
 
@@ -67,5 +67,21 @@ test "the allowance changes when things happen, and not what happens" (seed: u64
     }
 
     expect finish(edit slow, allowance) == finish(edit fast, plenty)
+  }
+}
+
+test "after one edit to a world at rest, every chain ends at that edit" (seed: u64) {
+  set_time_limit(120s)
+  var rng = random.new(seed), referee = Referee.new(any_settings(edit rng))
+  allowance = [u32(7), plenty][rng.below(2)]
+  edit_at_random(edit referee, edit rng, 60)
+  _ = finish(edit referee, plenty)
+  for _ in 0..40 {
+    cell = any_cell(edit rng)
+    reason: Reason = if referee.world.is_standing(cell) { :removed } else { :placed }
+    referee.toggle(cell, any_material(edit rng))
+    for event in finish(edit referee, allowance) {
+      if event is :released(collapse) { expect collapse.chain.last() == Failure { cell, reason } }
+    }
   }
 }

@@ -49,6 +49,11 @@ pub fn reaches(blocks: Map<Cell, PlainBlock>) -> Map<Cell, Int> {
   found
 }
 
+pub fn supports_of(cell: Cell, reach: Map<Cell, Int>) -> List<Cell> {
+  around(cell)
+    .filter(next => reach.has(next) and reach[next] + step_cost(cell, next) == reach[cell])
+}
+
 // Every block has to have a path to the ground.
 pub fn strains(blocks: Map<Cell, PlainBlock>) -> Map<Cell, Strain> {
   reach = reaches(blocks)
@@ -61,8 +66,7 @@ pub fn strains(blocks: Map<Cell, PlainBlock>) -> Map<Cell, Strain> {
     material = blocks[cell].material
     if material.is_ground { continue }
 
-    supports = around(cell)
-      .filter(next => reach.has(next) and reach[next] + step_cost(cell, next) == reach[cell])
+    supports = supports_of(cell, reach)
     total = supports.sum(next => F64(blocks[next].material.strength))
     Strain { load, moment, .. } = result[cell]
     var bending = 0.0

@@ -70,11 +70,12 @@ pub fn PlainSky.force_on(self, cell: Cell) -> F64 {
   faller.weight * (1.0 + F64(@settings.impact) * F64(faller.cells_dropped))
 }
 
-// The block that's entering a cell has broken one of this weight.
-pub fn PlainSky.break_through(edit self, cell: Cell, weight: F64) {
+// The block that's entering a cell has broken one of this weight. Returns its chunk.
+pub fn PlainSky.break_through(edit self, cell: Cell, weight: F64) -> ChunkId {
   arrival = @arrivals.swap_remove(cell) else panic("nothing fell on {cell}")
   @blocks[arrival.block].weight += weight
   @blocks[arrival.block].cells_dropped = 0
+  arrival.block.chunk
 }
 
 // Returns the weight of the rubble.

@@ -2,7 +2,8 @@
 // and checks each rule in NOTES.md against that copy.
 
 import ./helpers { block_at, is_close, materials }
-import ./plain { PlainBlock, reaches, strains }
+import ./inquest { Inquest }
+import ./plain { PlainBlock, Strain, reaches, strains, supports_of }
 import ./plain_sky { PlainSky }
 import /engine/cell { Cell }
 import /engine/events { ChunkId, Debris, Event, Failure, Level }
@@ -35,10 +36,12 @@ pub type Referee {
   pub readonly world: World,
   standing: Map<Cell, Standing> = Map(),
   sky: PlainSky,
-  history: Set<Failure> = Set(),
+  inquest: Inquest = Inquest.new(),
   ticks: Int = 0,
   // Whether the last tick left no work for the next.
   has_caught_up: Bool = true,
+  // Whether the last tick left the building checked.
+  is_checked: Bool = true,
   placed: Size = 0,
   rubble: Size = 0,
 }
@@ -53,11 +56,11 @@ pub fn Referee.toggle(edit self, cell: Cell, material: MaterialId) {
     @world.place(cell, material)
     @standing[cell] = Standing { material, fragility: 1.0 / F64(materials[material].strength) }
     @sky.build_on(cell)
-    @history.add(Failure { cell, reason: :placed })
+    @inquest.edit_block(Failure { cell, reason: :placed }, not @is_checked)
     @placed += 1
   } else {
     @world.remove(cell)
-    @history.add(Failure { cell, reason: :removed })
+    @inquest.edit_block(Failure { cell, reason: :removed }, not @is_checked)
     @rubble += 1
   }
 }
@@ -94,6 +97,7 @@ pub fn Referee.tick(edit self, allowance: u32) -> Report {
   expect @world.census() == census
   expect census.placed == census.standing + census.falling + census.rubble
   @sky.check_drawing(@world.falling())
+  @is_checked = report.is_checked
   if report.is_checked { @check_building() }
   if report.is_at_rest {
     expect @sky.block_count() == 0 and @standing.all((_, block) => block.stress <= 1.0)
@@ -123,7 +127,10 @@ fn Referee.follow(edit self, event: Event) {
   if event is not :broke(Failure { reason: :struck, .. }) | :shattered(_) { @pass_through() }
 
   match event {
-    :stressed(change) => @standing[change.cell].stress = change.level
+    :stressed(change) => {
+      @inquest.change_stress(change.cell, @standing[change.cell].stress, change.level)
+      @standing[change.cell].stress = change.level
+    }
     :warned(cell) => {
       expect @standing[cell].stress > 1.0 and @standing[cell].warning is none
       @standing[cell].warning = Warning { tick: @ticks }
@@ -138,13 +145,13 @@ fn Referee.follow(edit self, event: Event) {
       expect @standing.has(block.origin) and not reaches(@blocks()).has(block.origin)
       @sky.loosen(block, @standing[block.origin].material, @standing[block.origin].weight())
       @standing.swap_remove(block.origin)
+      @inquest.loosen(block)
     }
     :released(collapse) => {
       expect collapse.block_count == @sky.origins(collapse.chunk).size
       @sky.release(collapse.chunk)
-      expect not collapse.chain.is_empty()
+      @inquest.release(collapse)
       for at, failure in collapse.chain {
-        expect @history.has(failure)
         expect (failure.reason is :placed | :removed) == (at == collapse.chain.size - 1)
       }
     }
@@ -179,15 +186,19 @@ fn Referee.follow_shatter(edit self, debris: Debris) {
   stress = block.stress_under_blow(force)
   expect materials[block.material].is_ground or stress <= 1.0 or is_close(stress, 1.0)
   block.rubble += weight
+  @inquest.land_on(floor, debris.chunk)
 }
 
 fn Referee.follow_break(edit self, failure: Failure) {
+  // A block only breaks by overload once the building has been checked.
+  if failure.reason is :overloaded { _ = @check_stresses() }
+
   block = @standing.swap_remove(failure.cell) else panic("a block broke that wasn't standing")
   expect not materials[block.material].is_ground
   if failure.reason is :struck {
     stress = block.stress_under_blow(@sky.force_on(failure.cell))
     expect stress > 1.0 or is_close(stress, 1.0)
-    @sky.break_through(failure.cell, block.weight())
+    @inquest.break_by_blow(failure, @sky.break_through(failure.cell, block.weight()))
   } else {
     expect failure.reason is :overloaded and block.stress > 1.0
     expect block.warning is some(warning) and @ticks - warning.tick >= @settings.warning_ticks
@@ -195,9 +206,10 @@ fn Referee.follow_break(edit self, failure: Failure) {
     expect @standing.all(
       (_, other) => other.stress <= block.stress or not other.is_ready_to_break(@settings)
     )
+
+    @inquest.break_by_overload(failure)
   }
 
-  @history.add(failure)
   @rubble += 1
 }
 
@@ -207,21 +219,34 @@ fn Referee.blocks(self) -> Map<Cell, PlainBlock> {
   }))
 }
 
-fn Referee.check_building(edit self) {
+// Call this whenever a check has finished, even in the middle of a tick. It returns the model's
+// answer.
+fn Referee.check_stresses(edit self) -> Map<Cell, Strain> {
   blocks = @blocks()
-  expect reaches(blocks).size == blocks.size
+  reach = reaches(blocks)
+  expect reach.size == blocks.size
+  @inquest.close(Map.of(blocks.keys(), cell => (cell, supports_of(cell, reach))))
 
+  expected = strains(blocks)
+  for cell, strain in expected {
+    expect is_close(@standing[cell].stress, strain.stress)
+    @standing[cell].fragility = strain.fragility
+  }
+
+  expected
+}
+
+fn Referee.check_building(edit self) {
   var weight = 0.0, on_the_ground = 0.0
-  for cell, strain in strains(blocks) {
+  for cell, strain in @check_stresses() {
     block = block_at(@world, cell)
     expect is_close(block.load, strain.load) and is_close(block.stress, strain.stress)
     expect block.material == @standing[cell].material and block.stress == @standing[cell].stress
     expect block.is_warning == (block.stress > 1.0)
     expect block.is_warning == (@standing[cell].warning is not none)
     expect block.rubble_weight == @standing[cell].rubble and block.cracks == @standing[cell].cracks
-    @standing[cell].fragility = strain.fragility
     weight += @standing[cell].weight()
-    if cell.y == 0 or blocks[cell].material.is_ground { on_the_ground += block.load }
+    if cell.y == 0 or materials[block.material].is_ground { on_the_ground += block.load }
   }
 
   expect is_close(on_the_ground, weight)

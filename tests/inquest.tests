@@ -1,0 +1,117 @@
+// Works out which chains of failures could explain each collapse, from the edits and the events
+// alone. It calls none of the library's code.
+//
+// Each edit, break and landing leaves a *lead* on every block of the structure that it touches. The
+// next finished check has found all that follows from it, so the leads are then forgotten. Only a
+// block that has been overloaded in the meantime keeps its own, as its *suspects*.
+
+import ./plain { around }
+import /engine/cell { Cell }
+import /engine/events { ChunkBlock, ChunkId, Collapse, Failure }
+
+// A position in `Inquest.stories`.
+type Lead = Int
+
+type Story =
+  // An edit, or a blow or a landing by a chunk, whose whole chain is known.
+  | known(List<Failure>)
+  // A break by overload, which has to go on with one of the block's suspects.
+  | overload(Failure, Set<Lead>)
+
+data Witness {
+  leads: Set<Lead> = Set(),
+  suspects: Set<Lead> = Set(),
+  // What held it up at the last check, if it was there.
+  supports: List<Cell>? = none,
+}
+
+pub type Inquest {
+  stories: List<Story> = [],
+  standing: Map<Cell, Witness> = Map(),
+  // The blocks of the chunk that's coming loose.
+  loosened: Map<Cell, Witness> = Map(),
+  chains: Map<ChunkId, List<Failure>> = Map(),
+  // Whether the player has made an edit while a check was under way.
+  is_interrupted: Bool = false,
+}
+
+pub fn Inquest.new() -> Inquest { Inquest {} }
+
+pub fn Inquest.edit_block(edit self, edit_made: Failure, is_mid_check: Bool) {
+  if is_mid_check { @is_interrupted = true }
+  if edit_made.reason is :placed { @standing[edit_made.cell] = Witness {} }
+  @spread(edit_made.cell, :known([edit_made]))
+  if edit_made.reason is :removed { @standing.swap_remove(edit_made.cell) }
+}
+
+// An overload is blamed on what gave the block most of it.
+pub fn Inquest.change_stress(edit self, cell: Cell, before: F64, after: F64) {
+  edit block = @standing[cell]
+  if after > 1.0 and after - before > (after - 1.0) / 2.0 { block.suspects = block.leads }
+}
+
+pub fn Inquest.break_by_overload(edit self, failure: Failure) {
+  @spread(failure.cell, :overload(failure, @standing[failure.cell].suspects))
+  @standing.swap_remove(failure.cell)
+}
+
+pub fn Inquest.break_by_blow(edit self, failure: Failure, chunk: ChunkId) {
+  @spread(failure.cell, :known([failure] + @chains[chunk]))
+  @standing.swap_remove(failure.cell)
+}
+
+pub fn Inquest.land_on(edit self, cell: Cell, chunk: ChunkId) {
+  @spread(cell, :known(@chains[chunk]))
+}
+
+pub fn Inquest.loosen(edit self, block: ChunkBlock) {
+  @loosened[block.origin] = @standing.swap_remove(block.origin) else panic("it wasn't standing")
+}
+
+pub fn Inquest.release(edit self, collapse: Collapse) {
+  blocks = replace(edit @loosened, Map())
+  expect blocks.any((_, block) => block.leads.any(lead => @tells(lead, collapse.chain)))
+  @chains[collapse.chunk] = collapse.chain
+
+  // A fall is blamed on a failure that took away one of the chunk's last supports. It's only blamed
+  // on a placement if none of it was there at the last check.
+  cut = collapse.chain[0]
+  if cut.reason is :placed { expect blocks.has(cut.cell) }
+  if @is_interrupted or blocks.all((_, block) => block.supports is none) { return }
+  expect cut.reason is not :placed
+  expect blocks.any((_, block) => block.supports is some(supports) and supports.has(cut.cell))
+}
+
+// Call this when a check has finished, with each standing block's supports.
+pub fn Inquest.close(edit self, supports: Map<Cell, List<Cell>>) {
+  @is_interrupted = false
+  for cell, cells in supports {
+    @standing[cell].leads = Set()
+    @standing[cell].supports = cells
+  }
+}
+
+fn Inquest.tells(self, lead: Lead, chain: [Failure]) -> Bool {
+  match @stories[lead] {
+    :known(whole) => chain == whole
+    :overload(failure, suspects) =>
+      chain.first() == failure and suspects.any(suspect => @tells(suspect, chain[1..]))
+  }
+}
+
+// Gives a new lead to the structure that a block is in. A new block may have joined several
+// structures, so they pool the leads that they had.
+fn Inquest.spread(edit self, start: Cell, take story: Story) {
+  var leads = Set.of([@stories.size]), structure = Set.of([start]), unvisited: List<Cell> = [start]
+  @stories.push(story)
+  while unvisited.pop() is some(cell) {
+    leads.add_all(@standing[cell].leads)
+    for next in around(cell) {
+      if not @standing.has(next) or structure.has(next) { continue }
+      structure.add(next)
+      unvisited.push(next)
+    }
+  }
+
+  for cell in structure { @standing[cell].leads = leads }
+}
