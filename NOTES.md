@@ -23,5 +23,5 @@
 - Chunks don't tip over or hit each other. A block that's placed in a cell that a falling block has already entered isn't struck by it.
 - A chunk falls at most one cell in a tick.
 - If a prop comes while a chunk is being loosened over several ticks, it saves only the blocks that are still standing.
-- A chain is a single line. An overload is blamed on what gave the block most of it, and a fall on a failure that took away one of the chunk's last supports.
+- A chain is a single line. An overload is blamed on what gave the block most of it, and a fall on a failure that took away one of the chunk's last supports. Where one check finds several changes to a block's load, the one that added the most weight takes the blame for them all. Clearing rubble is never blamed.
 - Edits that need more work than the allowance gives, tick after tick, hold up all cracking and falling until they ease off.

@@ -6,8 +6,8 @@ import ./cracks { is_overloaded }
 import ./grid { Id, put_at }
 
 type Suspects {
-  // What has added the most load since the block was last weighed, and how much that was.
-  latest: Cause,
+  // What has added the most load since the block was last weighed, if anything, and how much.
+  latest: Cause?,
   added: F64,
   // What gave the block most of its overload.
   overloader: Cause,
@@ -16,8 +16,6 @@ type Suspects {
 pub type Blame { suspects: List<Suspects> = [] }
 
 pub fn Blame.new() -> Blame { Blame {} }
-
-pub fn Blame.latest(self, id: Id) -> Cause { @suspects[id].latest }
 
 pub fn Blame.overloader(self, id: Id) -> Cause { @suspects[id].overloader }
 
@@ -28,17 +26,18 @@ pub fn Blame.add(edit self, id: Id, placement: Cause, weight: F64) {
 // Records that something is changing a block's load, by an amount that may be negative.
 pub fn Blame.suspect(edit self, id: Id, cause: Cause, added: F64) {
   edit suspects = @suspects[id]
-  if added < suspects.added { return }
+  if suspects.latest is not none and added < suspects.added { return }
   suspects.latest = cause
   suspects.added = added
 }
 
 // Call this when a block has been weighed, with its stress from before and after. A lamp that's
 // hung on a beam that was already groaning doesn't take the blame for it.
-pub fn Blame.judge(edit self, id: Id, before: F64, after: F64) {
+//
+// Returns what to blame for the change. That's none if it only came of clearing rubble.
+pub fn Blame.judge(edit self, id: Id, before: F64, after: F64) -> Cause? {
   edit suspects = @suspects[id]
-  suspects.added = -F64.infinity()
-  if is_overloaded(after) and after - 1.0 > 2.0 * (before - 1.0) {
-    suspects.overloader = suspects.latest
-  }
+  cause = try suspects.latest.take()
+  if is_overloaded(after) and after - 1.0 > 2.0 * (before - 1.0) { suspects.overloader = cause }
+  cause
 }

@@ -103,14 +103,14 @@ pub fn Loads.weigh_next(edit self, paths: Paths) -> Id? {
   before = @bearings[id]
   after = @weigh(paths, id)
   @bearings[id] = after
-  @blame.judge(id, before.stress, after.stress)
+  blamed = @blame.judge(id, before.stress, after.stress)
   if after.share != before.share {
-    cause = @blame.latest(id)
     for side in Side.all {
       support = paths.grid.neighbor(id, side) else continue
       if not paths.leans(id, side) { continue }
       added = (after.share.load - before.share.load) * F64(@material(support).strength)
-      @mark(paths, support, cause, added)
+      if blamed is some(cause) { @blame.suspect(support, cause, added) }
+      @schedule(paths, support)
     }
   }
 

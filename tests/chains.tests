@@ -1,5 +1,8 @@
-import ./helpers { at, fill, glass, lead, new_world, plenty, settle, stone, wood }
+import ./helpers {
+  at, fill, glass, lead, materials, new_world, plenty, settings, settle, stone, wood,
+}
 import /engine/events { Event }
+import /engine/material { Material, MaterialId }
 import /roof { World }
 
 // Describes each collapse's chain, from the player's edit onward.
@@ -87,4 +90,25 @@ test "a chain goes on through the weight of rubble" {
   world.place(at(0, 1), wood)
   world.place(at(0, 3), stone)
   expect stories(settle(edit world)) == ["placed 0,3", "placed 0,3 > overloaded 0,0"]
+}
+
+test "an overload that comes with less load is still blamed on the edit that caused it" {
+  weightless = Material { weight: 0, strength: 1e6, bending_strength: 1e6, endurance: 1 }
+  rod = MaterialId(materials.size)
+  var world = World.new(materials + [weightless], settings)
+
+  // A long arm is held by one wooden block, which also carries a cap with some rubble on it.
+  fill(edit world, at(0, 0), at(0, 1), stone)
+  world.place(at(1, 1), wood)
+  world.place(at(1, 2), rod)
+  fill(edit world, at(2, 1), at(12, 1), rod)
+  fill(edit world, at(3, 2), at(3, 3), stone)
+  world.place(at(1, 4), wood)
+  expect stories(settle(edit world)) == ["placed 1,4"]
+
+  // Two stones near the root make way for one at the tip, which has more leverage.
+  for y in 2..=3 { world.remove(at(3, y)) }
+  world.place(at(12, 2), stone)
+  if each(false, true) { world.clear_rubble(at(1, 2)) }
+  expect Set.of(stories(settle(edit world))) == Set.of(["placed 12,2 > overloaded 1,1"])
 }
