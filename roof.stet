@@ -5,7 +5,7 @@ part engine/jobs
 import ./engine/building { Building }
 import ./engine/cause { Cause, caused_by_player }
 import ./engine/cell { Cell, Side }
-import ./engine/events { ChunkBlock, ChunkId, Collapse, Event, Failure }
+import ./engine/events { ChunkBlock, ChunkId, Collapse, Event, Failure, empties }
 import ./engine/material { Material, MaterialId, is_positive, is_zero_or_more }
 import ./engine/paths { found_means_connected, nothing_floats }
 import ./engine/sky { Chunk, Sky }
@@ -144,6 +144,11 @@ export fn World.remove(edit self, cell: Cell) fails EditError {
 
 // Takes the weight of rubble off a standing block. The rubble is still counted.
 export fn World.clear_rubble(edit self, cell: Cell) fails EditError {
+  claim succeeds == old @is_standing(cell)
+  claim if fails { identical(self, old self) }
+  claim @placed == old @placed and @rubble == old @rubble
+  claim every other: Cell { @is_standing(other) == (old self).is_standing(other) }
+
   @building.clear_rubble(@building.find(cell) else fail :no_block)
 }
 
@@ -163,6 +168,16 @@ export fn World.tick(edit self, allowance: u32) -> Report {
   claim World.do_step.calls.size == result.work
   claim result.work <= allowance and (result.work == allowance or result.is_checked)
   claim @placed == old @placed
+
+  // **No block leaves its cell unannounced,** and none that's announced stays.
+  claim every cell: Cell {
+    was_standing = (old self).is_standing(cell)
+    if any event in result.events { empties(event, cell) } {
+      was_standing and not @is_standing(cell)
+    } else {
+      @is_standing(cell) == was_standing
+    }
+  }
 
   // **Nothing breaks by surprise.** A tick is at most one round, and a block that breaks without a
   // blow has been warning for `warning_ticks` rounds, since a tick that reported it.
@@ -187,6 +202,7 @@ export fn World.tick(edit self, allowance: u32) -> Report {
   var events = List<Event>(), work: Size = 0
   while work < allowance and @next_job() is some(job) {
     invariant @building.is_fair(before, events, [])
+    invariant @building.is_told(before, events, [])
 
     @do_step(job, edit events)
     work += 1

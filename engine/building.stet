@@ -3,7 +3,7 @@
 import ./cause { Cause, caused_by, caused_by_player }
 import ./cell { Cell }
 import ./cracks { Cracks, is_overloaded }
-import ./events { Event, Failure, Level, Reason }
+import ./events { Event, Failure, Level, Reason, empties }
 import ./grid { Id }
 import ./loads { Loads }
 import ./material { Material, MaterialId }
@@ -42,6 +42,25 @@ pub spec fn Building.is_fair(self, before: Building, events: [Event], earlier: [
       if events[at] is :broke(failure) and failure.reason is not :struck {
         before.warned_at(failure.cell) is some(start)
           and @cracks.round - start >= @cracks.warning_rounds
+      }
+    })
+}
+
+// Whether the blocks that stand are those of `before`, less just the ones whose going is told of in
+// the events that came after the `earlier` ones.
+pub spec fn Building.is_told(self, before: Building, events: [Event], earlier: [Event]) -> Bool {
+  earlier.is_prefix_of(events)
+    and (every cell: Cell {
+      if @find(cell) is not none {
+        before.find(cell) is not none
+      } else {
+        before.find(cell) is none
+          or any at in earlier.size..events.size { empties(events[at], cell) }
+      }
+    })
+    and (every at in earlier.size..events.size {
+      every cell: Cell {
+        if empties(events[at], cell) { before.find(cell) is not none and @find(cell) is none }
       }
     })
 }
@@ -102,6 +121,7 @@ pub fn Building.strike(
 ) -> Outcome {
   claim @block_count() == old @block_count() - Int(result is :broke_through(_))
   claim @is_fair(old self, events, old events)
+  claim @is_told(old self, events, old events)
 
   if cell.y < 0 { return :stopped }
   id = @find(cell) else return :clear
@@ -129,6 +149,7 @@ pub fn Building.find_loose(edit self) -> Id? { @paths.find_loose() }
 
 pub fn Building.weigh(edit self, edit events: List<Event>) {
   claim @is_fair(old self, events, old events)
+  claim @is_told(old self, events, old events)
 
   id = @loads.weigh_next(@paths) else return
   cell = @paths.grid.cell(id)
@@ -139,6 +160,7 @@ pub fn Building.weigh(edit self, edit events: List<Event>) {
 
 pub fn Building.crack(edit self, edit events: List<Event>) {
   claim @is_fair(old self, events, old events)
+  claim @is_told(old self, events, old events)
 
   id = @cracks.next_to_crack() else return
   @cracks.crack(id, @loads.bearing(id).stress, @loads.material(id).endurance)
@@ -149,6 +171,7 @@ pub fn Building.crack(edit self, edit events: List<Event>) {
 pub fn Building.break_next(edit self, edit events: List<Event>) -> Bool {
   claim @block_count() == old @block_count() - Int(result)
   claim @is_fair(old self, events, old events)
+  claim @is_told(old self, events, old events)
 
   id = @cracks.next_to_break(@loads) else return false
   @break_block(id, :overloaded, @loads.blame.overloader(id), edit events)

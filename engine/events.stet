@@ -55,3 +55,9 @@ pub type Event =
   | shattered(Debris)
   // The last of a chunk's blocks has shattered.
   | landed(ChunkId)
+
+// Whether an event tells the game that a cell's block has left it.
+pub spec fn empties(event: Event, cell: Cell) -> Bool {
+  (event is :broke(failure) and failure.cell == cell)
+    or (event is :loosened(block) and block.origin == cell)
+}

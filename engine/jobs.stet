@@ -47,6 +47,12 @@ fn World.checking_job(self) -> Job? {
 fn World.do_step(edit self, job: Job, edit events: List<Event>) {
   proved require @next_job() == job
   claim @building.is_fair(old @building, events, old events)
+  claim @building.is_told(old @building, events, old events)
+
+  // **Nothing falls that's still attached.**
+  claim every at in (old events).size..events.size {
+    if events[at] is :loosened(block) { not (old @building.paths).is_connected(block.origin) }
+  }
 
   match job {
     :try_piece => @try_piece(edit events)
@@ -62,6 +68,7 @@ fn World.do_step(edit self, job: Job, edit events: List<Event>) {
 
 fn World.try_piece(edit self, edit events: List<Event>) {
   claim @building.is_fair(old @building, events, old events)
+  claim @building.is_told(old @building, events, old events)
 
   cause = @sky.moving_chunk().cause
   outcome = @building.strike(@sky.target(), @sky.next_piece(), cause, @settings.impact, edit events)
@@ -85,6 +92,7 @@ fn World.find_loose(edit self) {
 fn World.loosen(edit self, edit events: List<Event>) {
   proved require not @building.paths.is_searching()
   claim @building.is_fair(old @building, events, old events)
+  claim @building.is_told(old @building, events, old events)
 
   edit loosening = @loosening else panic("a chunk is coming loose")
   if loosening.frontier.pop() is some(cell) {
@@ -100,6 +108,7 @@ fn World.loosen(edit self, edit events: List<Event>) {
 fn Loosening.gather(edit self, cell: Cell, edit building: Building, edit events: List<Event>) {
   proved require not building.paths.is_searching()
   claim building.is_fair(old building, events, old events)
+  claim building.is_told(old building, events, old events)
   claim @chunk.pieces.size + building.block_count()
     == old @chunk.pieces.size + old building.block_count()
 
