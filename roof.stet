@@ -71,7 +71,7 @@ pub type World {
   sky: Sky = Sky.new(),
   loosening: Loosening? = none,
   next_chunk: ChunkId = 0,
-  // Whether the last tick ran out of allowance.
+  // Whether a round is under way. Between ticks, that means that the last one ran out of allowance.
   is_behind: Bool = false,
   placed: Size = 0,
   rubble: Size = 0,
@@ -80,6 +80,7 @@ pub type World {
   // **No block goes missing.**
   claim @placed
     == @building.block_count() + @sky.block_count + (@loosening?.chunk.pieces.size else 0) + @rubble
+  claim @is_behind or not @sky.has_piece_to_try()
   // Only a tick can start a warning or move time on.
   claim every pub method except [tick] { @building.is_fair(old @building, [], []) }
 
@@ -189,6 +190,13 @@ export fn World.tick(edit self, allowance: u32) -> Report {
     }
   }
 
+  // A block that's called struck had a falling block right on top of it when the tick began.
+  claim every event in result.events {
+    if event is :broke(failure) and failure.reason is :struck {
+      (old @sky).hangs_over(failure.cell)
+    }
+  }
+
   claim every cell: Cell {
     if @building.warned_at(cell) is some(start) {
       (old @building).warned_at(cell) == start
@@ -197,12 +205,20 @@ export fn World.tick(edit self, allowance: u32) -> Report {
   }
 
   if not @is_behind { @begin_round() }
+  @is_behind = true
 
   spec before = @building
+  spec sky_before = @sky
   var events = List<Event>(), work: Size = 0
   while work < allowance and @next_job() is some(job) {
     invariant @building.is_fair(before, events, [])
     invariant @building.is_told(before, events, [])
+    invariant @sky.threatens_no_more_than(sky_before)
+    invariant every event in events {
+      if event is :broke(failure) and failure.reason is :struck {
+        sky_before.threatens(failure.cell)
+      }
+    }
 
     @do_step(job, edit events)
     work += 1

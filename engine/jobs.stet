@@ -22,6 +22,8 @@ type Loosening {
 }
 
 fn World.begin_round(edit self) {
+  proved require not @sky.has_piece_to_try()
+
   @sky.begin_round()
   @building.begin_round()
 }
@@ -44,14 +46,24 @@ fn World.checking_job(self) -> Job? {
   none
 }
 
+// Whether a step that began with this building and sky had the right to report an event.
+spec fn is_earned(event: Event, building: Building, sky: Sky) -> Bool {
+  match event {
+    // Only a falling block strikes.
+    :broke(failure) => failure.reason is not :struck or sky.threatens(failure.cell)
+    // **Nothing falls that's still attached.**
+    :loosened(block) => not building.paths.is_connected(block.origin)
+    else => true
+  }
+}
+
 fn World.do_step(edit self, job: Job, edit events: List<Event>) {
-  proved require @next_job() == job
+  proved require @is_behind and @next_job() == job
   claim @building.is_fair(old @building, events, old events)
   claim @building.is_told(old @building, events, old events)
-
-  // **Nothing falls that's still attached.**
+  claim @sky.threatens_no_more_than(old @sky)
   claim every at in (old events).size..events.size {
-    if events[at] is :loosened(block) { not (old @building.paths).is_connected(block.origin) }
+    is_earned(events[at], old @building, old @sky)
   }
 
   match job {
@@ -67,6 +79,12 @@ fn World.do_step(edit self, job: Job, edit events: List<Event>) {
 }
 
 fn World.try_piece(edit self, edit events: List<Event>) {
+  proved require @is_behind and @sky.has_piece_to_try()
+  claim @sky.threatens_no_more_than(old @sky)
+  claim every at in (old events).size..events.size {
+    is_earned(events[at], old @building, old @sky)
+  }
+
   claim @building.is_fair(old @building, events, old events)
   claim @building.is_told(old @building, events, old events)
 
@@ -91,6 +109,11 @@ fn World.find_loose(edit self) {
 // Takes the next step with the chunk that's coming loose.
 fn World.loosen(edit self, edit events: List<Event>) {
   proved require not @building.paths.is_searching()
+  claim @sky.threatens_no_more_than(old @sky)
+  claim every at in (old events).size..events.size {
+    is_earned(events[at], old @building, old @sky)
+  }
+
   claim @building.is_fair(old @building, events, old events)
   claim @building.is_told(old @building, events, old events)
 
@@ -109,6 +132,10 @@ fn Loosening.gather(edit self, cell: Cell, edit building: Building, edit events:
   proved require not building.paths.is_searching()
   claim building.is_fair(old building, events, old events)
   claim building.is_told(old building, events, old events)
+  claim every at in (old events).size..events.size {
+    events[at] is :loosened(block) and not (old building).paths.is_connected(block.origin)
+  }
+
   claim @chunk.pieces.size + building.block_count()
     == old @chunk.pieces.size + old building.block_count()
 

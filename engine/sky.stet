@@ -41,6 +41,40 @@ pub type Sky {
   pieces_left: Size = 0,
 }
   claim @block_count == @chunks.sum(chunk => chunk.pieces.size)
+  claim @chunks_left <= @chunks.size
+  claim if @pieces_left > 0 {
+    @chunks_left < @chunks.size and @pieces_left <= @chunks[@chunks_left].pieces.size
+  }
+
+// Whether a piece is in this cell once it has dropped that many.
+spec fn Piece.is_at(self, cell: Cell, depth: Int) -> Bool {
+  @origin.x == cell.x and @origin.z == cell.z and @origin.y - depth == cell.y
+}
+
+// Whether a falling block is entering a cell, or will enter it next.
+pub spec fn Sky.hangs_over(self, cell: Cell) -> Bool {
+  any chunk in @chunks {
+    any piece in chunk.pieces {
+      piece.is_at(cell, chunk.cells_entered) or piece.is_at(cell, chunk.cells_entered + 1)
+    }
+  }
+}
+
+// Whether a falling block may yet be tried against a cell in this round.
+pub spec fn Sky.threatens(self, cell: Cell) -> Bool {
+  (any at, chunk in @chunks {
+    at < @chunks_left and any piece in chunk.pieces { piece.is_at(cell, chunk.cells_entered + 1) }
+  })
+    or any at in 0..@pieces_left {
+      @chunks[@chunks_left].pieces[at].is_at(cell, @chunks[@chunks_left].cells_entered)
+    }
+}
+
+pub spec fn Sky.threatens_no_more_than(self, before: Sky) -> Bool {
+  every cell: Cell {
+    if @threatens(cell) { before.threatens(cell) }
+  }
+}
 
 // A chunk never skips a cell, so it can't pass through a floor.
 const top_speed = 1.0
@@ -49,17 +83,26 @@ pub fn Sky.new() -> Sky { Sky {} }
 
 // Adds a chunk, which first moves in the next round.
 pub fn Sky.release(edit self, take chunk: Chunk) {
+  claim @threatens_no_more_than(old self)
+
   @block_count += chunk.pieces.size
   @chunks.push(chunk)
 }
 
-pub fn Sky.begin_round(edit self) { @chunks_left = @chunks.size }
+pub fn Sky.begin_round(edit self) {
+  proved require not @has_piece_to_try()
+
+  @chunks_left = @chunks.size
+}
 
 pub fn Sky.has_chunk_to_move(self) -> Bool { @chunks_left > 0 }
 
 pub fn Sky.has_piece_to_try(self) -> Bool { @pieces_left > 0 }
 
 pub fn Sky.move_chunk(edit self, gravity: F64, edit events: List<Event>) {
+  proved require @has_chunk_to_move() and not @has_piece_to_try()
+  claim @threatens_no_more_than(old self)
+
   @chunks_left -= 1
   edit chunk = @chunks[@chunks_left]
   chunk.speed = min(chunk.speed + gravity, top_speed)
@@ -77,13 +120,18 @@ pub fn Sky.next_piece(self) -> read Piece { @moving_chunk().pieces[@pieces_left 
 
 // Returns the cell that the next piece is entering. It may be just below the bottom of the world.
 pub fn Sky.target(self) -> Cell {
+  proved require @has_piece_to_try()
+  claim @threatens(result)
+
   origin = @next_piece().origin
   Cell { ..origin, y: i32(origin.y - @moving_chunk().cells_entered) }
 }
 
 // Applies what the next piece met, and goes on to the piece after it.
 pub fn Sky.resolve(edit self, outcome: Outcome, edit events: List<Event>) {
+  proved require @has_piece_to_try()
   claim @block_count == old @block_count - Int(outcome is :stopped)
+  claim @threatens_no_more_than(old self)
 
   target = @target()
   @pieces_left -= 1
@@ -99,6 +147,8 @@ pub fn Sky.resolve(edit self, outcome: Outcome, edit events: List<Event>) {
 }
 
 fn Sky.shatter(edit self, cell: Cell, edit events: List<Event>) {
+  proved require @chunks_left < @chunks.size and @pieces_left < @chunks[@chunks_left].pieces.size
+
   edit chunk = @chunks[@chunks_left]
   piece = chunk.pieces.swap_remove(@pieces_left)
   @block_count -= 1
