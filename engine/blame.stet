@@ -1,6 +1,8 @@
 // Remembers what to blame for each block's load. Many things add to a load, so it picks the one
 // that added the most.
 
+must only panic explicitly
+
 import ./cause { Cause }
 import ./cracks { is_overloaded }
 import ./grid { Id, put_at }
@@ -15,16 +17,26 @@ type Suspects {
 
 pub type Blame { suspects: List<Suspects> = [] }
 
+pub spec fn Blame.id_count(self) -> Size { @suspects.size }
+
 pub fn Blame.new() -> Blame { Blame {} }
 
-pub fn Blame.overloader(self, id: Id) -> Cause { @suspects[id].overloader }
+pub fn Blame.overloader(self, id: Id) -> Cause {
+  proved require id < @id_count()
+
+  @suspects[id].overloader
+}
 
 pub fn Blame.add(edit self, id: Id, placement: Cause, weight: F64) {
+  proved require id <= @id_count()
+
   put_at(edit @suspects, id, Suspects { latest: placement, added: weight, overloader: placement })
 }
 
 // Records that something is changing a block's load, by an amount that may be negative.
 pub fn Blame.suspect(edit self, id: Id, cause: Cause, added: F64) {
+  proved require id < @id_count()
+
   edit suspects = @suspects[id]
   if suspects.latest is not none and added < suspects.added { return }
   suspects.latest = cause
@@ -36,6 +48,8 @@ pub fn Blame.suspect(edit self, id: Id, cause: Cause, added: F64) {
 //
 // Returns what to blame for the change. That's none if it only came of clearing rubble.
 pub fn Blame.judge(edit self, id: Id, before: F64, after: F64) -> Cause? {
+  proved require id < @id_count()
+
   edit suspects = @suspects[id]
   cause = try suspects.latest.take()
   if is_overloaded(after) and after - 1.0 > 2.0 * (before - 1.0) { suspects.overloader = cause }

@@ -1,5 +1,7 @@
 // All that's known about the standing blocks, kept in step as they come and go.
 
+must only panic explicitly
+
 import ./cause { Cause, caused_by, caused_by_player }
 import ./cell { Cell }
 import ./cracks { Cracks, is_overloaded }
@@ -16,6 +18,7 @@ pub type Building {
   pub readonly cracks: Cracks,
 }
   claim @paths.is_sound()
+  claim @loads.id_count() == @paths.grid.id_count() and @cracks.matches(@loads)
   claim every id: Id {
     if @cracks.warned_at(id) is not none { @paths.grid.has(id) }
   }
@@ -75,7 +78,7 @@ pub fn Building.find(self, cell: Cell) -> Id? { @paths.grid.find(cell) }
 
 // Adds a block in an empty cell.
 pub fn Building.add(edit self, cell: Cell, material: MaterialId) {
-  proved require @find(cell) is none
+  proved require @find(cell) is none and material < @loads.materials.size
   claim @block_count() == old @block_count() + 1
 
   placement = caused_by_player(cell, :placed)
@@ -107,7 +110,11 @@ pub fn Building.loosen(edit self, id: Id) -> Piece {
   piece
 }
 
-pub fn Building.clear_rubble(edit self, id: Id) { @loads.clear_rubble(@paths, id) }
+pub fn Building.clear_rubble(edit self, id: Id) {
+  proved require @paths.grid.has(id)
+
+  @loads.clear_rubble(@paths, id)
+}
 
 // Lets a falling piece enter a cell. A block there breaks at once if the blow overloads it. If it
 // holds, it has to carry the piece's rubble from then on.
@@ -159,6 +166,7 @@ pub fn Building.weigh(edit self, edit events: List<Event>) {
 }
 
 pub fn Building.crack(edit self, edit events: List<Event>) {
+  proved require @cracks.has_block_to_crack()
   claim @is_fair(old self, events, old events)
   claim @is_told(old self, events, old events)
 

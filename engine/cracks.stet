@@ -1,5 +1,7 @@
 // Warns of overloaded blocks, cracks them a little in each round, and says when one may break.
 
+must only panic explicitly
+
 import ./cell { Cell }
 import ./events { Event }
 import ./grid { Id, put_at }
@@ -25,12 +27,33 @@ pub type Cracks {
   // stress has dropped since keeps its place until it comes up.
   ripe: Agenda = Agenda.new(),
 }
+  claim @groaning_left <= @groaning.size() and @groaning.id_limit() <= @id_count()
+  claim every id: Id {
+    if @ripe.has(id) { id < @id_count() }
+  }
+
+pub spec fn Cracks.id_count(self) -> Size { @wear.size }
+
+// Whether the blocks that are warning are all overloaded.
+pub spec fn Cracks.matches(self, loads: Loads) -> Bool {
+  @id_count() == loads.id_count() and every id: Id {
+    if @warned_at(id) is not none { is_overloaded(loads.stress(id)) }
+  }
+}
 
 pub fn Cracks.new(warning_rounds: u32) -> Cracks { Cracks { warning_rounds } }
 
-pub fn Cracks.damage(self, id: Id) -> F64 { @wear[id].damage }
+pub fn Cracks.damage(self, id: Id) -> F64 {
+  proved require id < @id_count()
 
-pub fn Cracks.is_warning(self, id: Id) -> Bool { @wear[id].warned_at is not none }
+  @wear[id].damage
+}
+
+pub fn Cracks.is_warning(self, id: Id) -> Bool {
+  proved require id < @id_count()
+
+  @wear[id].warned_at is not none
+}
 
 pub spec fn Cracks.warned_at(self, id: Id) -> Size? { (try @wear.get(id)).warned_at }
 
@@ -41,7 +64,11 @@ pub fn Cracks.has_block_to_crack(self) -> Bool { @groaning_left > 0 }
 pub fn Cracks.has_block_to_break(self) -> Bool { not @ripe.is_empty() }
 
 // Call this when a block comes, and when it goes.
-pub fn Cracks.reset(edit self, id: Id) { put_at(edit @wear, id, Wear {}) }
+pub fn Cracks.reset(edit self, id: Id) {
+  proved require id <= @id_count()
+
+  put_at(edit @wear, id, Wear {})
+}
 
 pub fn Cracks.begin_round(edit self) {
   @round += 1
@@ -50,7 +77,9 @@ pub fn Cracks.begin_round(edit self) {
 
 // Brings a block's warning, and its turn to break, in line with its new stress.
 pub fn Cracks.observe(edit self, id: Id, cell: Cell, stress: F64, edit events: List<Event>) {
-  if @ripe.has(id) { @ripe.add(id, turn_to_break(stress)) }
+  proved require id < @id_count()
+
+  if @ripe.has(id) and is_overloaded(stress) { @ripe.add(id, turn_to_break(stress)) }
   if is_overloaded(stress) == @is_warning(id) { return }
   if is_overloaded(stress) {
     @wear[id].warned_at = @round
@@ -64,8 +93,10 @@ pub fn Cracks.observe(edit self, id: Id, cell: Cell, stress: F64, edit events: L
 
 // Takes one step, and returns a block to crack in this round, if it finds one.
 pub fn Cracks.next_to_crack(edit self) -> Id? {
+  proved require @has_block_to_crack()
+
   @groaning_left -= 1
-  id = @groaning.pop() else panic("the queue holds the blocks that are left")
+  id = @groaning.pop() else never
   start = try @wear[id].warned_at
   @groaning.add(id)
 
@@ -74,16 +105,23 @@ pub fn Cracks.next_to_crack(edit self) -> Id? {
 }
 
 pub fn Cracks.crack(edit self, id: Id, stress: F64, endurance: F64) {
+  proved require id < @id_count() and is_overloaded(stress)
+
   @wear[id].damage = min(@damage(id) + stress / endurance, 1.0)
   if @may_break(id) { @ripe.add(id, turn_to_break(stress)) }
 }
 
 // Positive floats are in the same order as their bits.
-fn turn_to_break(stress: F64) -> Int { -Int(stress.bits()) }
+fn turn_to_break(stress: F64) -> Int {
+  proved require is_overloaded(stress)
+
+  -Int(stress.bits())
+}
 
 // Takes one step, and returns a block that breaks now, if it finds one. An earlier break in this
 // round may have eased one that was ready, or left it less stressed than another.
 pub fn Cracks.next_to_break(edit self, loads: Loads) -> Id? {
+  proved require @matches(loads)
   claim if result is some(id) {
     @warned_at(id) is some(start) and @round - start >= @warning_rounds
   }
@@ -98,6 +136,8 @@ pub fn Cracks.next_to_break(edit self, loads: Loads) -> Id? {
 }
 
 fn Cracks.may_break(self, id: Id) -> Bool {
+  proved require id < @id_count()
+
   @damage(id) >= 1.0 and @wear[id].warned_at is some(start) and @round - start >= @warning_rounds
 }
 

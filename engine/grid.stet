@@ -1,6 +1,8 @@
 // The standing blocks. Each one is linked to its neighbors, so only an edit or a falling block has
 // to look a cell up in the hash table.
 
+must only panic explicitly
+
 import ./cell { Cell, Side, opposite, sides_are_mutual }
 
 // A standing block's number, which other modules index their own lists by. It's given out again
@@ -29,6 +31,9 @@ pub type Grid { slots: List<Slot> = [], ids: Map<Cell, Id> = Map(), unused: List
 
 pub spec fn Grid.find_beside(self, cell: Cell, side: Side) -> Id? { @find(try cell.beside(side)) }
 
+// How many ids have ever been given out. They count up from 0.
+pub spec fn Grid.id_count(self) -> Size { @slots.size }
+
 pub fn Grid.new() -> Grid { Grid {} }
 
 pub fn Grid.block_count(self) -> Size { @ids.size }
@@ -37,9 +42,17 @@ pub fn Grid.has(self, id: Id) -> Bool { id < @slots.size and @slots[id].is_used 
 
 pub fn Grid.find(self, cell: Cell) -> Id? { @ids.get(cell) }
 
-pub fn Grid.cell(self, id: Id) -> Cell { @slots[id].cell }
+pub fn Grid.cell(self, id: Id) -> Cell {
+  proved require id < @id_count()
 
-pub fn Grid.neighbor(self, id: Id, side: Side) -> Id? { @slots[id].neighbors[Int(side)] }
+  @slots[id].cell
+}
+
+pub fn Grid.neighbor(self, id: Id, side: Side) -> Id? {
+  proved require id < @id_count()
+
+  @slots[id].neighbors[Int(side)]
+}
 
 // Adds a block in an empty cell.
 pub fn Grid.add(edit self, cell: Cell) -> Id {
@@ -58,8 +71,9 @@ pub fn Grid.add(edit self, cell: Cell) -> Id {
   }
 
   claim @block_count() == old @block_count() + 1
+  claim result <= old @id_count() and @id_count() == max(old @id_count(), Int(result) + 1)
 
-  id = @unused.pop() else Id(@slots.size)
+  id = @unused.pop() else Id.of(@slots.size) else panic("over 2^32 blocks are standing")
   put_at(edit @slots, id, Slot { cell, is_used: true, neighbors: [none; 6] })
   spec unlinked = @slots
   proof sides_are_mutual()
@@ -99,7 +113,7 @@ pub fn Grid.remove(edit self, id: Id) {
     @find(cell) == if cell == old @cell(id) { none } else { (old self).find(cell) }
   }
 
-  claim @block_count() == old @block_count() - 1
+  claim @block_count() == old @block_count() - 1 and @id_count() == old @id_count()
 
   proof sides_are_mutual()
   for done, side in Side.all {
@@ -130,5 +144,7 @@ spec fn has_same_blocks(slots: [Slot], before: [Slot]) -> Bool {
 // Stores a new block's item in a list that's indexed by id. The list grows if the id is a fresh
 // one.
 pub fn put_at<T: Owned>(edit items: List<T>, id: Id, take item: T) {
+  proved require id <= items.size
+
   if id == items.size { items.push(item) } else { items[id] = item }
 }

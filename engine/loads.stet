@@ -6,6 +6,8 @@
 //
 // Blocks are weighed from the top of the paths down, and only if something near them has changed.
 
+must only panic explicitly
+
 import ./blame { Blame }
 import ./cause { Cause }
 import ./cell { Side, opposite }
@@ -36,23 +38,50 @@ pub type Loads {
   unweighed: Agenda = Agenda.new(),
   pub readonly blame: Blame = Blame.new(),
 }
+  claim @blame.id_count() == @id_count()
+  claim every bearing in @bearings { bearing.material < @materials.size }
+
+pub spec fn Loads.id_count(self) -> Size { @bearings.size }
+
+pub spec fn Loads.stress(self, id: Id) -> F64 { @bearings.get(id)?.stress else 0.0 }
+
+// Whether that's a standing block, and it and its neighbors have bearings.
+pub spec fn Loads.knows(self, paths: Paths, id: Id) -> Bool {
+  paths.grid.has(id) and @id_count() == paths.grid.id_count()
+}
 
 pub fn Loads.new(materials: [Material]) -> Loads { Loads { materials } }
 
-pub fn Loads.bearing(self, id: Id) -> read Bearing { @bearings[id] }
+pub fn Loads.bearing(self, id: Id) -> read Bearing {
+  proved require id < @id_count()
 
-pub fn Loads.material(self, id: Id) -> read Material { @materials[@bearings[id].material] }
+  @bearings[id]
+}
+
+pub fn Loads.material(self, id: Id) -> read Material {
+  proved require id < @id_count()
+
+  @materials[@bearings[id].material]
+}
 
 // Returns the block's own weight and that of its rubble.
-pub fn Loads.weight(self, id: Id) -> F64 { F64(@material(id).weight) + @bearings[id].rubble }
+pub fn Loads.weight(self, id: Id) -> F64 {
+  proved require id < @id_count()
+
+  F64(@material(id).weight) + @bearings[id].rubble
+}
 
 pub fn Loads.stress_under_blow(self, id: Id, force: F64) -> F64 {
+  proved require id < @id_count()
+
   @bearings[id].stress + force * @bearings[id].stress_per_blow
 }
 
 pub fn Loads.is_weighing(self) -> Bool { not @unweighed.is_empty() }
 
 pub fn Loads.add(edit self, id: Id, material: MaterialId, placement: Cause) {
+  proved require id <= @id_count() and material < @materials.size
+
   @blame.add(id, placement, @materials[material].weight)
   put_at(edit @bearings, id, Bearing {
     material,
@@ -61,27 +90,37 @@ pub fn Loads.add(edit self, id: Id, material: MaterialId, placement: Cause) {
 }
 
 pub fn Loads.add_rubble(edit self, paths: Paths, id: Id, weight: F64, cause: Cause) {
+  proved require @knows(paths, id)
+
   @bearings[id].rubble += weight
   @mark(paths, id, cause, weight)
 }
 
 pub fn Loads.clear_rubble(edit self, paths: Paths, id: Id) {
+  proved require @knows(paths, id)
+
   @bearings[id].rubble = 0
   @schedule(paths, id)
 }
 
 // Lists a block to be weighed again, and says why, and how much load that's known to add.
 pub fn Loads.mark(edit self, paths: Paths, id: Id, cause: Cause, added: F64 = 0) {
+  proved require @knows(paths, id)
+
   @blame.suspect(id, cause, added)
   @schedule(paths, id)
 }
 
 // A lost block is left until the search finds it.
 fn Loads.schedule(edit self, paths: Paths, id: Id) {
+  proved require @knows(paths, id)
+
   if turn_to_weigh(paths, id) is some(turn) { @unweighed.add(id, turn) }
 }
 
 pub fn Loads.mark_neighbors(edit self, paths: Paths, id: Id, cause: Cause) {
+  proved require @knows(paths, id)
+
   for side in Side.all {
     if paths.grid.neighbor(id, side) is some(neighbor) { @mark(paths, neighbor, cause) }
   }
@@ -89,6 +128,7 @@ pub fn Loads.mark_neighbors(edit self, paths: Paths, id: Id, cause: Cause) {
 
 // Takes one step, once no block is lost, and returns the block whose stress it changed, if any.
 pub fn Loads.weigh_next(edit self, paths: Paths) -> Id? {
+  proved require @id_count() == paths.grid.id_count()
   claim if result is some(id) { paths.grid.has(id) }
 
   (id, turn) = try @unweighed.pop()
@@ -120,11 +160,15 @@ pub fn Loads.weigh_next(edit self, paths: Paths) -> Id? {
 // A support has less reach than the block that leans on it, or else is lower. So in this order, a
 // block comes before all that hold it up.
 fn turn_to_weigh(paths: Paths, id: Id) -> Int? {
+  proved require paths.grid.has(id)
+
   reach = try paths.reach(id)
   -((Int(reach) << 31) + paths.grid.cell(id).y)
 }
 
 fn Loads.weigh(self, paths: Paths, id: Id) -> Bearing {
+  proved require @knows(paths, id) and paths.known_reach(id) is not none
+
   material = @material(id)
   strength = F64(material.strength)
   var load = @weight(id), moment = 0.0
@@ -146,7 +190,7 @@ fn Loads.weigh(self, paths: Paths, id: Id) -> Bearing {
   if material.is_ground { return bearing }
 
   // A blow acts with the leverage of the whole overhang, so the middle of a span is its weak spot.
-  reach = paths.reach(id) else panic("no block is lost while blocks are weighed")
+  reach = paths.reach(id) else never
   bending_limit = @bending_limit(paths, id)
   bearing.stress_per_blow = 1.0 / strength + F64(reach) / bending_limit
   bearing.stress = load / strength
@@ -164,6 +208,8 @@ fn Loads.weigh(self, paths: Paths, id: Id) -> Bearing {
 // A deep beam is stiffer than a thin one, by the square of its depth. Only the blocks directly
 // above and below are counted.
 fn Loads.bending_limit(self, paths: Paths, id: Id) -> F64 {
+  proved require @knows(paths, id)
+
   depth = 1 + [Side.below, :above].count(side => paths.grid.neighbor(id, side) is not none)
   F64(@material(id).bending_strength) * F64(depth * depth)
 }

@@ -11,6 +11,8 @@
 
 part grounded
 
+must only panic explicitly
+
 import ./cause { Cause }
 import ./cell { Cell, Side, opposite, sides_are_mutual, sides_are_the_touching_cells, touches }
 import ./grid { Grid, Id, put_at }
@@ -37,6 +39,7 @@ pub type Paths {
   // Every lost block, and some that have since been found or removed.
   strays: Queue = Queue.new(),
 }
+  claim @footings.size == @grid.id_count()
 
 pub fn Paths.new() -> Paths {
   claim result.is_sound() and result.grid.block_count() == 0
@@ -44,17 +47,30 @@ pub fn Paths.new() -> Paths {
   Paths {}
 }
 
-pub fn Paths.reach(self, id: Id) -> Reach? { @footings[id].reach }
+pub fn Paths.reach(self, id: Id) -> Reach? {
+  proved require @grid.has(id)
 
-pub fn Paths.cause(self, id: Id) -> Cause { @footings[id].cause }
+  @footings[id].reach
+}
+
+pub fn Paths.cause(self, id: Id) -> Cause {
+  proved require @grid.has(id)
+
+  @footings[id].cause
+}
 
 // Whether the block is part of the ground, or lies directly on the bottom of the world.
-pub fn Paths.is_rooted(self, id: Id) -> Bool { @footings[id].is_ground or @grid.cell(id).y == 0 }
+pub fn Paths.is_rooted(self, id: Id) -> Bool {
+  proved require @grid.has(id)
+
+  @footings[id].is_ground or @grid.cell(id).y == 0
+}
 
 // Whether the neighbor on that side is one of the block's supports. Rooted blocks have none, but
 // this doesn't test for them.
 pub fn Paths.leans(self, id: Id, side: Side) -> Bool {
-  claim if @grid.has(id) { result == @has_support(id, side) }
+  proved require @grid.has(id)
+  claim result == @has_support(id, side)
 
   @reach(id) is some(reach) and @offer(id, side) is some(offer) and offer <= reach
 }
@@ -129,12 +145,19 @@ pub fn Paths.find_loose(edit self) -> Id? {
 
 // Returns the reach that a block would have by way of its neighbor on that side.
 fn Paths.offer(self, id: Id, side: Side) -> Reach? {
+  proved require @grid.has(id)
+
   reach = try @reach(try @grid.neighbor(id, side))
-  if side is :below { reach } else { reach + 1 }
+  if side is :below { reach } else { one_further(reach) }
+}
+
+fn one_further(reach: Reach) -> Reach {
+  reach.checked_add(1) else panic("a path has 2^32 sideways steps")
 }
 
 fn Paths.is_held(self, id: Id) -> Bool {
-  claim if @grid.has(id) { result == @has_hold(id) }
+  proved require @grid.has(id)
+  claim result == @has_hold(id)
 
   @is_rooted(id) or Side.all.any(side => @leans(id, side))
 }
@@ -246,7 +269,7 @@ fn Paths.offer_to_neighbors(edit self, id: Id, reach: Reach) {
     }
 
     neighbor = @grid.neighbor(id, side) else continue
-    offer = if side is :above { reach } else { reach + 1 }
+    offer = if side is :above { reach } else { one_further(reach) }
     if not is_better(offer, @reach(neighbor)) { continue }
     @offers.add(neighbor, offer)
 

@@ -1,6 +1,8 @@
 // Lists of blocks that are waiting for some work. A block is on a list at most once, however often
 // it's added.
 
+must only panic explicitly
+
 import ./grid { Id }
 
 // Gives blocks back in the order in which they were added.
@@ -8,6 +10,10 @@ pub type Queue { ids: Deque<Id> = Deque(), is_listed: List<Bool> = [] }
   claim every id: Id {
     if @has(id) { @ids.items().has(id) }
   }
+  claim every id in @ids.items() { id < @is_listed.size }
+
+// Every id that it has ever held is less than this.
+pub spec fn Queue.id_limit(self) -> Size { @is_listed.size }
 
 pub fn Queue.new() -> Queue { Queue {} }
 
@@ -24,6 +30,7 @@ pub fn Queue.size(self) -> Size { @ids.size }
 pub fn Queue.has(self, id: Id) -> Bool { id < @is_listed.size and @is_listed[id] }
 
 pub fn Queue.add(edit self, id: Id) {
+  claim @id_limit() == max(old @id_limit(), Int(id) + 1) and @size() >= old @size()
   claim every other: Id { @has(other) == (other == id or (old self).has(other)) }
 
   if @has(id) { return }
@@ -35,6 +42,8 @@ pub fn Queue.add(edit self, id: Id) {
 pub fn Queue.first(self) -> Id? { @ids.first() }
 
 pub fn Queue.pop(edit self) -> Id? {
+  claim @id_limit() == old @id_limit() and @size() == old @size() - Int(result is not none)
+  claim if result is some(id) { id < @id_limit() }
   claim result == old @first() and (result is none) == old @is_empty()
   claim every other: Id { @has(other) == (result != other and (old self).has(other)) }
 
@@ -48,7 +57,7 @@ pub type Turn = Int where it < unlisted
 
 const unlisted = Int.max_value()
 
-data Entry { turn: Int, id: Id }
+data Entry { turn: Turn, id: Id }
 
 // Gives back the block with the lowest turn first. When a block's turn changes, its old entry stays
 // in the heap, and is skipped when it comes up.
@@ -56,6 +65,7 @@ pub type Agenda { entries: Heap<Entry> = Heap(), turns: List<Int> = [] }
   claim every id: Id {
     if @has(id) { @entries.items().has(Entry { turn: @turns[id], id }) }
   }
+  claim every entry in @entries.items() { entry.id < @turns.size }
 
 pub fn Agenda.new() -> Agenda { Agenda {} }
 
@@ -82,6 +92,7 @@ pub fn Agenda.add(edit self, id: Id, turn: Turn) {
 // Removes one entry, and returns its block and turn. It returns none for an entry that's out of
 // date, and doesn't look further, so that one call is always a small piece of work.
 pub fn Agenda.pop(edit self) -> (Id, Int)? {
+  claim if result is some((id, _)) { (old self).has(id) }
   claim every other: Id {
     @has(other) == ((old self).has(other) and not (result is some((id, _)) and id == other))
   }
