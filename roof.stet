@@ -2,6 +2,9 @@
 
 part engine/jobs
 
+// A panic would end the player's game, so every index and sum in the library has to be proved.
+must only panic explicitly
+
 import ./engine/building { Building }
 import ./engine/cause { Cause, caused_by_player }
 import ./engine/cell { Cell, Side }

@@ -1,8 +1,6 @@
 // Remembers what to blame for each block's load. Many things add to a load, so it picks the one
 // that added the most.
 
-must only panic explicitly
-
 import ./cause { Cause }
 import ./cracks { is_overloaded }
 import ./grid { Id, put_at }

@@ -1,7 +1,5 @@
 // All that's known about the standing blocks, kept in step as they come and go.
 
-must only panic explicitly
-
 import ./cause { Cause, caused_by, caused_by_player }
 import ./cell { Cell }
 import ./cracks { Cracks, is_overloaded }
@@ -18,6 +16,9 @@ pub type Building {
   pub readonly cracks: Cracks,
 }
   claim @paths.is_sound()
+  claim every id: Id {
+    if @paths.grid.has(id) { @paths.grid.cell(id).y >= 0 }
+  }
   claim @loads.id_count() == @paths.grid.id_count() and @cracks.matches(@loads)
   claim every id: Id {
     if @cracks.warned_at(id) is not none { @paths.grid.has(id) }
@@ -78,7 +79,7 @@ pub fn Building.find(self, cell: Cell) -> Id? { @paths.grid.find(cell) }
 
 // Adds a block in an empty cell.
 pub fn Building.add(edit self, cell: Cell, material: MaterialId) {
-  proved require @find(cell) is none and material < @loads.materials.size
+  proved require @find(cell) is none and cell.y >= 0 and material < @loads.materials.size
   claim @block_count() == old @block_count() + 1
 
   placement = caused_by_player(cell, :placed)

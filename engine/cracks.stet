@@ -1,7 +1,5 @@
 // Warns of overloaded blocks, cracks them a little in each round, and says when one may break.
 
-must only panic explicitly
-
 import ./cell { Cell }
 import ./events { Event }
 import ./grid { Id, put_at }

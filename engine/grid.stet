@@ -1,8 +1,6 @@
 // The standing blocks. Each one is linked to its neighbors, so only an edit or a falling block has
 // to look a cell up in the hash table.
 
-must only panic explicitly
-
 import ./cell { Cell, Side, opposite, sides_are_mutual }
 
 // A standing block's number, which other modules index their own lists by. It's given out again

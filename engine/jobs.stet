@@ -20,6 +20,7 @@ type Loosening {
   chain: List<Failure> = [],
   untraced: Cause?,
 }
+  claim @chunk.is_unmoved()
 
 fn World.begin_round(edit self) {
   proved require not @sky.has_piece_to_try()
@@ -108,7 +109,7 @@ fn World.find_loose(edit self) {
 
 // Takes the next step with the chunk that's coming loose.
 fn World.loosen(edit self, edit events: List<Event>) {
-  proved require not @building.paths.is_searching()
+  proved require @loosening is not none and not @building.paths.is_searching()
   claim @sky.threatens_no_more_than(old @sky)
   claim every at in (old events).size..events.size {
     is_earned(events[at], old @building, old @sky)
@@ -117,7 +118,7 @@ fn World.loosen(edit self, edit events: List<Event>) {
   claim @building.is_fair(old @building, events, old events)
   claim @building.is_told(old @building, events, old events)
 
-  edit loosening = @loosening else panic("a chunk is coming loose")
+  edit loosening = @loosening else never
   if loosening.frontier.pop() is some(cell) {
     loosening.gather(cell, edit @building, edit events)
   } else if loosening.untraced is some(link) {
@@ -161,7 +162,9 @@ fn Loosening.gather(edit self, cell: Cell, edit building: Building, edit events:
 }
 
 fn World.release(edit self, edit events: List<Event>) {
-  Loosening { chunk, chain, .. } = @loosening.take() else panic("a chunk is coming loose")
+  proved require @loosening is not none
+
+  Loosening { chunk, chain, .. } = @loosening.take() else never
   if chunk.pieces.is_empty() { return }
   events.push(:released(Collapse { chunk: chunk.id, block_count: chunk.pieces.size, chain }))
   @sky.release(chunk)

@@ -6,8 +6,6 @@
 //
 // Blocks are weighed from the top of the paths down, and only if something near them has changed.
 
-must only panic explicitly
-
 import ./blame { Blame }
 import ./cause { Cause }
 import ./cell { Side, opposite }

@@ -11,8 +11,6 @@
 
 part grounded
 
-must only panic explicitly
-
 import ./cause { Cause }
 import ./cell { Cell, Side, opposite, sides_are_mutual, sides_are_the_touching_cells, touches }
 import ./grid { Grid, Id, put_at }

@@ -43,8 +43,22 @@ pub type Sky {
   claim @block_count == @chunks.sum(chunk => chunk.pieces.size)
   claim @chunks_left <= @chunks.size
   claim if @pieces_left > 0 {
-    @chunks_left < @chunks.size and @pieces_left <= @chunks[@chunks_left].pieces.size
+    @chunks_left < @chunks.size
+      and @pieces_left <= @chunks[@chunks_left].pieces.size
+      and @chunks[@chunks_left].cells_entered > 0
   }
+  // A piece is above the ground, unless it has only just got to it and is about to be tried.
+  claim every at, chunk in @chunks {
+    every place, piece in chunk.pieces {
+      piece.origin.y - chunk.cells_entered
+        >= if at == @chunks_left and place < @pieces_left { -1 } else { 0 }
+    }
+  }
+
+// Whether a chunk is still where it stood.
+pub spec fn Chunk.is_unmoved(self) -> Bool {
+  @cells_entered == 0 and every piece in @pieces { piece.origin.y >= 0 }
+}
 
 // Whether a piece is in this cell once it has dropped that many.
 spec fn Piece.is_at(self, cell: Cell, depth: Int) -> Bool {
@@ -83,6 +97,7 @@ pub fn Sky.new() -> Sky { Sky {} }
 
 // Adds a chunk, which first moves in the next round.
 pub fn Sky.release(edit self, take chunk: Chunk) {
+  proved require chunk.is_unmoved() and @block_count + chunk.pieces.size <= Size.largest()
   claim @threatens_no_more_than(old self)
 
   @block_count += chunk.pieces.size
@@ -114,9 +129,17 @@ pub fn Sky.move_chunk(edit self, gravity: F64, edit events: List<Event>) {
   }
 }
 
-pub fn Sky.moving_chunk(self) -> read Chunk { @chunks[@chunks_left] }
+pub fn Sky.moving_chunk(self) -> read Chunk {
+  proved require @has_piece_to_try()
 
-pub fn Sky.next_piece(self) -> read Piece { @moving_chunk().pieces[@pieces_left - 1] }
+  @chunks[@chunks_left]
+}
+
+pub fn Sky.next_piece(self) -> read Piece {
+  proved require @has_piece_to_try()
+
+  @moving_chunk().pieces[@pieces_left - 1]
+}
 
 // Returns the cell that the next piece is entering. It may be just below the bottom of the world.
 pub fn Sky.target(self) -> Cell {
@@ -129,26 +152,28 @@ pub fn Sky.target(self) -> Cell {
 
 // Applies what the next piece met, and goes on to the piece after it.
 pub fn Sky.resolve(edit self, outcome: Outcome, edit events: List<Event>) {
-  proved require @has_piece_to_try()
+  proved require @has_piece_to_try() and (outcome is :stopped or @target().y >= 0)
   claim @block_count == old @block_count - Int(outcome is :stopped)
   claim @threatens_no_more_than(old self)
 
   target = @target()
-  @pieces_left -= 1
-  edit piece = @chunks[@chunks_left].pieces[@pieces_left]
+  edit piece = @chunks[@chunks_left].pieces[@pieces_left - 1]
   match outcome {
     :clear => piece.run_up += 1
     :broke_through(weight) => {
       piece.weight += weight
       piece.run_up = 0
     }
-    :stopped => @shatter(Cell { ..target, y: target.y + 1 }, edit events)
+    :stopped => return @shatter(Cell { ..target, y: target.y + 1 }, edit events)
   }
+
+  @pieces_left -= 1
 }
 
 fn Sky.shatter(edit self, cell: Cell, edit events: List<Event>) {
-  proved require @chunks_left < @chunks.size and @pieces_left < @chunks[@chunks_left].pieces.size
+  proved require @has_piece_to_try()
 
+  @pieces_left -= 1
   edit chunk = @chunks[@chunks_left]
   piece = chunk.pieces.swap_remove(@pieces_left)
   @block_count -= 1

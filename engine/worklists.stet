@@ -1,8 +1,6 @@
 // Lists of blocks that are waiting for some work. A block is on a list at most once, however often
 // it's added.
 
-must only panic explicitly
-
 import ./grid { Id }
 
 // Gives blocks back in the order in which they were added.
