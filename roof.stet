@@ -8,7 +8,9 @@ must only panic explicitly
 import ./engine/building { Building }
 import ./engine/cause { Cause, caused_by_player }
 import ./engine/cell { Cell, Side }
-import ./engine/events { ChunkBlock, ChunkId, Collapse, Event, Failure, empties }
+import ./engine/events {
+  ChunkBlock, ChunkId, Collapse, Event, Failure, empties, is_edit, leads_to_an_edit,
+}
 import ./engine/material { Material, MaterialId, is_positive, is_zero_or_more }
 import ./engine/paths { found_means_connected, nothing_floats }
 import ./engine/sky { Chunk, Sky }
@@ -193,6 +195,11 @@ export fn World.tick(edit self, allowance: u32) -> Report {
     }
   }
 
+  // **A collapse can be explained.**
+  claim every event in result.events {
+    if event is :released(collapse) { leads_to_an_edit(collapse.chain) }
+  }
+
   // A block that's called struck had a falling block right on top of it when the tick began.
   claim every event in result.events {
     if event is :broke(failure) and failure.reason is :struck {
@@ -216,6 +223,10 @@ export fn World.tick(edit self, allowance: u32) -> Report {
   while work < allowance and @next_job() is some(job) {
     invariant @building.is_fair(before, events, [])
     invariant @building.is_told(before, events, [])
+    invariant every event in events {
+      if event is :released(collapse) { leads_to_an_edit(collapse.chain) }
+    }
+
     invariant @sky.threatens_no_more_than(sky_before)
     invariant every event in events {
       if event is :broke(failure) and failure.reason is :struck {
@@ -236,6 +247,9 @@ export fn World.is_standing(self, cell: Cell) -> Bool { @building.find(cell) is 
 
 // Returns the block that stands in a cell, if there is one.
 export fn World.block(self, cell: Cell) -> Block? {
+  claim (result is not none) == @is_standing(cell)
+  claim if result is some(block) { block.is_warning == (block.stress > 1.0) }
+
   id = try @building.find(cell)
   bearing = @building.loads.bearing(id)
   Block {

@@ -23,6 +23,12 @@ pub type Building {
   claim every id: Id {
     if @cracks.warned_at(id) is not none { @paths.grid.has(id) }
   }
+  // Every block that's overloaded is warning.
+  claim every id: Id {
+    if @paths.grid.has(id) and is_overloaded(@loads.stress(id)) {
+      @cracks.warned_at(id) is not none
+    }
+  }
 
 // Returns the round in which a cell's block began its warning, if it's giving one.
 pub spec fn Building.warned_at(self, cell: Cell) -> Size? { @cracks.warned_at(try @find(cell)) }
@@ -188,7 +194,7 @@ pub fn Building.break_next(edit self, edit events: List<Event>) -> Bool {
 }
 
 fn Building.break_block(edit self, id: Id, reason: Reason, cause: Cause, edit events: List<Event>) {
-  proved require @paths.grid.has(id)
+  proved require @paths.grid.has(id) and reason is :overloaded | :struck
 
   failure = Failure { cell: @paths.grid.cell(id), reason }
   events.push(:broke(failure))

@@ -3,16 +3,21 @@
 // points to.
 
 import ./cell { Cell }
-import ./events { Failure, Reason }
+import ./events { Failure, Reason, is_edit }
 
-pub data Link { failure: Failure, earlier: Frozen<Link>? }
+pub type Link { pub readonly failure: Failure, pub readonly earlier: Frozen<Link>? }
+  claim (@earlier is none) == is_edit(@failure.reason)
 
 pub type Cause = Frozen<Link>
 
 pub fn caused_by_player(cell: Cell, reason: Reason) -> Cause {
+  proved require is_edit(reason)
+
   Frozen.of(Link { failure: Failure { cell, reason }, earlier: none })
 }
 
 pub fn caused_by(take earlier: Cause, failure: Failure) -> Cause {
+  proved require not is_edit(failure.reason)
+
   Frozen.of(Link { failure, earlier })
 }

@@ -61,3 +61,11 @@ pub spec fn empties(event: Event, cell: Cell) -> Bool {
   (event is :broke(failure) and failure.cell == cell)
     or (event is :loosened(block) and block.origin == cell)
 }
+
+pub spec fn is_edit(reason: Reason) -> Bool { reason is :placed | :removed }
+
+// Whether a chain is a line of breaks that ends with one edit of the player's.
+pub spec fn leads_to_an_edit(chain: [Failure]) -> Bool {
+  chain.size > 0
+    and every at, failure in chain { is_edit(failure.reason) == (at == chain.size - 1) }
+}

@@ -21,6 +21,12 @@ type Loosening {
   untraced: Cause?,
 }
   claim @chunk.is_unmoved()
+  claim @frontier.is_empty() or @chain.is_empty()
+  claim if @untraced is none {
+    leads_to_an_edit(@chain)
+  } else {
+    every failure in @chain { not is_edit(failure.reason) }
+  }
 
 fn World.begin_round(edit self) {
   proved require not @sky.has_piece_to_try()
@@ -54,6 +60,7 @@ spec fn is_earned(event: Event, building: Building, sky: Sky) -> Bool {
     :broke(failure) => failure.reason is not :struck or sky.threatens(failure.cell)
     // **Nothing falls that's still attached.**
     :loosened(block) => not building.paths.is_connected(block.origin)
+    :released(collapse) => leads_to_an_edit(collapse.chain)
     else => true
   }
 }
@@ -130,7 +137,7 @@ fn World.loosen(edit self, edit events: List<Event>) {
 }
 
 fn Loosening.gather(edit self, cell: Cell, edit building: Building, edit events: List<Event>) {
-  proved require not building.paths.is_searching()
+  proved require @chain.is_empty() and not building.paths.is_searching()
   claim building.is_fair(old building, events, old events)
   claim building.is_told(old building, events, old events)
   claim every at in (old events).size..events.size {
@@ -162,7 +169,7 @@ fn Loosening.gather(edit self, cell: Cell, edit building: Building, edit events:
 }
 
 fn World.release(edit self, edit events: List<Event>) {
-  proved require @loosening is not none
+  proved require @loosening is some(loosening) and loosening.untraced is none
 
   Loosening { chunk, chain, .. } = @loosening.take() else never
   if chunk.pieces.is_empty() { return }
