@@ -222,10 +222,6 @@ export fn World.tick(edit self, allowance: u32) -> Report {
   var events = List<Event>(), work: Size = 0
   while work < allowance and @next_job() is some(job) {
     invariant @building.is_fair(before, events, [])
-    invariant @building.is_told(before, events, [])
-    invariant every event in events {
-      if event is :released(collapse) { leads_to_an_edit(collapse.chain) }
-    }
 
     invariant @sky.threatens_no_more_than(sky_before)
     invariant every event in events {

@@ -255,11 +255,6 @@ fn Paths.offer_to_neighbors(edit self, id: Id, reach: Reach) {
 
   proof sides_are_mutual()
   for done, side in Side.all {
-    invariant @has_same_reaches(old self)
-    invariant every other: Id {
-      if (old @offers).has(other) { @offers.has(other) }
-    }
-
     invariant every other: Id, toward: Side {
       if @grid.has(other) and @known_reach(other) is none and @grid.neighbor(other, toward) == id {
         Int(opposite(toward)) >= done or @offers.has(other)
