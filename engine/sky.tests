@@ -7,6 +7,8 @@ fn chunk_at(id: ChunkId, heights: [i32]) -> Chunk {
 
 // Runs one round over bare ground.
 fn Sky.run_round(edit self, gravity: F64) -> List<Event> {
+  require not @has_piece_to_try()
+
   var events = List<Event>()
   @begin_round()
   loop {
