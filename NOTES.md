@@ -12,7 +12,9 @@
 4. **No block goes missing.** Every block that was placed is standing, falling or counted as rubble.
 5. **All the weight reaches the ground.** Sharing a load among supports neither loses weight nor makes any.
 6. **A tick keeps to its allowance.** A smaller allowance makes things happen later, and doesn't change what happens.
-7. **A collapse can be explained.** Its chain leads back, through failures that really happened, to an edit of the player's.
+7. **A collapse can be explained.** Its chain leads back, through failures that really happened, to an edit of the player's. After one edit to a world at rest, every chain ends at that edit.
+8. **No block leaves unannounced.** A tick reports each block that it takes out of its cell.
+9. **The library doesn't end the game.** No edit or allowance makes it panic, short of the limits in README.md.
 
 ## Other rules
 - Blocks that are ready to break go one at a time, and the building is checked after each, so one break may save the others. The next to go is the ready block that's most stressed at that moment, and not the one that was when the tick began.

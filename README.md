@@ -53,20 +53,33 @@ The events are enough to keep the game's picture in step. It can also ask for on
 - **Falls.** A section that's cut off drops straight down. Each of its blocks strikes with its weight × (1 + `impact` × cells dropped), and with the leverage of the overhang that it hits. If that overloads the block that it strikes, it breaks through, and takes on that block's weight. Otherwise it turns to rubble, which weighs on that block.
 - **Allowance.** A step deals with one block, one chunk or one link of a chain. If a tick's work doesn't fit, later ticks finish it, and meanwhile nothing else falls or cracks.
 
-With a million blocks and an allowance of 5,000, hosts/cpp/bench.cpp measured under 2 ms for 99% of ticks, up to 10 ms for the worst, and 350 MB of memory. Digging out one block took 900 steps, and a cave-in that took 56,000 blocks took 31 million.
+With a million blocks and an allowance of 5,000, hosts/cpp/bench.cpp measured under 2 ms for 99% of ticks, up to 10 ms for the worst, and 350 MB of memory. Digging out one block took 900 steps, and a cave-in that took 56,000 blocks took 32 million.
 
 ## What's proved
 These hold for any edits and allowances, in any order.
 - When a tick says that checking has finished, every standing block has a path of touching blocks to the ground.
 - A block only comes loose if it has no such path.
+- A tick fills no cell, and empties just those whose blocks it reports as broken or loosened.
+- A block is warning exactly when its stress is over 1. Working out the stress is only tested.
 - A block that's reported broken, other than by a blow, was reported as warning at least `warning_ticks` ticks earlier.
+- A block is only reported struck if, when the tick began, a falling block was entering its cell or the one above. That the blow was hard enough, and that the falling block was where `drop` showed it, are only tested.
 - In every census, the blocks that were placed equal those that are standing, falling or rubble.
+- Every chain's last link is a placement or a removal, and the others are breaks. That they really happened, and led to each other, is only tested.
 - A tick takes no more steps than its allowance, and takes fewer only if checking has finished.
-- `place` is refused only for an unknown material or a cell that's underground or occupied, and `remove` only for an empty cell. A refusal changes nothing, and otherwise they fill or empty just that cell.
+- `place` is refused only for an unknown material or a cell that's underground or occupied, and `remove` and `clear_rubble` only for an empty cell. A refusal changes nothing. Otherwise `place` and `remove` fill or empty just that cell, and `clear_rubble` moves no block.
+- No index in the library's own code is out of range, and none of its integers overflows, short of the limits below.
+
+The proofs say what can't happen. That checking ever finishes, and that an overloaded block does break, are only tested.
+
+## What's checked at run time
+The process aborts if memory runs out, if more than 2^32 blocks stand at once, if a path to the ground has 2^32 sideways or hanging steps, or if a count that goes up by one, such as that of ticks, passes 2^56. The proofs don't cover Stet's own lists and maps, the generated C interface or the C++ wrapper.
 
 ## What's only tested
-Random games are checked against a slow model, and against a copy of the world that's kept from the events alone. They cover loads and stress, that all the weight reaches the ground, that every overloaded block warns and an eased one starts its warning afresh, that the events tell the whole story, and that a chain has only real failures and begins with an edit. They also check that a smaller allowance changes only the timing, and that the world comes to rest.
+Random games are checked against slow models, and against a copy of the world that's kept from the edits and events alone.
+- **Loads.** Each load and stress is right, and all the weight reaches the ground.
+- **Cracks.** They grow at the right rate, an eased block starts its warning afresh, and every block that's ready breaks, the most stressed first.
+- **Falls.** Each chunk's drop, each block's weight and run-up, whether each blow breaks through, and the rubble on each floor are right.
+- **Chains.** A blow leads back to the chunk that struck, an overload to something that happened to the same structure as its stress rose, and a fall to the loss of one of the chunk's supports. If an edit came in the middle of a check, a fall only has to lead back to the same structure. After one edit to a world at rest, every chain ends at that edit.
+- **Time.** A smaller allowance changes only the timing, and the world comes to rest.
 
-Examples cover how fast cracks grow, falls and blows, which failure gets the blame, which materials count as ground, and the C++ wrapper. How long a step takes is only measured.
-
-Indexes and arithmetic are checked at run time. If one fails, which would be a bug, or if memory runs out, the process aborts.
+Examples cover which of several changes at once gets the blame, the extremes of coordinates and materials, and the C++ wrapper. How long a step takes is only measured.
