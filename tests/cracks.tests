@@ -33,6 +33,12 @@ test "a block that's exactly at its limit holds" {
   expect not settle(edit world).has(:warned(at(0, 0))) and block_at(world, at(0, 0)).stress == 1.0
 }
 
+test "a tower as tall as its material allows holds" {
+  var world = new_world()
+  fill(edit world, at(0, 0), at(0, 99), wood)
+  expect breaks(settle(edit world)).is_empty() and block_at(world, at(0, 0)).stress == 1.0
+}
+
 test "even a crushing load gives the whole warning" {
   var world = new_world()
   world.place(at(0, 0), glass)
