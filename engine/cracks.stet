@@ -4,6 +4,7 @@ import ./cell { Cell }
 import ./events { Event }
 import ./grid { Id, put_at }
 import ./loads { Loads }
+import ./material { snap_to_limit }
 import ./worklists { Agenda, Queue }
 
 type Wear {
@@ -105,7 +106,7 @@ pub fn Cracks.next_to_crack(edit self) -> Id? {
 pub fn Cracks.crack(edit self, id: Id, stress: F64, endurance: F64) {
   proved require id < @id_count() and is_overloaded(stress)
 
-  @wear[id].damage = min(@damage(id) + stress / endurance, 1.0)
+  @wear[id].damage = min(snap_to_limit(@damage(id) + stress / endurance), 1.0)
   if @may_break(id) { @ripe.add(id, turn_to_break(stress)) }
 }
 

@@ -10,7 +10,7 @@ import ./blame { Blame }
 import ./cause { Cause }
 import ./cell { Side, opposite }
 import ./grid { Id, put_at }
-import ./material { Material, MaterialId }
+import ./material { Material, MaterialId, snap_to_limit }
 import ./paths { Paths }
 import ./worklists { Agenda }
 
@@ -72,7 +72,7 @@ pub fn Loads.weight(self, id: Id) -> F64 {
 pub fn Loads.stress_under_blow(self, id: Id, force: F64) -> F64 {
   proved require id < @id_count()
 
-  @bearings[id].stress + force * @bearings[id].stress_per_blow
+  snap_to_limit(@bearings[id].stress + force * @bearings[id].stress_per_blow)
 }
 
 pub fn Loads.is_weighing(self) -> Bool { not @unweighed.is_empty() }
@@ -139,7 +139,8 @@ pub fn Loads.weigh_next(edit self, paths: Paths) -> Id? {
   }
 
   before = @bearings[id]
-  after = @weigh(paths, id)
+  var after = @weigh(paths, id)
+  after.stress = snap_to_limit(after.stress)
   @bearings[id] = after
   blamed = @blame.judge(id, before.stress, after.stress)
   if after.share != before.share {

@@ -25,6 +25,16 @@ pub fn Material.is_valid(self) -> Bool {
     and is_positive(@endurance)
 }
 
+// A game's numbers, such as 0.1, are already rounded to F32s, and up to three of them meet in one
+// ratio. This covers that, and the far smaller rounding of the library's own sums.
+const rounding = 2.0 * F64(F32.epsilon())
+
+// Takes a stress or a block's cracks, whose limit is 1, and returns 1 if only rounding keeps it
+// from that. Otherwise luck would decide what becomes of a block that's exactly at its limit.
+pub fn snap_to_limit(ratio: F64) -> F64 {
+  if (ratio - 1.0).abs() <= rounding { 1.0 } else { ratio }
+}
+
 pub fn is_positive(number: F32) -> Bool { number.is_finite() and number > 0.0 }
 
 pub fn is_zero_or_more(number: F32) -> Bool { number.is_finite() and number >= 0.0 }

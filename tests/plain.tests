@@ -25,6 +25,11 @@ pub fn around(cell: Cell) -> [Cell; 6] {
   ]
 }
 
+// A stress or a level of cracks that's within one part in 2^22 of its limit is at that limit.
+pub fn rounded(level: F64) -> F64 {
+  if (level - 1.0).abs() * F64(1 << 22) > 1.0 { level } else { 1.0 }
+}
+
 fn step_cost(from: Cell, to: Cell) -> Int { Int(to.y >= from.y) }
 
 // Returns the fewest sideways and hanging steps from each block to the ground, if it has a path.
@@ -85,7 +90,7 @@ pub fn strains(blocks: Map<Cell, PlainBlock>) -> Map<Cell, Strain> {
 
     depth = F64(1 + around(cell).count(next => next.y != cell.y and blocks.has(next)))
     stiffness = F64(material.bending_strength) * depth * depth
-    result[cell].stress = load / F64(material.strength) + bending / stiffness
+    result[cell].stress = rounded(load / F64(material.strength) + bending / stiffness)
     result[cell].fragility = 1.0 / F64(material.strength) + F64(reach[cell]) / stiffness
   }
 

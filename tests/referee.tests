@@ -3,7 +3,7 @@
 
 import ./helpers { block_at, is_close, materials }
 import ./inquest { Inquest }
-import ./plain { PlainBlock, Strain, reaches, strains, supports_of }
+import ./plain { PlainBlock, Strain, reaches, rounded, strains, supports_of }
 import ./plain_sky { PlainSky }
 import /engine/cell { Cell }
 import /engine/events { ChunkId, Debris, Event, Failure, Level }
@@ -29,7 +29,7 @@ fn Standing.is_ready_to_break(self, settings: Settings) -> Bool {
   @cracks == 1.0 and @warning is some(warning) and warning.rounds >= settings.warning_ticks
 }
 
-fn Standing.stress_under_blow(self, force: F64) -> F64 { @stress + force * @fragility }
+fn Standing.stress_under_blow(self, force: F64) -> F64 { rounded(@stress + force * @fragility) }
 
 pub type Referee {
   settings: Settings,
@@ -171,7 +171,8 @@ fn Referee.follow_crack(edit self, change: Level) {
   edit warning = block.warning else panic("{change.cell} cracked without a warning")
   expect warning.tick < @ticks
   warning.rounds += 1
-  block.cracks = min(block.cracks + block.stress / F64(materials[block.material].endurance), 1.0)
+  growth = block.stress / F64(materials[block.material].endurance)
+  block.cracks = min(rounded(block.cracks + growth), 1.0)
   expect change.level == block.cracks
 }
 
@@ -184,7 +185,7 @@ fn Referee.follow_shatter(edit self, debris: Debris) {
 
   edit block = @standing.get(floor) else panic("nothing was there to stop {debris}")
   stress = block.stress_under_blow(force)
-  expect materials[block.material].is_ground or stress <= 1.0 or is_close(stress, 1.0)
+  expect materials[block.material].is_ground or stress <= 1.0
   block.rubble += weight
   @inquest.land_on(floor, debris.chunk)
 }
@@ -197,7 +198,7 @@ fn Referee.follow_break(edit self, failure: Failure) {
   expect not materials[block.material].is_ground
   if failure.reason is :struck {
     stress = block.stress_under_blow(@sky.force_on(failure.cell))
-    expect stress > 1.0 or is_close(stress, 1.0)
+    expect stress > 1.0
     @inquest.break_by_blow(failure, @sky.break_through(failure.cell, block.weight()))
   } else {
     expect failure.reason is :overloaded and block.stress > 1.0
