@@ -30,6 +30,17 @@ test "a blow that breaks the middle of a span doesn't break its end" {
   expect breaks(settle(edit world)).size == Int(x == 3)
 }
 
+test "a long rope doesn't make the shelf that hangs from it easier to break" {
+  y = 40 - each(1, 30)
+  var world = new_world()
+  world.place(at(0, 40), bedrock)
+  fill(edit world, at(0, y), at(0, 39), stone)
+  fill(edit world, at(1, y), at(2, y), wood)
+  _ = settle(edit world)
+  world.place(at(2, y + 2), wood)
+  expect breaks(settle(edit world)).is_empty()
+}
+
 test "a floor that falls brings down the floors below" {
   var world = house([2, 6, 10])
   for x in [0, 6] {
