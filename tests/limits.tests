@@ -7,17 +7,21 @@ import /roof { Settings, World }
 
 type Amount = Int where 1 <= it <= 120
 type Few = Int where 1 <= it <= 4
+type Climb = Int where -5 <= it <= 5
+type Climbs = List<Climb> where 1 <= it.size <= 6
 
 const subject: MaterialId = 0
 const burden: MaterialId = 1
 const frame: MaterialId = 2
+const cliff: MaterialId = 3
 
 const sturdy = Material { weight: 0, strength: 1e9, bending_strength: 1e9, endurance: 1 }
 
 fn tenths(count: Int) -> F32 { F32(count) / 10.0 }
 
 fn world_of(tested: Material, burden_weight: F32, rules: Settings = settings) -> World {
-  World.new([tested, Material { ..sturdy, weight: burden_weight }, sturdy], rules)
+  heavy = Material { ..sturdy, weight: burden_weight }
+  World.new([tested, heavy, sturdy, Material { ..sturdy, is_ground: true }], rules)
 }
 
 fn groans(edit world: World) -> Bool { settle(edit world).any(event => event is :warned(_)) }
@@ -68,6 +72,28 @@ test "a block stops a blow of its strength, and no more" (weight: Amount, impact
   world.place(at(0, 0), subject)
   world.place(at(0, 1 + drop + extra), burden)
   expect breaks(settle(edit world)).size == extra
+}
+
+test "a blow's leverage is its sideways steps, however the path climbs and hangs" (climbs: Climbs) {
+  overhang = 2 * climbs.size
+  tested = Material { ..sturdy, bending_strength: F32(overhang) }
+  weight = each(F32(1), 1.01)
+  var world = world_of(tested, weight, Settings { ..settings, impact: 0 }), x = 0, y = 40
+  world.place(at(x, y), cliff)
+  for climb in climbs {
+    for _ in 0..climb.abs() {
+      y += climb.sign()
+      world.place(at(x, y), frame)
+    }
+
+    world.place(at(x + 1, y), frame)
+    x += 2
+    world.place(at(x, y), if x == overhang { subject } else { frame })
+  }
+
+  world.place(at(x, y + 2), burden)
+  struck = breaks(settle(edit world)).count(failure => failure.reason is :struck)
+  expect struck == Int(weight > 1.0)
 }
 
 test "a block lasts for its endurance, divided by its stress" (ticks: Amount, excess: Amount) {

@@ -59,9 +59,21 @@ pub fn supports_of(cell: Cell, reach: Map<Cell, Int>) -> List<Cell> {
     .filter(next => reach.has(next) and reach[next] + step_cost(cell, next) == reach[cell])
 }
 
+// Returns the fewest sideways steps on any of the paths that each block's weight takes.
+fn overhangs(reach: Map<Cell, Int>) -> Map<Cell, Int> {
+  var found = Map<Cell, Int>()
+  for cell in reach.keys().sorted_by(cell => (reach[cell], cell.y)) {
+    ways = supports_of(cell, reach).map(next => found[next] + Int(next.y == cell.y))
+    found[cell] = ways.min() else 0
+  }
+
+  found
+}
+
 // Every block has to have a path to the ground.
 pub fn strains(blocks: Map<Cell, PlainBlock>) -> Map<Cell, Strain> {
   reach = reaches(blocks)
+  overhang = overhangs(reach)
   var result = Map<Cell, Strain>()
   for cell, block in blocks {
     result[cell] = Strain { load: F64(block.material.weight) + block.rubble }
@@ -91,7 +103,7 @@ pub fn strains(blocks: Map<Cell, PlainBlock>) -> Map<Cell, Strain> {
     depth = F64(1 + around(cell).count(next => next.y != cell.y and blocks.has(next)))
     stiffness = F64(material.bending_strength) * depth * depth
     result[cell].stress = rounded(load / F64(material.strength) + bending / stiffness)
-    result[cell].fragility = 1.0 / F64(material.strength) + F64(reach[cell]) / stiffness
+    result[cell].fragility = 1.0 / F64(material.strength) + F64(overhang[cell]) / stiffness
   }
 
   result
