@@ -20,6 +20,7 @@
 - A stress, a blow or a block's cracks that come within one part in four million of 1 count as exactly 1. So a block that's loaded to its limit holds, however its numbers round.
 - Blocks that are ready to break go one at a time, and the building is checked after each, so one break may save the others. The next to go is the ready block that's most stressed at that moment, and not the one that was when the tick began.
 - A block that breaks is rubble at once. If it was struck, its weight goes on down with the block that struck it, and otherwise it weighs on nothing.
+- A block's overhang is the fewest sideways steps on any path that its weight takes. Hanging steps add none.
 - A blow is judged by the stress and the overhang that the last check found. A block that was placed since then has neither.
 - A blow only breaks the block that it strikes. What's further down feels just the rubble's weight, and warns before it breaks.
 - Rubble takes up no room. It falls with the block that it lies on, and is scattered if that block is removed or breaks by overload.

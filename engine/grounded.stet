@@ -47,7 +47,7 @@ spec fn Paths.reach_beside(self, id: Id, side: Side) -> Reach? {
 spec fn Paths.has_support(self, id: Id, side: Side) -> Bool {
   @known_reach(id) is some(reach)
     and @reach_beside(id, side) is some(other)
-    and (other < reach or (other == reach and side is :below))
+    and other + cost(side) <= reach
 }
 
 spec fn Paths.has_hold(self, id: Id) -> Bool {
@@ -60,8 +60,7 @@ spec fn Paths.can_be_found(self, id: Id) -> Bool {
 
 spec fn Paths.is_on_offer(self, id: Id, reach: Reach) -> Bool {
   @has_root(id) or any side: Side {
-    @reach_beside(id, side) is some(other)
-      and (other < reach or (other == reach and side is :below))
+    @reach_beside(id, side) is some(other) and other + cost(side) <= reach
   }
 }
 
@@ -73,7 +72,7 @@ spec fn Paths.has_same_reaches(self, before: Paths) -> Bool {
 }
 
 // This is smaller for a support than for the block that leans on it, so paths can't go in circles.
-spec fn rank(cell: Cell, reach: Reach) -> Int { Int(reach) * (1 << 32) + cell.y + (1 << 31) }
+spec fn rank(cell: Cell, reach: Reach) -> Int { reach * (1 << 32) + cell.y + (1 << 31) }
 
 proof fn found_block_connects(paths: Paths, cell: Cell, steps: Int) {
   require paths.is_sound() and every id: Id { not paths.doubted.has(id) }

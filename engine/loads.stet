@@ -11,7 +11,7 @@ import ./cause { Cause }
 import ./cell { Side, opposite }
 import ./grid { Id, put_at }
 import ./material { Material, MaterialId, snap_to_limit }
-import ./paths { Paths }
+import ./paths { Paths, overhang, step_count }
 import ./worklists { Agenda }
 
 // What a block passes to a support, for each unit of that support's strength.
@@ -156,13 +156,13 @@ pub fn Loads.weigh_next(edit self, paths: Paths) -> Id? {
   if after.stress != before.stress { id } else { none }
 }
 
-// A support has less reach than the block that leans on it, or else is lower. So in this order, a
-// block comes before all that hold it up.
+// A support has fewer steps to the ground than the block that leans on it, or else is lower. So in
+// this order, a block comes before all that hold it up.
 fn turn_to_weigh(paths: Paths, id: Id) -> Int? {
   proved require paths.grid.has(id)
 
   reach = try paths.reach(id)
-  -((Int(reach) << 31) + paths.grid.cell(id).y)
+  -((step_count(reach) << 31) + paths.grid.cell(id).y)
 }
 
 fn Loads.weigh(self, paths: Paths, id: Id) -> Bearing {
@@ -191,7 +191,7 @@ fn Loads.weigh(self, paths: Paths, id: Id) -> Bearing {
   // A blow acts with the leverage of the whole overhang, so the middle of a span is its weak spot.
   reach = paths.reach(id) else never
   bending_limit = @bending_limit(paths, id)
-  bearing.stress_per_blow = 1.0 / strength + F64(reach) / bending_limit
+  bearing.stress_per_blow = 1.0 / strength + F64(overhang(reach)) / bending_limit
   bearing.stress = load / strength
   if paths.is_rooted(id) { return bearing }
 

@@ -1,8 +1,9 @@
 // Finds each standing block's best path to the ground, a small step at a time.
 //
-// A block's *reach* counts the sideways and hanging steps on that path. Resting on a block is free,
-// so a column that stands on the ground has a reach of 0. A block's *supports* are the neighbors
-// that give it its reach, and a block that has no reach is *lost*.
+// A block's *reach* measures that path, first by its sideways and hanging steps, and then by the
+// sideways ones alone, which are its *overhang*. Resting on a block is free, so a column that
+// stands on the ground has a reach of 0. A block *leans* on each neighbor that gives it the fewest
+// steps. Its *supports* are those that give it its whole reach, and one with no reach is *lost*.
 //
 // An edit only visits the blocks whose reach it changes, and their neighbors. First, each block
 // that has no support left is lost. Then reach spreads back from the blocks that kept theirs, as in
@@ -16,7 +17,22 @@ import ./cell { Cell, Side, opposite, sides_are_mutual, sides_are_the_touching_c
 import ./grid { Grid, Id, put_at }
 import ./worklists { Agenda, Queue }
 
-pub type Reach = u32
+// The steps are in the high bits and the overhang in the low ones, so reaches add and compare as
+// numbers do.
+pub type Reach = Int where 0 <= it < Int.max_value()
+
+const one_step = 1 << 32
+
+// What it adds to a block's reach to lean on that side.
+table cost(side: Side) -> Reach {
+  :below => 0
+  :above => one_step
+  else   => one_step + 1
+}
+
+pub fn step_count(reach: Reach) -> Int { reach / one_step }
+
+pub fn overhang(reach: Reach) -> Int { reach % one_step }
 
 type Footing {
   reach: Reach?,
@@ -64,13 +80,14 @@ pub fn Paths.is_rooted(self, id: Id) -> Bool {
   @footings[id].is_ground or @grid.cell(id).y == 0
 }
 
-// Whether the neighbor on that side is one of the block's supports. Rooted blocks have none, but
-// this doesn't test for them.
+// Whether the block passes weight to its neighbor on that side. Rooted blocks pass none, but this
+// doesn't test for them.
 pub fn Paths.leans(self, id: Id, side: Side) -> Bool {
   proved require @grid.has(id)
-  claim result == @has_support(id, side)
 
-  @reach(id) is some(reach) and @offer(id, side) is some(offer) and offer <= reach
+  @reach(id) is some(reach)
+    and @offer(id, side) is some(offer)
+    and step_count(offer) <= step_count(reach)
 }
 
 // Whether `search` has more to do. If it hasn't, every reach is right.
@@ -145,19 +162,26 @@ pub fn Paths.find_loose(edit self) -> Id? {
 fn Paths.offer(self, id: Id, side: Side) -> Reach? {
   proved require @grid.has(id)
 
-  reach = try @reach(try @grid.neighbor(id, side))
-  if side is :below { reach } else { one_further(reach) }
+  one_further(try @reach(try @grid.neighbor(id, side)), side)
 }
 
-fn one_further(reach: Reach) -> Reach {
-  reach.checked_add(1) else panic("a path has 2^32 sideways steps")
+fn one_further(reach: Reach, side: Side) -> Reach {
+  if reach >= Int.max_value() - cost(side) { panic("a path has 2^31 sideways or hanging steps") }
+  reach + cost(side)
+}
+
+fn Paths.is_supported(self, id: Id, side: Side) -> Bool {
+  proved require @grid.has(id)
+  claim result == @has_support(id, side)
+
+  @reach(id) is some(reach) and @offer(id, side) is some(offer) and offer <= reach
 }
 
 fn Paths.is_held(self, id: Id) -> Bool {
   proved require @grid.has(id)
   claim result == @has_hold(id)
 
-  @is_rooted(id) or Side.all.any(side => @leans(id, side))
+  @is_rooted(id) or Side.all.any(side => @is_supported(id, side))
 }
 
 // Returns the best reach that a block could have now, if that's better than the one that it has.
@@ -226,7 +250,7 @@ fn Paths.doubt_dependents(edit self, id: Id, cause: Cause) {
     }
 
     neighbor = @grid.neighbor(id, side) else continue
-    if not @leans(neighbor, opposite(side)) { continue }
+    if not @is_supported(neighbor, opposite(side)) { continue }
     @doubted.add(neighbor)
     @footings[neighbor].cause = cause
   }
@@ -262,7 +286,7 @@ fn Paths.offer_to_neighbors(edit self, id: Id, reach: Reach) {
     }
 
     neighbor = @grid.neighbor(id, side) else continue
-    offer = if side is :above { reach } else { one_further(reach) }
+    offer = one_further(reach, opposite(side))
     if not is_better(offer, @reach(neighbor)) { continue }
     @offers.add(neighbor, offer)
 

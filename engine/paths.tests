@@ -7,19 +7,21 @@ type Deep = i32 where 0 <= it <= 1
 // searches.
 data Toggle { x: Across, y: Across, z: Deep, is_ground: Bool, steps: Across }
 
-// Works out every reach from nothing. The blocks' values say which are ground.
-fn plain_reaches(blocks: Map<Cell, Bool>) -> Map<Cell, Int> {
-  var reaches = Map<Cell, Int>()
+// Works out each block's steps and overhang from nothing. The blocks' values say which are ground.
+fn plain_reaches(blocks: Map<Cell, Bool>) -> Map<Cell, (Int, Int)> {
+  var reaches = Map<Cell, (Int, Int)>()
   for cell, is_ground in blocks {
-    if is_ground or cell.y == 0 { reaches[cell] = 0 }
+    if is_ground or cell.y == 0 { reaches[cell] = (0, 0) }
   }
 
   for _ in 0..blocks.size {
     for cell, _ in blocks {
       for side in Side.all {
         next = cell.beside(side) else continue
-        reach = (reaches.get(next) else continue) + Int(side != :below)
-        reaches[cell] = min(reaches.get(cell) else reach, reach)
+        (steps, sideways) = reaches.get(next) else continue
+        reach = (steps + Int(side != :below), sideways + Int(next.y == cell.y))
+        if reaches.get(cell) is some(known) and known <= reach { continue }
+        reaches[cell] = reach
       }
     }
   }
@@ -54,7 +56,7 @@ test "the search agrees with a plain one, whenever the edits come" (toggles: Lis
   expected = plain_reaches(blocks)
   for cell, _ in blocks {
     id = paths.grid.find(cell) else panic("a block is missing")
-    expect paths.reach(id).map(reach => Int(reach)) == expected.get(cell)
+    expect paths.reach(id).map(reach => (step_count(reach), overhang(reach))) == expected.get(cell)
   }
 
   while paths.has_strays() {
