@@ -73,6 +73,15 @@ test "a block that's placed on a doomed section doesn't take the blame" {
   expect stories(settle(edit world)) == ["removed 6,5"]
 }
 
+test "a block that's dug out of a doomed section doesn't take the blame" {
+  var world = new_world()
+  fill(edit world, at(0, 0), at(0, 5), stone)
+  fill(edit world, at(1, 5), at(6, 6), stone)
+  _ = settle(edit world)
+  for cell in [at(4, 5), at(0, 1)] { world.remove(cell) }
+  expect stories(settle(edit world)) == ["removed 0,1"]
+}
+
 test "a chain goes on through an impact" {
   var world = propped_beam()
   fill(edit world, at(2, 0, 1), at(2, 1, 1), stone)
