@@ -70,6 +70,25 @@ test "the allowance changes when things happen, and not what happens" (seed: u64
   }
 }
 
+test "every rule holds when many blocks go at once, as in a blast" (seed: u64) {
+  set_time_limit(120s)
+  var rng = random.new(seed), referee = Referee.new(any_settings(edit rng))
+  for _ in 0..6 {
+    for _ in 0..40 {
+      cell = any_cell(edit rng)
+      if not referee.world.is_standing(cell) { referee.toggle(cell, stone) }
+    }
+
+    _ = finish(edit referee, plenty)
+    for _ in 0..25 {
+      cell = any_cell(edit rng)
+      if referee.world.is_standing(cell) { referee.toggle(cell, stone) }
+    }
+
+    _ = finish(edit referee, plenty)
+  }
+}
+
 test "after one edit to a world at rest, every chain ends at that edit" (seed: u64) {
   set_time_limit(120s)
   var rng = random.new(seed), referee = Referee.new(any_settings(edit rng))

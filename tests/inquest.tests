@@ -31,6 +31,10 @@ pub type Inquest {
   // The blocks of the chunk that's coming loose.
   loosened: Map<Cell, Witness> = Map(),
   chains: Map<ChunkId, List<Failure>> = Map(),
+  // The blocks that stood at the last check, and those of them that were on the ground or part of
+  // it.
+  checked: Set<Cell> = Set(),
+  roots: Set<Cell> = Set(),
   // Whether the player has made an edit while a check was under way.
   is_interrupted: Bool = false,
 }
@@ -80,11 +84,32 @@ pub fn Inquest.release(edit self, collapse: Collapse) {
   if @is_interrupted or blocks.all((_, block) => block.supports is none) { return }
   expect cut.reason is not :placed
   expect blocks.any((_, block) => block.supports is some(supports) and supports.has(cut.cell))
+
+  // That support stood without the chunk's help, or its loss can't be what cut the chunk off.
+  expect @stood_without(
+    cut.cell,
+    Set.of(blocks.filter((_, block) => block.supports is not none).keys()),
+  )
+}
+
+// Whether a block had a path to the ground at the last check, other than through these.
+fn Inquest.stood_without(self, start: Cell, others: Set<Cell>) -> Bool {
+  var unvisited: List<Cell> = [start], unseen = @checked.difference(others)
+  while unvisited.pop() is some(cell) {
+    if not unseen.has(cell) { continue }
+    if @roots.has(cell) { return true }
+    unseen.swap_remove(cell)
+    unvisited.extend(around(cell))
+  }
+
+  false
 }
 
 // Call this when a check has finished, with each standing block's supports.
-pub fn Inquest.close(edit self, supports: Map<Cell, List<Cell>>) {
+pub fn Inquest.close(edit self, supports: Map<Cell, List<Cell>>, roots: [Cell]) {
   @is_interrupted = false
+  @checked = Set.of(supports.keys())
+  @roots = Set.of(roots)
   for cell, cells in supports {
     @standing[cell].leads = Set()
     @standing[cell].supports = cells

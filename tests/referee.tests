@@ -226,7 +226,8 @@ fn Referee.check_stresses(edit self) -> Map<Cell, Strain> {
   blocks = @blocks()
   reach = reaches(blocks)
   expect reach.size == blocks.size
-  @inquest.close(Map.of(blocks.keys(), cell => (cell, supports_of(cell, reach))))
+  roots = blocks.filter((cell, block) => cell.y == 0 or block.material.is_ground).keys()
+  @inquest.close(Map.of(blocks.keys(), cell => (cell, supports_of(cell, reach))), roots)
 
   expected = strains(blocks)
   for cell, strain in expected {
