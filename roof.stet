@@ -12,7 +12,7 @@ import ./engine/events {
   ChunkBlock, ChunkId, Collapse, Event, Failure, empties, is_edit, leads_to_an_edit,
 }
 import ./engine/material { Material, MaterialId, is_positive, is_zero_or_more }
-import ./engine/paths { found_means_connected, nothing_floats }
+import ./engine/paths { Rank, found_means_connected, nothing_floats }
 import ./engine/sky { Chunk, Sky }
 
 pub data Settings {

@@ -16,6 +16,8 @@ type Loosening {
   frontier: List<Cell>,
   // Blocks that were placed since it began. They stay out, or two blocks could share an origin.
   newcomers: Set<Cell> = Set(),
+  // The least rank that any of its blocks had. The chunk has that block's cause.
+  foot: Rank? = none,
   // The chunk's chain of failures is copied last, a link in each step.
   chain: List<Failure> = [],
   untraced: Cause?,
@@ -156,9 +158,10 @@ fn Loosening.gather(edit self, cell: Cell, edit building: Building, edit events:
     @frontier.push(building.paths.grid.cell(neighbor))
   }
 
-  // A block that was placed on a doomed section isn't why it falls.
-  if @chunk.cause.failure.reason is :placed
-      and building.paths.cause(id).failure.reason is not :placed {
+  // Only the block that was nearest the ground is sure to have lost a support that held the whole
+  // section up. A block that was placed on a doomed section, or dug out of it, isn't why it falls.
+  if building.paths.lost_rank(id) is some(rank) and (@foot is not some(foot) or rank < foot) {
+    @foot = rank
     @chunk.cause = building.paths.cause(id)
     @untraced = @chunk.cause
   }

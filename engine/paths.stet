@@ -36,6 +36,8 @@ pub fn overhang(reach: Reach) -> Int { reach % one_step }
 
 type Footing {
   reach: Reach?,
+  // The reach that it had when it was last lost.
+  lost_reach: Reach? = none,
   is_ground: Bool,
   // What last took away one of its supports, or gave it a better one.
   cause: Cause,
@@ -71,6 +73,16 @@ pub fn Paths.cause(self, id: Id) -> Cause {
   proved require @grid.has(id)
 
   @footings[id].cause
+}
+
+// Where a block stood on the paths. A support's rank is less than that of the block that it holds.
+pub type Rank = (Reach, i32)
+
+// Returns the rank that a lost block had, or none if it has never had a path to the ground.
+pub fn Paths.lost_rank(self, id: Id) -> Rank? {
+  proved require @grid.has(id)
+
+  (try @footings[id].lost_reach, @grid.cell(id).y)
 }
 
 // Whether the block is part of the ground, or lies directly on the bottom of the world.
@@ -217,7 +229,7 @@ fn Paths.lose(edit self, id: Id) {
   proved require @grid.has(id)
 
   @doubt_dependents(id, @cause(id))
-  @footings[id].reach = none
+  @footings[id].lost_reach = @footings[id].reach.take()
   @seeking.add(id)
   @strays.add(id)
 }
