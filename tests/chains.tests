@@ -66,6 +66,18 @@ test "other edits at the same time don't take the blame" {
   expect stories(settle(edit world)) == ["removed 6,5 > overloaded 1,6"]
 }
 
+test "a prop's removal takes the blame for the weight that it was carrying" {
+  var world = new_world()
+  for cell in [at(0, 0), at(0, 1), at(1, 1), at(2, 0)] { world.place(cell, wood) }
+  world.place(at(2, 1), lead)
+  expect stories(settle(edit world)).is_empty()
+
+  // The lead now leans on the beam, and the glass adds a fiftieth as much.
+  world.remove(at(2, 0))
+  world.place(each(at(1, 1, 1), at(2, 1, 1)), glass)
+  expect Set.of(stories(settle(edit world))) == Set.of(["removed 2,0 > overloaded 1,1"])
+}
+
 test "a block that's placed on a doomed section doesn't take the blame" {
   var world = propped_beam()
   world.place(at(5, 7), wood)
