@@ -1,12 +1,13 @@
 // Random games, with a referee watching.
 
 import random
-import ./helpers { at, bedrock, glass, lead, plenty, stone, wood }
+import ./helpers { at, bedrock, block_at, glass, lead, materials, plenty, settle, stone, wood }
+import ./plain { around }
 import ./referee { Referee }
 import /engine/cell { Cell }
 import /engine/events { Event, Failure, Reason }
-import /engine/material { MaterialId }
-import /roof { Settings }
+import /engine/material { Material, MaterialId }
+import /roof { Settings, World }
 
 fn any_settings(edit rng: random.Rng) -> Settings {
   Settings {
@@ -101,6 +102,48 @@ test "after one edit to a world at rest, every chain ends at that edit" (seed: u
     referee.toggle(cell, any_material(edit rng))
     for event in finish(edit referee, allowance) {
       if event is :released(collapse) { expect collapse.chain.last() == Failure { cell, reason } }
+    }
+  }
+}
+
+// Whether a block in this cell would only touch one other, and so couldn't change any path.
+fn is_dead_end(world: World, cell: Cell) -> Bool {
+  cell.y > 0
+    and not world.is_standing(cell)
+    and around(cell).count(next => world.is_standing(next)) == 1
+}
+
+test "a speck of dust isn't blamed for weight that another edit put on a block" (seed: u64) {
+  set_time_limit(120s)
+  dust = Material { weight: 1e-6, strength: 1, bending_strength: 1, endurance: 1 }
+  var rng = random.new(seed), calm = World.new(materials + [dust], any_settings(edit rng))
+  for _ in 0..150 {
+    cell = any_cell(edit rng)
+    if not calm.is_standing(cell) { calm.place(cell, any_material(edit rng)) }
+    _ = settle(edit calm)
+  }
+
+  for _ in 0..400 {
+    cell = any_cell(edit rng)
+    speck = at(rng.below(6), rng.below(7), rng.below(4) - 1)
+    if not is_dead_end(calm, speck) { continue }
+
+    var world = copy calm
+    if world.is_standing(cell) {
+      world.remove(cell)
+    } else {
+      world.place(cell, any_material(edit rng))
+    }
+
+    if not is_dead_end(world, speck) { continue }
+    world.place(speck, MaterialId(materials.size))
+    _ = world.tick(plenty)
+    checked = copy world
+    for event in settle(edit world) {
+      :released(collapse) = event else continue
+      [.., first, last] = collapse.chain else continue
+      if last.cell != speck or first.reason is not :overloaded { continue }
+      expect block_at(checked, first.cell).load < (calm.block(first.cell)?.load else 0.0) + 0.01
     }
   }
 }
