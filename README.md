@@ -53,7 +53,7 @@ The events are enough to keep the game's picture in step. It can also ask for on
 - **Falls.** A section that's cut off drops straight down. Each of its blocks strikes with its weight × (1 + `impact` × cells dropped), and with the leverage of the overhang that it hits. If that overloads the block that it strikes, it breaks through, and takes on that block's weight. Otherwise it turns to rubble, which weighs on that block.
 - **Allowance.** A step deals with one block, one chunk or one link of a chain. If a tick's work doesn't fit, later ticks finish it, and meanwhile nothing else falls or cracks.
 
-With a million blocks and an allowance of 5,000, hosts/cpp/bench.cpp measured under 2 ms for 99% of ticks, up to 10 ms for the worst, and 350 MB of memory. Digging out one block took 900 steps, and a cave-in that took 56,000 blocks took 40 million.
+With a million blocks and an allowance of 5,000, hosts/cpp/bench.cpp measured under 3 ms for 99% of ticks, up to 10 ms for the worst, and 400 MB of memory. Digging out one block took 900 steps, and a cave-in that took 56,000 blocks took 40 million.
 
 ## What's proved
 These hold for any edits and allowances, in any order.

@@ -9,6 +9,8 @@ type Suspects {
   // What has added the most load since the block was last weighed, if anything, and how much.
   latest: Cause?,
   added: F64,
+  // What last changed where its load goes, if anything has since it was last weighed.
+  diverter: Cause? = none,
   // What gave the block most of its overload.
   overloader: Cause,
 }
@@ -39,6 +41,20 @@ pub fn Blame.suspect(edit self, id: Id, cause: Cause, added: F64) {
   if suspects.latest is not none and added < suspects.added { return }
   suspects.latest = cause
   suspects.added = added
+}
+
+// Records that something may be sending a block's load another way.
+pub fn Blame.divert(edit self, id: Id, cause: Cause) {
+  proved require id < @id_count()
+
+  @suspects[id].diverter = cause
+}
+
+// Call this when a block has been weighed. Returns what to blame if its load goes another way.
+pub fn Blame.take_diverter(edit self, id: Id) -> Cause? {
+  proved require id < @id_count()
+
+  @suspects[id].diverter.take()
 }
 
 // Call this when a block has been weighed, with its stress from before and after. A lamp that's

@@ -154,9 +154,7 @@ pub fn Building.begin_round(edit self) { @cracks.begin_round() }
 
 pub fn Building.search(edit self) {
   id = @paths.search() else return
-  cause = @paths.cause(id)
-  @loads.mark(@paths, id, cause)
-  @loads.mark_neighbors(@paths, id, cause)
+  @loads.mark_new_reach(@paths, id, @paths.cause(id))
 }
 
 pub fn Building.find_loose(edit self) -> Id? { @paths.find_loose() }

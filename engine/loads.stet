@@ -6,6 +6,7 @@
 //
 // Blocks are weighed from the top of the paths down, and only if something near them has changed.
 
+import arrays
 import ./blame { Blame }
 import ./cause { Cause }
 import ./cell { Side, opposite }
@@ -26,6 +27,8 @@ pub type Bearing {
   // Over 1 is overloaded.
   pub readonly stress: F64 = 0,
   share: Share = Share {},
+  // The part of its load that goes to each side. It's only for blame, so it needn't be exact.
+  parts: [F32; 6] = [0; 6],
   // The stress that a blow adds, for each unit of its force.
   stress_per_blow: F64,
 }
@@ -102,7 +105,7 @@ pub fn Loads.clear_rubble(edit self, paths: Paths, id: Id) {
 }
 
 // Lists a block to be weighed again, and says why, and how much load that's known to add.
-pub fn Loads.mark(edit self, paths: Paths, id: Id, cause: Cause, added: F64 = 0) {
+fn Loads.mark(edit self, paths: Paths, id: Id, cause: Cause, added: F64 = 0) {
   proved require @knows(paths, id)
 
   @blame.suspect(id, cause, added)
@@ -116,11 +119,23 @@ fn Loads.schedule(edit self, paths: Paths, id: Id) {
   if turn_to_weigh(paths, id) is some(turn) { @unweighed.add(id, turn) }
 }
 
+// Call this when a block has been given a new reach.
+pub fn Loads.mark_new_reach(edit self, paths: Paths, id: Id, cause: Cause) {
+  proved require @knows(paths, id)
+
+  @blame.divert(id, cause)
+  @mark(paths, id, cause)
+  @mark_neighbors(paths, id, cause)
+}
+
 pub fn Loads.mark_neighbors(edit self, paths: Paths, id: Id, cause: Cause) {
   proved require @knows(paths, id)
 
   for side in Side.all {
-    if paths.grid.neighbor(id, side) is some(neighbor) { @mark(paths, neighbor, cause) }
+    neighbor = paths.grid.neighbor(id, side) else continue
+    has_leaned = @bearings[neighbor].parts[Int(opposite(side))] > 0.0
+    if has_leaned or paths.leans(neighbor, opposite(side)) { @blame.divert(neighbor, cause) }
+    @mark(paths, neighbor, cause)
   }
 }
 
@@ -143,12 +158,23 @@ pub fn Loads.weigh_next(edit self, paths: Paths) -> Id? {
   after.stress = snap_to_limit(after.stress)
   @bearings[id] = after
   blamed = @blame.judge(id, before.stress, after.stress)
-  if after.share != before.share {
+  diverter = @blame.take_diverter(id)
+  if after.share != before.share or after.parts != before.parts {
     for side in Side.all {
       support = paths.grid.neighbor(id, side) else continue
       if not paths.leans(id, side) { continue }
-      added = (after.share.load - before.share.load) * F64(@material(support).strength)
-      if blamed is some(cause) { @blame.suspect(support, cause, added) }
+
+      // A support gets more if the load has grown, and also if more of the old load comes its way.
+      part = F64(after.parts[Int(side)])
+      gain = part - F64(before.parts[Int(side)])
+      if blamed is some(cause) {
+        @blame.suspect(support, cause, (after.load - before.load) * part)
+      }
+
+      if diverter is some(cause) and gain != 0.0 {
+        @blame.suspect(support, cause, before.load * gain)
+      }
+
       @schedule(paths, support)
     }
   }
@@ -171,7 +197,7 @@ fn Loads.weigh(self, paths: Paths, id: Id) -> Bearing {
   material = @material(id)
   strength = F64(material.strength)
   var load = @weight(id), moment = 0.0
-  var support_strength = 0.0, sideways_strength = 0.0
+  var support_strength = 0.0, sideways_strength = 0.0, strengths = [F32(0); 6]
   for side in Side.all {
     neighbor = paths.grid.neighbor(id, side) else continue
     is_sideways = side is not :below | :above
@@ -180,6 +206,7 @@ fn Loads.weigh(self, paths: Paths, id: Id) -> Bearing {
       load += share.load * strength
       moment += (share.moment + if is_sideways { share.load } else { 0.0 }) * strength
     } else if paths.leans(id, side) {
+      strengths[Int(side)] = @material(neighbor).strength
       support_strength += @material(neighbor).strength
       if is_sideways { sideways_strength += @material(neighbor).strength }
     }
@@ -195,6 +222,7 @@ fn Loads.weigh(self, paths: Paths, id: Id) -> Bearing {
   bearing.stress = load / strength
   if paths.is_rooted(id) { return bearing }
 
+  bearing.parts = arrays.map(strengths, given => F32(F64(given) / support_strength))
   bearing.share.load = load / support_strength
   bearing.share.moment = 0
   if reach == 0 { return bearing }
