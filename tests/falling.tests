@@ -63,6 +63,14 @@ test "a prop that comes while a chunk is being loosened saves the rest" {
   expect chunk_sizes(settle(edit world)) == [3] and world.census().standing == 8
 }
 
+test "a section that's saved just before it comes loose doesn't use up a chunk's number" {
+  var world = new_world()
+  world.place(at(0, 1), stone)
+  _ = world.tick(2)
+  for cell in [at(0, 0), at(5, 5)] { world.place(cell, stone) }
+  expect settle(edit world).last() == :landed(0)
+}
+
 test "a block that's put back while its chunk is being loosened falls by itself" {
   var world = new_world()
   fill(edit world, at(0, 1), at(9, 1), stone)
