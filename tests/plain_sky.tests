@@ -23,6 +23,7 @@ pub type PlainSky {
   // The chunks that have been released, and haven't landed.
   flights: Map<ChunkId, Flight> = Map(),
   arrivals: Map<Cell, Arrival> = Map(),
+  released: Size = 0,
 }
 
 pub fn PlainSky.new(settings: Settings) -> PlainSky { PlainSky { settings } }
@@ -36,12 +37,13 @@ pub fn PlainSky.origins(self, chunk: ChunkId) -> List<Cell> {
 }
 
 pub fn PlainSky.loosen(edit self, block: ChunkBlock, material: MaterialId, weight: F64) {
-  expect not @blocks.has(block) and not @flights.has(block.chunk)
+  expect not @blocks.has(block) and block.chunk == @released
   @blocks[block] = Faller { material, weight }
 }
 
 pub fn PlainSky.release(edit self, chunk: ChunkId) {
-  expect not @flights.has(chunk)
+  expect chunk == @released
+  @released += 1
   @flights[chunk] = Flight {}
 }
 
