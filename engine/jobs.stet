@@ -113,7 +113,6 @@ fn World.find_loose(edit self) {
   frontier: List<Cell> = [@building.paths.grid.cell(id)]
   cause = @building.paths.cause(id)
   @loosening = Loosening { chunk: Chunk { id: @next_chunk, cause }, frontier, untraced: cause }
-  @next_chunk += 1
 }
 
 // Takes the next step with the chunk that's coming loose.
@@ -178,4 +177,5 @@ fn World.release(edit self, edit events: List<Event>) {
   if chunk.pieces.is_empty() { return }
   events.push(:released(Collapse { chunk: chunk.id, block_count: chunk.pieces.size, chain }))
   @sky.release(chunk)
+  @next_chunk += 1
 }
