@@ -114,7 +114,7 @@ export fn World.place(edit self, cell: Cell, material: MaterialId) fails EditErr
   claim if fails {
     identical(self, old self)
   } else {
-    @placed == old @placed + 1 and @rubble == old @rubble
+    @placed == old @placed + 1 and @rubble == old @rubble and @block(cell)?.material == material
   }
 
   claim every other: Cell {

@@ -20,6 +20,12 @@ pub type Building {
     if @paths.grid.has(id) { @paths.grid.cell(id).y >= 0 }
   }
   claim @loads.id_count() == @paths.grid.id_count() and @cracks.matches(@loads)
+  // The paths end only at the bottom of the world, and at blocks that the game says are ground.
+  claim every id: Id {
+    if @paths.grid.has(id) {
+      @paths.has_root(id) == (@paths.grid.cell(id).y == 0 or @loads.material(id).is_ground)
+    }
+  }
   claim every id: Id {
     if @cracks.warned_at(id) is not none { @paths.grid.has(id) }
   }

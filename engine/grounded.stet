@@ -35,7 +35,7 @@ pub spec fn Paths.is_sound(self) -> Bool {
 
 pub spec fn Paths.known_reach(self, id: Id) -> Reach? { (try @footings.get(id)).reach }
 
-spec fn Paths.has_root(self, id: Id) -> Bool {
+pub spec fn Paths.has_root(self, id: Id) -> Bool {
   @grid.has(id)
     and (@grid.cell(id).y == 0 or (@footings.get(id) is some(footing) and footing.is_ground))
 }
