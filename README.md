@@ -53,14 +53,14 @@ The events are enough to keep the game's picture in step. It can also ask for on
 - **Falls.** A section that's cut off drops straight down. Each of its blocks strikes with its weight × (1 + `impact` × cells dropped), and with the leverage of the overhang that it hits. If that overloads the block that it strikes, it breaks through, and takes on that block's weight. Otherwise it turns to rubble, which weighs on that block.
 - **Allowance.** A step deals with one block, one chunk or one link of a chain. If a tick's work doesn't fit, later ticks finish it, and meanwhile nothing else falls or cracks.
 
-With a million blocks and an allowance of 5,000, hosts/cpp/bench.cpp measured under 3 ms for 99% of ticks, up to 10 ms for the worst, and 400 MB of memory. Digging out one block took 900 steps, and a cave-in that took 56,000 blocks took 40 million.
+With a million blocks and an allowance of 5,000, hosts/cpp/bench.cpp measured under 3 ms for 99% of ticks, up to 10 ms for the worst, and 400 MB of memory. Digging out one block took 900 steps, and a cave-in that took 56,000 blocks took 40 million. A collapse's steps grow faster than its size, and NOTES.md has a worse case.
 
 ## What's proved
 These hold for any edits and allowances, in any order.
-- When a tick says that checking has finished, every standing block has a path of touching blocks to the ground.
+- When a tick says that checking has finished, every standing block has a path of touching blocks to y = 0, or to a block whose material `is_ground`.
 - A block only comes loose if it has no such path.
 - A tick fills no cell, and empties just those whose blocks it reports as broken or loosened.
-- A block is warning exactly when its stress is over 1. Working out the stress is only tested.
+- `block` says that a block is warning exactly when its stress is over 1. Working out the stress, and the `stressed` and `eased` events, are only tested.
 - A block that's reported broken, other than by a blow, was reported as warning at least `warning_ticks` ticks earlier.
 - A block is only reported struck if, when the tick began, a falling block was entering its cell or the one above. That the blow was hard enough, and that the falling block was where `drop` showed it, are only tested.
 - In every census, the blocks that were placed equal those that are standing, falling or rubble.
@@ -79,7 +79,7 @@ Random games are checked against slow models, and against a copy of the world th
 - **Loads.** Each load and stress is right, and all the weight reaches the ground.
 - **Cracks.** They grow at the right rate, an eased block starts its warning afresh, and every block that's ready breaks, the most stressed first.
 - **Falls.** Each chunk's drop, each block's weight and run-up, whether each blow breaks through, and the rubble on each floor are right.
-- **Chains.** A blow leads back to the chunk that struck, an overload to something that happened to the same structure as its stress rose, and a fall to the loss of one of the chunk's supports. If an edit came in the middle of a check, a fall only has to lead back to the same structure. After one edit to a world at rest, every chain ends at that edit.
+- **Chains.** A blow leads back to the chunk that struck, an overload to something that happened to the same structure as its stress rose, and a fall to the loss of a support that had its own way to the ground. A speck of dust is never blamed for weight that another edit added. If an edit came in the middle of a check, a fall only has to lead back to the same structure. After one edit to a world at rest, every chain ends at that edit.
 - **Time.** A smaller allowance changes only the timing, and the world comes to rest.
 
-Examples cover which of several changes at once gets the blame, the extremes of coordinates and materials, and the C++ wrapper. How long a step takes is only measured.
+Scenes that are built to meet a limit exactly cover columns, beams, shared loads, blows and cracks. Examples cover which of several changes at once gets the blame, the extremes of coordinates and materials, and the C++ wrapper. How long a step takes is only measured.
