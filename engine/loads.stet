@@ -6,7 +6,6 @@
 //
 // Blocks are weighed from the top of the paths down, and only if something near them has changed.
 
-import arrays
 import ./blame { Blame }
 import ./cause { Cause }
 import ./cell { Side, opposite }
@@ -222,7 +221,7 @@ fn Loads.weigh(self, paths: Paths, id: Id) -> Bearing {
   bearing.stress = load / strength
   if paths.is_rooted(id) { return bearing }
 
-  bearing.parts = arrays.map(strengths, given => F32(F64(given) / support_strength))
+  for at, given in strengths { bearing.parts[at] = F32(F64(given) / support_strength) }
   bearing.share.load = load / support_strength
   bearing.share.moment = 0
   if reach == 0 { return bearing }
