@@ -95,7 +95,7 @@ pub fn Building.add(edit self, cell: Cell, material: MaterialId) {
   claim @block_count() == old @block_count() + 1
 
   placement = caused_by_player(cell, :placed)
-  id = @paths.add(cell, @loads.materials[material].is_ground, placement)
+  id = @paths.add(cell, @loads.materials[material].is_ground, is_heap: false, cause: placement)
   @loads.add(id, material, placement)
   @cracks.reset(id)
 }

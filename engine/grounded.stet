@@ -3,13 +3,23 @@
 
 part of paths
 
-// Whether a walk of at most this many steps, through blocks that touch, leads to a rooted block.
+pub spec fn Paths.has_heap_at(self, cell: Cell) -> Bool {
+  @grid.find(cell) is some(id) and @is_known_heap(id)
+}
+
+// Whether a block in one cell would be held by a block in the next. A heap is only held by the
+// block directly beneath it, and only holds the block directly on top of it.
+pub spec fn Paths.joins(self, cell: Cell, next: Cell) -> Bool {
+  touches(cell, next) and (next.y < cell.y or not (@has_heap_at(cell) or @has_heap_at(next)))
+}
+
+// Whether a walk of at most this many steps, along the joins, leads to a rooted block.
 pub spec fn Paths.connects(self, cell: Cell, steps: Int) -> Bool {
   decreases steps
 
   id = @grid.find(cell) else return false
   @has_root(id)
-    or (steps > 0 and any next: Cell { touches(cell, next) and @connects(next, steps - 1) })
+    or (steps > 0 and any next: Cell { @joins(cell, next) and @connects(next, steps - 1) })
 }
 
 pub spec data Steps { count: Int }
@@ -40,8 +50,19 @@ pub spec fn Paths.has_root(self, id: Id) -> Bool {
     and (@grid.cell(id).y == 0 or (@footings.get(id) is some(footing) and footing.is_ground))
 }
 
+pub spec fn Paths.is_known_heap(self, id: Id) -> Bool {
+  @footings.get(id) is some(footing) and footing.is_heap
+}
+
+// Returns the neighbor on that side, if the block could lean on it.
+spec fn Paths.holder(self, id: Id, side: Side) -> Id? {
+  if not @grid.has(id) { return none }
+  next = try @grid.neighbor(id, side)
+  if side is :below or not (@is_known_heap(id) or @is_known_heap(next)) { next } else { none }
+}
+
 spec fn Paths.reach_beside(self, id: Id, side: Side) -> Reach? {
-  if @grid.has(id) { @known_reach(try @grid.neighbor(id, side)) } else { none }
+  @known_reach(try @holder(id, side))
 }
 
 spec fn Paths.has_support(self, id: Id, side: Side) -> Bool {
@@ -68,6 +89,7 @@ spec fn Paths.has_same_reaches(self, before: Paths) -> Bool {
   @footings.size == before.footings.size and every i in 0..@footings.size {
     @footings[i].reach == before.footings[i].reach
       and @footings[i].is_ground == before.footings[i].is_ground
+      and @footings[i].is_heap == before.footings[i].is_heap
   }
 }
 
@@ -100,7 +122,7 @@ proof fn lost_block_never_connects(paths: Paths, cell: Cell, steps: Int) {
 
   if paths.grid.find(cell) is some(id) and steps > 0 {
     prove every next: Cell {
-      if touches(cell, next) { not paths.connects(next, steps - 1) }
+      if paths.joins(cell, next) { not paths.connects(next, steps - 1) }
     } by {
       lost_block_never_connects(paths, next, steps - 1)
     }

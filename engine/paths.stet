@@ -4,6 +4,7 @@
 // sideways ones alone, which are its *overhang*. Resting on a block is free, so a column that
 // stands on the ground has a reach of 0. A block *leans* on each neighbor that gives it the fewest
 // steps. Its *supports* are those that give it its whole reach, and one with no reach is *lost*.
+// A path only goes through a heap from top to bottom.
 //
 // An edit only visits the blocks whose reach it changes, and their neighbors. First, each block
 // that has no support left is lost. Then reach spreads back from the blocks that kept theirs, as in
@@ -39,6 +40,7 @@ type Footing {
   // The reach that it had when it was last lost.
   lost_reach: Reach? = none,
   is_ground: Bool,
+  is_heap: Bool,
   // What last took away one of its supports, or gave it a better one.
   cause: Cause,
 }
@@ -73,6 +75,12 @@ pub fn Paths.cause(self, id: Id) -> Cause {
   proved require @grid.has(id)
 
   @footings[id].cause
+}
+
+pub fn Paths.is_heap(self, id: Id) -> Bool {
+  proved require @grid.has(id)
+
+  @footings[id].is_heap
 }
 
 // Where a block stood on the paths. A support's rank is less than that of the block that it holds.
@@ -111,12 +119,12 @@ pub fn Paths.is_searching(self) -> Bool {
 pub fn Paths.has_strays(self) -> Bool { not @strays.is_empty() }
 
 // Adds a block in an empty cell. It's lost until the search finds it.
-pub fn Paths.add(edit self, cell: Cell, is_ground: Bool, cause: Cause) -> Id {
+pub fn Paths.add(edit self, cell: Cell, is_ground: Bool, is_heap: Bool, cause: Cause) -> Id {
   proved require @is_sound() and @grid.find(cell) is none
   claim @is_sound() and @grid.block_count() == old @grid.block_count() + 1
 
   id = @grid.add(cell)
-  put_at(edit @footings, id, Footing { reach: none, is_ground, cause })
+  put_at(edit @footings, id, Footing { reach: none, is_ground, is_heap, cause })
   @seeking.add(id)
   @strays.add(id)
   id
@@ -128,6 +136,17 @@ pub fn Paths.remove(edit self, id: Id, cause: Cause) {
 
   @doubt_dependents(id, cause)
   @grid.remove(id)
+}
+
+// Turns a block into a heap, which may leave it and its neighbors without a support.
+pub fn Paths.crumble(edit self, id: Id, cause: Cause) {
+  proved require @is_sound() and @grid.has(id)
+  claim @is_sound() and identical(@grid, old @grid)
+
+  @doubt_dependents(id, cause)
+  @doubted.add(id)
+  @footings[id].is_heap = true
+  @footings[id].cause = cause
 }
 
 // Takes one step, and returns the block that it gave a new reach, if any.
@@ -170,11 +189,20 @@ pub fn Paths.find_loose(edit self) -> Id? {
   none
 }
 
+// Whether a block is joined to its neighbor on that side in a way that could hold it up.
+pub fn Paths.can_lean(self, id: Id, side: Side, neighbor: Id) -> Bool {
+  proved require @grid.has(id) and @grid.has(neighbor)
+
+  side is :below or not (@is_heap(id) or @is_heap(neighbor))
+}
+
 // Returns the reach that a block would have by way of its neighbor on that side.
 fn Paths.offer(self, id: Id, side: Side) -> Reach? {
   proved require @grid.has(id)
 
-  one_further(try @reach(try @grid.neighbor(id, side)), side)
+  neighbor = try @grid.neighbor(id, side)
+  if not @can_lean(id, side, neighbor) { return none }
+  one_further(try @reach(neighbor), side)
 }
 
 fn one_further(reach: Reach, side: Side) -> Reach {
@@ -284,20 +312,19 @@ fn Paths.offer_to_neighbors(edit self, id: Id, reach: Reach) {
   }
 
   claim every other: Id, side: Side {
-    if @grid.has(other) and @known_reach(other) is none and @grid.neighbor(other, side) == id {
-      @offers.has(other)
-    }
+    if @known_reach(other) is none and @holder(other, side) == id { @offers.has(other) }
   }
 
   proof sides_are_mutual()
   for done, side in Side.all {
     invariant every other: Id, toward: Side {
-      if @grid.has(other) and @known_reach(other) is none and @grid.neighbor(other, toward) == id {
+      if @known_reach(other) is none and @holder(other, toward) == id {
         Int(opposite(toward)) >= done or @offers.has(other)
       }
     }
 
     neighbor = @grid.neighbor(id, side) else continue
+    if not @can_lean(neighbor, opposite(side), id) { continue }
     offer = one_further(reach, opposite(side))
     if not is_better(offer, @reach(neighbor)) { continue }
     @offers.add(neighbor, offer)

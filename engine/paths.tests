@@ -3,22 +3,25 @@ import ./cause { caused_by_player }
 type Across = i32 where 0 <= it <= 3
 type Deep = i32 where 0 <= it <= 1
 
-// Adds or removes a block, and then takes a few steps, so that edits land in the middle of
-// searches.
-data Toggle { x: Across, y: Across, z: Deep, is_ground: Bool, steps: Across }
+type Kind = solid | ground | heap
 
-// Works out each block's steps and overhang from nothing. The blocks' values say which are ground.
-fn plain_reaches(blocks: Map<Cell, Bool>) -> Map<Cell, (Int, Int)> {
+// Adds or removes a block, and then takes a few steps, so that edits land in the middle of
+// searches. If the kind is a heap and a solid block is there, that crumbles.
+data Toggle { x: Across, y: Across, z: Deep, kind: Kind, steps: Across }
+
+// Works out each block's steps and overhang from nothing.
+fn plain_reaches(blocks: Map<Cell, Kind>) -> Map<Cell, (Int, Int)> {
   var reaches = Map<Cell, (Int, Int)>()
-  for cell, is_ground in blocks {
-    if is_ground or cell.y == 0 { reaches[cell] = (0, 0) }
+  for cell, kind in blocks {
+    if kind is :ground or cell.y == 0 { reaches[cell] = (0, 0) }
   }
 
   for _ in 0..blocks.size {
-    for cell, _ in blocks {
+    for cell, kind in blocks {
       for side in Side.all {
         next = cell.beside(side) else continue
         (steps, sideways) = reaches.get(next) else continue
+        if next.y >= cell.y and (kind is :heap or blocks[next] is :heap) { continue }
         reach = (steps + Int(side != :below), sideways + Int(next.y == cell.y))
         if reaches.get(cell) is some(known) and known <= reach { continue }
         reaches[cell] = reach
@@ -30,23 +33,26 @@ fn plain_reaches(blocks: Map<Cell, Bool>) -> Map<Cell, (Int, Int)> {
 }
 
 test "the search agrees with a plain one, whenever the edits come" (toggles: List<Toggle>) {
-  var paths = Paths.new(), blocks = Map<Cell, Bool>()
-  wall = List.filled_by(16, i => Toggle {
-    x: i32(i % 4),
-    y: i32(i / 4),
-    z: 0,
-    is_ground: false,
-    steps: 3,
-  })
+  var paths = Paths.new(), blocks = Map<Cell, Kind>()
+  wall =
+    List.filled_by(16, i => Toggle { x: i32(i % 4), y: i32(i / 4), z: 0, kind: :solid, steps: 3 })
 
   for toggle in wall + toggles {
     cell = Cell { x: toggle.x, y: toggle.y, z: toggle.z }
-    if paths.grid.find(cell) is some(id) {
-      paths.remove(id, caused_by_player(cell, :removed))
-      blocks.swap_remove(cell)
-    } else {
-      _ = paths.add(cell, toggle.is_ground, caused_by_player(cell, :placed))
-      blocks[cell] = toggle.is_ground
+    cause = caused_by_player(cell, :placed)
+    match paths.grid.find(cell) {
+      some(id) if toggle.kind is :heap and blocks[cell] is :solid => {
+        paths.crumble(id, cause)
+        blocks[cell] = :heap
+      }
+      some(id) => {
+        paths.remove(id, cause)
+        blocks.swap_remove(cell)
+      }
+      none => {
+        _ = paths.add(cell, toggle.kind is :ground, toggle.kind is :heap, cause)
+        blocks[cell] = toggle.kind
+      }
     }
 
     for _ in 0..toggle.steps * toggle.steps { _ = paths.search() }
