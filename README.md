@@ -19,7 +19,7 @@ Include hosts/cpp/roof.hpp. The generated dist/c/roof.h documents each type, eve
 
 int main() {
   enum : uint32_t { wood };
-  roof::World world({{.weight = 1, .strength = 100, .bending_strength = 12, .endurance = 120, .is_ground = false}});
+  roof::World world({{.weight = 1, .strength = 100, .bending_strength = 12, .endurance = 120, .is_ground = false, .is_heaping = false}});
 
   // A beam on two legs, and then the player removes one.
   for (int x = 0; x <= 5; x++) world.place({x, 1, 0}, wood);

@@ -51,6 +51,9 @@ pub data Block {
   // From 0 to 1. At 1 it breaks, if it's overloaded and has given its whole warning.
   cracks: F64,
   is_warning: Bool,
+  // A heap only rests on what's beneath it, and only holds what's on top. It has no stress or
+  // cracks.
+  is_heap: Bool,
 }
 
 pub data FallingBlock { origin: Cell, material: MaterialId }
@@ -105,7 +108,7 @@ export fn World.new(materials: [Material], settings: Settings) -> World fails Se
   World { settings, building: Building.new(materials, settings.warning_ticks) }
 }
 
-// Adds a block. Later ticks find out whether it can stay there.
+// Adds a solid block. Later ticks find out whether it can stay there.
 export fn World.place(edit self, cell: Cell, material: MaterialId) fails EditError {
   claim succeeds
     == (material < old @building.loads.materials.size
@@ -125,7 +128,7 @@ export fn World.place(edit self, cell: Cell, material: MaterialId) fails EditErr
   if cell.y < 0 { fail :underground }
   if @building.find(cell) is not none { fail :occupied }
 
-  @building.add(cell, material)
+  _ = @building.add(cell, material, is_heap: false, cause: caused_by_player(cell, :placed))
   @placed += 1
   if edit @loosening is some(loosening) { loosening.newcomers.add(cell) }
 }
@@ -255,6 +258,7 @@ export fn World.block(self, cell: Cell) -> Block? {
     stress: bearing.stress,
     cracks: @building.cracks.damage(id),
     is_warning: @building.cracks.is_warning(id),
+    is_heap: @building.paths.is_heap(id),
   }
 }
 

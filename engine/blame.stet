@@ -27,10 +27,10 @@ pub fn Blame.overloader(self, id: Id) -> Cause {
   @suspects[id].overloader
 }
 
-pub fn Blame.add(edit self, id: Id, placement: Cause, weight: F64) {
+pub fn Blame.add(edit self, id: Id, cause: Cause, weight: F64) {
   proved require id <= @id_count()
 
-  put_at(edit @suspects, id, Suspects { latest: placement, added: weight, overloader: placement })
+  put_at(edit @suspects, id, Suspects { latest: cause, added: weight, overloader: cause })
 }
 
 // Records that something is changing a block's load, by an amount that may be negative.

@@ -1,6 +1,6 @@
 // All that's known about the standing blocks, kept in step as they come and go.
 
-import ./cause { Cause, caused_by, caused_by_player }
+import ./cause { Cause, caused_by }
 import ./cell { Cell }
 import ./cracks { Cracks, is_overloaded }
 import ./events { Event, Failure, Level, Reason, empties }
@@ -90,14 +90,20 @@ pub fn Building.block_count(self) -> Size { @paths.grid.block_count() }
 pub fn Building.find(self, cell: Cell) -> Id? { @paths.grid.find(cell) }
 
 // Adds a block in an empty cell.
-pub fn Building.add(edit self, cell: Cell, material: MaterialId) {
+pub fn Building.add(
+  edit self,
+  cell: Cell,
+  material: MaterialId,
+  is_heap: Bool,
+  cause: Cause,
+) -> Id {
   proved require @find(cell) is none and cell.y >= 0 and material < @loads.materials.size
   claim @block_count() == old @block_count() + 1
 
-  placement = caused_by_player(cell, :placed)
-  id = @paths.add(cell, @loads.materials[material].is_ground, is_heap: false, cause: placement)
-  @loads.add(id, material, placement)
+  id = @paths.add(cell, @loads.materials[material].is_ground, is_heap, cause)
+  @loads.add(id, material, cause)
   @cracks.reset(id)
+  id
 }
 
 pub fn Building.remove(edit self, id: Id, cause: Cause) {
@@ -130,7 +136,7 @@ pub fn Building.clear_rubble(edit self, id: Id) {
 }
 
 // Lets a falling piece enter a cell. A block there breaks at once if the blow overloads it. If it
-// holds, it has to carry the piece's rubble from then on.
+// holds, it has to carry the piece from then on, as a heap or as rubble.
 pub fn Building.strike(
   edit self,
   cell: Cell,
@@ -139,21 +145,37 @@ pub fn Building.strike(
   impact: F64,
   edit events: List<Event>,
 ) -> Outcome {
-  claim @block_count() == old @block_count() - Int(result is :broke_through(_))
+  proved require -1 <= cell.y < i32.max_value() and piece.material < @loads.materials.size
+  claim @block_count()
+    == old @block_count() - Int(result is :broke_through(_)) + Int(result is :heaped)
   claim @is_fair(old self, events, old events)
   claim @is_told(old self, events, old events)
 
-  if cell.y < 0 { return :stopped }
+  above = Cell { ..cell, y: cell.y + 1 }
+  if cell.y < 0 { return @land(above, piece, cause) }
   id = @find(cell) else return :clear
   force = piece.weight * (1.0 + impact * F64(piece.run_up))
-  if @loads.material(id).is_ground or not is_overloaded(@loads.stress_under_blow(id, force)) {
-    @loads.add_rubble(@paths, id, piece.weight, cause)
-    return :stopped
+  is_unbreakable = @loads.material(id).is_ground or @paths.is_heap(id)
+  if is_unbreakable or not is_overloaded(@loads.stress_under_blow(id, force)) {
+    outcome = @land(above, piece, cause)
+    if outcome is :shattered { @loads.add_rubble(@paths, id, piece.weight, cause) }
+    return outcome
   }
 
   weight = @loads.weight(id)
   @break_block(id, :struck, cause, edit events)
   :broke_through(weight)
+}
+
+// Makes a heap of a piece that has come to rest in a cell, if its material and the cell allow.
+fn Building.land(edit self, cell: Cell, piece: Piece, cause: Cause) -> Outcome {
+  proved require cell.y >= 0 and piece.material < @loads.materials.size
+
+  material = @loads.materials[piece.material]
+  if not material.makes_heaps() or @find(cell) is not none { return :shattered }
+  id = @add(cell, piece.material, is_heap: true, cause: cause)
+  @loads.add_rubble(@paths, id, piece.weight - F64(material.weight), cause)
+  :heaped
 }
 
 pub fn Building.begin_round(edit self) { @cracks.begin_round() }

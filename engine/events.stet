@@ -53,8 +53,10 @@ pub type Event =
   | fell(Fall)
   // A falling block was stopped, and is now rubble. The rest of its chunk falls on.
   | shattered(Debris)
-  // The last of a chunk's blocks has shattered.
+  // The last of a chunk's blocks has shattered or heaped.
   | landed(ChunkId)
+  // A falling block was stopped, and now stands as a heap. The rest of its chunk falls on.
+  | heaped(Debris)
 
 // Whether an event tells the game that a cell's block has left it.
 pub spec fn empties(event: Event, cell: Cell) -> Bool {

@@ -101,8 +101,7 @@ fn World.try_piece(edit self, edit events: List<Event>) {
   cause = @sky.moving_chunk().cause
   outcome = @building.strike(@sky.target(), @sky.next_piece(), cause, @settings.impact, edit events)
 
-  // If they met, either the piece or the block has turned to rubble.
-  if outcome is not :clear { @rubble += 1 }
+  if outcome is :shattered | :broke_through(_) { @rubble += 1 }
   @sky.resolve(outcome, edit events)
 }
 

@@ -79,10 +79,10 @@ pub fn Loads.stress_under_blow(self, id: Id, force: F64) -> F64 {
 
 pub fn Loads.is_weighing(self) -> Bool { not @unweighed.is_empty() }
 
-pub fn Loads.add(edit self, id: Id, material: MaterialId, placement: Cause) {
+pub fn Loads.add(edit self, id: Id, material: MaterialId, cause: Cause) {
   proved require id <= @id_count() and material < @materials.size
 
-  @blame.add(id, placement, @materials[material].weight)
+  @blame.add(id, cause, @materials[material].weight)
   put_at(edit @bearings, id, Bearing {
     material,
     stress_per_blow: 1.0 / F64(@materials[material].strength),
@@ -132,6 +132,9 @@ pub fn Loads.mark_neighbors(edit self, paths: Paths, id: Id, cause: Cause) {
 
   for side in Side.all {
     neighbor = paths.grid.neighbor(id, side) else continue
+
+    // A heap means nothing to the blocks beside it, so neither is blamed for the other's load.
+    if side is not :above and not paths.can_lean(id, side, neighbor) { continue }
     has_leaned = @bearings[neighbor].parts[Int(opposite(side))] > 0.0
     if has_leaned or paths.leans(neighbor, opposite(side)) { @blame.divert(neighbor, cause) }
     @mark(paths, neighbor, cause)
@@ -154,7 +157,7 @@ pub fn Loads.weigh_next(edit self, paths: Paths) -> Id? {
 
   before = @bearings[id]
   var after = @weigh(paths, id)
-  after.stress = snap_to_limit(after.stress)
+  after.stress = if paths.is_heap(id) { 0 } else { snap_to_limit(after.stress) }
   @bearings[id] = after
   blamed = @blame.judge(id, before.stress, after.stress)
   diverter = @blame.take_diverter(id)
@@ -231,11 +234,14 @@ fn Loads.weigh(self, paths: Paths, id: Id) -> Bearing {
   bearing
 }
 
-// A deep beam is stiffer than a thin one, by the square of its depth. Only the blocks directly
-// above and below are counted.
+// A deep beam is stiffer than a thin one, by the square of its depth. Only the solid blocks
+// directly above and below are counted.
 fn Loads.bending_limit(self, paths: Paths, id: Id) -> F64 {
   proved require @knows(paths, id)
 
-  depth = 1 + [Side.below, :above].count(side => paths.grid.neighbor(id, side) is not none)
+  depth = 1 + [Side.below, :above].count(side => {
+    paths.grid.neighbor(id, side) is some(neighbor) and not paths.is_heap(neighbor)
+  })
+
   F64(@material(id).bending_strength) * F64(depth * depth)
 }

@@ -16,7 +16,12 @@ pub data Material {
   endurance: F32,
   // Such a block is part of the ground. It needs no support, and only the player can remove it.
   is_ground: Bool = false,
+  // Such a block becomes a heap when it lands or is crushed, where another would become rubble.
+  is_heaping: Bool = false,
 }
+
+// A heap has to rest on something, and the ground doesn't, so no material is both.
+pub fn Material.makes_heaps(self) -> Bool { @is_heaping and not @is_ground }
 
 pub fn Material.is_valid(self) -> Bool {
   is_zero_or_more(@weight)

@@ -1,5 +1,5 @@
-// The falling chunks. A chunk drops straight down and crumbles as it goes: each block that's
-// stopped turns to rubble, and the others fall on.
+// The falling chunks. A chunk drops straight down and comes apart as it goes: each block that's
+// stopped turns to rubble or a heap, and the others fall on.
 
 import ./cause { Cause }
 import ./cell { Cell }
@@ -28,7 +28,9 @@ pub data Chunk {
 
 // What a piece met in the cell that it was entering. It takes on the weight of a block that it
 // breaks, so a collapse gets heavier with each floor.
-pub type Outcome = clear | broke_through(F64) | stopped
+pub type Outcome = clear | broke_through(F64) | shattered | heaped
+
+pub fn Outcome.is_stopped(self) -> Bool { self is :shattered | :heaped }
 
 // A round moves each chunk once, last first. When a chunk gets to the next cell down, each of its
 // pieces is tried against that cell before another chunk moves.
@@ -144,7 +146,7 @@ pub fn Sky.next_piece(self) -> read Piece {
 // Returns the cell that the next piece is entering. It may be just below the bottom of the world.
 pub fn Sky.target(self) -> Cell {
   proved require @has_piece_to_try()
-  claim @threatens(result)
+  claim @threatens(result) and -1 <= result.y < i32.max_value()
 
   origin = @next_piece().origin
   Cell { ..origin, y: i32(origin.y - @moving_chunk().cells_entered) }
@@ -152,8 +154,8 @@ pub fn Sky.target(self) -> Cell {
 
 // Applies what the next piece met, and goes on to the piece after it.
 pub fn Sky.resolve(edit self, outcome: Outcome, edit events: List<Event>) {
-  proved require @has_piece_to_try() and (outcome is :stopped or @target().y >= 0)
-  claim @block_count == old @block_count - Int(outcome is :stopped)
+  proved require @has_piece_to_try() and (outcome.is_stopped() or @target().y >= 0)
+  claim @block_count == old @block_count - Int(outcome.is_stopped())
   claim @threatens_no_more_than(old self)
 
   target = @target()
@@ -164,20 +166,21 @@ pub fn Sky.resolve(edit self, outcome: Outcome, edit events: List<Event>) {
       piece.weight += weight
       piece.run_up = 0
     }
-    :stopped => return @shatter(Cell { ..target, y: target.y + 1 }, edit events)
+    :shattered | :heaped => return @stop(Cell { ..target, y: target.y + 1 }, outcome, edit events)
   }
 
   @pieces_left -= 1
 }
 
-fn Sky.shatter(edit self, cell: Cell, edit events: List<Event>) {
+fn Sky.stop(edit self, cell: Cell, outcome: Outcome, edit events: List<Event>) {
   proved require @has_piece_to_try()
 
   @pieces_left -= 1
   edit chunk = @chunks[@chunks_left]
   piece = chunk.pieces.swap_remove(@pieces_left)
   @block_count -= 1
-  events.push(:shattered(Debris { chunk: chunk.id, origin: piece.origin, cell }))
+  debris = Debris { chunk: chunk.id, origin: piece.origin, cell }
+  events.push(if outcome is :heaped { :heaped(debris) } else { :shattered(debris) })
   if chunk.pieces.is_empty() {
     events.push(:landed(chunk.id))
     _ = @chunks.swap_remove(@chunks_left)

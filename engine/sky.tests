@@ -13,7 +13,7 @@ fn Sky.run_round(edit self, gravity: F64) -> List<Event> {
   @begin_round()
   loop {
     if @has_piece_to_try() {
-      @resolve(if @target().y < 0 { :stopped } else { :clear }, edit events)
+      @resolve(if @target().y < 0 { :shattered } else { :clear }, edit events)
     } else if @has_chunk_to_move() {
       @move_chunk(gravity, edit events)
     } else {

@@ -13,8 +13,8 @@ using Clock = std::chrono::steady_clock;
 enum : uint32_t { rock, concrete };
 
 const std::vector<roof::Material> materials = {
-    {.weight = 1, .strength = 1e6, .bending_strength = 300, .endurance = 30, .is_ground = false},
-    {.weight = 1, .strength = 1e5, .bending_strength = 100, .endurance = 30, .is_ground = false},
+    {.weight = 1, .strength = 1e6, .bending_strength = 300, .endurance = 30, .is_ground = false, .is_heaping = false},
+    {.weight = 1, .strength = 1e5, .bending_strength = 100, .endurance = 30, .is_ground = false, .is_heaping = false},
 };
 
 constexpr uint32_t allowance = 5000;

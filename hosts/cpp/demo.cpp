@@ -16,11 +16,11 @@ const std::string letters = "#=|%@";
 
 const std::vector<roof::Material> materials = {
     // Stone, planks, posts, loose rock and bedrock.
-    {.weight = 4, .strength = 400, .bending_strength = 120, .endurance = 120, .is_ground = false},
-    {.weight = 1, .strength = 200, .bending_strength = 24, .endurance = 150, .is_ground = false},
-    {.weight = 1, .strength = 300, .bending_strength = 24, .endurance = 150, .is_ground = false},
-    {.weight = 2, .strength = 600, .bending_strength = 40, .endurance = 100, .is_ground = false},
-    {.weight = 4, .strength = 400, .bending_strength = 400, .endurance = 100, .is_ground = true},
+    {.weight = 4, .strength = 400, .bending_strength = 120, .endurance = 120, .is_ground = false, .is_heaping = false},
+    {.weight = 1, .strength = 200, .bending_strength = 24, .endurance = 150, .is_ground = false, .is_heaping = false},
+    {.weight = 1, .strength = 300, .bending_strength = 24, .endurance = 150, .is_ground = false, .is_heaping = false},
+    {.weight = 2, .strength = 600, .bending_strength = 40, .endurance = 100, .is_ground = false, .is_heaping = false},
+    {.weight = 4, .strength = 400, .bending_strength = 400, .endurance = 100, .is_ground = true, .is_heaping = false},
 };
 
 const char *reason_name(roof_Reason reason) {

@@ -12,8 +12,8 @@ namespace {
 enum : uint32_t { stone, wood };
 
 const std::vector<roof::Material> materials = {
-    {.weight = 4, .strength = 4000, .bending_strength = 2000, .endurance = 20, .is_ground = false},
-    {.weight = 1, .strength = 100, .bending_strength = 10, .endurance = 10, .is_ground = false},
+    {.weight = 4, .strength = 4000, .bending_strength = 2000, .endurance = 20, .is_ground = false, .is_heaping = false},
+    {.weight = 1, .strength = 100, .bending_strength = 10, .endurance = 10, .is_ground = false, .is_heaping = false},
 };
 
 void edits_are_counted_or_refused() {

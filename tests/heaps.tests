@@ -1,0 +1,105 @@
+import ./helpers { at, block_at, breaks, fill, is_close, plenty, settle }
+import /engine/cell { Cell }
+import /engine/events { Debris, Event, Failure }
+import /engine/material { Material, MaterialId }
+import /roof { Census, World, default_settings }
+
+const rock: MaterialId = 0
+const plank: MaterialId = 1
+
+// A material like rock, with a strength of 5.
+const chalk: MaterialId = 2
+
+fn quarry(is_heaping: Bool = true) -> World {
+  hard = Material { weight: 2, strength: 600, bending_strength: 40, endurance: 100, is_heaping }
+  wood = Material { weight: 1, strength: 200, bending_strength: 24, endurance: 150 }
+  World.new([hard, wood, Material { ..hard, strength: 5 }], default_settings())
+}
+
+fn census(placed: Size, standing: Size, falling: Size, rubble: Size) -> Census {
+  Census { placed, standing, falling, rubble }
+}
+
+fn heaps(events: [Event]) -> List<Cell> {
+  events.filter_map(event => if event is :heaped(debris) { debris.cell } else { none })
+}
+
+fn chains(events: [Event]) -> List<List<Failure>> {
+  events.filter_map(event => if event is :released(collapse) { collapse.chain } else { none })
+}
+
+fn drop_block(edit world: World, cell: Cell, material: MaterialId) -> List<Event> {
+  world.place(cell, material)
+  settle(edit world)
+}
+
+fn shelf(length: Int = 2) -> World {
+  var world = quarry()
+  world.place(at(0, 0), plank)
+  fill(edit world, at(0, 1), at(length, 1), plank)
+  _ = settle(edit world)
+  world
+}
+
+test "a heap weighs on the shelf that stops it, and doesn't stiffen it" {
+  var world = shelf()
+  events = drop_block(edit world, at(2, 3), rock)
+  expect events.has(:heaped(Debris { chunk: 0, origin: at(2, 3), cell: at(2, 2) }))
+  expect events.has(:landed(0)) and block_at(world, at(2, 2)).is_heap
+
+  tip = block_at(world, at(2, 1))
+  expect tip.load == 3.0 and tip.rubble_weight == 0.0 and is_close(tip.stress, 0.14)
+}
+
+test "what a block smashes on its way down lies on its heap, and can be cleared" {
+  var world = shelf()
+  events = drop_block(edit world, at(2, 4), rock)
+  expect breaks(events) == [Failure { cell: at(2, 1), reason: :struck }]
+  expect heaps(events) == [at(2, 0)] and world.census() == census(5, 4, 0, 1)
+  expect block_at(world, at(2, 0)).rubble_weight == 1.0 and block_at(world, at(2, 0)).load == 3.0
+
+  world.clear_rubble(at(2, 0))
+  _ = settle(edit world)
+  expect block_at(world, at(2, 0)).load == 2.0
+}
+
+test "a block shatters if its cell has been filled" {
+  var world = quarry()
+  world.place(at(0, 3), rock)
+  while not world.falling().any(chunk => chunk.drop > 2.0) { _ = world.tick(plenty) }
+  expect heaps(drop_block(edit world, at(0, 0), plank)).is_empty()
+  expect block_at(world, at(0, 0)).load == 1.0 and world.census() == census(2, 1, 0, 1)
+}
+
+test "a heap stops any blow, though a solid block of its material is smashed" {
+  height = each(0, 1)
+  var world = quarry()
+  _ = drop_block(edit world, at(0, height), chalk)
+  events = drop_block(edit world, at(0, 200), rock)
+  expect breaks(events).size == 1 - height and heaps(events) == [at(0, height)]
+  expect block_at(world, at(0, 0)).stress == 0.0
+}
+
+test "a block that's placed where a heap was dug out is solid" {
+  var world = quarry()
+  _ = drop_block(edit world, at(0, 1), rock)
+  world.remove(at(0, 0))
+  _ = drop_block(edit world, at(0, 0), rock)
+  expect not block_at(world, at(0, 0)).is_heap and world.census() == census(2, 1, 0, 1)
+}
+
+test "a floor that a heap's weight breaks leads back through the fall that brought it" {
+  var world = shelf(6)
+  world.place(at(2, 2), plank)
+
+  // The rock is held over the shelf by a bracket on a post.
+  fill(edit world, at(2, 0, 2), at(2, 4, 2), plank)
+  world.place(at(2, 4, 1), plank)
+  expect chains(drop_block(edit world, at(2, 4), rock)).is_empty()
+
+  world.remove(at(2, 4, 1))
+  events = settle(edit world)
+  cut = Failure { cell: at(2, 4, 1), reason: :removed }
+  expect chains(events) == [[cut], [Failure { cell: at(1, 1), reason: :overloaded }, cut]]
+  expect heaps(events) == [at(2, 3), at(2, 0)]
+}
