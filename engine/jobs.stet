@@ -98,11 +98,18 @@ fn World.try_piece(edit self, edit events: List<Event>) {
   claim @building.is_fair(old @building, events, old events)
   claim @building.is_told(old @building, events, old events)
 
+  // A step goes down a column to its lowest piece that hasn't been tried, or else tries one.
+  origin = @sky.next_piece().origin
+  if @sky.bring_forward(origin, :below) { return }
+
   cause = @sky.moving_chunk().cause
   outcome = @building.strike(@sky.target(), @sky.next_piece(), cause, @settings.impact, edit events)
 
   if outcome is :shattered | :broke_through(_) { @rubble += 1 }
   @sky.resolve(outcome, edit events)
+
+  // Going straight back up the column saves going down it again for each of its pieces.
+  if @sky.has_piece_to_try() { _ = @sky.bring_forward(origin, :above) }
 }
 
 fn World.find_loose(edit self) {
@@ -165,7 +172,8 @@ fn Loosening.gather(edit self, cell: Cell, edit building: Building, edit events:
   }
 
   proof found_means_connected(building.paths, cell)
-  @chunk.pieces.push(building.loosen(id))
+  makes_heap = building.loads.material(id).makes_heaps()
+  @chunk.add(building.loosen(id), makes_heap)
   events.push(:loosened(ChunkBlock { chunk: @chunk.id, origin: cell }))
 }
 

@@ -2,7 +2,7 @@
 // stopped turns to rubble or a heap, and the others fall on.
 
 import ./cause { Cause }
-import ./cell { Cell }
+import ./cell { Cell, Side }
 import ./events { ChunkId, Debris, Event, Fall }
 import ./material { MaterialId }
 
@@ -20,6 +20,8 @@ pub data Chunk {
   id: ChunkId,
   cause: Cause,
   pieces: List<Piece> = [],
+  // Where each piece of heaping material is in that list, by its origin.
+  heaping: Map<Cell, Size> = Map(),
   speed: F64 = 0,
   drop: F64 = 0,
   // How many cells it has begun to enter, which is `drop` rounded up.
@@ -33,7 +35,8 @@ pub type Outcome = clear | broke_through(F64) | shattered | heaped
 pub fn Outcome.is_stopped(self) -> Bool { self is :shattered | :heaped }
 
 // A round moves each chunk once, last first. When a chunk gets to the next cell down, each of its
-// pieces is tried against that cell before another chunk moves.
+// pieces is tried against that cell before another chunk moves. They go last first too, but a piece
+// of heaping material goes before the one on top of it, which its heap may stop.
 pub type Sky {
   pub readonly chunks: List<Chunk> = [],
   pub readonly block_count: Size = 0,
@@ -95,6 +98,17 @@ pub spec fn Sky.threatens_no_more_than(self, before: Sky) -> Bool {
 // A chunk never skips a cell, so it can't pass through a floor.
 const top_speed = 1.0
 
+pub fn Chunk.add(edit self, piece: Piece, makes_heap: Bool) {
+  if makes_heap { @heaping[piece.origin] = @pieces.size }
+  @pieces.push(piece)
+}
+
+// Call this when a piece has been moved to a new place in the list.
+fn Chunk.note_place(edit self, place: Size) {
+  origin = @pieces.get(place)?.origin else return
+  if edit @heaping.get(origin) is some(noted) { noted = place }
+}
+
 pub fn Sky.new() -> Sky { Sky {} }
 
 // Adds a chunk, which first moves in the next round.
@@ -152,6 +166,26 @@ pub fn Sky.target(self) -> Cell {
   Cell { ..origin, y: i32(origin.y - @moving_chunk().cells_entered) }
 }
 
+// If the piece on that side of an origin is of heaping material and hasn't been tried, makes it the
+// next. Returns whether the next piece is now a different one.
+pub fn Sky.bring_forward(edit self, origin: Cell, side: Side) -> Bool {
+  proved require @has_piece_to_try()
+  claim @threatens_no_more_than(old self) and @has_piece_to_try()
+  claim @block_count == old @block_count
+
+  next = @pieces_left - 1
+  edit chunk = @chunks[@chunks_left]
+  if chunk.heaping.is_empty() { return false }
+  cell = origin.beside(side) else return false
+  place = chunk.heaping.get(cell) else return false
+  if place >= next { return false }
+
+  chunk.pieces.swap(place, next)
+  chunk.note_place(place)
+  chunk.note_place(next)
+  true
+}
+
 // Applies what the next piece met, and goes on to the piece after it.
 pub fn Sky.resolve(edit self, outcome: Outcome, edit events: List<Event>) {
   proved require @has_piece_to_try() and (outcome.is_stopped() or @target().y >= 0)
@@ -178,6 +212,11 @@ fn Sky.stop(edit self, cell: Cell, outcome: Outcome, edit events: List<Event>) {
   @pieces_left -= 1
   edit chunk = @chunks[@chunks_left]
   piece = chunk.pieces.swap_remove(@pieces_left)
+  if not chunk.heaping.is_empty() {
+    chunk.heaping.swap_remove(piece.origin)
+    chunk.note_place(@pieces_left)
+  }
+
   @block_count -= 1
   debris = Debris { chunk: chunk.id, origin: piece.origin, cell }
   events.push(if outcome is :heaped { :heaped(debris) } else { :shattered(debris) })

@@ -1,3 +1,4 @@
+import random
 import ./helpers { at, block_at, breaks, fill, is_close, plenty, settle }
 import /engine/cell { Cell }
 import /engine/events { Debris, Event, Failure }
@@ -102,4 +103,69 @@ test "a floor that a heap's weight breaks leads back through the fall that broug
   cut = Failure { cell: at(2, 4, 1), reason: :removed }
   expect chains(events) == [[cut], [Failure { cell: at(1, 1), reason: :overloaded }, cut]]
   expect heaps(events) == [at(2, 3), at(2, 0)]
+}
+
+// Places blocks from (0, 5) up, all at once.
+fn drop_column(edit world: World, column: [MaterialId]) -> List<Event> {
+  for y, material in column { world.place(at(0, 5 + y), material) }
+  settle(edit world)
+}
+
+test "a column lands whole, in one tick" {
+  var world = quarry(), landed = List<Cell>()
+  fill(edit world, at(0, 5), at(0, 7), rock)
+  while landed.is_empty() { landed = heaps(world.tick(plenty).events) }
+  expect landed == [at(0, 0), at(0, 1), at(0, 2)] and world.census() == census(3, 3, 0, 0)
+  expect landed.map(cell => block_at(world, cell).load) == [6.0, 4.0, 2.0]
+  expect landed.all(cell => block_at(world, cell).is_heap and block_at(world, cell).stress == 0.0)
+  expect world.place(at(0, 1), rock) fails :occupied
+}
+
+test "a column that isn't of heaping material shatters" {
+  var world = quarry(is_heaping: false)
+  _ = drop_column(edit world, [rock, rock, rock])
+  expect world.census() == census(3, 0, 0, 3)
+}
+
+test "heaps fall when they're dug under, and only hold what's on top" {
+  var world = quarry()
+  _ = drop_column(edit world, [rock, rock, rock])
+  world.remove(at(0, 0))
+  events = settle(edit world)
+  expect chains(events) == [[Failure { cell: at(0, 0), reason: :removed }]]
+  expect heaps(events) == [at(0, 0), at(0, 1)]
+
+  debris = Debris { chunk: 2, origin: at(1, 1), cell: at(1, 0) }
+  expect drop_block(edit world, at(1, 1), plank).has(:shattered(debris))
+  expect chains(drop_block(edit world, at(0, 2), plank)).is_empty()
+  expect block_at(world, at(0, 0)).load == 5.0 and world.census() == census(5, 3, 0, 2)
+}
+
+test "a plank in a column shatters on the heap beneath it" {
+  var world = quarry()
+  expect heaps(drop_column(edit world, [rock, plank, rock])) == [at(0, 0), at(0, 1)]
+  expect block_at(world, at(0, 0)).rubble_weight == 1.0 and block_at(world, at(0, 0)).load == 5.0
+  expect world.census() == census(3, 2, 0, 1)
+}
+
+test "a block whose cell was filled shatters, though the next one smashes what filled it" {
+  var world = quarry()
+  for y in each([3, 4], [4, 3]) { world.place(at(0, y), rock) }
+  while not world.falling().any(chunk => chunk.drop > 2.0) { _ = world.tick(plenty) }
+  events = drop_block(edit world, at(0, 0), chalk)
+  expect events.has(:heaped(Debris { chunk: 0, origin: at(0, 4), cell: at(0, 0) }))
+  expect world.census() == census(3, 1, 0, 2)
+}
+
+test "a wall falls for two steps a block and lands whole, however it was built" (seed: u64) {
+  var rng = random.new(seed), cells = List.filled_by(200, i => at(i % 4, 1 + i / 4))
+  rng.shuffle(edit cells)
+  var world = quarry()
+  for cell in cells { world.place(cell, rock) }
+  _ = world.tick(plenty)
+
+  // In this tick it moves, and each block enters an empty cell.
+  expect world.tick(plenty).work <= 1 + 2 * cells.size
+  _ = settle(edit world)
+  expect world.census() == census(200, 200, 0, 0) and is_close(block_at(world, at(3, 0)).load, 100)
 }
