@@ -21,7 +21,8 @@ pub data Settings {
   // A falling block strikes with its weight, and with this many times more for each cell it has
   // dropped.
   impact: F32,
-  // The fewest ticks from an overloaded block's warning to its break. It can't be 0.
+  // The fewest ticks from an overloaded block's warning to its break or its crumbling. It can't
+  // be 0.
   warning_ticks: u32,
 }
 
@@ -48,7 +49,7 @@ pub data Block {
   rubble_weight: F64,
   // Over 1 is overloaded.
   stress: F64,
-  // From 0 to 1. At 1 it breaks, if it's overloaded and has given its whole warning.
+  // From 0 to 1. At 1 it breaks or crumbles, if it's overloaded and has given its whole warning.
   cracks: F64,
   is_warning: Bool,
   // A heap only rests on what's beneath it, and only holds what's on top. It has no stress or

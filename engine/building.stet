@@ -208,15 +208,32 @@ pub fn Building.crack(edit self, edit events: List<Event>) {
   events.push(:cracked(Level { cell: @paths.grid.cell(id), level: @cracks.damage(id) }))
 }
 
-// Takes one step, and returns whether it broke a block.
+// Takes one step, and returns whether it turned a block to rubble.
 pub fn Building.break_next(edit self, edit events: List<Event>) -> Bool {
   claim @block_count() == old @block_count() - Int(result)
   claim @is_fair(old self, events, old events)
   claim @is_told(old self, events, old events)
 
   id = @cracks.next_to_break(@loads) else return false
-  @break_block(id, :overloaded, @loads.blame.overloader(id), edit events)
+  cause = @loads.blame.overloader(id)
+  if @loads.material(id).makes_heaps() {
+    @crumble(id, cause, edit events)
+    return false
+  }
+
+  @break_block(id, :overloaded, cause, edit events)
   true
+}
+
+fn Building.crumble(edit self, id: Id, cause: Cause, edit events: List<Event>) {
+  proved require @paths.grid.has(id)
+
+  cell = @paths.grid.cell(id)
+  events.push(:crumbled(cell))
+  crumbling = caused_by(cause, Failure { cell, reason: :overloaded })
+  @loads.crumble(@paths, id, crumbling)
+  @paths.crumble(id, crumbling)
+  @cracks.reset(id)
 }
 
 fn Building.break_block(edit self, id: Id, reason: Reason, cause: Cause, edit events: List<Event>) {

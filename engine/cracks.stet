@@ -62,7 +62,7 @@ pub fn Cracks.has_block_to_crack(self) -> Bool { @groaning_left > 0 }
 
 pub fn Cracks.has_block_to_break(self) -> Bool { not @ripe.is_empty() }
 
-// Call this when a block comes, and when it goes.
+// Call this when a block comes, when it crumbles, and when it goes.
 pub fn Cracks.reset(edit self, id: Id) {
   proved require id <= @id_count()
 

@@ -12,6 +12,7 @@ pub type Reason =
   | placed
   // The player removed it.
   | removed
+  // It broke or crumbled under its load.
   | overloaded
   // A falling chunk struck it.
   | struck
@@ -38,7 +39,7 @@ pub data Debris { chunk: ChunkId, origin: Cell, cell: Cell }
 pub type Event =
   // A standing block's stress has changed. It starts at 0, and over 1 is overloaded.
   | stressed(Level)
-  // A block has become overloaded. Its warning lasts until it's eased or leaves its cell.
+  // A block has become overloaded. Its warning lasts until it's eased, crumbles or leaves its cell.
   | warned(Cell)
   // A block is no longer overloaded. It keeps its cracks.
   | eased(Cell)
@@ -57,6 +58,9 @@ pub type Event =
   | landed(ChunkId)
   // A falling block was stopped, and now stands as a heap. The rest of its chunk falls on.
   | heaped(Debris)
+  // An overloaded block has become a heap in its own cell. That ends its warning, and its stress
+  // and cracks are now 0.
+  | crumbled(Cell)
 
 // Whether an event tells the game that a cell's block has left it.
 pub spec fn empties(event: Event, cell: Cell) -> Bool {

@@ -127,6 +127,14 @@ pub fn Loads.mark_new_reach(edit self, paths: Paths, id: Id, cause: Cause) {
   @mark_neighbors(paths, id, cause)
 }
 
+// Call this just before a block becomes a heap, while it's still joined to its neighbors.
+pub fn Loads.crumble(edit self, paths: Paths, id: Id, cause: Cause) {
+  proved require @knows(paths, id)
+
+  @bearings[id].stress = 0
+  @mark_new_reach(paths, id, cause)
+}
+
 pub fn Loads.mark_neighbors(edit self, paths: Paths, id: Id, cause: Cause) {
   proved require @knows(paths, id)
 

@@ -169,3 +169,92 @@ test "a wall falls for two steps a block and lands whole, however it was built" 
   _ = settle(edit world)
   expect world.census() == census(200, 200, 0, 0) and is_close(block_at(world, at(3, 0)).load, 100)
 }
+
+// The next tick has to find the block at this stress. Returns how many more it takes until the last
+// event, and the events of that tick.
+fn ticks_of_warning(edit world: World, cell: Cell, stress: F64, last: Event) -> (Int, List<Event>) {
+  expect world.tick(plenty).events.has(:warned(cell))
+  expect is_close(block_at(world, cell).stress, stress)
+  for ticks in 1..200 {
+    events = world.tick(plenty).events
+    if events.has(last) { return (ticks, events) }
+  }
+
+  panic("the warning never ended")
+}
+
+fn rock_ledge(is_heaping: Bool) -> World {
+  var world = quarry(is_heaping)
+  world.place(at(0, 0), rock)
+  fill(edit world, at(0, 1), at(5, 1), rock)
+  _ = settle(edit world)
+  world.place(at(6, 1), rock)
+  world
+}
+
+test "a ledge's root crumbles when it would have broken, and falls with the rest" {
+  root = Failure { cell: at(1, 1), reason: :overloaded }
+  var unmarked = rock_ledge(false), world = rock_ledge(true)
+  expect ticks_of_warning(edit unmarked, root.cell, 1.07, :broke(root)).0 == 94
+
+  (ticks, events) = ticks_of_warning(edit world, root.cell, 1.07, :crumbled(root.cell))
+  expect ticks == 94 and world.census() == census(8, 2, 6, 0)
+  expect chains(events) == [[root, Failure { cell: at(6, 1), reason: :placed }]]
+  expect Set.of(heaps(settle(edit world))) == Set.of(List.filled_by(6, i => at(1 + i, 0)))
+  expect world.census() == census(8, 8, 0, 0)
+}
+
+test "a crushed block stays where it is, and still holds what's on top" {
+  var world = quarry()
+  fill(edit world, at(0, 0), at(0, 2), chalk)
+  (ticks, events) = ticks_of_warning(edit world, at(0, 0), 1.2, :crumbled(at(0, 0)))
+  expect ticks == 90 and chains(events + settle(edit world)).is_empty()
+
+  heap = block_at(world, at(0, 0))
+  expect heap.is_heap and is_close(heap.load, 6) and not heap.is_warning
+  expect heap.stress == 0.0 and heap.cracks == 0.0
+  expect not block_at(world, at(0, 1)).is_heap and not block_at(world, at(0, 2)).is_heap
+}
+
+test "a block that crumbles keeps its rubble, and lets go of what's beside it" {
+  var world = quarry()
+  world.place(at(0, 0), rock)
+
+  // The chalk comes just under a plank that has hardly begun to fall, so the blow is soft.
+  world.place(at(0, 2), plank)
+  _ = world.tick(plenty)
+  _ = drop_block(edit world, at(0, 1), chalk)
+  expect chains(drop_block(edit world, at(1, 1), rock)).is_empty()
+
+  events = drop_block(edit world, at(2, 1), rock)
+  crumbling = Failure { cell: at(0, 1), reason: :overloaded }
+  expect chains(events) == [[crumbling, Failure { cell: at(2, 1), reason: :placed }]]
+  expect block_at(world, at(0, 1)).is_heap and block_at(world, at(0, 1)).rubble_weight == 1.0
+}
+
+test "a cavern's roof fills it, and the cave-in doesn't eat outward" {
+  var world = cavern(true), slow = cavern(true)
+  expect settle(edit slow, 7) == settle(edit world)
+  for x in 0..60 {
+    if 15 <= x <= 44 {
+      expect every y in 5..=8 { block_at(world, at(x, y)).is_heap }
+    } else if x < 13 or x >= 47 {
+      expect every y in 0..40 { not block_at(world, at(x, y)).is_heap }
+    }
+  }
+
+  var unmarked = cavern(false)
+  _ = settle(edit unmarked)
+  expect unmarked.census().standing == 150
+}
+
+fn cavern(is_heaping: Bool) -> World {
+  var world = quarry(is_heaping)
+  fill(edit world, at(0, 0), at(59, 39), rock)
+  _ = settle(edit world)
+  for y in 5..=8 {
+    for x in 15..=44 { world.remove(at(x, y)) }
+  }
+
+  world
+}

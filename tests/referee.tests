@@ -157,7 +157,7 @@ fn Referee.follow(edit self, event: Event) {
     }
     :fell(fall) => @sky.fall(fall)
     :shattered(debris) => @follow_shatter(debris)
-    :heaped(_) => panic("no material in these games is heaping")
+    :heaped(_) | :crumbled(_) => panic("no material in these games is heaping")
     :landed(chunk) => @sky.land(chunk)
   }
 }
