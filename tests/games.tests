@@ -1,7 +1,9 @@
 // Random games, with a referee watching.
 
 import random
-import ./helpers { at, bedrock, block_at, glass, lead, materials, plenty, settle, stone, wood }
+import ./helpers {
+  at, bedrock, block_at, glass, lead, marked, materials, plenty, settle, stone, wood,
+}
 import ./plain { around }
 import ./referee { Referee }
 import /engine/cell { Cell }
@@ -15,6 +17,17 @@ fn any_settings(edit rng: random.Rng) -> Settings {
     impact: [F32(0), 0.25, 1, 4][rng.below(4)],
     warning_ticks: u32(1 + rng.below(4)),
   }
+}
+
+// Every game is played twice: with no heaping materials, and with about two in three.
+fn any_heaping(edit rng: random.Rng) -> List<MaterialId> {
+  if each(true, false) { return [] }
+  [stone, wood, glass, lead, bedrock].filter(_ => rng.below(3) > 0)
+}
+
+fn any_referee(edit rng: random.Rng) -> Referee {
+  settings = any_settings(edit rng)
+  Referee.new(settings, any_heaping(edit rng))
 }
 
 fn any_cell(edit rng: random.Rng) -> Cell { at(rng.below(6), rng.below(7), rng.below(2)) }
@@ -41,7 +54,7 @@ fn finish(edit referee: Referee, allowance: u32) -> List<Event> {
 
 test "every rule holds, however edits and ticks are mixed" (seed: u64) {
   set_time_limit(120s)
-  var rng = random.new(seed), referee = Referee.new(any_settings(edit rng))
+  var rng = random.new(seed), referee = any_referee(edit rng)
   edit_at_random(edit referee, edit rng, rng.below(90))
   most_work = [5, 30, 200, 1000][rng.below(4)]
   for _ in 0..80 {
@@ -55,9 +68,7 @@ test "every rule holds, however edits and ticks are mixed" (seed: u64) {
 
 test "the allowance changes when things happen, and not what happens" (seed: u64) {
   set_time_limit(120s)
-  var rng = random.new(seed)
-  settings = any_settings(edit rng)
-  var fast = Referee.new(settings), slow = Referee.new(settings)
+  var rng = random.new(seed), fast = any_referee(edit rng), slow = copy fast
   allowance = u32(1 + rng.below(12))
   for count in [50, 5, 20] {
     for _ in 0..count {
@@ -73,7 +84,7 @@ test "the allowance changes when things happen, and not what happens" (seed: u64
 
 test "every rule holds when many blocks go at once, as in a blast" (seed: u64) {
   set_time_limit(120s)
-  var rng = random.new(seed), referee = Referee.new(any_settings(edit rng))
+  var rng = random.new(seed), referee = any_referee(edit rng)
   for _ in 0..6 {
     for _ in 0..40 {
       cell = any_cell(edit rng)
@@ -92,7 +103,7 @@ test "every rule holds when many blocks go at once, as in a blast" (seed: u64) {
 
 test "after one edit to a world at rest, every chain ends at that edit" (seed: u64) {
   set_time_limit(120s)
-  var rng = random.new(seed), referee = Referee.new(any_settings(edit rng))
+  var rng = random.new(seed), referee = any_referee(edit rng)
   allowance = [u32(7), plenty][rng.below(2)]
   edit_at_random(edit referee, edit rng, 60)
   _ = finish(edit referee, plenty)
@@ -116,7 +127,9 @@ fn is_dead_end(world: World, cell: Cell) -> Bool {
 test "a speck of dust isn't blamed for weight that another edit put on a block" (seed: u64) {
   set_time_limit(120s)
   dust = Material { weight: 1e-6, strength: 1, bending_strength: 1, endurance: 1 }
-  var rng = random.new(seed), calm = World.new(materials + [dust], any_settings(edit rng))
+  var rng = random.new(seed)
+  kinds = marked(any_heaping(edit rng)) + [dust]
+  var calm = World.new(kinds, any_settings(edit rng))
   for _ in 0..150 {
     cell = any_cell(edit rng)
     if not calm.is_standing(cell) { calm.place(cell, any_material(edit rng)) }

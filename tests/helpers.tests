@@ -19,6 +19,11 @@ pub const materials: List<Material> = [
   Material { weight: 4, strength: 100, bending_strength: 100, endurance: 1, is_ground: true },
 ]
 
+// Returns those materials, with these ones marked as heaping.
+pub fn marked(heaping: [MaterialId]) -> List<Material> {
+  List.filled_by(materials.size, i => Material { ..materials[i], is_heaping: heaping.has(u32(i)) })
+}
+
 pub const settings = Settings { gravity: 0.5, impact: 1, warning_ticks: 3 }
 
 pub fn new_world() -> World { World.new(materials, settings) }

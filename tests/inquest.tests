@@ -5,7 +5,7 @@
 // next finished check has found all that follows from it, so the leads are then forgotten. Only a
 // block that has been overloaded in the meantime keeps its own, as its *suspects*.
 
-import ./plain { around }
+import ./plain { PlainBlock, around, holders, reaches, supports_of }
 import /engine/cell { Cell }
 import /engine/events { ChunkBlock, ChunkId, Collapse, Failure }
 
@@ -23,6 +23,10 @@ data Witness {
   suspects: Set<Lead> = Set(),
   // What held it up at the last check, if it was there.
   supports: List<Cell>? = none,
+  // The chain of the fall that brought it, if it has landed as a heap since the last check.
+  brought_by: List<Failure>? = none,
+  // Whether it has crumbled since then.
+  has_crumbled: Bool = false,
 }
 
 pub type Inquest {
@@ -31,10 +35,8 @@ pub type Inquest {
   // The blocks of the chunk that's coming loose.
   loosened: Map<Cell, Witness> = Map(),
   chains: Map<ChunkId, List<Failure>> = Map(),
-  // The blocks that stood at the last check, and those of them that were on the ground or part of
-  // it.
-  checked: Set<Cell> = Set(),
-  roots: Set<Cell> = Set(),
+  // The blocks that stood at the last check.
+  checked: Map<Cell, PlainBlock> = Map(),
   // Whether the player has made an edit while a check was under way.
   is_interrupted: Bool = false,
 }
@@ -59,6 +61,11 @@ pub fn Inquest.break_by_overload(edit self, failure: Failure) {
   @standing.swap_remove(failure.cell)
 }
 
+pub fn Inquest.crumble(edit self, cell: Cell) {
+  @spread(cell, :overload(Failure { cell, reason: :overloaded }, @standing[cell].suspects))
+  @standing[cell].has_crumbled = true
+}
+
 pub fn Inquest.break_by_blow(edit self, failure: Failure, chunk: ChunkId) {
   @spread(failure.cell, :known([failure] + @chains[chunk]))
   @standing.swap_remove(failure.cell)
@@ -66,6 +73,11 @@ pub fn Inquest.break_by_blow(edit self, failure: Failure, chunk: ChunkId) {
 
 pub fn Inquest.land_on(edit self, cell: Cell, chunk: ChunkId) {
   @spread(cell, :known(@chains[chunk]))
+}
+
+pub fn Inquest.heap(edit self, cell: Cell, chunk: ChunkId) {
+  @standing[cell] = Witness { brought_by: @chains[chunk] }
+  @land_on(cell, chunk)
 }
 
 pub fn Inquest.loosen(edit self, block: ChunkBlock) {
@@ -78,11 +90,22 @@ pub fn Inquest.release(edit self, collapse: Collapse) {
   @chains[collapse.chunk] = collapse.chain
 
   // A fall is blamed on a failure that took away one of the chunk's last supports. It's only blamed
-  // on a placement if none of it was there at the last check.
+  // on a placement, or on the fall that brought a heap, if none of it was there at the last check.
   cut = collapse.chain[0]
-  if cut.reason is :placed { expect blocks.has(cut.cell) }
+  if cut.reason is :placed {
+    expect blocks.has(cut.cell) or blocks.any((_, block) => block.brought_by == collapse.chain)
+  }
+
   if @is_interrupted or blocks.all((_, block) => block.supports is none) { return }
   expect cut.reason is not :placed
+
+  // A block that falls as it crumbles is the start of its own chunk's chain.
+  for cell, block in blocks {
+    if not block.has_crumbled { continue }
+    expect cut == Failure { cell, reason: :overloaded }
+    return
+  }
+
   expect blocks.any((_, block) => block.supports is some(supports) and supports.has(cut.cell))
 
   // That support stood without the chunk's help, or its loss can't be what cut the chunk off.
@@ -94,25 +117,25 @@ pub fn Inquest.release(edit self, collapse: Collapse) {
 
 // Whether a block had a path to the ground at the last check, other than through these.
 fn Inquest.stood_without(self, start: Cell, others: Set<Cell>) -> Bool {
-  var unvisited: List<Cell> = [start], unseen = @checked.difference(others)
+  var unvisited: List<Cell> = [start], unseen = Set.of(@checked.keys()).difference(others)
   while unvisited.pop() is some(cell) {
     if not unseen.has(cell) { continue }
-    if @roots.has(cell) { return true }
+    if cell.y == 0 or @checked[cell].material.is_ground { return true }
     unseen.swap_remove(cell)
-    unvisited.extend(around(cell))
+    unvisited.extend(holders(cell, @checked))
   }
 
   false
 }
 
-// Call this when a check has finished, with each standing block's supports.
-pub fn Inquest.close(edit self, supports: Map<Cell, List<Cell>>, roots: [Cell]) {
+// Call this when a check has finished, with the standing blocks.
+pub fn Inquest.close(edit self, blocks: Map<Cell, PlainBlock>) {
   @is_interrupted = false
-  @checked = Set.of(supports.keys())
-  @roots = Set.of(roots)
-  for cell, cells in supports {
-    @standing[cell].leads = Set()
-    @standing[cell].supports = cells
+  @checked = blocks
+  reach = reaches(blocks)
+  for cell, _ in blocks {
+    supports = supports_of(cell, blocks, reach)
+    @standing[cell] = Witness { suspects: @standing[cell].suspects, supports }
   }
 }
 

@@ -4,7 +4,7 @@
 import /engine/cell { Cell }
 import /engine/material { Material }
 
-pub data PlainBlock { material: Material, rubble: F64 }
+pub data PlainBlock { material: Material, rubble: F64, is_heap: Bool }
 
 pub data Strain {
   load: F64,
@@ -30,6 +30,15 @@ pub fn rounded(level: F64) -> F64 {
   if (level - 1.0).abs() * F64(1 << 22) > 1.0 { level } else { 1.0 }
 }
 
+// Returns the blocks that could hold this one up. A heap is held only by the block directly beneath
+// it, and holds only the block directly on top of it.
+pub fn holders(cell: Cell, blocks: Map<Cell, PlainBlock>) -> List<Cell> {
+  around(cell).filter(next => {
+    blocks.has(next)
+      and (next.y < cell.y or (not blocks[cell].is_heap and not blocks[next].is_heap))
+  })
+}
+
 fn step_cost(from: Cell, to: Cell) -> Int { Int(to.y >= from.y) }
 
 // Returns the fewest sideways and hanging steps from each block to the ground, if it has a path.
@@ -42,7 +51,7 @@ pub fn reaches(blocks: Map<Cell, PlainBlock>) -> Map<Cell, Int> {
   while has_changed {
     has_changed = false
     for cell, _ in blocks {
-      for next in around(cell) {
+      for next in holders(cell, blocks) {
         reach = (found.get(next) else continue) + step_cost(cell, next)
         if found.get(cell) is some(known) and known <= reach { continue }
         found[cell] = reach
@@ -54,16 +63,16 @@ pub fn reaches(blocks: Map<Cell, PlainBlock>) -> Map<Cell, Int> {
   found
 }
 
-pub fn supports_of(cell: Cell, reach: Map<Cell, Int>) -> List<Cell> {
-  around(cell)
+pub fn supports_of(cell: Cell, blocks: Map<Cell, PlainBlock>, reach: Map<Cell, Int>) -> List<Cell> {
+  holders(cell, blocks)
     .filter(next => reach.has(next) and reach[next] + step_cost(cell, next) == reach[cell])
 }
 
 // Returns the fewest sideways steps on any of the paths that each block's weight takes.
-fn overhangs(reach: Map<Cell, Int>) -> Map<Cell, Int> {
+fn overhangs(blocks: Map<Cell, PlainBlock>, reach: Map<Cell, Int>) -> Map<Cell, Int> {
   var found = Map<Cell, Int>()
   for cell in reach.keys().sorted_by(cell => (reach[cell], cell.y)) {
-    ways = supports_of(cell, reach).map(next => found[next] + Int(next.y == cell.y))
+    ways = supports_of(cell, blocks, reach).map(next => found[next] + Int(next.y == cell.y))
     found[cell] = ways.min() else 0
   }
 
@@ -73,7 +82,7 @@ fn overhangs(reach: Map<Cell, Int>) -> Map<Cell, Int> {
 // Every block has to have a path to the ground.
 pub fn strains(blocks: Map<Cell, PlainBlock>) -> Map<Cell, Strain> {
   reach = reaches(blocks)
-  overhang = overhangs(reach)
+  overhang = overhangs(blocks, reach)
   var result = Map<Cell, Strain>()
   for cell, block in blocks {
     result[cell] = Strain { load: F64(block.material.weight) + block.rubble }
@@ -83,7 +92,7 @@ pub fn strains(blocks: Map<Cell, PlainBlock>) -> Map<Cell, Strain> {
     material = blocks[cell].material
     if material.is_ground { continue }
 
-    supports = supports_of(cell, reach)
+    supports = supports_of(cell, blocks, reach)
     total = supports.sum(next => F64(blocks[next].material.strength))
     Strain { load, moment, .. } = result[cell]
     var bending = 0.0
@@ -100,7 +109,10 @@ pub fn strains(blocks: Map<Cell, PlainBlock>) -> Map<Cell, Strain> {
       bending += passed
     }
 
-    depth = F64(1 + around(cell).count(next => next.y != cell.y and blocks.has(next)))
+    if blocks[cell].is_heap { continue }
+
+    depth =
+      F64(1 + around(cell).count(next => next.y != cell.y and blocks.get(next)?.is_heap == false))
     stiffness = F64(material.bending_strength) * depth * depth
     result[cell].stress = rounded(load / F64(material.strength) + bending / stiffness)
     result[cell].fragility = 1.0 / F64(material.strength) + F64(overhang[cell]) / stiffness

@@ -6,7 +6,7 @@ import /engine/events { ChunkBlock, ChunkId, Debris, Fall }
 import /engine/material { MaterialId }
 import /roof { FallingChunk, Settings }
 
-data Faller { material: MaterialId, weight: F64, cells_dropped: Int = 0 }
+pub data Faller { material: MaterialId, weight: F64, cells_dropped: Int = 0 }
 
 data Flight { speed: F64 = 0, drop: F64 = 0 }
 
@@ -80,11 +80,17 @@ pub fn PlainSky.break_through(edit self, cell: Cell, weight: F64) -> ChunkId {
   arrival.block.chunk
 }
 
-// Returns the weight of the rubble.
-pub fn PlainSky.shatter(edit self, debris: Debris) -> F64 {
+// Whether the block directly above this one in its chunk has already met something.
+pub fn PlainSky.is_overtaken(self, debris: Debris) -> Bool {
+  origin = Cell { ..debris.origin, y: debris.origin.y + 1 }
+  @blocks.has(ChunkBlock { chunk: debris.chunk, origin }) and not @arrivals.has(debris.cell)
+}
+
+// Returns the block that has shattered or heaped.
+pub fn PlainSky.stop(edit self, debris: Debris) -> Faller {
   block = ChunkBlock { chunk: debris.chunk, origin: debris.origin }
   expect @arrivals.swap_remove(Cell { ..debris.cell, y: debris.cell.y - 1 })?.block == block
-  (@blocks.swap_remove(block) else panic("{block} isn't falling")).weight
+  @blocks.swap_remove(block) else panic("{block} isn't falling")
 }
 
 // Lets the blocks that met nothing fall on, and returns the cells that must have been empty.

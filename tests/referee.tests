@@ -1,10 +1,10 @@
 // Plays the game's part. It keeps its own copy of the world from the edits and the events alone,
 // and checks each rule in NOTES.md against that copy.
 
-import ./helpers { block_at, is_close, materials }
+import ./helpers { block_at, is_close, marked, materials }
 import ./inquest { Inquest }
-import ./plain { PlainBlock, Strain, reaches, rounded, strains, supports_of }
-import ./plain_sky { PlainSky }
+import ./plain { PlainBlock, Strain, reaches, rounded, strains }
+import ./plain_sky { Faller, PlainSky }
 import /engine/cell { Cell }
 import /engine/events { ChunkId, Debris, Event, Failure, Level }
 import /engine/material { MaterialId }
@@ -18,6 +18,7 @@ data Standing {
   fragility: F64,
   cracks: F64 = 0,
   warning: Warning? = none,
+  is_heap: Bool = false,
 }
 
 // The tick that a warning began in, and how many times the block has cracked since.
@@ -33,6 +34,7 @@ fn Standing.stress_under_blow(self, force: F64) -> F64 { rounded(@stress + force
 
 pub type Referee {
   settings: Settings,
+  heaping: List<MaterialId>,
   pub readonly world: World,
   standing: Map<Cell, Standing> = Map(),
   sky: PlainSky,
@@ -46,8 +48,13 @@ pub type Referee {
   rubble: Size = 0,
 }
 
-pub fn Referee.new(settings: Settings) -> Referee {
-  Referee { settings, world: World.new(materials, settings), sky: PlainSky.new(settings) }
+pub fn Referee.new(settings: Settings, heaping: [MaterialId]) -> Referee {
+  Referee {
+    settings,
+    heaping,
+    world: World.new(marked(heaping), settings),
+    sky: PlainSky.new(settings),
+  }
 }
 
 // Removes the block that's in a cell, or places one if it's empty.
@@ -124,7 +131,9 @@ fn Referee.check_pace(self, events: [Event], flying: [ChunkId], groaning: [Cell]
 
 fn Referee.follow(edit self, event: Event) {
   // Any other event shows that the last chunk to move has met all that it's going to.
-  if event is not :broke(Failure { reason: :struck, .. }) | :shattered(_) { @pass_through() }
+  if event is not :broke(Failure { reason: :struck, .. }) | :shattered(_) | :heaped(_) {
+    @pass_through()
+  }
 
   match event {
     :stressed(change) => {
@@ -156,8 +165,8 @@ fn Referee.follow(edit self, event: Event) {
       }
     }
     :fell(fall) => @sky.fall(fall)
-    :shattered(debris) => @follow_shatter(debris)
-    :heaped(_) | :crumbled(_) => panic("no material in these games is heaping")
+    :shattered(debris) | :heaped(debris) => @follow_stop(debris, event is :heaped(_))
+    :crumbled(cell) => @follow_crumble(cell)
     :landed(chunk) => @sky.land(chunk)
   }
 }
@@ -177,47 +186,77 @@ fn Referee.follow_crack(edit self, change: Level) {
   expect change.level == block.cracks
 }
 
-fn Referee.follow_shatter(edit self, debris: Debris) {
+fn Referee.follow_stop(edit self, debris: Debris, is_heap: Bool) {
   floor = Cell { ..debris.cell, y: debris.cell.y - 1 }
   force = @sky.force_on(floor)
-  weight = @sky.shatter(debris)
-  @rubble += 1
+  Faller { material, weight, .. } = @sky.stop(debris)
+  expect is_heap == (@heaping.has(material) and not @standing.has(debris.cell))
+  expect not (@heaping.has(material) and @sky.is_overtaken(debris))
+  if is_heap {
+    rubble = weight - F64(materials[material].weight)
+    @standing[debris.cell] = Standing { material, rubble, fragility: 0, is_heap }
+    @inquest.heap(debris.cell, debris.chunk)
+  } else {
+    @rubble += 1
+  }
+
   if debris.cell.y == 0 { return }
 
   edit block = @standing.get(floor) else panic("nothing was there to stop {debris}")
   stress = block.stress_under_blow(force)
-  expect materials[block.material].is_ground or stress <= 1.0
+  expect materials[block.material].is_ground or block.is_heap or stress <= 1.0
+  if is_heap { return }
   block.rubble += weight
   @inquest.land_on(floor, debris.chunk)
 }
 
 fn Referee.follow_break(edit self, failure: Failure) {
-  // A block only breaks by overload once the building has been checked.
-  if failure.reason is :overloaded { _ = @check_stresses() }
+  if failure.reason is not :struck { @check_turn(failure.cell) }
 
   block = @standing.swap_remove(failure.cell) else panic("a block broke that wasn't standing")
-  expect not materials[block.material].is_ground
+  expect not materials[block.material].is_ground and not block.is_heap
   if failure.reason is :struck {
     stress = block.stress_under_blow(@sky.force_on(failure.cell))
     expect stress > 1.0
     @inquest.break_by_blow(failure, @sky.break_through(failure.cell, block.weight()))
   } else {
-    expect failure.reason is :overloaded and block.stress > 1.0
-    expect block.warning is some(warning) and @ticks - warning.tick >= @settings.warning_ticks
-    expect block.is_ready_to_break(@settings)
-    expect @standing.all(
-      (_, other) => other.stress <= block.stress or not other.is_ready_to_break(@settings)
-    )
-
+    expect failure.reason is :overloaded and not @heaping.has(block.material)
     @inquest.break_by_overload(failure)
   }
 
   @rubble += 1
 }
 
+fn Referee.follow_crumble(edit self, cell: Cell) {
+  @check_turn(cell)
+  Standing { material, rubble, is_heap, .. } = @standing[cell]
+  expect @heaping.has(material) and not is_heap
+  @standing[cell] = Standing { material, rubble, fragility: 0, is_heap: true }
+  @inquest.crumble(cell)
+}
+
+// A block only breaks or crumbles by overload once the building has been checked, it has given its
+// whole warning, and no other that's ready is more stressed.
+fn Referee.check_turn(edit self, cell: Cell) {
+  _ = @check_stresses()
+  block = @standing[cell]
+  expect block.stress > 1.0 and block.is_ready_to_break(@settings)
+  expect block.warning is some(warning) and @ticks - warning.tick >= @settings.warning_ticks
+  expect @standing.all(
+    (_, other) => other.stress <= block.stress or not other.is_ready_to_break(@settings)
+  )
+}
+
 fn Referee.blocks(self) -> Map<Cell, PlainBlock> {
   Map.of_pairs(@standing.map((cell, block) => {
-    (cell, PlainBlock { material: materials[block.material], rubble: block.rubble })
+    (
+      cell,
+      PlainBlock {
+        material: materials[block.material],
+        rubble: block.rubble,
+        is_heap: block.is_heap,
+      },
+    )
   }))
 }
 
@@ -225,10 +264,8 @@ fn Referee.blocks(self) -> Map<Cell, PlainBlock> {
 // answer.
 fn Referee.check_stresses(edit self) -> Map<Cell, Strain> {
   blocks = @blocks()
-  reach = reaches(blocks)
-  expect reach.size == blocks.size
-  roots = blocks.filter((cell, block) => cell.y == 0 or block.material.is_ground).keys()
-  @inquest.close(Map.of(blocks.keys(), cell => (cell, supports_of(cell, reach))), roots)
+  expect reaches(blocks).size == blocks.size
+  @inquest.close(blocks)
 
   expected = strains(blocks)
   for cell, strain in expected {
@@ -248,6 +285,7 @@ fn Referee.check_building(edit self) {
     expect block.is_warning == (block.stress > 1.0)
     expect block.is_warning == (@standing[cell].warning is not none)
     expect block.rubble_weight == @standing[cell].rubble and block.cracks == @standing[cell].cracks
+    expect block.is_heap == @standing[cell].is_heap
     weight += @standing[cell].weight()
     if cell.y == 0 or materials[block.material].is_ground { on_the_ground += block.load }
   }
