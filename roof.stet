@@ -9,7 +9,8 @@ import ./engine/building { Building }
 import ./engine/cause { Cause, caused_by_player }
 import ./engine/cell { Cell, Side }
 import ./engine/events {
-  ChunkBlock, ChunkId, Collapse, Event, Failure, empties, is_edit, leads_to_an_edit,
+  ChunkBlock, ChunkId, Collapse, Event, Failure, crushed_cell, follow_all, is_edit,
+  leads_to_an_edit,
 }
 import ./engine/material { Material, MaterialId, is_positive, is_zero_or_more }
 import ./engine/paths { Rank, found_means_connected, nothing_floats }
@@ -89,6 +90,10 @@ pub type World {
   // **No block goes missing.**
   claim @placed
     == @building.block_count() + @sky.block_count + (@loosening?.chunk.pieces.size else 0) + @rubble
+  claim every chunk in @sky.chunks { chunk.is_made_of(@building.loads.materials.size) }
+  claim if @loosening is some(loosening) {
+    loosening.chunk.is_made_of(@building.loads.materials.size)
+  }
   claim @is_behind or not @sky.has_piece_to_try()
   // Only a tick can start a warning or move time on.
   claim every pub method except [tick] { @building.is_fair(old @building, [], []) }
@@ -118,7 +123,10 @@ export fn World.place(edit self, cell: Cell, material: MaterialId) fails EditErr
   claim if fails {
     identical(self, old self)
   } else {
-    @placed == old @placed + 1 and @rubble == old @rubble and @block(cell)?.material == material
+    @placed == old @placed + 1
+      and @rubble == old @rubble
+      and @block(cell)?.material == material
+      and @building.contents(cell) is :solid
   }
 
   claim every other: Cell {
@@ -174,27 +182,32 @@ export fn World.tick(edit self, allowance: u32) -> Report {
     if result.is_checked { nothing_floats(@building.paths) }
   }
 
+  // No heap hangs in the air, and no block stands that has only heaps beside it and over it.
+  claim if result.is_checked {
+    every cell: Cell {
+      if @is_standing(cell) { @building.is_borne(cell) }
+    }
+  } by {
+    if result.is_checked { nothing_floats(@building.paths) }
+  }
+
   // **A tick keeps to its allowance,** and only stops short of it when checking has finished.
   claim World.do_step.calls.size == result.work
   claim result.work <= allowance and (result.work == allowance or result.is_checked)
   claim @placed == old @placed
 
-  // **No block leaves its cell unannounced,** and none that's announced stays.
+  // **No cell changes unannounced,** and each change that's announced was possible, and was made.
   claim every cell: Cell {
-    was_standing = (old self).is_standing(cell)
-    if any event in result.events { empties(event, cell) } {
-      was_standing and not @is_standing(cell)
-    } else {
-      @is_standing(cell) == was_standing
-    }
+    follow_all(result.events, cell, (old @building).contents(cell)) == @building.contents(cell)
   }
 
-  // **Nothing breaks by surprise.** A tick is at most one round, and a block that breaks without a
-  // blow has been warning for `warning_ticks` rounds, since a tick that reported it.
+  // **Nothing breaks by surprise.** A tick is at most one round, and a block that crumbles, or
+  // breaks without a blow, has been warning for `warning_ticks` rounds, since a tick that reported
+  // it.
   claim @building.cracks.round <= old @building.cracks.round + 1
   claim every event in result.events {
-    if event is :broke(failure) and failure.reason is not :struck {
-      (old @building).warned_at(failure.cell) is some(start)
+    if crushed_cell(event) is some(cell) {
+      (old @building).warned_at(cell) is some(start)
         and @building.cracks.round - start >= @settings.warning_ticks
     }
   }
@@ -226,6 +239,9 @@ export fn World.tick(edit self, allowance: u32) -> Report {
   var events = List<Event>(), work: Size = 0
   while work < allowance and @next_job() is some(job) {
     invariant @building.is_fair(before, events, [])
+    invariant every cell: Cell {
+      follow_all(events, cell, before.contents(cell)) == @building.contents(cell)
+    }
 
     invariant @sky.threatens_no_more_than(sky_before)
     invariant every event in events {
@@ -249,6 +265,8 @@ export fn World.is_standing(self, cell: Cell) -> Bool { @building.find(cell) is 
 export fn World.block(self, cell: Cell) -> Block? {
   claim (result is not none) == @is_standing(cell)
   claim if result is some(block) { block.is_warning == (block.stress > 1.0) }
+  claim if result is some(block) { block.is_heap == (@building.contents(cell) is :heap) }
+  claim if result is some(block) and block.is_heap { block.stress == 0.0 and block.cracks == 0.0 }
 
   id = try @building.find(cell)
   bearing = @building.loads.bearing(id)

@@ -1,9 +1,9 @@
 // All that's known about the standing blocks, kept in step as they come and go.
 
 import ./cause { Cause, caused_by }
-import ./cell { Cell }
+import ./cell { Cell, touches }
 import ./cracks { Cracks, is_overloaded }
-import ./events { Event, Failure, Level, Reason, empties }
+import ./events { Contents, Event, Failure, Level, Reason, crushed_cell, follow_all }
 import ./grid { Id }
 import ./loads { Loads }
 import ./material { Material, MaterialId }
@@ -29,6 +29,12 @@ pub type Building {
   claim every id: Id {
     if @cracks.warned_at(id) is not none { @paths.grid.has(id) }
   }
+  // A heap is of a heaping material, and has no stress or cracks.
+  claim every id: Id {
+    if @paths.grid.has(id) and @paths.is_known_heap(id) {
+      @loads.material(id).makes_heaps() and @loads.stress(id) == 0.0 and @cracks.damage(id) == 0.0
+    }
+  }
   // Every block that's overloaded is warning.
   claim every id: Id {
     if @paths.grid.has(id) and is_overloaded(@loads.stress(id)) {
@@ -53,32 +59,44 @@ pub spec fn Building.is_fair(self, before: Building, events: [Event], earlier: [
             and any at in earlier.size..events.size { events[at] == :warned(cell) })
       }
     })
-    // A block only breaks by overload when that time is up.
+    // A block only breaks or crumbles by overload when that time is up.
     and (every at in earlier.size..events.size {
-      if events[at] is :broke(failure) and failure.reason is not :struck {
-        before.warned_at(failure.cell) is some(start)
-          and @cracks.round - start >= @cracks.warning_rounds
+      if crushed_cell(events[at]) is some(cell) {
+        before.warned_at(cell) is some(start) and @cracks.round - start >= @cracks.warning_rounds
       }
     })
 }
 
-// Whether the blocks that stand are those of `before`, less just the ones whose going is told of in
-// the events that came after the `earlier` ones.
+pub spec fn Building.contents(self, cell: Cell) -> Contents {
+  id = @find(cell) else return :nothing
+  if @paths.is_known_heap(id) { :heap } else { :solid }
+}
+
+// Whether a block is on the ground or on another block, or else is solid, and is part of the ground
+// or touches another solid block.
+pub spec fn Building.is_borne(self, cell: Cell) -> Bool {
+  cell.y == 0
+    or (cell.beside(:below) is some(below) and @contents(below) is not :nothing)
+    or (@contents(cell) is :solid
+      and ((@find(cell) is some(id) and @paths.has_root(id))
+        or any next: Cell { touches(cell, next) and @contents(next) is :solid }))
+}
+
+// Whether a game whose picture matched `before`, once it had followed the `earlier` events, is in
+// step again when it has followed the rest.
 pub spec fn Building.is_told(self, before: Building, events: [Event], earlier: [Event]) -> Bool {
-  earlier.is_prefix_of(events)
-    and (every cell: Cell {
-      if @find(cell) is not none {
-        before.find(cell) is not none
-      } else {
-        before.find(cell) is none
-          or any at in earlier.size..events.size { empties(events[at], cell) }
-      }
-    })
-    and (every at in earlier.size..events.size {
-      every cell: Cell {
-        if empties(events[at], cell) { before.find(cell) is not none and @find(cell) is none }
-      }
-    })
+  earlier.is_prefix_of(events) and every cell: Cell, start: Contents {
+    if follow_all(earlier, cell, start) == before.contents(cell) {
+      follow_all(events, cell, start) == @contents(cell)
+    }
+  }
+}
+
+// Whether the only change since `before` is that a heap has filled this cell, which was empty.
+pub spec fn Building.has_new_heap(self, before: Building, filled: Cell) -> Bool {
+  before.contents(filled) is :nothing and every cell: Cell {
+    @contents(cell) == if cell == filled { :heap } else { before.contents(cell) }
+  }
 }
 
 pub fn Building.new(materials: [Material], warning_rounds: u32) -> Building {
@@ -98,6 +116,7 @@ pub fn Building.add(
   cause: Cause,
 ) -> Id {
   proved require @find(cell) is none and cell.y >= 0 and material < @loads.materials.size
+  proved require not is_heap or @loads.materials[material].makes_heaps()
   claim @block_count() == old @block_count() + 1
 
   id = @paths.add(cell, @loads.materials[material].is_ground, is_heap, cause)
@@ -149,7 +168,13 @@ pub fn Building.strike(
   claim @block_count()
     == old @block_count() - Int(result is :broke_through(_)) + Int(result is :heaped)
   claim @is_fair(old self, events, old events)
-  claim @is_told(old self, events, old events)
+
+  // It's the sky that reports a heap.
+  claim if result is :heaped {
+    identical(events, old events) and @has_new_heap(old self, Cell { ..cell, y: cell.y + 1 })
+  } else {
+    @is_told(old self, events, old events)
+  }
 
   above = Cell { ..cell, y: cell.y + 1 }
   if cell.y < 0 { return @land(above, piece, cause) }
@@ -226,7 +251,7 @@ pub fn Building.break_next(edit self, edit events: List<Event>) -> Bool {
 }
 
 fn Building.crumble(edit self, id: Id, cause: Cause, edit events: List<Event>) {
-  proved require @paths.grid.has(id)
+  proved require @paths.grid.has(id) and @loads.material(id).makes_heaps()
 
   cell = @paths.grid.cell(id)
   events.push(:crumbled(cell))

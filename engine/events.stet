@@ -62,10 +62,32 @@ pub type Event =
   // and cracks are now 0.
   | crumbled(Cell)
 
-// Whether an event tells the game that a cell's block has left it.
-pub spec fn empties(event: Event, cell: Cell) -> Bool {
-  (event is :broke(failure) and failure.cell == cell)
-    or (event is :loosened(block) and block.origin == cell)
+pub type Contents = nothing | solid | heap
+
+// Returns what a game has in a cell once it has followed an event. That's none if the event makes
+// no sense to it, as when a heap lands in a cell that's occupied.
+pub spec fn follow(event: Event, cell: Cell, before: Contents) -> Contents? {
+  match event {
+    :broke(failure) if failure.cell == cell => if before is :solid { :nothing } else { none }
+    :crumbled(place) if place == cell => if before is :solid { :heap } else { none }
+    :loosened(block) if block.origin == cell => if before is :nothing { none } else { :nothing }
+    :heaped(debris) if debris.cell == cell => if before is :nothing { :heap } else { none }
+    else => before
+  }
+}
+
+pub spec fn follow_all(events: [Event], cell: Cell, start: Contents) -> Contents? {
+  last = events.last() else return start
+  follow(last, cell, try follow_all(events[..events.size - 1], cell, start))
+}
+
+// Returns the cell of a block that an event says has broken or crumbled without a blow.
+pub spec fn crushed_cell(event: Event) -> Cell? {
+  match event {
+    :broke(failure) if failure.reason is not :struck => failure.cell
+    :crumbled(cell) => cell
+    else => none
+  }
 }
 
 pub spec fn is_edit(reason: Reason) -> Bool { reason is :placed | :removed }

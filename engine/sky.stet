@@ -65,6 +65,11 @@ pub spec fn Chunk.is_unmoved(self) -> Bool {
   @cells_entered == 0 and every piece in @pieces { piece.origin.y >= 0 }
 }
 
+// Whether a chunk's materials are all among the first so many.
+pub spec fn Chunk.is_made_of(self, material_count: Int) -> Bool {
+  every piece in @pieces { piece.material < material_count }
+}
+
 // Whether a piece is in this cell once it has dropped that many.
 spec fn Piece.is_at(self, cell: Cell, depth: Int) -> Bool {
   @origin.x == cell.x and @origin.z == cell.z and @origin.y - depth == cell.y
