@@ -20,3 +20,4 @@ compile demo -O1
 dist/demo > dist/demo.txt
 grep -q 'falls: removed 11,1 > overloaded 3,5' dist/demo.txt
 grep -q 'Of 51 blocks, 22 stand and 29 are rubble' dist/demo.txt
+grep -q "Heaps block 17 cells of the tunnel's length" dist/demo.txt

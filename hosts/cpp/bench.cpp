@@ -10,11 +10,12 @@ namespace {
 
 using Clock = std::chrono::steady_clock;
 
-enum : uint32_t { rock, concrete };
+enum : uint32_t { rock, concrete, heaping_rock };
 
 const std::vector<roof::Material> materials = {
     {.weight = 1, .strength = 1e6, .bending_strength = 300, .endurance = 30, .is_ground = false, .is_heaping = false},
     {.weight = 1, .strength = 1e5, .bending_strength = 100, .endurance = 30, .is_ground = false, .is_heaping = false},
+    {.weight = 1, .strength = 1e6, .bending_strength = 300, .endurance = 30, .is_ground = false, .is_heaping = true},
 };
 
 constexpr uint32_t allowance = 5000;
@@ -52,11 +53,11 @@ void for_box(roof::Cell low, roof::Cell high, Action action) {
       for (int x = low.x; x <= high.x; x++) action(roof::Cell{x, y, z});
 }
 
-void mine(int size) {
+void mine(int size, uint32_t material) {
   roof::World world(materials);
   auto dig = [&](roof::Cell cell) { world.remove(cell); };
-  for_box({0, 0, 0}, {size - 1, size - 1, size - 1}, [&](roof::Cell cell) { world.place(cell, rock); });
-  settle(world, "load a cube of rock");
+  for_box({0, 0, 0}, {size - 1, size - 1, size - 1}, [&](roof::Cell cell) { world.place(cell, material); });
+  settle(world, material == rock ? "load a cube of rock" : "load one that heaps");
   dig({size / 2, 1, size / 2});
   settle(world, "dig one block");
   for_box({0, 1, 1}, {size - 1, 2, 2}, dig);
@@ -87,6 +88,7 @@ int main(int argc, char **argv) {
 
   std::printf("Each tick may take %u steps. Times are in milliseconds.\n", allowance);
   std::printf("%-26s %9s %9s %10s %6s %8s %7s %7s\n", "", "standing", "rubble", "steps", "ticks", "total", "p99", "worst");
-  mine(size);
+  mine(size, rock);
   tower(size);
+  mine(size, heaping_rock);
 }

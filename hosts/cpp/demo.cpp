@@ -1,4 +1,4 @@
-// A tiny game, seen from the side. It builds three scenes, makes one edit in each, and prints what
+// A tiny game, seen from the side. It builds four scenes, makes one edit in each, and prints what
 // follows as a strip of pictures.
 #include <algorithm>
 #include <cmath>
@@ -12,15 +12,16 @@ namespace {
 
 // A picture's rows run from the top down. Each letter is the material at that position.
 using Picture = std::vector<std::string>;
-const std::string letters = "#=|%@";
+const std::string letters = "#=|%@&";
 
 const std::vector<roof::Material> materials = {
-    // Stone, planks, posts, loose rock and bedrock.
+    // Stone, planks, posts, loose rock, bedrock, and rock that piles up.
     {.weight = 4, .strength = 400, .bending_strength = 120, .endurance = 120, .is_ground = false, .is_heaping = false},
     {.weight = 1, .strength = 200, .bending_strength = 24, .endurance = 150, .is_ground = false, .is_heaping = false},
     {.weight = 1, .strength = 300, .bending_strength = 24, .endurance = 150, .is_ground = false, .is_heaping = false},
     {.weight = 2, .strength = 600, .bending_strength = 40, .endurance = 100, .is_ground = false, .is_heaping = false},
     {.weight = 4, .strength = 400, .bending_strength = 400, .endurance = 100, .is_ground = true, .is_heaping = false},
+    {.weight = 2, .strength = 600, .bending_strength = 40, .endurance = 100, .is_ground = false, .is_heaping = true},
 };
 
 const char *reason_name(roof_Reason reason) {
@@ -92,7 +93,8 @@ class Scene {
     }
     for (int y = 0; y < height_; y++) {
       for (int x = 0; x < width_; x++) {
-        if (auto block = world.block({x, y, 0})) pixel(x, y) = block->is_warning ? '!' : letters[block->material];
+        auto block = world.block({x, y, 0});
+        if (block) pixel(x, y) = block->is_warning ? '!' : block->is_heap ? 'o' : letters[block->material];
       }
     }
     for (const roof::FallingChunk &chunk : world.falling()) {
@@ -125,7 +127,7 @@ class Scene {
 }  // namespace
 
 int main() {
-  std::puts("A block that's groaning is drawn as !, a falling one as v, and rubble as a dot.");
+  std::puts("A block that's groaning is drawn as !, a falling one as v, a heap as o, and rubble as a dot.");
 
   Scene mine("A miner takes the prop out of a gallery.", {
       "%%%%%%%%%%%%%%%%%%%%%%%",
@@ -176,4 +178,23 @@ int main() {
   });
   tower.world.remove({14, 0, 0});
   tower.play();
+
+  Scene tunnel("A miner takes the prop out of a tunnel, in rock that piles up.", {
+      "&&&&&&&&&&&&&&&&&&&&&&&",
+      "&&&&&&&&&&&&&&&&&&&&&&&",
+      "&&&&&&&&&&&&&&&&&&&&&&&",
+      "&&&&&&&&&&&&&&&&&&&&&&&",
+      "  |        |        |  ",
+      "  |        |        |  ",
+      "  |        |        |  ",
+      "@@@@@@@@@@@@@@@@@@@@@@@",
+  });
+  tunnel.world.remove({11, 1, 0});
+  tunnel.play();
+  int blocked = 0;
+  for (int x = 0; x < 23; x++) {
+    auto head_height = tunnel.world.block({x, 3, 0});
+    blocked += head_height && head_height->is_heap;
+  }
+  std::printf("Heaps block %d cells of the tunnel's length, up to its roof.\n", blocked);
 }

@@ -9,11 +9,12 @@
 
 namespace {
 
-enum : uint32_t { stone, wood };
+enum : uint32_t { stone, wood, earth };
 
 const std::vector<roof::Material> materials = {
     {.weight = 4, .strength = 4000, .bending_strength = 2000, .endurance = 20, .is_ground = false, .is_heaping = false},
     {.weight = 1, .strength = 100, .bending_strength = 10, .endurance = 10, .is_ground = false, .is_heaping = false},
+    {.weight = 2, .strength = 5, .bending_strength = 40, .endurance = 10, .is_ground = false, .is_heaping = true},
 };
 
 void edits_are_counted_or_refused() {
@@ -83,6 +84,27 @@ void a_collapse_comes_with_its_chain() {
   EXPECT(chain[1].reason == roof_Reason_removed && chain[1].cell.x == 7);
 }
 
+void earth_crumbles_and_lands_in_heaps() {
+  roof::World world(materials);
+  for (int y = 0; y < 3; y++) world.place({0, y, 0}, earth);
+  world.place({5, 4, 0}, earth);
+
+  std::vector<roof_Debris> heaped;
+  std::vector<roof::Cell> crumbled;
+  for (bool is_at_rest = false; !is_at_rest;) {
+    roof::Report report = world.tick(3);
+    for (const roof::Event &event : report) {
+      if (event.kind == roof_Event_heaped) heaped.push_back(event.heaped);
+      if (event.kind == roof_Event_crumbled) crumbled.push_back(event.crumbled);
+    }
+    is_at_rest = report.is_at_rest();
+  }
+  EXPECT(heaped.size() == 1 && heaped[0].chunk == 0 && heaped[0].origin.y == 4 && heaped[0].cell.y == 0);
+  EXPECT(crumbled.size() == 1 && crumbled[0].x == 0 && crumbled[0].y == 0);
+  EXPECT(world.block({5, 0, 0})->is_heap && world.block({0, 0, 0})->is_heap && !world.block({0, 1, 0})->is_heap);
+  EXPECT(world.census().standing == 4 && world.place({5, 0, 0}, wood) == roof::Edit::occupied);
+}
+
 }  // namespace
 
 int main() {
@@ -90,5 +112,6 @@ int main() {
   a_bad_material_is_refused();
   a_cut_column_falls_within_its_allowance();
   a_collapse_comes_with_its_chain();
+  earth_crumbles_and_lands_in_heaps();
   std::puts("The C++ tests passed.");
 }
