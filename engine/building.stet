@@ -176,13 +176,12 @@ pub fn Building.strike(
     @is_told(old self, events, old events)
   }
 
-  above = Cell { ..cell, y: cell.y + 1 }
-  if cell.y < 0 { return @land(above, piece, cause) }
+  if cell.y < 0 { return @land_on(cell, piece, cause) }
   id = @find(cell) else return :clear
   force = piece.weight * (1.0 + impact * F64(piece.run_up))
   is_unbreakable = @loads.material(id).is_ground or @paths.is_heap(id)
   if is_unbreakable or not is_overloaded(@loads.stress_under_blow(id, force)) {
-    outcome = @land(above, piece, cause)
+    outcome = @land_on(cell, piece, cause)
     if outcome is :shattered { @loads.add_rubble(@paths, id, piece.weight, cause) }
     return outcome
   }
@@ -192,10 +191,11 @@ pub fn Building.strike(
   :broke_through(weight)
 }
 
-// Makes a heap of a piece that has come to rest in a cell, if its material and the cell allow.
-fn Building.land(edit self, cell: Cell, piece: Piece, cause: Cause) -> Outcome {
-  proved require cell.y >= 0 and piece.material < @loads.materials.size
+// Makes a heap of a piece that was stopped at `floor`, if it's of heaping material and has room.
+fn Building.land_on(edit self, floor: Cell, piece: Piece, cause: Cause) -> Outcome {
+  proved require -1 <= floor.y < i32.max_value() and piece.material < @loads.materials.size
 
+  cell = Cell { ..floor, y: floor.y + 1 }
   material = @loads.materials[piece.material]
   if not material.makes_heaps() or @find(cell) is not none { return :shattered }
   id = @add(cell, piece.material, is_heap: true, cause: cause)

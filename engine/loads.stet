@@ -142,7 +142,7 @@ pub fn Loads.mark_neighbors(edit self, paths: Paths, id: Id, cause: Cause) {
     neighbor = paths.grid.neighbor(id, side) else continue
 
     // A heap means nothing to the blocks beside it, so neither is blamed for the other's load.
-    if side is not :above and not paths.can_lean(id, side, neighbor) { continue }
+    if side is not :above and not paths.can_lean(id, side) { continue }
     has_leaned = @bearings[neighbor].parts[Int(opposite(side))] > 0.0
     if has_leaned or paths.leans(neighbor, opposite(side)) { @blame.divert(neighbor, cause) }
     @mark(paths, neighbor, cause)

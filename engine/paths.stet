@@ -108,6 +108,7 @@ pub fn Paths.leans(self, id: Id, side: Side) -> Bool {
   @reach(id) is some(reach)
     and @offer(id, side) is some(offer)
     and step_count(offer) <= step_count(reach)
+    and @can_lean(id, side)
 }
 
 // Whether `search` has more to do. If it hasn't, every reach is right.
@@ -189,20 +190,21 @@ pub fn Paths.find_loose(edit self) -> Id? {
   none
 }
 
-// Whether a block is joined to its neighbor on that side in a way that could hold it up.
-pub fn Paths.can_lean(self, id: Id, side: Side, neighbor: Id) -> Bool {
-  proved require @grid.has(id) and @grid.has(neighbor)
+// Whether a block is joined to a neighbor on that side in a way that could hold it up. Most offers
+// are too poor to take, so it's faster to ask this last.
+pub fn Paths.can_lean(self, id: Id, side: Side) -> Bool {
+  proved require @grid.has(id)
 
+  neighbor = @grid.neighbor(id, side) else return false
   side is :below or not (@is_heap(id) or @is_heap(neighbor))
 }
 
-// Returns the reach that a block would have by way of its neighbor on that side.
+// Returns the reach that a block would have by way of its neighbor on that side, if it can lean
+// there.
 fn Paths.offer(self, id: Id, side: Side) -> Reach? {
   proved require @grid.has(id)
 
-  neighbor = try @grid.neighbor(id, side)
-  if not @can_lean(id, side, neighbor) { return none }
-  one_further(try @reach(neighbor), side)
+  one_further(try @reach(try @grid.neighbor(id, side)), side)
 }
 
 fn one_further(reach: Reach, side: Side) -> Reach {
@@ -214,7 +216,10 @@ fn Paths.is_supported(self, id: Id, side: Side) -> Bool {
   proved require @grid.has(id)
   claim result == @has_support(id, side)
 
-  @reach(id) is some(reach) and @offer(id, side) is some(offer) and offer <= reach
+  @reach(id) is some(reach)
+    and @offer(id, side) is some(offer)
+    and offer <= reach
+    and @can_lean(id, side)
 }
 
 fn Paths.is_held(self, id: Id) -> Bool {
@@ -243,7 +248,7 @@ fn Paths.better_reach(self, id: Id) -> Reach? {
     }
 
     offer = @offer(id, side)
-    if is_better(offer, best) { best = offer }
+    if is_better(offer, best) and @can_lean(id, side) { best = offer }
   }
 
   if is_better(best, @reach(id)) { best } else { none }
@@ -324,9 +329,11 @@ fn Paths.offer_to_neighbors(edit self, id: Id, reach: Reach) {
     }
 
     neighbor = @grid.neighbor(id, side) else continue
-    if not @can_lean(neighbor, opposite(side), id) { continue }
     offer = one_further(reach, opposite(side))
-    if not is_better(offer, @reach(neighbor)) { continue }
+    if not is_better(offer, @reach(neighbor)) or not @can_lean(neighbor, opposite(side)) {
+      continue
+    }
+
     @offers.add(neighbor, offer)
 
     // A lost block is moving because of what cut it off, and not because of what finds it.

@@ -1,6 +1,7 @@
 // The falling chunks. A chunk drops straight down and comes apart as it goes: each block that's
 // stopped turns to rubble or a heap, and the others fall on.
 
+import hint
 import ./cause { Cause }
 import ./cell { Cell, Side }
 import ./events { ChunkId, Debris, Event, Fall }
@@ -180,7 +181,6 @@ pub fn Sky.bring_forward(edit self, origin: Cell, side: Side) -> Bool {
 
   next = @pieces_left - 1
   edit chunk = @chunks[@chunks_left]
-  if chunk.heaping.is_empty() { return false }
   cell = origin.beside(side) else return false
   place = chunk.heaping.get(cell) else return false
   if place >= next { return false }
@@ -214,6 +214,8 @@ pub fn Sky.resolve(edit self, outcome: Outcome, edit events: List<Event>) {
 fn Sky.stop(edit self, cell: Cell, outcome: Outcome, edit events: List<Event>) {
   proved require @has_piece_to_try()
 
+  // This keeps `resolve` small, for the many pieces that meet nothing.
+  hint.no_inline()
   @pieces_left -= 1
   edit chunk = @chunks[@chunks_left]
   piece = chunk.pieces.swap_remove(@pieces_left)
