@@ -258,3 +258,37 @@ fn cavern(is_heaping: Bool) -> World {
 
   world
 }
+
+test "a heap that lands beside a beam as it's weakened doesn't take the blame" {
+  var world = shelf(6)
+  for cell in [at(1, 2), at(7, 1), at(1, 0, 1)] { world.place(cell, plank) }
+  expect chains(settle(edit world)).is_empty()
+
+  // The plank that stiffens the root is taken off just before the tick in which the rock lands.
+  world.place(at(1, 3, 1), rock)
+  var ahead = copy world
+  while heaps(ahead.tick(plenty).events).is_empty() { _ = world.tick(plenty) }
+  world.remove(at(1, 2))
+  root = Failure { cell: at(1, 1), reason: :overloaded }
+  expect chains(settle(edit world)) == [[root, Failure { cell: at(1, 2), reason: :removed }]]
+}
+
+test "a heap doesn't stop another chunk's block that has already entered its cell" {
+  var world = quarry()
+  world.place(at(0, 5), rock)
+  _ = world.tick(plenty)
+  world.place(at(0, 5), rock)
+  expect heaps(settle(edit world)) == [at(0, 0)] and world.census() == census(2, 1, 0, 1)
+}
+
+test "heaps land and crumble at the top of the world, on ground whose mark does nothing" {
+  top = Int(i32.max_value())
+  soft = Material { weight: 2, strength: 3, bending_strength: 1, endurance: 1, is_heaping: true }
+  var world = World.new([soft, Material { ..soft, is_ground: true }], default_settings())
+  for x in [0, 2] { world.place(at(x, top - 3), 1) }
+  fill(edit world, at(0, top - 1), at(0, top), 0)
+  fill(edit world, at(2, top - 2), at(2, top - 1), 0)
+  events = settle(edit world)
+  expect heaps(events) == [at(0, top - 2), at(0, top - 1)] and events.has(:crumbled(at(2, top - 2)))
+  expect world.census() == census(6, 6, 0, 0) and not block_at(world, at(0, top - 3)).is_heap
+}
