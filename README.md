@@ -1,9 +1,9 @@
 # roof
 
-A library for C++ building games, in which mines cave in and towers groan before they fall. The game gives it materials and the player's edits. In each tick, within an allowance of work, it passes weight to the ground, cracks what's overloaded and drops what's cut off. It returns stress, warnings and falling chunks, with the chain of failures behind each collapse.
+A library for C++ building games, in which mines cave in and towers groan before they fall. The game gives it materials and the player's edits. In each tick, within an allowance of work, it passes weight to the ground, cracks what's overloaded and drops what's cut off. It returns stress, warnings and falling chunks, with the chain of failures behind each collapse. Fallen rock can pile up in heaps, for players to dig through.
 
 ## Try it
-From this folder, build the library and the demo, which prints a cave-in, a house whose floors fall through, and a sapped tower:
+From this folder, build the library and the demo, which prints a cave-in, a house whose floors fall through, a sapped tower, and a cave-in that blocks its tunnel:
 ```sh
 stet build --lib c roof.stet -o dist/c
 c++ -std=c++20 -O2 -Idist/c hosts/cpp/demo.cpp dist/c/libroof.a -pthread -o dist/demo
@@ -50,36 +50,46 @@ The events are enough to keep the game's picture in step. It can also ask for on
 - **Paths.** Weight takes the paths to the ground that have the fewest sideways and hanging steps. Where there are several, supports share it in proportion to their `strength`.
 - **Stress** is load ÷ `strength`, plus leverage ÷ `bending_strength`. Leverage is each weight times its sideways steps so far, and ends at a column that stands on the ground. A block with another above or below it bears 4 times the leverage, and with both, 9 times.
 - **Cracks.** Over a stress of 1, a block warns, and cracks by stress ÷ `endurance` in each tick. It breaks when its cracks get to 1 and it has warned for `warning_ticks`. A prop ends the warning, but the cracks stay.
-- **Falls.** A section that's cut off drops straight down. Each of its blocks strikes with its weight × (1 + `impact` × cells dropped), and with the leverage of the overhang that it hits. If that overloads the block that it strikes, it breaks through, and takes on that block's weight. Otherwise it turns to rubble, which weighs on that block.
+- **Falls.** A section that's cut off drops straight down. Each of its blocks strikes with its weight × (1 + `impact` × cells dropped), and with the leverage of the overhang that it hits. If that overloads the block that it strikes, it breaks through, and takes on that block's weight. Otherwise it turns to rubble, which weighs on that block, or to a heap.
 - **Allowance.** A step deals with one block, one chunk or one link of a chain. If a tick's work doesn't fit, later ticks finish it, and meanwhile nothing else falls or cracks.
 
-With a million blocks and an allowance of 5,000, hosts/cpp/bench.cpp measured under 3 ms for 99% of ticks, up to 10 ms for the worst, and 400 MB of memory. Digging out one block took 900 steps, and a cave-in that took 56,000 blocks took 40 million. A collapse's steps grow faster than its size, and NOTES.md has a worse case.
+With a million blocks and an allowance of 5,000, hosts/cpp/bench.cpp measured under 3 ms for 99% of ticks, up to 10 ms for the worst, and 400 MB of memory. Digging out one block took 900 steps, and a cave-in that took 56,000 blocks took 40 million. A collapse's steps grow faster than its size, and NOTES.md has a worse case. In heaping rock, that cave-in took 39 million steps. Dropping the whole million as heaps took 12 million, about 7 ms for 99% of ticks, and 440 MB.
+
+## Heaps
+Set a material's `is_heaping`, and its blocks stay where they end up. **Heaps don't slide sideways or get crushed,** so a column of them stands however tall and thin it is. Mark rock and earth, and not a tower's masonry.
+- **A heap** is a standing block, for which `block` says `is_heap`. It has its material's weight, and the player removes it like any other. What the player places is always solid.
+- **Joins.** A heap is held only by the ground or the block directly beneath it, and holds only the block directly on top of it. Without a connection it falls, in one chunk with any loose blocks that it touches.
+- **Loads.** It takes its share of a load by its `strength`, and passes all its load and leverage down. It doesn't help the block above or below it to bear leverage. It has no stress or cracks, never warns or breaks, and stops whatever falls on it.
+- **Landing.** A falling block of that material strikes like any other. When it's stopped it's reported as `heaped`, and stops the block above it in its chunk, so a column lands whole. Any extra weight that it carried lies on it as rubble. If its cell has been filled in the meantime, it shatters.
+- **Crumbling.** Where a solid block of that material would break by overload, it's reported as `crumbled`, and becomes a heap in its own cell. That ends its warning, and its stress and cracks are then 0, with no other event. It appears in chains as `overloaded`. A solid block that's smashed by a blow is still rubble.
 
 ## What's proved
 These hold for any edits and allowances, in any order.
-- When a tick says that checking has finished, every standing block has a path of touching blocks to y = 0, or to a block whose material `is_ground`.
+- When a tick says that checking has finished, every standing block has a path of touching blocks to y = 0, or to a block whose material `is_ground`. The path only goes into or out of a heap straight down. So every heap is at y = 0 or directly on a standing block, and no block stands by clinging to a heap's side or underside.
 - A block only comes loose if it has no such path.
-- A tick fills no cell, and empties just those whose blocks it reports as broken or loosened.
+- Following a tick's events in order gives just what each cell then holds: nothing, a solid block or a heap. A heap only lands in an empty cell, and only a solid block breaks or crumbles.
+- A heap is of a heaping material, and has no stress or cracks. That a block does become a heap when it should, and in the cell where it came to rest, is only tested.
 - `block` says that a block is warning exactly when its stress is over 1. Working out the stress, and the `stressed` and `eased` events, are only tested.
-- A block that's reported broken, other than by a blow, was reported as warning at least `warning_ticks` ticks earlier.
+- A block that's reported crumbled, or broken other than by a blow, was reported as warning at least `warning_ticks` ticks earlier.
 - A block is only reported struck if, when the tick began, a falling block was entering its cell or the one above. That the blow was hard enough, and that the falling block was where `drop` showed it, are only tested.
 - In every census, the blocks that were placed equal those that are standing, falling or rubble.
-- Every chain's last link is a placement or a removal, and the others are breaks. That they really happened, and led to each other, is only tested.
+- Every chain's last link is a placement or a removal, and the others are overloads or blows. That they really happened, and led to each other, is only tested.
 - A tick takes no more steps than its allowance, and takes fewer only if checking has finished.
-- `place` is refused only for an unknown material or a cell that's underground or occupied, and `remove` and `clear_rubble` only for an empty cell. A refusal changes nothing. Otherwise `place` and `remove` fill or empty just that cell, and `clear_rubble` moves no block.
+- `place` is refused only for an unknown material or a cell that's underground or occupied, and `remove` and `clear_rubble` only for an empty cell. A refusal changes nothing. Otherwise `place` and `remove` fill or empty just that cell, a block that's placed is solid, and `clear_rubble` moves no block.
 - No index in the library's own code is out of range, and none of its integers overflows, short of the limits below.
 
-The proofs say what can't happen. That checking ever finishes, and that an overloaded block does break, are only tested.
+The proofs say what can't happen. That checking ever finishes, and that an overloaded block does break or crumble, are only tested.
 
 ## What's checked at run time
 The process aborts if memory runs out, if more than 2^32 blocks stand at once, if a path to the ground has 2^31 sideways or hanging steps, or if a count that goes up by one, such as that of ticks, passes 2^56. The proofs don't cover Stet's own lists and maps, the generated C interface or the C++ wrapper.
 
 ## What's only tested
-Random games are checked against slow models, and against a copy of the world that's kept from the edits and events alone.
+Random games, with and without heaping materials, are checked against slow models, and against a copy of the world that's kept from the edits and events alone.
 - **Loads.** Each load and stress is right, and all the weight reaches the ground.
 - **Cracks.** They grow at the right rate, an eased block starts its warning afresh, and every block that's ready breaks, the most stressed first.
 - **Falls.** Each chunk's drop, each block's weight and run-up, whether each blow breaks through, and the rubble on each floor are right.
-- **Chains.** A blow leads back to the chunk that struck, an overload to something that happened to the same structure as its stress rose, and a fall to the loss of a support that had its own way to the ground. A speck of dust is never blamed for weight that another edit added. If an edit came in the middle of a check, a fall only has to lead back to the same structure. After one edit to a world at rest, every chain ends at that edit.
+- **Heaps.** Just the blocks that should heap or crumble do, each with the right rubble, and no block passes through a heap of its own chunk.
+- **Chains.** A blow leads back to the chunk that struck, an overload to something that happened to the same structure as its stress rose, and a fall to the loss of a support that had its own way to the ground, or to the crumbling of one of its own blocks. A speck of dust is never blamed for weight that another edit added. If an edit came in the middle of a check, a fall only has to lead back to the same structure. After one edit to a world at rest, every chain ends at that edit.
 - **Time.** A smaller allowance changes only the timing, and the world comes to rest.
 
-Scenes that are built to meet a limit exactly cover columns, beams, shared loads, blows and cracks. Examples cover which of several changes at once gets the blame, the extremes of coordinates and materials, and the C++ wrapper. How long a step takes is only measured.
+Scenes that are built to meet a limit exactly cover columns, beams, shared loads, blows and cracks. Examples cover a cavern that fills with heaps, which of several changes at once gets the blame, the extremes of coordinates and materials, and the C++ wrapper. How long a step takes is only measured.
