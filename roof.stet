@@ -187,8 +187,6 @@ export fn World.tick(edit self, allowance: u32) -> Report {
     every cell: Cell {
       if @is_standing(cell) { @building.is_borne(cell) }
     }
-  } by {
-    if result.is_checked { nothing_floats(@building.paths) }
   }
 
   // **A tick keeps to its allowance,** and only stops short of it when checking has finished.
@@ -239,11 +237,15 @@ export fn World.tick(edit self, allowance: u32) -> Report {
   var events = List<Event>(), work: Size = 0
   while work < allowance and @next_job() is some(job) {
     invariant @building.is_fair(before, events, [])
+
+    // The game's picture is in step after every step.
     invariant every cell: Cell {
       follow_all(events, cell, before.contents(cell)) == @building.contents(cell)
     }
 
     invariant @sky.threatens_no_more_than(sky_before)
+
+    // Threats only go away, so each blow so far was threatened when the tick began.
     invariant every event in events {
       if event is :broke(failure) and failure.reason is :struck {
         sky_before.threatens(failure.cell)
