@@ -1,7 +1,6 @@
 // The falling chunks. A chunk drops straight down and comes apart as it goes: each block that's
 // stopped turns to rubble or a heap, and the others fall on.
 
-import hint
 import ./cause { Cause }
 import ./cell { Cell, Side }
 import ./events { ChunkId, Debris, Event, Fall }
@@ -191,8 +190,9 @@ pub fn Sky.bring_forward(edit self, origin: Cell, side: Side) -> Bool {
   true
 }
 
-// Applies what the next piece met, and goes on to the piece after it.
-pub fn Sky.resolve(edit self, outcome: Outcome, edit events: List<Event>) {
+// Applies what the next piece met, and goes on to the piece after it. It's inlined because it runs
+// for every piece in every cell.
+pub inline fn Sky.resolve(edit self, outcome: Outcome, edit events: List<Event>) {
   proved require @has_piece_to_try() and (outcome.is_stopped() or @target().y >= 0)
   claim @block_count == old @block_count - Int(outcome.is_stopped())
   claim @threatens_no_more_than(old self)
@@ -214,8 +214,6 @@ pub fn Sky.resolve(edit self, outcome: Outcome, edit events: List<Event>) {
 fn Sky.stop(edit self, cell: Cell, outcome: Outcome, edit events: List<Event>) {
   proved require @has_piece_to_try()
 
-  // This keeps `resolve` small, for the many pieces that meet nothing.
-  hint.no_inline()
   @pieces_left -= 1
   edit chunk = @chunks[@chunks_left]
   piece = chunk.pieces.swap_remove(@pieces_left)
