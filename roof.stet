@@ -36,7 +36,7 @@ pub type SetupError =
   | bad_settings
 
 // Why an edit was refused. A refused edit changes nothing.
-pub type EditError = unknown_material | underground | occupied | no_block
+pub type EditError = unknown_material | underground | occupied | no_block | bad_weight
 
 // Where all the blocks are. The last three add up to the first.
 pub data Census { placed: Size, standing: Size, falling: Size, rubble: Size }
@@ -56,6 +56,8 @@ pub data Block {
   // A heap only rests on what's beneath it, and only holds what's on top. It has no stress or
   // cracks.
   is_heap: Bool,
+  // The weight that the game last set on it. The load includes it from the next check.
+  burden: F64,
 }
 
 pub data FallingBlock { origin: Cell, material: MaterialId }
@@ -170,6 +172,15 @@ export fn World.clear_rubble(edit self, cell: Cell) fails EditError {
   @building.clear_rubble(@building.find(cell) else fail :no_block)
 }
 
+// Sets the weight of whatever the game has resting on a standing block, such as a cart. It replaces
+// the block's burden, so 0 takes that off, and it can't be negative or not finite. Setting the
+// burden that a block already has costs no steps. A burden is gone when its block leaves its cell.
+export fn World.set_burden(edit self, cell: Cell, weight: F32) fails EditError {
+  id = @building.find(cell) else fail :no_block
+  if not is_zero_or_more(weight) { fail :bad_weight }
+  @building.set_burden(id, weight)
+}
+
 // Moves the world on by one tick, in at most `allowance` steps. A step deals with one block or one
 // chunk. If that isn't enough, later ticks finish this one's work before time moves on again.
 export fn World.tick(edit self, allowance: u32) -> Report {
@@ -280,6 +291,7 @@ export fn World.block(self, cell: Cell) -> Block? {
     cracks: @building.cracks.damage(id),
     is_warning: @building.cracks.is_warning(id),
     is_heap: @building.paths.is_heap(id),
+    burden: bearing.burden,
   }
 }
 

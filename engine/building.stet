@@ -154,6 +154,12 @@ pub fn Building.clear_rubble(edit self, id: Id) {
   @loads.clear_rubble(@paths, id)
 }
 
+pub fn Building.set_burden(edit self, id: Id, weight: F32) {
+  proved require @paths.grid.has(id)
+
+  @loads.set_burden(@paths, id, weight)
+}
+
 // Lets a falling piece enter a cell. A block there breaks at once if the blow overloads it. If it
 // holds, it has to carry the piece from then on, as a heap or as rubble.
 pub fn Building.strike(

@@ -19,6 +19,8 @@ data Share { load: F64 = 0, moment: F64 = 0 }
 
 pub type Bearing {
   pub readonly material: MaterialId,
+  // The weight of whatever the game has resting on it.
+  pub readonly burden: F32 = 0,
   // The weight of the rubble that has landed on it.
   pub readonly rubble: F64 = 0,
   // The weight on the block, including its own.
@@ -64,7 +66,8 @@ pub fn Loads.material(self, id: Id) -> read Material {
   @materials[@bearings[id].material]
 }
 
-// Returns the block's own weight and that of its rubble.
+// Returns the weight that the block falls with, which is its own and its rubble's. Its burden is
+// left behind.
 pub fn Loads.weight(self, id: Id) -> F64 {
   proved require id < @id_count()
 
@@ -100,6 +103,14 @@ pub fn Loads.clear_rubble(edit self, paths: Paths, id: Id) {
   proved require @knows(paths, id)
 
   @bearings[id].rubble = 0
+  @schedule(paths, id)
+}
+
+pub fn Loads.set_burden(edit self, paths: Paths, id: Id, weight: F32) {
+  proved require @knows(paths, id)
+
+  if weight == @bearings[id].burden { return }
+  @bearings[id].burden = weight
   @schedule(paths, id)
 }
 
@@ -206,7 +217,7 @@ fn Loads.weigh(self, paths: Paths, id: Id) -> Bearing {
 
   material = @material(id)
   strength = F64(material.strength)
-  var load = @weight(id), moment = 0.0
+  var load = @weight(id) + F64(@bearings[id].burden), moment = 0.0
   var support_strength = 0.0, sideways_strength = 0.0, strengths = [F32(0); 6]
   for side in Side.all {
     neighbor = paths.grid.neighbor(id, side) else continue

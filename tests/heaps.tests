@@ -1,9 +1,11 @@
 import random
-import ./helpers { at, block_at, breaks, fill, is_close, plenty, settle }
+import ./helpers {
+  at, block_at, breaks, census, chains, fill, is_close, plenty, settle, ticks_of_warning,
+}
 import /engine/cell { Cell }
 import /engine/events { Debris, Event, Failure }
 import /engine/material { Material, MaterialId }
-import /roof { Census, World, default_settings }
+import /roof { World, default_settings }
 
 const rock: MaterialId = 0
 const plank: MaterialId = 1
@@ -17,16 +19,8 @@ fn quarry(is_heaping: Bool = true) -> World {
   World.new([hard, wood, Material { ..hard, strength: 5 }], default_settings())
 }
 
-fn census(placed: Size, standing: Size, falling: Size, rubble: Size) -> Census {
-  Census { placed, standing, falling, rubble }
-}
-
 fn heaps(events: [Event]) -> List<Cell> {
   events.filter_map(event => if event is :heaped(debris) { debris.cell } else { none })
-}
-
-fn chains(events: [Event]) -> List<List<Failure>> {
-  events.filter_map(event => if event is :released(collapse) { collapse.chain } else { none })
 }
 
 fn drop_block(edit world: World, cell: Cell, material: MaterialId) -> List<Event> {
@@ -168,19 +162,6 @@ test "a wall falls for two steps a block and lands whole, however it was built" 
   expect world.tick(plenty).work <= 1 + 2 * cells.size
   _ = settle(edit world)
   expect world.census() == census(200, 200, 0, 0) and is_close(block_at(world, at(3, 0)).load, 100)
-}
-
-// The next tick has to find the block at this stress. Returns how many more it takes until the last
-// event, and the events of that tick.
-fn ticks_of_warning(edit world: World, cell: Cell, stress: F64, last: Event) -> (Int, List<Event>) {
-  expect world.tick(plenty).events.has(:warned(cell))
-  expect is_close(block_at(world, cell).stress, stress)
-  for ticks in 1..200 {
-    events = world.tick(plenty).events
-    if events.has(last) { return (ticks, events) }
-  }
-
-  panic("the warning never ended")
 }
 
 fn rock_ledge(is_heaping: Bool) -> World {

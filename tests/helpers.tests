@@ -3,7 +3,7 @@
 import /engine/cell { Cell }
 import /engine/material { Material, MaterialId }
 import /engine/events { Event, Failure }
-import /roof { Block, Settings, World }
+import /roof { Block, Census, Settings, World }
 
 pub const stone: MaterialId = 0
 pub const wood: MaterialId = 1
@@ -61,4 +61,30 @@ pub fn is_close(a: F64, b: F64) -> Bool { (a - b).abs() <= 1e-9 * max(a.abs(), b
 
 pub fn breaks(events: [Event]) -> List<Failure> {
   events.filter_map(event => if event is :broke(failure) { failure } else { none })
+}
+
+pub fn chains(events: [Event]) -> List<List<Failure>> {
+  events.filter_map(event => if event is :released(collapse) { collapse.chain } else { none })
+}
+
+pub fn census(placed: Size, standing: Size, falling: Size, rubble: Size) -> Census {
+  Census { placed, standing, falling, rubble }
+}
+
+// The next tick has to find the block at this stress. Returns how many more it takes until the last
+// event, and the events of that tick.
+pub fn ticks_of_warning(
+  edit world: World,
+  cell: Cell,
+  stress: F64,
+  last: Event,
+) -> (Int, List<Event>) {
+  expect world.tick(plenty).events.has(:warned(cell))
+  expect is_close(block_at(world, cell).stress, stress)
+  for ticks in 1..200 {
+    events = world.tick(plenty).events
+    if events.has(last) { return (ticks, events) }
+  }
+
+  panic("the warning never ended")
 }

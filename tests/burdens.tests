@@ -1,0 +1,149 @@
+import ./helpers { at, block_at, breaks, census, fill, is_close, plenty, settle, ticks_of_warning }
+import /engine/cell { Cell }
+import /engine/events { Debris, Event, Failure }
+import /engine/material { Material, MaterialId }
+import /roof { World, default_settings }
+
+const plank: MaterialId = 0
+const chalk: MaterialId = 1
+const bedrock: MaterialId = 2
+
+// Returns a world at rest, with planks in these cells.
+fn yard(planks: [Cell]) -> World {
+  wood = Material { weight: 1, strength: 200, bending_strength: 24, endurance: 150 }
+  soft = Material { weight: 2, strength: 5, bending_strength: 40, endurance: 100, is_heaping: true }
+  var world = World.new([wood, soft, Material { ..wood, is_ground: true }], default_settings())
+  for cell in planks { world.place(cell, plank) }
+  _ = settle(edit world)
+  world
+}
+
+fn shelf() -> World { yard([at(0, 0), at(0, 1), at(1, 1), at(2, 1)]) }
+
+fn weigh_down(edit world: World, cell: Cell, weight: F32) -> List<Event> {
+  world.set_burden(cell, weight)
+  settle(edit world)
+}
+
+test "a burden is passed on with leverage, and a new one replaces it" {
+  var world = shelf()
+  _ = weigh_down(edit world, at(2, 1), 5)
+  tip = block_at(world, at(2, 1))
+  expect tip.burden == 5.0 and tip.rubble_weight == 0.0
+  expect tip.load == 6.0 and is_close(tip.stress, 0.28)
+  expect is_close(block_at(world, at(0, 0)).load, 9) and world.census() == census(4, 4, 0, 0)
+
+  _ = weigh_down(edit world, at(2, 1), 2)
+  expect block_at(world, at(2, 1)).load == 3.0
+}
+
+test "setting the burden that a block already has costs no steps" {
+  var world = shelf()
+  weight = each(F32(2), 0.1, 0)
+  _ = weigh_down(edit world, at(2, 1), weight)
+  world.set_burden(at(2, 1), weight)
+  report = world.tick(plenty)
+  expect report.work == 0 and report.events.is_empty()
+}
+
+test "taking a burden off in time eases a beam, but its cracks stay" {
+  var world = shelf()
+  world.set_burden(at(2, 1), 12)
+  expect world.tick(plenty).events.has(:warned(at(1, 1)))
+  expect is_close(block_at(world, at(1, 1)).stress, 1.195)
+  for _ in 0..50 { _ = world.tick(plenty) }
+  cracks = block_at(world, at(1, 1)).cracks
+  expect is_close(cracks, 50.0 * 1.195 / 150.0)
+
+  world.set_burden(at(2, 1), 0)
+  expect world.tick(plenty).events.has(:eased(at(1, 1)))
+  expect is_close(block_at(world, at(1, 1)).stress, 0.135)
+  expect breaks(settle(edit world)).is_empty() and block_at(world, at(1, 1)).cracks == cracks
+}
+
+test "a burden breaks a block after its warning, and the next block there has none" {
+  var world = yard([at(0, 0)])
+  expect not weigh_down(edit world, at(0, 0), 199).has(:warned(at(0, 0)))
+  expect block_at(world, at(0, 0)).stress == 1.0
+
+  world.set_burden(at(0, 0), 299)
+  crushed = Failure { cell: at(0, 0), reason: :overloaded }
+  expect ticks_of_warning(edit world, at(0, 0), 1.5, :broke(crushed)).0 == 100
+  expect world.census() == census(1, 0, 0, 1)
+
+  world.place(at(0, 0), plank)
+  _ = settle(edit world)
+  expect block_at(world, at(0, 0)).burden == 0.0 and block_at(world, at(0, 0)).load == 1.0
+}
+
+test "clearing rubble leaves the burden alone" {
+  var world = yard([at(0, 0)])
+  _ = weigh_down(edit world, at(0, 0), 5)
+  world.place(at(0, 2), plank)
+  _ = settle(edit world)
+  expect block_at(world, at(0, 0)).rubble_weight == 1.0 and block_at(world, at(0, 0)).load == 7.0
+
+  world.clear_rubble(at(0, 0))
+  _ = settle(edit world)
+  expect block_at(world, at(0, 0)).burden == 5.0 and block_at(world, at(0, 0)).load == 6.0
+}
+
+test "a burden leaves a block less strength to stop a blow" {
+  var world = yard([at(0, 0)])
+  _ = weigh_down(edit world, at(0, 0), 195)
+  expect is_close(block_at(world, at(0, 0)).stress, 0.98)
+  world.place(at(0, 2), plank)
+  expect breaks(settle(edit world)) == [Failure { cell: at(0, 0), reason: :struck }]
+  expect world.census() == census(2, 0, 0, 2)
+}
+
+test "a smashed block's burden doesn't go on down with what smashed it" {
+  var world = yard([at(0, 0), at(0, 1)])
+  _ = weigh_down(edit world, at(0, 1), 195)
+  world.place(at(0, 3), plank)
+  expect breaks(settle(edit world)) == [Failure { cell: at(0, 1), reason: :struck }]
+  expect block_at(world, at(0, 0)).rubble_weight == 2.0 and block_at(world, at(0, 0)).load == 3.0
+}
+
+test "a burden doesn't fall with its block" {
+  var world = yard([at(0, 0), at(0, 1), at(0, 2), at(0, 3), at(1, 3), at(2, 3), at(2, 0)])
+  _ = weigh_down(edit world, at(2, 3), 5)
+  world.remove(at(1, 3))
+  expect settle(edit world).has(:shattered(Debris { chunk: 0, origin: at(2, 3), cell: at(2, 1) }))
+  floor = block_at(world, at(2, 0))
+  expect floor.rubble_weight == 1.0 and floor.burden == 0.0 and floor.load == 2.0
+  expect world.census() == census(7, 5, 0, 2)
+}
+
+test "a block that crumbles keeps its burden, and its heap bears any" {
+  var world = yard([])
+  world.place(at(0, 0), chalk)
+  _ = settle(edit world)
+  world.set_burden(at(0, 0), 4)
+  expect ticks_of_warning(edit world, at(0, 0), 1.2, :crumbled(at(0, 0))).0 == 90
+  _ = settle(edit world)
+  heap = block_at(world, at(0, 0))
+  expect heap.is_heap and heap.burden == 4.0 and heap.load == 6.0
+
+  _ = weigh_down(edit world, at(0, 0), 1000)
+  expect block_at(world, at(0, 0)).load == 1002.0 and block_at(world, at(0, 0)).stress == 0.0
+}
+
+test "a ground block can have a burden, and so can one with another on top" {
+  var world = yard([])
+  world.place(at(0, 5), bedrock)
+  fill(edit world, at(0, 6), at(0, 7), plank)
+  world.set_burden(at(0, 5), 1000)
+  _ = weigh_down(edit world, at(0, 6), 8)
+  expect [5, 6, 7].map(y => block_at(world, at(0, y)).load) == [1011.0, 10.0, 1.0]
+  expect block_at(world, at(0, 5)).stress == 0.0
+}
+
+test "a burden is refused for an empty cell, or else for a bad weight" {
+  var world = shelf()
+  _ = weigh_down(edit world, at(2, 1), 5)
+  bad = each(F32(-1), F32.infinity(), -F32.infinity(), F32(0) / F32(0))
+  expect world.set_burden(at(2, 1), bad) fails :bad_weight
+  expect world.set_burden(at(3, 1), each(F32(5), bad)) fails :no_block
+  expect block_at(world, at(2, 1)).burden == 5.0 and world.tick(plenty).work == 0
+}
