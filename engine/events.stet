@@ -16,6 +16,8 @@ pub type Reason =
   | overloaded
   // A falling chunk struck it.
   | struck
+  // The game set a burden on it, whose weight was too much for it or for what held it up.
+  | burdened
 
 pub data Failure { cell: Cell, reason: Reason }
 
@@ -90,7 +92,7 @@ pub spec fn crushed_cell(event: Event) -> Cell? {
   }
 }
 
-pub spec fn is_edit(reason: Reason) -> Bool { reason is :placed | :removed }
+pub spec fn is_edit(reason: Reason) -> Bool { reason is :placed | :removed | :burdened }
 
 // Whether a chain is a line of breaks that ends with one edit of the player's.
 pub spec fn leads_to_an_edit(chain: [Failure]) -> Bool {

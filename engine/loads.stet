@@ -178,6 +178,7 @@ pub fn Loads.weigh_next(edit self, paths: Paths) -> Id? {
   var after = @weigh(paths, id)
   after.stress = if paths.is_heap(id) { 0 } else { snap_to_limit(after.stress) }
   @bearings[id] = after
+  @blame.suspect_burden(id, paths.grid.cell(id), after.burden)
   blamed = @blame.judge(id, before.stress, after.stress)
   diverter = @blame.take_diverter(id)
   if after.share != before.share or after.parts != before.parts {
