@@ -34,6 +34,7 @@ test "stress stays finite with the largest and smallest numbers" {
   fill(edit world, at(0, 0), at(0, 3), 0)
   fill(edit world, at(1, 3), at(6, 4), 0)
   fill(edit world, at(0, 9), at(6, 9), 1)
+  world.set_burden(at(6, 4), each(F32(0), tiny, huge))
   for event in settle(edit world) {
     if event is :stressed(change) | :cracked(change) {
       expect change.level.is_finite() and change.level >= 0.0

@@ -41,6 +41,12 @@ fn edit_at_random(edit referee: Referee, edit rng: random.Rng, count: Int) {
   for _ in 0..count { referee.toggle(any_cell(edit rng), any_material(edit rng)) }
 }
 
+fn any_weight(edit rng: random.Rng) -> F32 { [F32(0), 0, 0.1, 1, 3, 20, 90, 5000][rng.below(8)] }
+
+fn burden_at_random(edit referee: Referee, edit rng: random.Rng, count: Int) {
+  for _ in 0..count { referee.set_burden(any_cell(edit rng), any_weight(edit rng)) }
+}
+
 fn finish(edit referee: Referee, allowance: u32) -> List<Event> {
   var events = List<Event>()
   for _ in 0..100_000 {
@@ -57,7 +63,9 @@ test "every rule holds, however edits and ticks are mixed" (seed: u64) {
   var rng = random.new(seed), referee = any_referee(edit rng)
   edit_at_random(edit referee, edit rng, rng.below(90))
   most_work = [5, 30, 200, 1000][rng.below(4)]
+  has_burdens = each(false, true)
   for _ in 0..80 {
+    if has_burdens { burden_at_random(edit referee, edit rng, rng.below(4)) }
     if rng.below(3) == 0 { edit_at_random(edit referee, edit rng, 1 + rng.below(3)) }
     if rng.below(8) == 0 { referee.clear_rubble(any_cell(edit rng)) }
     _ = referee.tick(u32(rng.below(most_work)))
@@ -70,12 +78,19 @@ test "the allowance changes when things happen, and not what happens" (seed: u64
   set_time_limit(120s)
   var rng = random.new(seed), fast = any_referee(edit rng), slow = copy fast
   allowance = u32(1 + rng.below(12))
+  has_burdens = each(false, true)
   for count in [50, 5, 20] {
     for _ in 0..count {
       cell = any_cell(edit rng)
       material = any_material(edit rng)
       fast.toggle(cell, material)
       slow.toggle(cell, material)
+      if not has_burdens { continue }
+
+      burdened = any_cell(edit rng)
+      weight = any_weight(edit rng)
+      fast.set_burden(burdened, weight)
+      slow.set_burden(burdened, weight)
     }
 
     expect finish(edit slow, allowance) == finish(edit fast, plenty)
@@ -107,13 +122,60 @@ test "after one edit to a world at rest, every chain ends at that edit" (seed: u
   allowance = [u32(7), plenty][rng.below(2)]
   edit_at_random(edit referee, edit rng, 60)
   _ = finish(edit referee, plenty)
+  has_burdens = each(false, true)
   for _ in 0..40 {
     cell = any_cell(edit rng)
-    reason: Reason = if referee.world.is_standing(cell) { :removed } else { :placed }
-    referee.toggle(cell, any_material(edit rng))
+    var reason: Reason = if referee.world.is_standing(cell) { :removed } else { :placed }
+    if has_burdens and reason is :removed and rng.below(3) > 0 {
+      reason = :burdened
+      referee.set_burden(cell, any_weight(edit rng))
+    } else {
+      referee.toggle(cell, any_material(edit rng))
+    }
+
     for event in finish(edit referee, allowance) {
       if event is :released(collapse) { expect collapse.chain.last() == Failure { cell, reason } }
     }
+  }
+}
+
+// Places blocks one at a time, and leaves the world at rest.
+fn build_at_random(edit world: World, edit rng: random.Rng) {
+  for _ in 0..150 {
+    cell = any_cell(edit rng)
+    if not world.is_standing(cell) { world.place(cell, any_material(edit rng)) }
+    _ = settle(edit world)
+  }
+}
+
+test "burdens that are taken off in time leave every load and stress as they'd have been" (
+  seed: u64,
+) {
+  set_time_limit(120s)
+  var rng = random.new(seed)
+  patient = Settings { ..any_settings(edit rng), warning_ticks: 30 }
+  var world = World.new(marked(any_heaping(edit rng)), patient)
+  build_at_random(edit world, edit rng)
+
+  // There are too few ticks for a warning to run out, and some of them stop in mid-check.
+  untouched = copy world
+  var burdened = List<Cell>()
+  for _ in 0..25 {
+    cell = any_cell(edit rng)
+    if world.is_standing(cell) {
+      world.set_burden(cell, if rng.below(8) == 0 { F32.max_value() } else { any_weight(edit rng) })
+      burdened.push(cell)
+    }
+
+    _ = world.tick(u32(rng.below(12)))
+    expect world.census() == untouched.census()
+  }
+
+  for cell in burdened { world.set_burden(cell, 0) }
+  _ = settle(edit world)
+  for cell in List.filled_by(6 * 7 * 2, i => at(i % 6, i / 6 % 7, i / 42)) {
+    expect world.block(cell)?.load == untouched.block(cell)?.load
+    expect world.block(cell)?.stress == untouched.block(cell)?.stress
   }
 }
 
@@ -130,22 +192,20 @@ test "a speck of dust isn't blamed for weight that another edit put on a block" 
   var rng = random.new(seed)
   kinds = marked(any_heaping(edit rng)) + [dust]
   var calm = World.new(kinds, any_settings(edit rng))
-  for _ in 0..150 {
-    cell = any_cell(edit rng)
-    if not calm.is_standing(cell) { calm.place(cell, any_material(edit rng)) }
-    _ = settle(edit calm)
-  }
-
+  build_at_random(edit calm, edit rng)
+  has_burdens = each(false, true)
   for _ in 0..400 {
     cell = any_cell(edit rng)
     speck = at(rng.below(6), rng.below(7), rng.below(4) - 1)
     if not is_dead_end(calm, speck) { continue }
 
     var world = copy calm
-    if world.is_standing(cell) {
-      world.remove(cell)
-    } else {
+    if not world.is_standing(cell) {
       world.place(cell, any_material(edit rng))
+    } else if has_burdens {
+      world.set_burden(cell, any_weight(edit rng))
+    } else {
+      world.remove(cell)
     }
 
     if not is_dead_end(world, speck) { continue }

@@ -50,6 +50,11 @@ pub fn Inquest.edit_block(edit self, edit_made: Failure, is_mid_check: Bool) {
   if edit_made.reason is :removed { @standing.swap_remove(edit_made.cell) }
 }
 
+pub fn Inquest.change_burden(edit self, cell: Cell, before: F64, after: F64, is_mid_check: Bool) {
+  if is_mid_check and after != before { @is_interrupted = true }
+  if after > before { @spread(cell, :known([Failure { cell, reason: :burdened }])) }
+}
+
 // An overload is blamed on what gave the block most of it.
 pub fn Inquest.change_stress(edit self, cell: Cell, before: F64, after: F64) {
   edit block = @standing[cell]
@@ -92,6 +97,7 @@ pub fn Inquest.release(edit self, collapse: Collapse) {
   // A fall is blamed on a failure that took away one of the chunk's last supports. It's only blamed
   // on a placement, or on the fall that brought a heap, if none of it was there at the last check.
   cut = collapse.chain[0]
+  expect cut.reason is not :burdened
   if cut.reason is :placed {
     expect blocks.has(cut.cell) or blocks.any((_, block) => block.brought_by == collapse.chain)
   }

@@ -4,7 +4,7 @@
 import /engine/cell { Cell }
 import /engine/material { Material }
 
-pub data PlainBlock { material: Material, rubble: F64, is_heap: Bool }
+pub data PlainBlock { material: Material, rubble: F64, burden: F64, is_heap: Bool }
 
 pub data Strain {
   load: F64,
@@ -85,7 +85,7 @@ pub fn strains(blocks: Map<Cell, PlainBlock>) -> Map<Cell, Strain> {
   overhang = overhangs(blocks, reach)
   var result = Map<Cell, Strain>()
   for cell, block in blocks {
-    result[cell] = Strain { load: F64(block.material.weight) + block.rubble }
+    result[cell] = Strain { load: F64(block.material.weight) + block.rubble + block.burden }
   }
 
   for cell in blocks.keys().sorted_by(cell => (-reach[cell], -cell.y)) {

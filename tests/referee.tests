@@ -13,6 +13,7 @@ import /roof { Census, Report, Settings, World }
 data Standing {
   material: MaterialId,
   rubble: F64 = 0,
+  burden: F64 = 0,
   stress: F64 = 0,
   // The stress that a blow adds for each unit of its force, as of the last check.
   fragility: F64,
@@ -78,6 +79,13 @@ pub fn Referee.clear_rubble(edit self, cell: Cell) {
   @world.clear_rubble(cell)
 }
 
+pub fn Referee.set_burden(edit self, cell: Cell, weight: F32) {
+  edit block = @standing.get(cell) else return
+  @world.set_burden(cell, weight)
+  @inquest.change_burden(cell, block.burden, weight, not @is_checked)
+  block.burden = weight
+}
+
 pub fn Referee.tick(edit self, allowance: u32) -> Report {
   @ticks += 1
   flying = @sky.chunks()
@@ -104,6 +112,7 @@ pub fn Referee.tick(edit self, allowance: u32) -> Report {
   expect @world.census() == census
   expect census.placed == census.standing + census.falling + census.rubble
   @sky.check_drawing(@world.falling())
+  for cell, block in @standing { expect block_at(@world, cell).burden == block.burden }
   @is_checked = report.is_checked
   if report.is_checked { @check_building() }
   if report.is_at_rest {
@@ -161,7 +170,7 @@ fn Referee.follow(edit self, event: Event) {
       @sky.release(collapse.chunk)
       @inquest.release(collapse)
       for at, failure in collapse.chain {
-        expect (failure.reason is :placed | :removed) == (at == collapse.chain.size - 1)
+        expect (failure.reason is :placed | :removed | :burdened) == (at == collapse.chain.size - 1)
       }
     }
     :fell(fall) => @sky.fall(fall)
@@ -229,9 +238,9 @@ fn Referee.follow_break(edit self, failure: Failure) {
 
 fn Referee.follow_crumble(edit self, cell: Cell) {
   @check_turn(cell)
-  Standing { material, rubble, is_heap, .. } = @standing[cell]
+  Standing { material, rubble, burden, is_heap, .. } = @standing[cell]
   expect @heaping.has(material) and not is_heap
-  @standing[cell] = Standing { material, rubble, fragility: 0, is_heap: true }
+  @standing[cell] = Standing { material, rubble, burden, fragility: 0, is_heap: true }
   @inquest.crumble(cell)
 }
 
@@ -254,6 +263,7 @@ fn Referee.blocks(self) -> Map<Cell, PlainBlock> {
       PlainBlock {
         material: materials[block.material],
         rubble: block.rubble,
+        burden: block.burden,
         is_heap: block.is_heap,
       },
     )
@@ -286,7 +296,7 @@ fn Referee.check_building(edit self) {
     expect block.is_warning == (@standing[cell].warning is not none)
     expect block.rubble_weight == @standing[cell].rubble and block.cracks == @standing[cell].cracks
     expect block.is_heap == @standing[cell].is_heap
-    weight += @standing[cell].weight()
+    weight += @standing[cell].weight() + @standing[cell].burden
     if cell.y == 0 or materials[block.material].is_ground { on_the_ground += block.load }
   }
 
