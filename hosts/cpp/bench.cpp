@@ -1,6 +1,7 @@
 // Times large worlds. The argument is their size, and 100 makes about a million blocks.
 #include <algorithm>
 #include <chrono>
+#include <cmath>
 #include <cstdio>
 #include <cstdlib>
 
@@ -68,6 +69,21 @@ void mine(int size, uint32_t material) {
   settle(world, "undermine it all");
 }
 
+void crowd(int size) {
+  roof::World world(materials);
+  roof::Cell low{0, 0, 0}, high{size - 1, size - 1, size - 1};
+  auto burden_all = [&](float weight, const char *title) {
+    for_box(low, high, [&](roof::Cell cell) { world.set_burden(cell, weight); });
+    settle(world, title);
+    if (std::abs(world.block(low)->load / (size * (1.0 + weight)) - 1) > 1e-9) std::exit(1);
+  };
+  for_box(low, high, [&](roof::Cell cell) { world.place(cell, rock); });
+  burden_all(2, "load one with burdens");
+  burden_all(3, "change every burden");
+  burden_all(3, "set the same again");
+  burden_all(0, "take them all off");
+}
+
 void tower(int size) {
   roof::World world(materials);
   int last = size / 8 * 8, height = size / 5 * 5;
@@ -91,4 +107,5 @@ int main(int argc, char **argv) {
   mine(size, rock);
   tower(size);
   mine(size, heaping_rock);
+  crowd(size);
 }

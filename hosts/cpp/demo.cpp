@@ -1,8 +1,9 @@
-// A tiny game, seen from the side. It builds four scenes, makes one edit in each, and prints what
-// follows as a strip of pictures.
+// A tiny game, seen from the side. It builds five scenes, disturbs each, and prints what follows as
+// a strip of pictures.
 #include <algorithm>
 #include <cmath>
 #include <cstdio>
+#include <functional>
 #include <string>
 #include <vector>
 
@@ -29,6 +30,7 @@ const char *reason_name(roof_Reason reason) {
     case roof_Reason_placed: return "placed";
     case roof_Reason_removed: return "removed";
     case roof_Reason_overloaded: return "overloaded";
+    case roof_Reason_burdened: return "burdened";
     default: return "struck";
   }
 }
@@ -47,12 +49,14 @@ class Scene {
     film_.push_back(draw(0));
   }
 
-  // Runs the game's loop until all is quiet, and prints some of its frames.
-  void play() {
+  // Runs the game's loop until all is quiet, and prints some of its frames. Before each tick, `act`
+  // moves the game's own things, and returns whether they have further to go.
+  void play(std::function<bool(int tick)> act = [](int) { return false; }) {
     std::vector<Picture> action;
     bool has_groaned = false, is_at_rest = false;
     int tick = 0;
     while (!is_at_rest) {
+      bool is_acting = act(tick);
       roof::Report report = world.tick(allowance);
       tick++;
       for (const roof::Event &event : report) {
@@ -61,7 +65,7 @@ class Scene {
         if (event.kind == roof_Event_released) tell(event.released, tick);
       }
       if (world.census().falling > 0) action.push_back(draw(tick));
-      is_at_rest = report.is_at_rest();
+      is_at_rest = report.is_at_rest() && !is_acting;
     }
 
     for (size_t fifth : {1, 2, 4}) {
@@ -95,6 +99,7 @@ class Scene {
       for (int x = 0; x < width_; x++) {
         auto block = world.block({x, y, 0});
         if (block) pixel(x, y) = block->is_warning ? '!' : block->is_heap ? 'o' : letters[block->material];
+        if (block && block->burden > 0) pixel(x, y + 1) = 'C';
       }
     }
     for (const roof::FallingChunk &chunk : world.falling()) {
@@ -127,7 +132,7 @@ class Scene {
 }  // namespace
 
 int main() {
-  std::puts("A block that's groaning is drawn as !, a falling one as v, a heap as o, and rubble as a dot.");
+  std::puts("A block that's groaning is drawn as !, a falling one as v, a heap as o, a cart as C, and rubble as a dot.");
 
   Scene mine("A miner takes the prop out of a gallery.", {
       "%%%%%%%%%%%%%%%%%%%%%%%",
@@ -197,4 +202,23 @@ int main() {
     blocked += head_height && head_height->is_heap;
   }
   std::printf("Heaps block %d cells of the tunnel's length, up to its roof.\n", blocked);
+
+  Scene bridge("A loaded cart rolls onto a plank bridge, and gets stuck in the middle.", {
+      "                       ",
+      "@@@@@@===========@@@@@@",
+      "@@@@@@           @@@@@@",
+      "@@@@@             @@@@@",
+      "@@@@@             @@@@@",
+      "@@@@               @@@@",
+  });
+  roof::Cell cart{3, 4, 0};
+  bridge.play([&](int tick) {
+    if (tick % 15 == 14 && cart.x < 11) {
+      bridge.world.set_burden(cart, 0);
+      cart.x++;
+    }
+    // This costs no steps while the cart stays put, and is refused once its plank has gone.
+    bridge.world.set_burden(cart, 4);
+    return cart.x < 11;
+  });
 }

@@ -32,6 +32,7 @@ enum class Edit {
   underground = roof_EditError_underground,
   occupied = roof_EditError_occupied,
   no_block = roof_EditError_no_block,
+  bad_weight = roof_EditError_bad_weight,
 };
 
 // Draw each block `drop` cells below its origin.
@@ -81,6 +82,7 @@ class World {
   Edit place(Cell cell, uint32_t material) { return outcome(roof_World_place(world_.get(), &cell, material)); }
   Edit remove(Cell cell) { return outcome(roof_World_remove(world_.get(), &cell)); }
   Edit clear_rubble(Cell cell) { return outcome(roof_World_clear_rubble(world_.get(), &cell)); }
+  Edit set_burden(Cell cell, float weight) { return outcome(roof_World_set_burden(world_.get(), &cell, weight)); }
 
   Report tick(uint32_t allowance) { return Report(roof_World_tick(world_.get(), allowance)); }
 

@@ -1,4 +1,5 @@
 // Tests the library as a C++ game sees it.
+#include <cmath>
 #include <cstdio>
 #include <cstdlib>
 
@@ -105,6 +106,22 @@ void earth_crumbles_and_lands_in_heaps() {
   EXPECT(world.census().standing == 4 && world.place({5, 0, 0}, wood) == roof::Edit::occupied);
 }
 
+void a_burden_is_borne_or_refused() {
+  roof::World world(materials);
+  world.place({0, 0, 0}, wood);
+  EXPECT(world.set_burden({0, 0, 0}, 2.5) == roof::Edit::done);
+  for (float weight : {-1.0f, INFINITY, NAN}) {
+    EXPECT(world.set_burden({0, 0, 0}, weight) == roof::Edit::bad_weight);
+    EXPECT(world.set_burden({1, 0, 0}, weight) == roof::Edit::no_block);
+  }
+  EXPECT(world.tick(100).is_checked());
+  roof::Block block = *world.block({0, 0, 0});
+  EXPECT(block.burden == 2.5 && block.load == 3.5 && block.rubble_weight == 0);
+
+  EXPECT(world.set_burden({0, 0, 0}, block.burden) == roof::Edit::done);
+  EXPECT(world.tick(100).work() == 0);
+}
+
 }  // namespace
 
 int main() {
@@ -113,5 +130,6 @@ int main() {
   a_cut_column_falls_within_its_allowance();
   a_collapse_comes_with_its_chain();
   earth_crumbles_and_lands_in_heaps();
+  a_burden_is_borne_or_refused();
   std::puts("The C++ tests passed.");
 }
