@@ -129,6 +129,7 @@ export fn World.place(edit self, cell: Cell, material: MaterialId) fails EditErr
       and @rubble == old @rubble
       and @block(cell)?.material == material
       and @building.contents(cell) is :solid
+      and @block(cell)?.burden == 0.0
   }
 
   claim every other: Cell {
@@ -168,6 +169,9 @@ export fn World.clear_rubble(edit self, cell: Cell) fails EditError {
   claim if fails { identical(self, old self) }
   claim @placed == old @placed and @rubble == old @rubble
   claim every other: Cell { @is_standing(other) == (old self).is_standing(other) }
+  claim every other: Cell {
+    identical(@block(other)?.burden, (old self).block(other)?.burden)
+  }
 
   @building.clear_rubble(@building.find(cell) else fail :no_block)
 }
@@ -176,6 +180,24 @@ export fn World.clear_rubble(edit self, cell: Cell) fails EditError {
 // the block's burden, so 0 takes that off, and it can't be negative or not finite. Setting the
 // burden that a block already has costs no steps. A burden is gone when its block leaves its cell.
 export fn World.set_burden(edit self, cell: Cell, weight: F32) fails EditError {
+  claim succeeds == (old @is_standing(cell) and weight.is_finite() and weight >= 0.0)
+  claim if not old @is_standing(cell) { fails :no_block } else { succeeds or fails :bad_weight }
+  claim if fails or old @block(cell)?.burden == F64(weight) { identical(self, old self) }
+  claim if succeeds { @block(cell)?.burden == F64(weight) }
+
+  // **A burden is only weight,** and it arrives gently. Nothing else changes until the next check.
+  claim @census() == old @census()
+  claim every other: Cell {
+    if (old self).block(other) is some(before) {
+      @block(other) is some(after) and identical(after, Block {
+        ..before,
+        burden: if other == cell { after.burden } else { before.burden },
+      })
+    } else {
+      not @is_standing(other)
+    }
+  }
+
   id = @building.find(cell) else fail :no_block
   if not is_zero_or_more(weight) { fail :bad_weight }
   @building.set_burden(id, weight)

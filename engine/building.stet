@@ -142,6 +142,12 @@ pub fn Building.loosen(edit self, id: Id) -> Piece {
   claim @block_count() == old @block_count() - 1
   claim @is_fair(old self, [], [])
 
+  // A burden adds nothing to the weight that falls.
+  claim identical(
+    result.weight,
+    F64(old @loads.material(id).weight) + old @loads.bearing(id).rubble,
+  )
+
   origin = @paths.grid.cell(id)
   piece = Piece { origin, material: @loads.bearing(id).material, weight: @loads.weight(id) }
   @remove(id, @paths.cause(id))
@@ -174,6 +180,15 @@ pub fn Building.strike(
   claim @block_count()
     == old @block_count() - Int(result is :broke_through(_)) + Int(result is :heaped)
   claim @is_fair(old self, events, old events)
+
+  // A smashed block's burden adds nothing to the weight that falls on.
+  claim if result is :broke_through(gained) {
+    old @find(cell) is some(struck)
+      and identical(
+        gained,
+        F64((old @loads).material(struck).weight) + (old @loads).bearing(struck).rubble,
+      )
+  }
 
   // It's the sky that reports a heap.
   claim if result is :heaped {
