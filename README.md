@@ -1,9 +1,9 @@
 # roof
 
-A library for C++ building games, in which mines cave in and towers groan before they fall. The game gives it materials and the player's edits. In each tick, within an allowance of work, it passes weight to the ground, cracks what's overloaded and drops what's cut off. It returns stress, warnings and falling chunks, with the chain of failures behind each collapse. Fallen rock can pile up in heaps, for players to dig through.
+A library for C++ building games, in which mines cave in and towers groan before they fall. The game gives it materials and the player's edits. In each tick, within an allowance of work, it passes weight to the ground, cracks what's overloaded and drops what's cut off. It returns stress, warnings and falling chunks, with the chain of failures behind each collapse. Fallen rock can pile up in heaps, for players to dig through, and carts and players can weigh on a floor.
 
 ## Try it
-From this folder, build the library and the demo, which prints a cave-in, a house whose floors fall through, a sapped tower, and a cave-in that blocks its tunnel:
+From this folder, build the library and the demo, which prints a cave-in, a house whose floors fall through, a sapped tower, a cave-in that blocks its tunnel, and a cart on a bridge:
 ```sh
 stet build --lib c roof.stet -o dist/c
 c++ -std=c++20 -O2 -Idist/c hosts/cpp/demo.cpp dist/c/libroof.a -pthread -o dist/demo
@@ -43,7 +43,7 @@ int main() {
 93: x = 1 breaks
 93: 4 blocks fall, after 2 failures
 ```
-The events are enough to keep the game's picture in step. It can also ask for one `block`, all that's `falling`, or a `census`, and can `clear_rubble` from a floor.
+The events are enough to keep the game's picture in step. It can also ask for one `block`, all that's `falling`, or a `census`, and can `clear_rubble` from a floor or `set_burden` on it.
 
 ## How a building behaves
 - **Ground.** Blocks join by their faces. The y axis points up. The ground is all that's below y = 0, and any block whose material `is_ground`.
@@ -53,7 +53,7 @@ The events are enough to keep the game's picture in step. It can also ask for on
 - **Falls.** A section that's cut off drops straight down. Each of its blocks strikes with its weight × (1 + `impact` × cells dropped), and with the leverage of the overhang that it hits. If that overloads the block that it strikes, it breaks through, and takes on that block's weight. Otherwise it turns to rubble, which weighs on that block, or to a heap.
 - **Allowance.** A step deals with one block, one chunk or one link of a chain. If a tick's work doesn't fit, later ticks finish it, and meanwhile nothing else falls or cracks.
 
-With a million blocks and an allowance of 5,000, hosts/cpp/bench.cpp measured under 3 ms for 99% of ticks, up to 10 ms for the worst, and 400 MB of memory. Digging out one block took 900 steps, and a cave-in that took 56,000 blocks took 40 million. A collapse's steps grow faster than its size, and NOTES.md has a worse case. In heaping rock, that cave-in took 39 million steps. Dropping the whole million as heaps took 12 million, about 7 ms for 99% of ticks, and 440 MB.
+With a million blocks and an allowance of 5,000, hosts/cpp/bench.cpp measured under 3 ms for 99% of ticks, up to 10 ms for the worst, and 400 MB of memory. Digging out one block took 900 steps, and a cave-in that took 56,000 blocks took 40 million. A collapse's steps grow faster than its size, and NOTES.md has a worse case. In heaping rock, that cave-in took 39 million steps. Dropping the whole million as heaps took 12 million, about 7 ms for 99% of ticks, and 450 MB. Changing the burdens of a million blocks in columns took a million steps.
 
 ## Heaps
 Set a material's `is_heaping`, and its blocks stay where they end up. **Heaps don't slide sideways or get crushed,** so a column of them stands however tall and thin it is. Mark rock and earth, and not a tower's masonry.
@@ -62,6 +62,18 @@ Set a material's `is_heaping`, and its blocks stay where they end up. **Heaps do
 - **Loads.** It takes its share of a load by its `strength`, and passes all its load and leverage down. It doesn't help the block above or below it to bear leverage. It has no stress or cracks, never warns or breaks, and stops whatever falls on it.
 - **Landing.** A falling block of that material strikes like any other. When it's stopped it's reported as `heaped`, and stops the block above it in its chunk, so a column lands whole. Any extra weight that it carried lies on it as rubble. If its cell has been filled in the meantime, it shatters.
 - **Crumbling.** Where a solid block of that material would break by overload, it's reported as `crumbled`, and becomes a heap in its own cell. That ends its warning, and its stress and cracks are then 0, with no other event. It appears in chains as `overloaded`. A solid block that's smashed by a blow is still rubble.
+
+## Burdens
+A block's burden is the weight of whatever the game has resting on it, such as a cart or a player. Every block starts with none. To move a cart, set two:
+```cpp
+world.set_burden(from, 0);
+world.set_burden(to, cart_weight);
+```
+- **Setting one** replaces the last, so add up all that rests on one block, and 0 takes it off. Setting the burden that a block already has changes nothing and costs no steps, so the game can do it in every tick. Each change has the blocks that carry it weighed again.
+- **Any standing block** can have one, including a heap, a ground block, or a block with another on top. `block` gives its `burden`, apart from its `rubble_weight`, and `clear_rubble` leaves it alone.
+- **Loads.** From the next check it adds to the block's load, and is passed on with leverage, like the block's own weight. It arrives with no blow. If it overloads a block, it appears at the end of the chain as `burdened`.
+- **It doesn't fall,** since the game moves its own carts. It's gone when its block is removed, breaks or comes loose, and never fills a cell, turns into rubble or shows in the census. A block that crumbles keeps it.
+- **Refusals.** It's refused as `no_block` if no block stands in the cell, or else as `bad_weight` if the weight is negative or not finite.
 
 ## What's proved
 These hold for any edits and allowances, in any order.
@@ -73,9 +85,11 @@ These hold for any edits and allowances, in any order.
 - A block that's reported crumbled, or broken other than by a blow, was reported as warning at least `warning_ticks` ticks earlier.
 - A block is only reported struck if, when the tick began, a falling block was entering its cell or the one above. That the blow was hard enough, and that the falling block was where `drop` showed it, are only tested.
 - In every census, the blocks that were placed equal those that are standing, falling or rubble.
-- Every chain's last link is a placement or a removal, and the others are overloads or blows. That they really happened, and led to each other, is only tested.
+- Every chain's last link is a placement, a removal or a burden, and the others are overloads or blows. That they really happened, and led to each other, is only tested.
 - A tick takes no more steps than its allowance, and takes fewer only if checking has finished.
-- `place` is refused only for an unknown material or a cell that's underground or occupied, and `remove` and `clear_rubble` only for an empty cell. A refusal changes nothing. Otherwise `place` and `remove` fill or empty just that cell, a block that's placed is solid, and `clear_rubble` moves no block.
+- `place` is refused only for an unknown material or a cell that's underground or occupied, and `remove` and `clear_rubble` only for an empty cell. A refusal changes nothing. Otherwise `place` and `remove` fill or empty just that cell, a block that's placed is solid and has no burden, and `clear_rubble` moves no block and changes no burden.
+- `set_burden` is refused only for an empty cell, or else for a weight that's negative or not finite, each with its own error. A refusal changes nothing, and nor does setting the burden that a block already has. Otherwise it sets that block's burden, and changes nothing else that `block` or `census` says. What the next check makes of it is only tested.
+- A block comes loose with just its own weight and its rubble's, and one that's smashed adds just those to the block that struck it. So neither includes a burden. How much rubble then lands is only tested.
 - No index in the library's own code is out of range, and none of its integers overflows, short of the limits below.
 
 The proofs say what can't happen. That checking ever finishes, and that an overloaded block does break or crumble, are only tested.
@@ -84,11 +98,12 @@ The proofs say what can't happen. That checking ever finishes, and that an overl
 The process aborts if memory runs out, if more than 2^32 blocks stand at once, if a path to the ground has 2^31 sideways or hanging steps, or if a count that goes up by one, such as that of ticks, passes 2^56. The proofs don't cover Stet's own lists and maps, the generated C interface or the C++ wrapper.
 
 ## What's only tested
-Random games, with and without heaping materials, are checked against slow models, and against a copy of the world that's kept from the edits and events alone.
+Random games, with and without heaping materials and burdens, are checked against slow models, and against a copy of the world that's kept from the edits and events alone.
 - **Loads.** Each load and stress is right, and all the weight reaches the ground.
 - **Cracks.** They grow at the right rate, an eased block starts its warning afresh, and every block that's ready breaks, the most stressed first.
 - **Falls.** Each chunk's drop, each block's weight and run-up, whether each blow breaks through, and the rubble on each floor are right.
 - **Heaps.** Just the blocks that should heap or crumble do, each with the right rubble, and no block passes through a heap of its own chunk.
+- **Burdens.** Each one stays until it's replaced or its block leaves its cell, and none turns into rubble. Once burdens are taken off, with nothing broken or crumbled, every load and stress is exactly as in a world that never had them.
 - **Chains.** A blow leads back to the chunk that struck, an overload to something that happened to the same structure as its stress rose, and a fall to the loss of a support that had its own way to the ground, or to the crumbling of one of its own blocks. A speck of dust is never blamed for weight that another edit added. If an edit came in the middle of a check, a fall only has to lead back to the same structure. After one edit to a world at rest, every chain ends at that edit.
 - **Time.** A smaller allowance changes only the timing, and the world comes to rest.
 
