@@ -85,11 +85,12 @@ These hold for any edits and allowances, in any order.
 - A block that's reported crumbled, or broken other than by a blow, was reported as warning at least `warning_ticks` ticks earlier.
 - A block is only reported struck if, when the tick began, a falling block was entering its cell or the one above. That the blow was hard enough, and that the falling block was where `drop` showed it, are only tested.
 - In every census, the blocks that were placed equal those that are standing, falling or rubble.
-- Every chain's last link is a placement, a removal or a burden, and the others are overloads or blows. That they really happened, and led to each other, is only tested.
+- Every chain's last link is a placement, a removal or a burden, and the others are overloads or blows. That they really happened, led to each other, and blame the right edit, is only tested. REVIEWS.md has two cases where the wrong edit is blamed.
 - A tick takes no more steps than its allowance, and takes fewer only if checking has finished.
-- `place` is refused only for an unknown material or a cell that's underground or occupied, and `remove` and `clear_rubble` only for an empty cell. A refusal changes nothing. Otherwise `place` and `remove` fill or empty just that cell, a block that's placed is solid and has no burden, and `clear_rubble` moves no block and changes no burden.
+- `place` is refused only for an unknown material or a cell that's underground or occupied, and `remove` and `clear_rubble` only for an empty cell. A refusal changes nothing.
+- `place` and `remove` fill or empty just the cell that they're given, and a new block is solid and has no burden. `clear_rubble` moves no block and changes no burden. That it takes the rubble's weight off is only tested.
 - `set_burden` is refused only for an empty cell, or else for a weight that's negative or not finite, each with its own error. A refusal changes nothing, and nor does setting the burden that a block already has. Otherwise it sets that block's burden, and changes nothing else that `block` or `census` says. What the next check makes of it is only tested.
-- A block comes loose with just its own weight and its rubble's, and one that's smashed adds just those to the block that struck it. So neither includes a burden. How much rubble then lands is only tested.
+- When a block comes loose or is smashed, its weight is counted as its own plus its rubble's, without its burden. It's only tested that a smashed block's weight is added to the block that struck it, that the right weight of rubble lands, and that no burden ever gets into the rubble.
 - No index in the library's own code is out of range, and none of its integers overflows, short of the limits below.
 
 The proofs say what can't happen. That checking ever finishes, and that an overloaded block does break or crumble, are only tested.
