@@ -1,9 +1,8 @@
 // Random games, with a referee watching.
 
 import random
-import ./helpers {
-  at, bedrock, block_at, glass, lead, marked, materials, plenty, settle, stone, wood,
-}
+import ./draws { any_cell, any_heaping, any_material, any_settings, any_weight, build_at_random }
+import ./helpers { at, block_at, marked, materials, plenty, settle, stone }
 import ./plain { around }
 import ./referee { Referee }
 import /engine/cell { Cell }
@@ -11,37 +10,14 @@ import /engine/events { Event, Failure, Reason }
 import /engine/material { Material, MaterialId }
 import /roof { Settings, World }
 
-fn any_settings(edit rng: random.Rng) -> Settings {
-  Settings {
-    gravity: [F32(0.15), 0.5, 2][rng.below(3)],
-    impact: [F32(0), 0.25, 1, 4][rng.below(4)],
-    warning_ticks: u32(1 + rng.below(4)),
-  }
-}
-
-// Every game is played twice: with no heaping materials, and with about two in three.
-fn any_heaping(edit rng: random.Rng) -> List<MaterialId> {
-  if each(true, false) { return [] }
-  [stone, wood, glass, lead, bedrock].filter(_ => rng.below(3) > 0)
-}
-
 fn any_referee(edit rng: random.Rng) -> Referee {
   settings = any_settings(edit rng)
   Referee.new(settings, any_heaping(edit rng))
 }
 
-fn any_cell(edit rng: random.Rng) -> Cell { at(rng.below(6), rng.below(7), rng.below(2)) }
-
-fn any_material(edit rng: random.Rng) -> MaterialId {
-  choices = [wood, wood, wood, wood, wood, stone, stone, stone, glass, glass, lead, lead, bedrock]
-  choices[rng.below(choices.size)]
-}
-
 fn edit_at_random(edit referee: Referee, edit rng: random.Rng, count: Int) {
   for _ in 0..count { referee.toggle(any_cell(edit rng), any_material(edit rng)) }
 }
-
-fn any_weight(edit rng: random.Rng) -> F32 { [F32(0), 0, 0.1, 1, 3, 20, 90, 5000][rng.below(8)] }
 
 fn burden_at_random(edit referee: Referee, edit rng: random.Rng, count: Int) {
   for _ in 0..count { referee.set_burden(any_cell(edit rng), any_weight(edit rng)) }
@@ -136,15 +112,6 @@ test "after one edit to a world at rest, every chain ends at that edit" (seed: u
     for event in finish(edit referee, allowance) {
       if event is :released(collapse) { expect collapse.chain.last() == Failure { cell, reason } }
     }
-  }
-}
-
-// Places blocks one at a time, and leaves the world at rest.
-fn build_at_random(edit world: World, edit rng: random.Rng) {
-  for _ in 0..150 {
-    cell = any_cell(edit rng)
-    if not world.is_standing(cell) { world.place(cell, any_material(edit rng)) }
-    _ = settle(edit world)
   }
 }
 

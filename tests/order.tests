@@ -1,7 +1,14 @@
 // What goes first within a tick, which mustn't depend on the rest of the world.
 
-import ./helpers { at, block_at, census, settle }
+import random
+import ./draws { any_cell, any_heaping, any_material, any_settings, any_weight }
+import ./helpers { at, block_at, census, chains, marked, plenty, settle }
+import ./plain { place_in_line }
 import ./yard { empty_yard, plank, rock, usual_allowance }
+import /engine/cell { Cell }
+import /engine/events { Event }
+import /engine/material { MaterialId }
+import /roof { World }
 
 test "a plank that falls far away doesn't cost a cave-in one of its heaps" {
   far_planks = each(0, 1)
@@ -15,4 +22,94 @@ test "a plank that falls far away doesn't cost a cave-in one of its heaps" {
   _ = settle(edit world, usual_allowance)
   expect world.census() == census(7 + far_planks, 5, 0, 2 + far_planks)
   expect [at(5, 0), at(6, 0), at(6, 1)].all(cell => block_at(world, cell).is_heap)
+}
+
+type Edit = toggle(Cell, MaterialId) | burden(Cell, F32)
+
+fn any_edit(edit rng: random.Rng, offset: i32) -> Edit {
+  near = any_cell(edit rng)
+  cell = Cell { ..near, x: near.x + offset }
+  if rng.below(4) == 0 { return :burden(cell, any_weight(edit rng)) }
+  :toggle(cell, any_material(edit rng))
+}
+
+fn apply(edit world: World, change: Edit) {
+  match change {
+    :toggle(cell, _) if world.is_standing(cell) => world.remove(cell)
+    :toggle(cell, material) => world.place(cell, material)
+    :burden(cell, weight) => if world.is_standing(cell) { world.set_burden(cell, weight) }
+  }
+}
+
+fn is_near(cell: Cell) -> Bool { 0 <= cell.x < 100 }
+
+// Describes what breaks, falls and lands near the origin, in order. It leaves out the chunks'
+// numbers, which the whole world shares.
+fn history(events: [Event]) -> List<Text> {
+  events.filter_map(event => match event {
+    :broke(failure) if is_near(failure.cell) => "{failure}"
+    :crumbled(cell) if is_near(cell) => "{cell} crumbled"
+    :loosened(block) if is_near(block.origin) => "{block.origin} came loose"
+    :shattered(debris) if is_near(debris.cell) => "{debris.origin} shattered at {debris.cell}"
+    :heaped(debris) if is_near(debris.cell) => "{debris.origin} heaped at {debris.cell}"
+    else => none
+  })
+}
+
+fn expect_same_blocks(a: World, b: World) {
+  for cell in List.filled_by(6 * 7 * 2, i => at(i % 6, i / 6 % 7, i / 42)) {
+    expect a.block(cell) == b.block(cell)
+  }
+}
+
+test "a building has the same history and chains, whatever happens far away" (seed: u64) {
+  set_time_limit(120s)
+  var rng = random.new(seed)
+  settings = any_settings(edit rng)
+  var alone = World.new(marked(any_heaping(edit rng)), settings), crowded = copy alone
+  for tick in 0..60 {
+    for _ in 0..if tick % 20 == 0 { 60 } else { rng.below(3) } {
+      for _ in 0..rng.below(3) {
+        apply(edit crowded, any_edit(edit rng, [i32(-1000), 1000][rng.below(2)]))
+      }
+
+      change = any_edit(edit rng, 0)
+      apply(edit alone, change)
+      apply(edit crowded, change)
+    }
+
+    expected = alone.tick(plenty).events
+    events = crowded.tick(plenty).events
+    expect history(events) == history(expected)
+    expect chains(events).filter(chain => is_near(chain[0].cell)) == chains(expected)
+  }
+
+  expect_same_blocks(crowded, alone)
+}
+
+test "ties don't depend on the order in which a tick's blocks were placed or removed" (seed: u64) {
+  set_time_limit(120s)
+  var rng = random.new(seed)
+  settings = any_settings(edit rng)
+  var world = World.new(marked(any_heaping(edit rng)), settings), shuffled = copy world
+  for count in [70, 20, 20] {
+    cells = Set.of(List.filled_by(count, _ => any_cell(edit rng))).keys()
+    var changes = cells.map(cell => Edit.toggle(cell, any_material(edit rng)))
+    for change in changes { apply(edit world, change) }
+    rng.shuffle(edit changes)
+    for change in changes { apply(edit shuffled, change) }
+    expect history(settle(edit shuffled)) == history(settle(edit world))
+    expect_same_blocks(shuffled, world)
+  }
+}
+
+test "chunks that come loose together go in the order of their lowest blocks" (seed: u64) {
+  var rng = random.new(seed), world = empty_yard(), firsts = List<(i32, i32, i32)>()
+  for cell in Set.of(List.filled_by(25, _ => any_cell(edit rng))) { world.place(cell, rock) }
+  _ = world.tick(plenty)
+  for chunk in world.falling().sorted_by(chunk => chunk.id) {
+    firsts.push(chunk.blocks.map(block => place_in_line(block.origin)).sorted()[0])
+  }
+
+  expect firsts.is_sorted()
 }

@@ -25,6 +25,9 @@ pub fn around(cell: Cell) -> [Cell; 6] {
   ]
 }
 
+// Of blocks that tie, the one with the least of these goes first.
+pub fn place_in_line(cell: Cell) -> (i32, i32, i32) { (cell.y, cell.z, cell.x) }
+
 // A stress or a level of cracks that's within one part in 2^22 of its limit is at that limit.
 pub fn rounded(level: F64) -> F64 {
   if (level - 1.0).abs() * F64(1 << 22) > 1.0 { level } else { 1.0 }

@@ -3,7 +3,7 @@
 
 import ./helpers { block_at, is_close, marked, materials }
 import ./inquest { Inquest }
-import ./plain { PlainBlock, Strain, reaches, rounded, strains }
+import ./plain { PlainBlock, Strain, place_in_line, reaches, rounded, strains }
 import ./plain_sky { Faller, PlainSky }
 import /engine/cell { Cell }
 import /engine/events { ChunkId, Debris, Event, Failure, Level }
@@ -122,13 +122,13 @@ pub fn Referee.tick(edit self, allowance: u32) -> Report {
   report
 }
 
-// A tick moves each chunk and cracks each block once at most. If all of its work fits, it leaves
-// none out.
+// A tick moves each chunk and cracks each block once at most, and moves chunks in the order in
+// which they came loose. If all of its work fits, it leaves none out.
 fn Referee.check_pace(self, events: [Event], flying: [ChunkId], groaning: [Cell], is_whole: Bool) {
   moved = events.filter_map(event => if event is :fell(fall) { fall.chunk } else { none })
   cracked = events.filter_map(event => if event is :cracked(change) { change.cell } else { none })
   expect Set.of(moved).size == moved.size and Set.of(flying).has_all(Set.of(moved))
-  expect Set.of(cracked).size == cracked.size
+  expect moved.is_sorted() and Set.of(cracked).size == cracked.size
   if not is_whole { return }
 
   expect moved.size == flying.size
@@ -245,15 +245,17 @@ fn Referee.follow_crumble(edit self, cell: Cell) {
 }
 
 // A block only breaks or crumbles by overload once the building has been checked, it has given its
-// whole warning, and no other that's ready is more stressed.
+// whole warning, and no other that's ready is more stressed, or ties with it and is ahead in line.
 fn Referee.check_turn(edit self, cell: Cell) {
   _ = @check_stresses()
   block = @standing[cell]
   expect block.stress > 1.0 and block.is_ready_to_break(@settings)
   expect block.warning is some(warning) and @ticks - warning.tick >= @settings.warning_ticks
-  expect @standing.all(
-    (_, other) => other.stress <= block.stress or not other.is_ready_to_break(@settings)
-  )
+  for other_cell, other in @standing {
+    if not other.is_ready_to_break(@settings) { continue }
+    expect other.stress <= block.stress
+    expect other.stress < block.stress or place_in_line(cell) <= place_in_line(other_cell)
+  }
 }
 
 fn Referee.blocks(self) -> Map<Cell, PlainBlock> {
