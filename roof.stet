@@ -92,7 +92,7 @@ pub type World {
   // **No block goes missing.**
   claim @placed
     == @building.block_count() + @sky.block_count + (@loosening?.chunk.pieces.size else 0) + @rubble
-  claim every chunk in @sky.chunks { chunk.is_made_of(@building.loads.materials.size) }
+  claim every chunk in @sky.chunks.items() { chunk.is_made_of(@building.loads.materials.size) }
   claim if @loosening is some(loosening) {
     loosening.chunk.is_made_of(@building.loads.materials.size)
   }

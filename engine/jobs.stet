@@ -131,6 +131,7 @@ fn World.find_loose(edit self) {
 // Takes the next step with the chunk that's coming loose.
 fn World.loosen(edit self, edit events: List<Event>) {
   proved require @loosening is not none and not @building.paths.is_searching()
+  proved require not @sky.has_chunk_to_move() and not @sky.has_piece_to_try()
   claim @sky.threatens_no_more_than(old @sky)
   claim every at in (old events).size..events.size {
     is_earned(events[at], old @building, old @sky)
@@ -186,6 +187,7 @@ fn Loosening.gather(edit self, cell: Cell, edit building: Building, edit events:
 
 fn World.release(edit self, edit events: List<Event>) {
   proved require @loosening is some(loosening) and loosening.untraced is none
+  proved require not @sky.has_chunk_to_move() and not @sky.has_piece_to_try()
 
   Loosening { chunk, chain, .. } = @loosening.take() else never
   if chunk.pieces.is_empty() { return }

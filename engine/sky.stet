@@ -34,29 +34,31 @@ pub type Outcome = clear | broke_through(F64) | shattered | heaped
 
 pub fn Outcome.is_stopped(self) -> Bool { self is :shattered | :heaped }
 
-// A round moves each chunk once, last first. When a chunk gets to the next cell down, each of its
-// pieces is tried against that cell before another chunk moves. They go last first too, but a piece
-// of heaping material goes before the one on top of it, which its heap may stop.
+// A round moves each chunk once, in the order in which they came loose. When a chunk gets to the
+// next cell down, each of its pieces is tried against that cell before another chunk moves. They go
+// last first, but a piece of heaping material goes before the one on top of it, which its heap may
+// stop.
 pub type Sky {
-  pub readonly chunks: List<Chunk> = [],
+  // A chunk goes from the front to the back as it moves, so a whole round keeps their order.
+  pub readonly chunks: Deque<Chunk> = Deque(),
   pub readonly block_count: Size = 0,
-  // How many chunks haven't moved in this round. The one that moved last is at this position.
+  // How many chunks haven't moved in this round.
   chunks_left: Size = 0,
-  // How many pieces of that chunk haven't been tried.
+  // How many pieces of the last chunk haven't been tried.
   pieces_left: Size = 0,
 }
-  claim @block_count == @chunks.sum(chunk => chunk.pieces.size)
+  claim @block_count == @chunks.items().sum(chunk => chunk.pieces.size)
   claim @chunks_left <= @chunks.size
   claim if @pieces_left > 0 {
     @chunks_left < @chunks.size
-      and @pieces_left <= @chunks[@chunks_left].pieces.size
-      and @chunks[@chunks_left].cells_entered > 0
+      and @pieces_left <= @chunks[@chunks.size - 1].pieces.size
+      and @chunks[@chunks.size - 1].cells_entered > 0
   }
   // A piece is above the ground, unless it has only just got to it and is about to be tried.
-  claim every at, chunk in @chunks {
+  claim every at, chunk in @chunks.items() {
     every place, piece in chunk.pieces {
       piece.origin.y - chunk.cells_entered
-        >= if at == @chunks_left and place < @pieces_left { -1 } else { 0 }
+        >= if at == @chunks.size - 1 and place < @pieces_left { -1 } else { 0 }
     }
   }
 
@@ -77,7 +79,7 @@ spec fn Piece.is_at(self, cell: Cell, depth: Int) -> Bool {
 
 // Whether a falling block is entering a cell, or will enter it next.
 pub spec fn Sky.hangs_over(self, cell: Cell) -> Bool {
-  any chunk in @chunks {
+  any chunk in @chunks.items() {
     any piece in chunk.pieces {
       piece.is_at(cell, chunk.cells_entered) or piece.is_at(cell, chunk.cells_entered + 1)
     }
@@ -86,11 +88,11 @@ pub spec fn Sky.hangs_over(self, cell: Cell) -> Bool {
 
 // Whether a falling block may yet be tried against a cell in this round.
 pub spec fn Sky.threatens(self, cell: Cell) -> Bool {
-  (any at, chunk in @chunks {
+  (any at, chunk in @chunks.items() {
     at < @chunks_left and any piece in chunk.pieces { piece.is_at(cell, chunk.cells_entered + 1) }
   })
     or any at in 0..@pieces_left {
-      @chunks[@chunks_left].pieces[at].is_at(cell, @chunks[@chunks_left].cells_entered)
+      @chunks[@chunks.size - 1].pieces[at].is_at(cell, @chunks[@chunks.size - 1].cells_entered)
     }
 }
 
@@ -118,11 +120,12 @@ pub fn Sky.new() -> Sky { Sky {} }
 
 // Adds a chunk, which first moves in the next round.
 pub fn Sky.release(edit self, take chunk: Chunk) {
+  proved require not @has_chunk_to_move() and not @has_piece_to_try()
   proved require chunk.is_unmoved() and @block_count + chunk.pieces.size <= Size.largest()
   claim @threatens_no_more_than(old self)
 
   @block_count += chunk.pieces.size
-  @chunks.push(chunk)
+  @chunks.push_back(chunk)
 }
 
 pub fn Sky.begin_round(edit self) {
@@ -140,7 +143,7 @@ pub fn Sky.move_chunk(edit self, gravity: F64, edit events: List<Event>) {
   claim @threatens_no_more_than(old self)
 
   @chunks_left -= 1
-  edit chunk = @chunks[@chunks_left]
+  var chunk = @chunks.pop_front() else never
   chunk.speed = min(chunk.speed + gravity, top_speed)
   chunk.drop += chunk.speed
   events.push(:fell(Fall { chunk: chunk.id, drop: chunk.drop }))
@@ -148,12 +151,14 @@ pub fn Sky.move_chunk(edit self, gravity: F64, edit events: List<Event>) {
     chunk.cells_entered += 1
     @pieces_left = chunk.pieces.size
   }
+
+  @chunks.push_back(chunk)
 }
 
 pub fn Sky.moving_chunk(self) -> read Chunk {
   proved require @has_piece_to_try()
 
-  @chunks[@chunks_left]
+  @chunks[@chunks.size - 1]
 }
 
 pub fn Sky.next_piece(self) -> read Piece {
@@ -179,7 +184,7 @@ pub fn Sky.bring_forward(edit self, origin: Cell, side: Side) -> Bool {
   claim @block_count == old @block_count
 
   next = @pieces_left - 1
-  edit chunk = @chunks[@chunks_left]
+  edit chunk = @chunks[@chunks.size - 1]
   cell = origin.beside(side) else return false
   place = chunk.heaping.get(cell) else return false
   if place >= next { return false }
@@ -198,7 +203,7 @@ pub inline fn Sky.resolve(edit self, outcome: Outcome, edit events: List<Event>)
   claim @threatens_no_more_than(old self)
 
   target = @target()
-  edit piece = @chunks[@chunks_left].pieces[@pieces_left - 1]
+  edit piece = @chunks[@chunks.size - 1].pieces[@pieces_left - 1]
   match outcome {
     :clear => piece.run_up += 1
     :broke_through(weight) => {
@@ -215,7 +220,7 @@ fn Sky.stop(edit self, cell: Cell, outcome: Outcome, edit events: List<Event>) {
   proved require @has_piece_to_try()
 
   @pieces_left -= 1
-  edit chunk = @chunks[@chunks_left]
+  edit chunk = @chunks[@chunks.size - 1]
   piece = chunk.pieces.swap_remove(@pieces_left)
   if not chunk.heaping.is_empty() {
     chunk.heaping.swap_remove(piece.origin)
@@ -227,6 +232,6 @@ fn Sky.stop(edit self, cell: Cell, outcome: Outcome, edit events: List<Event>) {
   events.push(if outcome is :heaped { :heaped(debris) } else { :shattered(debris) })
   if chunk.pieces.is_empty() {
     events.push(:landed(chunk.id))
-    _ = @chunks.swap_remove(@chunks_left)
+    @chunks.pop_back()
   }
 }
