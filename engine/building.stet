@@ -250,8 +250,9 @@ pub fn Building.crack(edit self, edit events: List<Event>) {
   claim @is_told(old self, events, old events)
 
   id = @cracks.next_to_crack() else return
-  @cracks.crack(id, @loads.bearing(id).stress, @loads.material(id).endurance)
-  events.push(:cracked(Level { cell: @paths.grid.cell(id), level: @cracks.damage(id) }))
+  cell = @paths.grid.cell(id)
+  @cracks.crack(id, cell, @loads.bearing(id).stress, @loads.material(id).endurance)
+  events.push(:cracked(Level { cell, level: @cracks.damage(id) }))
 }
 
 // Takes one step, and returns whether it turned a block to rubble.
@@ -260,7 +261,7 @@ pub fn Building.break_next(edit self, edit events: List<Event>) -> Bool {
   claim @is_fair(old self, events, old events)
   claim @is_told(old self, events, old events)
 
-  id = @cracks.next_to_break(@loads) else return false
+  id = @cracks.next_to_break(@paths.grid, @loads) else return false
   cause = @loads.blame.overloader(id)
   if @loads.material(id).makes_heaps() {
     @crumble(id, cause, edit events)

@@ -2,7 +2,7 @@
 
 import ./cell { Cell }
 import ./events { Event }
-import ./grid { Id, put_at }
+import ./grid { Grid, Id, put_at }
 import ./loads { Loads }
 import ./material { snap_to_limit }
 import ./worklists { Agenda, Queue }
@@ -78,7 +78,7 @@ pub fn Cracks.begin_round(edit self) {
 pub fn Cracks.observe(edit self, id: Id, cell: Cell, stress: F64, edit events: List<Event>) {
   proved require id < @id_count()
 
-  if @ripe.has(id) and is_overloaded(stress) { @ripe.add(id, turn_to_break(stress)) }
+  if @ripe.has(id) and is_overloaded(stress) { @ripe.add(id, cell, turn_to_break(stress)) }
   if is_overloaded(stress) == @is_warning(id) { return }
   if is_overloaded(stress) {
     @wear[id].warned_at = @round
@@ -103,11 +103,11 @@ pub fn Cracks.next_to_crack(edit self) -> Id? {
   if start < @round { id } else { none }
 }
 
-pub fn Cracks.crack(edit self, id: Id, stress: F64, endurance: F64) {
+pub fn Cracks.crack(edit self, id: Id, cell: Cell, stress: F64, endurance: F64) {
   proved require id < @id_count() and is_overloaded(stress)
 
   @wear[id].damage = min(snap_to_limit(@damage(id) + stress / endurance), 1.0)
-  if @may_break(id) { @ripe.add(id, turn_to_break(stress)) }
+  if @may_break(id) { @ripe.add(id, cell, turn_to_break(stress)) }
 }
 
 // Positive floats are in the same order as their bits.
@@ -119,8 +119,8 @@ fn turn_to_break(stress: F64) -> Int {
 
 // Takes one step, and returns a block that breaks now, if it finds one. An earlier break in this
 // round may have eased one that was ready, or left it less stressed than another.
-pub fn Cracks.next_to_break(edit self, loads: Loads) -> Id? {
-  proved require @matches(loads)
+pub fn Cracks.next_to_break(edit self, grid: Grid, loads: Loads) -> Id? {
+  proved require @matches(loads) and @id_count() == grid.id_count()
   claim if result is some(id) {
     @warned_at(id) is some(start) and @round - start >= @warning_rounds
   }
@@ -130,7 +130,7 @@ pub fn Cracks.next_to_break(edit self, loads: Loads) -> Id? {
 
   turn = turn_to_break(loads.bearing(id).stress)
   if turn == listed_turn { return id }
-  @ripe.add(id, turn)
+  @ripe.add(id, grid.cell(id), turn)
   none
 }
 

@@ -34,7 +34,7 @@ pub spec fn Paths.is_sound(self) -> Bool {
     if @grid.has(id) {
       id < @footings.size
         and (@known_reach(id) is none or @doubted.has(id) or @has_hold(id))
-        and (@known_reach(id) is not none or @strays.has(id))
+        and (@known_reach(id) is not none or @strays.has(id) or @loose.has(id))
         and (@known_reach(id) is not none
           or @seeking.has(id)
           or @offers.has(id)

@@ -126,7 +126,7 @@ fn Loads.mark(edit self, paths: Paths, id: Id, cause: Cause, added: F64 = 0) {
 fn Loads.schedule(edit self, paths: Paths, id: Id) {
   proved require @knows(paths, id)
 
-  if turn_to_weigh(paths, id) is some(turn) { @unweighed.add(id, turn) }
+  if turn_to_weigh(paths, id) is some(turn) { @unweighed.add(id, paths.grid.cell(id), turn) }
 }
 
 // Call this when a block has been given a new reach.

@@ -54,8 +54,10 @@ pub type Paths {
   seeking: Queue = Queue.new(),
   // Blocks that a neighbor can give a better reach, in order of that reach.
   offers: Agenda = Agenda.new(),
-  // Every lost block, and some that have since been found or removed.
+  // Blocks that have been lost. Most are found again.
   strays: Queue = Queue.new(),
+  // Strays that the search didn't find. They all have the same turn, so the lowest comes first.
+  loose: Agenda = Agenda.new(),
 }
   claim @footings.size == @grid.id_count()
 
@@ -117,7 +119,7 @@ pub fn Paths.is_searching(self) -> Bool {
 }
 
 // Whether `find_loose` has more to do.
-pub fn Paths.has_strays(self) -> Bool { not @strays.is_empty() }
+pub fn Paths.has_strays(self) -> Bool { not (@strays.is_empty() and @loose.is_empty()) }
 
 // Adds a block in an empty cell. It's lost until the search finds it.
 pub fn Paths.add(edit self, cell: Cell, is_ground: Bool, is_heap: Bool, cause: Cause) -> Id {
@@ -161,7 +163,7 @@ pub fn Paths.search(edit self) -> Id? {
   }
 
   if @seeking.pop() is some(id) {
-    if @better_reach(id) is some(reach) { @offers.add(id, reach) }
+    if @better_reach(id) is some(reach) { @offers.add(id, @grid.cell(id), reach) }
     return none
   }
 
@@ -170,7 +172,7 @@ pub fn Paths.search(edit self) -> Id? {
 
   // The neighbor that made the offer has gone, so blocks with better offers go first.
   if reach > turn {
-    @offers.add(id, reach)
+    @offers.add(id, @grid.cell(id), reach)
     return none
   }
 
@@ -178,16 +180,17 @@ pub fn Paths.search(edit self) -> Id? {
   id
 }
 
-// Takes one step, once the search is over, and returns a block that has no connection to the
-// ground, if it finds one. It returns the same block until that's removed.
+// Takes one step, once the search is over, and returns the lowest block that has no connection to
+// the ground, if it finds one. That block stays listed until it's removed.
 pub fn Paths.find_loose(edit self) -> Id? {
   proved require @is_sound()
   claim @is_sound() and identical(@grid, old @grid)
 
-  id = try @strays.first()
-  if @grid.has(id) and @reach(id) is none { return id }
-  _ = @strays.pop()
-  none
+  stray = @strays.pop()
+  id = stray else (try @loose.pop()).0
+  if not @grid.has(id) or @reach(id) is not none { return none }
+  @loose.add(id, @grid.cell(id), 0)
+  if stray is none { id } else { none }
 }
 
 // Whether a block is joined to a neighbor on that side in a way that could hold it up. Most offers
@@ -334,7 +337,7 @@ fn Paths.offer_to_neighbors(edit self, id: Id, reach: Reach) {
       continue
     }
 
-    @offers.add(neighbor, offer)
+    @offers.add(neighbor, @grid.cell(neighbor), offer)
 
     // A lost block is moving because of what cut it off, and not because of what finds it.
     if @reach(neighbor) is not none { @footings[neighbor].cause = @cause(id) }

@@ -1,6 +1,7 @@
 // Lists of blocks that are waiting for some work. A block is on a list at most once, however often
 // it's added.
 
+import ./cell { Cell }
 import ./grid { Id }
 
 // Gives blocks back in the order in which they were added.
@@ -37,12 +38,10 @@ pub fn Queue.add(edit self, id: Id) {
   @ids.push_back(id)
 }
 
-pub fn Queue.first(self) -> Id? { @ids.first() }
-
 pub fn Queue.pop(edit self) -> Id? {
   claim @id_limit() == old @id_limit() and @size() == old @size() - Int(result is not none)
   claim if result is some(id) { id < @id_limit() }
-  claim result == old @first() and (result is none) == old @is_empty()
+  claim result == old @ids.first() and (result is none) == old @is_empty()
   claim every other: Id { @has(other) == (result != other and (old self).has(other)) }
 
   id = try @ids.pop_front()
@@ -55,13 +54,15 @@ pub type Turn = Int where it < unlisted
 
 const unlisted = Int.max_value()
 
-data Entry { turn: Turn, id: Id }
+data Entry { turn: Turn, cell: Cell, id: Id }
 
 // Gives back the block with the lowest turn first. When a block's turn changes, its old entry stays
 // in the heap, and is skipped when it comes up.
 pub type Agenda { entries: Heap<Entry> = Heap(), turns: List<Int> = [] }
   claim every id: Id {
-    if @has(id) { @entries.items().has(Entry { turn: @turns[id], id }) }
+    if @has(id) {
+      any entry in @entries.items() { entry.id == id and entry.turn == @turns[id] }
+    }
   }
   claim every entry in @entries.items() { entry.id < @turns.size }
 
@@ -78,13 +79,13 @@ pub fn Agenda.is_empty(self) -> Bool {
 pub fn Agenda.has(self, id: Id) -> Bool { id < @turns.size and @turns[id] != unlisted }
 
 // Lists a block. If it's listed already, it keeps the earlier of the two turns.
-pub fn Agenda.add(edit self, id: Id, turn: Turn) {
+pub fn Agenda.add(edit self, id: Id, cell: Cell, turn: Turn) {
   claim every other: Id { @has(other) == (other == id or (old self).has(other)) }
 
   @turns.grow_to(Int(id) + 1, unlisted)
   if @turns[id] <= turn { return }
   @turns[id] = turn
-  @entries.push(Entry { turn, id }, comes_first)
+  @entries.push(Entry { turn, cell, id }, comes_first)
 }
 
 // Removes one entry, and returns its block and turn. It returns none for an entry that's out of
@@ -101,5 +102,7 @@ pub fn Agenda.pop(edit self) -> (Id, Int)? {
   (entry.id, entry.turn)
 }
 
-// Ties go by id, since blocks that were placed together lie together in memory.
-fn comes_first(a: Entry, b: Entry) -> Bool { a.turn < b.turn or (a.turn == b.turn and a.id < b.id) }
+// A tie mustn't go by id, since a block's id depends on what has come and gone everywhere else.
+fn comes_first(a: Entry, b: Entry) -> Bool {
+  a.turn < b.turn or (a.turn == b.turn and a.cell.goes_before(b.cell))
+}

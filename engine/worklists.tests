@@ -16,10 +16,10 @@ test "a queue gives each block back once, oldest first" (ids: List<FewIds>) {
   expect popped == expected
 }
 
-test "an agenda gives each block back once, by its earliest turn" (turns: List<(FewIds, i8)>) {
+test "an agenda gives each block back once, by turn and then by cell" (turns: List<(FewIds, i8)>) {
   var agenda = Agenda.new(), earliest = Map<Id, Int>(), popped = List<(Id, Int)>()
   for (id, turn) in turns {
-    agenda.add(id, Int(turn))
+    agenda.add(id, Cell { x: -i32(id), y: 0, z: 0 }, Int(turn))
     earliest[id] = min(earliest.get(id) else Int(turn), Int(turn))
   }
 
@@ -27,5 +27,6 @@ test "an agenda gives each block back once, by its earliest turn" (turns: List<(
     if agenda.pop() is some(entry) { popped.push(entry) }
   }
 
-  expect popped == earliest.map((id, turn) => (id, turn)).sorted_by(((id, turn)) => (turn, id))
+  expect popped
+    == earliest.map((id, turn) => (id, turn)).sorted_by(((id, turn)) => (turn, -Int(id)))
 }

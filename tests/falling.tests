@@ -66,7 +66,7 @@ test "a prop that comes while a chunk is being loosened saves the rest" {
 test "a section that's saved just before it comes loose doesn't use up a chunk's number" {
   var world = new_world()
   world.place(at(0, 1), stone)
-  _ = world.tick(2)
+  _ = world.tick(3)
   for cell in [at(0, 0), at(5, 5)] { world.place(cell, stone) }
   expect settle(edit world).last() == :landed(0)
 }
