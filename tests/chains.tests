@@ -1,17 +1,8 @@
 import ./helpers {
-  at, fill, glass, lead, materials, new_world, plenty, settings, settle, stone, wood,
+  at, fill, glass, lead, materials, new_world, plenty, settings, settle, stone, stories, wood,
 }
-import /engine/events { Event }
 import /engine/material { Material, MaterialId }
 import /roof { World }
-
-// Describes each collapse's chain, from the player's edit onward.
-fn stories(events: [Event]) -> List<Text> {
-  events.filter_map(event => {
-    :released(collapse) = event else return none
-    collapse.chain.reversed().map(link => "{link.reason} {link.cell.x},{link.cell.y}").join(" > ")
-  })
-}
 
 // A wooden beam at y = 6, from a stone post at x = 0 to a prop at x = 6.
 fn propped_beam() -> World {

@@ -67,6 +67,14 @@ pub fn chains(events: [Event]) -> List<List<Failure>> {
   events.filter_map(event => if event is :released(collapse) { collapse.chain } else { none })
 }
 
+// Describes each collapse's chain, from the player's edit onward.
+pub fn stories(events: [Event]) -> List<Text> {
+  events.filter_map(event => {
+    :released(collapse) = event else return none
+    collapse.chain.reversed().map(link => "{link.reason} {link.cell.x},{link.cell.y}").join(" > ")
+  })
+}
+
 pub fn census(placed: Size, standing: Size, falling: Size, rubble: Size) -> Census {
   Census { placed, standing, falling, rubble }
 }
