@@ -1,7 +1,13 @@
 // Which edit an overload is blamed on, when there are several.
 
-import ./helpers { at, fill }
+import random
+import ./draws {
+  Edit, any_cell, any_edit, any_heaping, any_settings, any_weight, apply, build_at_random,
+  is_dead_end,
+}
+import ./helpers { at, chains, fill, lead, marked, plenty, settle, stone }
 import ./yard { heavy_plank, jetty, outcome, plank, usual_allowance }
+import /roof { World }
 
 test "a weight that has come and gone isn't blamed, whatever the allowance was meanwhile" {
   allowance = each(List.filled_by(12, i => u32(i)) + [usual_allowance])
@@ -18,4 +24,53 @@ test "a weight that has come and gone isn't blamed, whatever the allowance was m
 
   fill(edit world, at(4, 1), at(7, 1), plank)
   expect outcome(edit world) == ["placed 7,1 > overloaded 1,1"]
+}
+
+fn any_calm_world(edit rng: random.Rng) -> World {
+  settings = any_settings(edit rng)
+  var world = World.new(marked(any_heaping(edit rng)), settings)
+  build_at_random(edit world, edit rng)
+  world
+}
+
+// Puts a few burdens and blocks on a world, and returns the edits that take them off again.
+fn add_weights(edit world: World, edit rng: random.Rng) -> List<Edit> {
+  var undoing = List<Edit>()
+  for _ in 0..6 {
+    cell = any_cell(edit rng)
+    if world.block(cell) is some(block) {
+      world.set_burden(cell, any_weight(edit rng))
+      undoing.push(:burden(cell, F32(block.burden)))
+    } else if is_dead_end(world, cell) {
+      world.place(cell, [stone, lead][rng.below(2)])
+      undoing.push(:toggle(cell, stone))
+    }
+  }
+
+  undoing.reversed()
+}
+
+test "weights that come and go before a check has finished change no chain" (seed: u64) {
+  set_time_limit(120s)
+  var rng = random.new(seed)
+  calm = any_calm_world(edit rng)
+  for _ in 0..60 {
+    var untouched = copy calm, world = copy calm
+    undoing = add_weights(edit world, edit rng)
+
+    // A block that's placed beside a heap falls, and can't be taken off again.
+    var ahead = copy world
+    if not chains(ahead.tick(plenty).events).is_empty() { continue }
+    report = world.tick(u32(rng.below(30)))
+    if report.is_checked or report.events.any(event => event is :warned(_)) { continue }
+
+    for change in undoing { apply(edit world, change) }
+    for _ in 0..6 {
+      change = any_edit(edit rng)
+      apply(edit world, change)
+      apply(edit untouched, change)
+    }
+
+    expect chains(settle(edit world)) == chains(settle(edit untouched))
+  }
 }

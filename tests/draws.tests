@@ -2,6 +2,7 @@
 
 import random
 import ./helpers { at, bedrock, glass, lead, settle, stone, wood }
+import ./plain { around }
 import /engine/cell { Cell }
 import /engine/material { MaterialId }
 import /roof { Settings, World }
@@ -38,4 +39,28 @@ pub fn build_at_random(edit world: World, edit rng: random.Rng) {
     if not world.is_standing(cell) { world.place(cell, any_material(edit rng)) }
     _ = settle(edit world)
   }
+}
+
+pub type Edit = toggle(Cell, MaterialId) | burden(Cell, F32)
+
+pub fn any_edit(edit rng: random.Rng, offset: i32 = 0) -> Edit {
+  near = any_cell(edit rng)
+  cell = Cell { ..near, x: near.x + offset }
+  if rng.below(4) == 0 { return :burden(cell, any_weight(edit rng)) }
+  :toggle(cell, any_material(edit rng))
+}
+
+pub fn apply(edit world: World, change: Edit) {
+  match change {
+    :toggle(cell, _) if world.is_standing(cell) => world.remove(cell)
+    :toggle(cell, material) => world.place(cell, material)
+    :burden(cell, weight) => if world.is_standing(cell) { world.set_burden(cell, weight) }
+  }
+}
+
+// Whether a block in this cell would only touch one other, and so couldn't change any path.
+pub fn is_dead_end(world: World, cell: Cell) -> Bool {
+  cell.y > 0
+    and not world.is_standing(cell)
+    and around(cell).count(next => world.is_standing(next)) == 1
 }

@@ -1,9 +1,10 @@
 // Random games, with a referee watching.
 
 import random
-import ./draws { any_cell, any_heaping, any_material, any_settings, any_weight, build_at_random }
+import ./draws {
+  any_cell, any_heaping, any_material, any_settings, any_weight, build_at_random, is_dead_end,
+}
 import ./helpers { at, block_at, marked, materials, plenty, settle, stone }
-import ./plain { around }
 import ./referee { Referee }
 import /engine/cell { Cell }
 import /engine/events { Event, Failure, Reason }
@@ -144,13 +145,6 @@ test "burdens that are taken off in time leave every load and stress as they'd h
     expect world.block(cell)?.load == untouched.block(cell)?.load
     expect world.block(cell)?.stress == untouched.block(cell)?.stress
   }
-}
-
-// Whether a block in this cell would only touch one other, and so couldn't change any path.
-fn is_dead_end(world: World, cell: Cell) -> Bool {
-  cell.y > 0
-    and not world.is_standing(cell)
-    and around(cell).count(next => world.is_standing(next)) == 1
 }
 
 test "a speck of dust isn't blamed for weight that another edit put on a block" (seed: u64) {

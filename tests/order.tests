@@ -1,13 +1,12 @@
 // What goes first within a tick, which mustn't depend on the rest of the world.
 
 import random
-import ./draws { any_cell, any_heaping, any_material, any_settings, any_weight }
+import ./draws { Edit, any_cell, any_edit, any_heaping, any_material, any_settings, apply }
 import ./helpers { at, block_at, census, chains, marked, plenty, settle }
 import ./plain { place_in_line }
 import ./yard { empty_yard, plank, rock, usual_allowance }
 import /engine/cell { Cell }
 import /engine/events { Event }
-import /engine/material { MaterialId }
 import /roof { World }
 
 test "a plank that falls far away doesn't cost a cave-in one of its heaps" {
@@ -22,23 +21,6 @@ test "a plank that falls far away doesn't cost a cave-in one of its heaps" {
   _ = settle(edit world, usual_allowance)
   expect world.census() == census(7 + far_planks, 5, 0, 2 + far_planks)
   expect [at(5, 0), at(6, 0), at(6, 1)].all(cell => block_at(world, cell).is_heap)
-}
-
-type Edit = toggle(Cell, MaterialId) | burden(Cell, F32)
-
-fn any_edit(edit rng: random.Rng, offset: i32) -> Edit {
-  near = any_cell(edit rng)
-  cell = Cell { ..near, x: near.x + offset }
-  if rng.below(4) == 0 { return :burden(cell, any_weight(edit rng)) }
-  :toggle(cell, any_material(edit rng))
-}
-
-fn apply(edit world: World, change: Edit) {
-  match change {
-    :toggle(cell, _) if world.is_standing(cell) => world.remove(cell)
-    :toggle(cell, material) => world.place(cell, material)
-    :burden(cell, weight) => if world.is_standing(cell) { world.set_burden(cell, weight) }
-  }
 }
 
 fn is_near(cell: Cell) -> Bool { 0 <= cell.x < 100 }
@@ -73,7 +55,7 @@ test "a building has the same history and chains, whatever happens far away" (se
         apply(edit crowded, any_edit(edit rng, [i32(-1000), 1000][rng.below(2)]))
       }
 
-      change = any_edit(edit rng, 0)
+      change = any_edit(edit rng)
       apply(edit alone, change)
       apply(edit crowded, change)
     }
