@@ -130,7 +130,7 @@ pub fn Building.remove(edit self, id: Id, cause: Cause) {
   claim @block_count() == old @block_count() - 1
   claim @is_fair(old self, [], [])
 
-  @loads.mark_neighbors(@paths, id, cause)
+  @loads.remove(@paths, id, cause)
   @paths.remove(id, cause)
   @cracks.reset(id)
 }

@@ -6,7 +6,7 @@
 //
 // Blocks are weighed from the top of the paths down, and only if something near them has changed.
 
-import ./blame { Blame }
+import ./blame { Blame, Reading }
 import ./cause { Cause }
 import ./cell { Side, opposite }
 import ./grid { Id, put_at }
@@ -28,8 +28,6 @@ pub type Bearing {
   // Over 1 is overloaded.
   pub readonly stress: F64 = 0,
   share: Share = Share {},
-  // The part of its load that goes to each side. It's only for blame, so it needn't be exact.
-  parts: [F32; 6] = [0; 6],
   // The stress that a blow adds, for each unit of its force.
   stress_per_blow: F64,
 }
@@ -96,7 +94,8 @@ pub fn Loads.add_rubble(edit self, paths: Paths, id: Id, weight: F64, cause: Cau
   proved require @knows(paths, id)
 
   @bearings[id].rubble += weight
-  @mark(paths, id, cause, weight)
+  @blame.add_rubble(id, cause, weight)
+  @schedule(paths, id)
 }
 
 pub fn Loads.clear_rubble(edit self, paths: Paths, id: Id) {
@@ -114,15 +113,7 @@ pub fn Loads.set_burden(edit self, paths: Paths, id: Id, weight: F32) {
   @schedule(paths, id)
 }
 
-// Lists a block to be weighed again, and says why, and how much load that's known to add.
-fn Loads.mark(edit self, paths: Paths, id: Id, cause: Cause, added: F64 = 0) {
-  proved require @knows(paths, id)
-
-  @blame.suspect(id, cause, added)
-  @schedule(paths, id)
-}
-
-// A lost block is left until the search finds it.
+// Lists a block to be weighed again. A lost block is left until the search finds it.
 fn Loads.schedule(edit self, paths: Paths, id: Id) {
   proved require @knows(paths, id)
 
@@ -134,7 +125,7 @@ pub fn Loads.mark_new_reach(edit self, paths: Paths, id: Id, cause: Cause) {
   proved require @knows(paths, id)
 
   @blame.divert(id, cause)
-  @mark(paths, id, cause)
+  @schedule(paths, id)
   @mark_neighbors(paths, id, cause)
 }
 
@@ -143,10 +134,19 @@ pub fn Loads.crumble(edit self, paths: Paths, id: Id, cause: Cause) {
   proved require @knows(paths, id)
 
   @bearings[id].stress = 0
+  @blame.withdraw(paths, id, cause)
   @mark_new_reach(paths, id, cause)
 }
 
-pub fn Loads.mark_neighbors(edit self, paths: Paths, id: Id, cause: Cause) {
+// Call this just before a block is taken away.
+pub fn Loads.remove(edit self, paths: Paths, id: Id, cause: Cause) {
+  proved require @knows(paths, id)
+
+  @blame.withdraw(paths, id, cause)
+  @mark_neighbors(paths, id, cause)
+}
+
+fn Loads.mark_neighbors(edit self, paths: Paths, id: Id, cause: Cause) {
   proved require @knows(paths, id)
 
   for side in Side.all {
@@ -154,9 +154,9 @@ pub fn Loads.mark_neighbors(edit self, paths: Paths, id: Id, cause: Cause) {
 
     // A heap means nothing to the blocks beside it, so neither is blamed for the other's load.
     if side is not :above and not paths.can_lean(id, side) { continue }
-    has_leaned = @bearings[neighbor].parts[Int(opposite(side))] > 0.0
+    has_leaned = @blame.has_leaned(neighbor, opposite(side))
     if has_leaned or paths.leans(neighbor, opposite(side)) { @blame.divert(neighbor, cause) }
-    @mark(paths, neighbor, cause)
+    @schedule(paths, neighbor)
   }
 }
 
@@ -165,43 +165,44 @@ pub fn Loads.weigh_next(edit self, paths: Paths) -> Id? {
   proved require @id_count() == paths.grid.id_count()
   claim if result is some(id) { paths.grid.has(id) }
 
-  (id, turn) = try @unweighed.pop()
-  if not paths.grid.has(id) { return none }
+  changed = if @unweighed.pop() is some((id, turn)) and @take_turn(paths, id, turn) {
+    id
+  } else {
+    none
+  }
+
+  // Weighing is the last part of a check.
+  if @unweighed.is_empty() { @blame.finish_check() }
+  changed
+}
+
+// Weighs a block if its turn has really come, and returns whether that changed its stress.
+fn Loads.take_turn(edit self, paths: Paths, id: Id, turn: Int) -> Bool {
+  proved require @id_count() == paths.grid.id_count()
+
+  if not paths.grid.has(id) { return false }
 
   // An edit has moved the block down the paths since it was listed.
   if turn_to_weigh(paths, id) != turn {
     @schedule(paths, id)
-    return none
+    return false
   }
 
   before = @bearings[id]
-  var after = @weigh(paths, id)
+  var reading = Reading {}
+  var after = @weigh(paths, id, edit reading)
   after.stress = if paths.is_heap(id) { 0 } else { snap_to_limit(after.stress) }
   @bearings[id] = after
-  @blame.suspect_burden(id, paths.grid.cell(id), after.burden)
-  blamed = @blame.judge(id, before.stress, after.stress)
-  diverter = @blame.take_diverter(id)
-  if after.share != before.share or after.parts != before.parts {
+  reading.stress = after.stress
+  has_news = @blame.judge(paths, id, reading)
+  if has_news or after.share != before.share {
     for side in Side.all {
       support = paths.grid.neighbor(id, side) else continue
-      if not paths.leans(id, side) { continue }
-
-      // A support gets more if the load has grown, and also if more of the old load comes its way.
-      part = F64(after.parts[Int(side)])
-      gain = part - F64(before.parts[Int(side)])
-      if blamed is some(cause) {
-        @blame.suspect(support, cause, (after.load - before.load) * part)
-      }
-
-      if diverter is some(cause) and gain != 0.0 {
-        @blame.suspect(support, cause, before.load * gain)
-      }
-
-      @schedule(paths, support)
+      if paths.leans(id, side) { @schedule(paths, support) }
     }
   }
 
-  if after.stress != before.stress { id } else { none }
+  after.stress != before.stress
 }
 
 // A support has fewer steps to the ground than the block that leans on it, or else is lower. So in
@@ -213,7 +214,8 @@ fn turn_to_weigh(paths: Paths, id: Id) -> Int? {
   -((step_count(reach) << 31) + paths.grid.cell(id).y)
 }
 
-fn Loads.weigh(self, paths: Paths, id: Id) -> Bearing {
+// Returns a block's new bearing, and fills in what blame needs to know.
+fn Loads.weigh(self, paths: Paths, id: Id, edit reading: Reading) -> Bearing {
   proved require @knows(paths, id) and paths.known_reach(id) is not none
 
   material = @material(id)
@@ -235,6 +237,7 @@ fn Loads.weigh(self, paths: Paths, id: Id) -> Bearing {
   }
 
   var bearing = Bearing { ..@bearings[id], load }
+  reading = Reading { load: F32(load), burden: bearing.burden }
   if material.is_ground { return bearing }
 
   // A blow acts with the leverage of the whole overhang, so the middle of a span is its weak spot.
@@ -244,7 +247,7 @@ fn Loads.weigh(self, paths: Paths, id: Id) -> Bearing {
   bearing.stress = load / strength
   if paths.is_rooted(id) { return bearing }
 
-  for at, given in strengths { bearing.parts[at] = F32(F64(given) / support_strength) }
+  for at, given in strengths { reading.parts[at] = F32(F64(given) / support_strength) }
   bearing.share.load = load / support_strength
   bearing.share.moment = 0
   if reach == 0 { return bearing }

@@ -21,6 +21,9 @@ type Story =
 data Witness {
   leads: Set<Lead> = Set(),
   suspects: Set<Lead> = Set(),
+  // Its stress now, and at the last check.
+  stress: F64 = 0,
+  checked_stress: F64 = 0,
   // What held it up at the last check, if it was there.
   supports: List<Cell>? = none,
   // The chain of the fall that brought it, if it has landed as a heap since the last check.
@@ -55,11 +58,7 @@ pub fn Inquest.change_burden(edit self, cell: Cell, before: F64, after: F64, is_
   if after > before { @spread(cell, :known([Failure { cell, reason: :burdened }])) }
 }
 
-// An overload is blamed on what gave the block most of it.
-pub fn Inquest.change_stress(edit self, cell: Cell, before: F64, after: F64) {
-  edit block = @standing[cell]
-  if after > 1.0 and after - before > (after - 1.0) / 2.0 { block.suspects = block.leads }
-}
+pub fn Inquest.change_stress(edit self, cell: Cell, stress: F64) { @standing[cell].stress = stress }
 
 pub fn Inquest.break_by_overload(edit self, failure: Failure) {
   @spread(failure.cell, :overload(failure, @standing[failure.cell].suspects))
@@ -141,7 +140,16 @@ pub fn Inquest.close(edit self, blocks: Map<Cell, PlainBlock>) {
   reach = reaches(blocks)
   for cell, _ in blocks {
     supports = supports_of(cell, blocks, reach)
-    @standing[cell] = Witness { suspects: @standing[cell].suspects, supports }
+    Witness { leads, suspects, stress, checked_stress, .. } = @standing[cell]
+
+    // An overload is blamed on what gave the block most of it.
+    has_doubled = stress > 1.0 and stress - checked_stress > (stress - 1.0) / 2.0
+    @standing[cell] = Witness {
+      suspects: if has_doubled { leads } else { suspects },
+      stress,
+      checked_stress: stress,
+      supports,
+    }
   }
 }
 

@@ -146,7 +146,7 @@ fn Referee.follow(edit self, event: Event) {
 
   match event {
     :stressed(change) => {
-      @inquest.change_stress(change.cell, @standing[change.cell].stress, change.level)
+      @inquest.change_stress(change.cell, change.level)
       @standing[change.cell].stress = change.level
     }
     :warned(cell) => {
