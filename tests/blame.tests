@@ -26,6 +26,48 @@ test "a weight that has come and gone isn't blamed, whatever the allowance was m
   expect outcome(edit world) == ["placed 7,1 > overloaded 1,1"]
 }
 
+fn apply_in_either_order(edit world: World, changes: [Edit]) {
+  for change in each(copy changes, changes.reversed()) { apply(edit world, change) }
+}
+
+test "a prop's removal is blamed, and not a lighter burden that comes on with it" {
+  var world = jetty()
+  world.place(at(3, 0), plank)
+  for x in [2, 3] { world.set_burden(at(x, 1), 6) }
+  expect outcome(edit world).is_empty()
+  apply_in_either_order(edit world, [:toggle(at(3, 0), plank), :burden(at(1, 1), 8)])
+  expect outcome(edit world) == ["removed 3,0 > overloaded 1,1"]
+}
+
+test "the player who cuts a beam is blamed, and not the one who shores it up" {
+  var world = jetty()
+  fill(edit world, at(0, 2), at(3, 2), plank)
+  world.set_burden(at(3, 2), 14)
+  expect outcome(edit world).is_empty()
+  apply_in_either_order(edit world, [:toggle(at(2, 2), plank), :toggle(at(1, 0), plank)])
+  expect outcome(edit world) == ["removed 2,2 > overloaded 2,1"]
+}
+
+test "a speck isn't blamed for a cart's move" {
+  var world = jetty()
+  world.place(at(4, 1), plank)
+  world.set_burden(at(2, 1), 6)
+  expect outcome(edit world).is_empty()
+  changes: List<Edit> = [:burden(at(2, 1), 0), :burden(at(3, 1), 6), :burden(at(1, 1), 0.001)]
+  apply_in_either_order(edit world, changes)
+  expect outcome(edit world) == ["burdened 3,1 > overloaded 1,1"]
+}
+
+test "replacing a plank doesn't take the blame from a burden, however light that is" {
+  (cart, burden) = each((F32(4), F32(5)), (F32(5.5), F32(1)))
+  var world = jetty()
+  world.set_burden(at(3, 1), cart)
+  expect outcome(edit world).is_empty()
+  swap = Edit.toggle(at(2, 1), plank)
+  apply_in_either_order(edit world, [swap, swap, :burden(at(1, 1), burden)])
+  expect outcome(edit world) == ["burdened 1,1 > overloaded 1,1"]
+}
+
 fn any_calm_world(edit rng: random.Rng) -> World {
   settings = any_settings(edit rng)
   var world = World.new(marked(any_heaping(edit rng)), settings)
