@@ -7,6 +7,8 @@ import ./draws {
 }
 import ./helpers { at, chains, fill, lead, marked, plenty, settle, stone }
 import ./yard { heavy_plank, jetty, outcome, plank, usual_allowance }
+import /engine/cell { Cell }
+import /engine/events { Failure }
 import /roof { World }
 
 test "a weight that has come and gone isn't blamed, whatever the allowance was meanwhile" {
@@ -114,5 +116,69 @@ test "weights that come and go before a check has finished change no chain" (see
     }
 
     expect chains(settle(edit world)) == chains(settle(edit untouched))
+  }
+}
+
+fn failure_of(world: World, change: Edit) -> Failure {
+  match change {
+    :toggle(cell, _) => Failure {
+      cell,
+      reason: if world.is_standing(cell) { :removed } else { :placed },
+    }
+    :burden(cell, _) => Failure { cell, reason: :burdened }
+  }
+}
+
+fn stress_after(calm: World, changes: [Edit], cell: Cell) -> F64? {
+  var world = copy calm
+  for change in changes { apply(edit world, change) }
+  if not chains(world.tick(plenty).events).is_empty() { return none }
+  world.block(cell)?.stress
+}
+
+// Lets the world come to rest. Returns the first block to fail by overload and the edit that's
+// blamed for it, if a chain says.
+fn first_verdict(edit world: World) -> (Cell, Failure)? {
+  events = settle(edit world)
+  cell = try events
+    .filter_map(event => match event {
+      :broke(failure) => failure.cell
+      :crumbled(crumbled) => crumbled
+      else => none
+    })
+    .first()
+
+  for chain in chains(events) {
+    if chain is [.., first, last] and first == Failure { cell, reason: :overloaded } {
+      return (cell, last)
+    }
+  }
+
+  none
+}
+
+test "of two edits in a tick, the one that adds more stress by itself is blamed" (seed: u64) {
+  set_time_limit(120s)
+  var rng = random.new(seed)
+  calm = any_calm_world(edit rng)
+  for _ in 0..500 {
+    changes = [any_edit(edit rng), any_edit(edit rng)]
+    edits = changes.map(change => failure_of(calm, change))
+    if edits[0].cell == edits[1].cell { continue }
+
+    var world = copy calm
+    for change in changes { apply(edit world, change) }
+    (cell, blamed) = first_verdict(edit world) else continue
+    start = calm.block(cell)?.stress else continue
+    first = (stress_after(calm, changes[..1], cell) else continue) - start
+    second = (stress_after(calm, changes[1..], cell) else continue) - start
+    both = (stress_after(calm, changes, cell) else continue) - start
+
+    // No answer is right if they tie, or if one changes what the other does.
+    if (both - first - second).abs() > 1e-9 * both or (first - second).abs() < 1e-3 * both {
+      continue
+    }
+
+    expect blamed == edits[Int(second > first)]
   }
 }
