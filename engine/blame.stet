@@ -1,46 +1,59 @@
-// Works out what to blame for each block's load. Many things add to a load, so it picks the one
-// that added the most.
+// Works out what to blame for each overload, by the stress that each cause has added.
 //
 // It only ever compares a block with how it was at the last finished check. An edit may come in the
 // middle of a check and have a block weighed again, and what was found the first time then leaves
 // no trace.
 
-import ./cause { Cause, caused_by_player }
+import ./cause { Cause, caused_by_player, is_same_suspect }
 import ./cell { Side, opposite }
 import ./cracks { is_overloaded }
 import ./grid { Id, put_at }
+import ./leads { Force, Lead, Leads }
+import ./material { Material }
 import ./paths { Paths }
 
-// What weighing a block found. It's only for blame, so it needn't be exact.
+// What weighing a block found.
 pub data Reading {
-  load: F32 = 0,
+  force: Force = Force {},
   // The part of its load that goes to each side.
   parts: [F32; 6] = [0; 6],
+  // The stress that each unit of leverage gives it. This is 0 where leverage ends.
+  pliancy: F32 = 0,
   burden: F32 = 0,
   stress: F64 = 0,
 }
 
-data Lead { cause: Cause, load: F32 }
+// Returns what the block would pass to that side, of a force that was on it.
+fn Reading.pass(self, force: Force, side: Side) -> Force {
+  part = @parts[Int(side)]
+  if part == 0.0 { return Force {} }
+  moment = force.moment + if side is :below | :above { 0.0 } else { force.load }
+  Force { load: force.load * part, moment: if @pliancy > 0.0 { moment * part } else { 0.0 } }
+}
 
-fn follow(edit best: Lead?, cause: Cause, load: F32) {
-  if best is not some(lead) or load >= lead.load { best = Lead { cause, load } }
+// Returns the leverage that such a force would have on it.
+fn Reading.leverage(self, force: Force) -> F64 {
+  Side.all.sum(side => F64(@pass(force, side).moment))
 }
 
 // What has happened to a block in one check.
 type Changes {
   // The block as it was when the last check finished.
   before: Reading = Reading {},
-  // Whether it has come since then.
-  is_new: Bool = false,
-  // The most weight that has come onto the block itself, as its own or as rubble.
-  arrival: Lead? = none,
-  // What last changed where its load goes.
+  // What put it there, if it has come since then.
+  origin: Cause? = none,
+  // The rubble that has landed on it, and the blocks that leaned on it and have gone.
+  direct: List<Lead> = [],
+  // What changed where its load goes.
   diverter: Cause? = none,
   // What took away a block above or below it, which helped it to bear leverage.
   weakener: Cause? = none,
-  // What has added the most load, once the block has been weighed.
-  lead: Lead? = none,
+  // What has changed its load, once it has been weighed.
+  leads: Leads = Leads.new(),
 }
+
+// The stress that a cause has added to a block.
+data Charge { cause: Cause, stress: F64 }
 
 type Suspects {
   now: Reading = Reading {},
@@ -56,6 +69,11 @@ pub type Blame { suspects: List<Suspects> = [], check: Size = 0 }
 
 pub spec fn Blame.id_count(self) -> Size { @suspects.size }
 
+// Whether that's a standing block, and it and its neighbors have suspects.
+pub spec fn Blame.knows(self, paths: Paths, id: Id) -> Bool {
+  paths.grid.has(id) and @id_count() == paths.grid.id_count()
+}
+
 pub fn Blame.new() -> Blame { Blame {} }
 
 pub fn Blame.overloader(self, id: Id) -> Cause {
@@ -67,51 +85,77 @@ pub fn Blame.overloader(self, id: Id) -> Cause {
 pub fn Blame.finish_check(edit self) { @check += 1 }
 
 // Call this before noting any change to a block.
-fn Suspects.join(edit self, check: Size) {
-  if @check == check { return }
-  @check = check
-  @changes = Changes { before: @now }
-  @earlier_overloader = @overloader
+fn Blame.involve(edit self, id: Id) {
+  proved require id < @id_count()
+
+  edit suspects = @suspects[id]
+  if suspects.check == @check { return }
+  suspects.check = @check
+  suspects.changes = Changes { before: suspects.now }
+  suspects.earlier_overloader = suspects.overloader
 }
 
-pub fn Blame.add(edit self, id: Id, cause: Cause, weight: F32) {
+pub fn Blame.add(edit self, id: Id, cause: Cause) {
   proved require id <= @id_count()
 
   put_at(edit @suspects, id, Suspects {
     overloader: cause,
     earlier_overloader: cause,
     check: @check,
-    changes: Changes { is_new: true, arrival: Lead { cause, load: weight } },
+    changes: Changes { origin: cause },
   })
 }
 
 pub fn Blame.add_rubble(edit self, id: Id, cause: Cause, weight: F64) {
   proved require id < @id_count()
 
-  edit suspects = @suspects[id]
-  suspects.join(@check)
-  follow(edit suspects.changes.arrival, cause, F32(weight))
+  @involve(id)
+  @suspects[id].changes.direct.push(Lead { cause, force: Force { load: F32(weight) } })
+}
+
+pub fn Blame.clear_rubble(edit self, id: Id) {
+  proved require id < @id_count()
+
+  @suspects[id].changes.direct.retain(lead => lead.force.load < 0.0)
 }
 
 // Records that something may be sending a block's load another way.
 pub fn Blame.divert(edit self, id: Id, cause: Cause) {
   proved require id < @id_count()
 
-  edit suspects = @suspects[id]
-  suspects.join(@check)
-  suspects.changes.diverter = cause
+  @involve(id)
+  @suspects[id].changes.diverter = cause
 }
 
 // Call this just before a block is taken away or crumbles.
-pub fn Blame.withdraw(edit self, paths: Paths, id: Id, cause: Cause) {
-  proved require paths.grid.has(id) and @id_count() == paths.grid.id_count()
+pub fn Blame.weaken_neighbors(edit self, paths: Paths, id: Id, cause: Cause) {
+  proved require @knows(paths, id)
 
-  @suspects[id].join(@check)
-  if @suspects[id].changes.is_new or paths.is_heap(id) { return }
+  @involve(id)
+  if @suspects[id].changes.origin is not none or paths.is_heap(id) { return }
   for side in [Side.below, :above] {
     neighbor = paths.grid.neighbor(id, side) else continue
-    @suspects[neighbor].join(@check)
+    @involve(neighbor)
     @suspects[neighbor].changes.weakener = cause
+  }
+}
+
+// Call this just before a block is taken away. Its load may only go round by another way, so the
+// cause has to be credited with taking that off its supports.
+pub fn Blame.relieve_supports(edit self, paths: Paths, id: Id, cause: Cause) {
+  proved require @knows(paths, id)
+
+  @involve(id)
+  before = @suspects[id].changes.before
+  for side in Side.all {
+    support = paths.grid.neighbor(id, side) else continue
+    if before.parts[Int(side)] == 0.0 { continue }
+
+    // They're falling together.
+    if paths.reach(id) is none and paths.reach(support) is none { continue }
+    @involve(support)
+    force = before.pass(before.force, side).reversed()
+    @suspects[support].changes.direct.push(Lead { cause, force })
   }
 }
 
@@ -126,55 +170,84 @@ pub fn Blame.has_leaned(self, id: Id, side: Side) -> Bool {
 // that was already groaning doesn't take the blame for it.
 //
 // Returns whether its supports have to be weighed again, even if their loads are the same.
-pub fn Blame.judge(edit self, paths: Paths, id: Id, reading: Reading) -> Bool {
-  proved require paths.grid.has(id) and @id_count() == paths.grid.id_count()
+pub fn Blame.judge(edit self, paths: Paths, id: Id, material: Material, reading: Reading) -> Bool {
+  proved require @knows(paths, id)
 
-  @suspects[id].join(@check)
-  lead = @find_lead(paths, id, reading.burden)
+  @involve(id)
+  leads = @find_leads(paths, id, material.weight, reading.burden)
   edit suspects = @suspects[id]
-  has_news = suspects.changes.lead is not none or reading.parts != suspects.now.parts
+  has_news = not suspects.changes.leads.is_empty() or reading.parts != suspects.now.parts
+  suspects.now = reading
+  suspects.changes.leads = leads
+  suspects.overloader = suspects.earlier_overloader
   has_doubled = reading.stress - 1.0 > 2.0 * (suspects.changes.before.stress - 1.0)
-  suspects.overloader = if is_overloaded(reading.stress) and has_doubled and lead is some(found) {
-    found.cause
-  } else {
-    suspects.earlier_overloader
+  if is_overloaded(reading.stress) and has_doubled {
+    charges = suspects.changes.stresses(reading, material.strength)
+    if charges.max_by(charge => charge.stress) is some(worst) { suspects.overloader = worst.cause }
   }
 
-  suspects.now = reading
-  suspects.changes.lead = lead
   has_news
 }
 
-fn Blame.find_lead(self, paths: Paths, id: Id, burden: F32) -> Lead? {
-  proved require paths.grid.has(id) and @id_count() == paths.grid.id_count()
+fn Blame.find_leads(self, paths: Paths, id: Id, weight: F32, burden: F32) -> Leads {
+  proved require @knows(paths, id)
 
   changes = @suspects[id].changes
-  var best: Lead? = none
-  if changes.diverter is some(cause) { follow(edit best, cause, 0) }
-  if changes.weakener is some(cause) { follow(edit best, cause, 0) }
-  if changes.arrival is some(lead) { follow(edit best, lead.cause, lead.load) }
-  gain = burden - changes.before.burden
-  if gain > 0.0 {
-    follow(edit best, caused_by_player(paths.grid.cell(id), :burdened), gain)
+  var leads = Leads.new()
+  if changes.origin is some(cause) { leads.add(cause, Force { load: weight }) }
+  for lead in changes.direct { leads.add(lead.cause, lead.force) }
+  if burden != changes.before.burden {
+    cause = caused_by_player(paths.grid.cell(id), :burdened)
+    leads.add(cause, Force { load: burden - changes.before.burden })
   }
 
   for side in Side.all {
     neighbor = paths.grid.neighbor(id, side) else continue
     other = @suspects[neighbor]
-    if other.check != @check or not paths.leans(neighbor, opposite(side)) { continue }
+    if other.check != @check { continue }
 
-    // A support gets more if the load has grown, and also if more of the old load comes its way.
+    // The neighbor's old load may have come this way or gone another, and it passes on its leads.
+    toward = opposite(side)
     before = other.changes.before
-    part = other.now.parts[Int(opposite(side))]
-    if other.changes.lead is some(lead) {
-      follow(edit best, lead.cause, (other.now.load - before.load) * part)
+    is_leaning = paths.leans(neighbor, toward)
+    if other.changes.diverter is some(cause) and (is_leaning or before.parts[Int(toward)] > 0.0) {
+      gained = if is_leaning { other.now.pass(before.force, toward) } else { Force {} }
+      leads.add(cause, gained.plus(before.pass(before.force, toward).reversed()))
     }
 
-    shift = part - before.parts[Int(opposite(side))]
-    if other.changes.diverter is some(cause) and shift != 0.0 {
-      follow(edit best, cause, before.load * shift)
+    if not is_leaning { continue }
+    for slot in other.changes.leads.slots {
+      if slot is some(lead) { leads.add(lead.cause, other.now.pass(lead.force, toward)) }
     }
   }
 
-  best
+  leads
+}
+
+// Returns the stress that each cause has added in this check, which may be negative.
+fn Changes.stresses(self, now: Reading, strength: F32) -> List<Charge> {
+  var charges = List<Charge>()
+  pliancy = F64(now.pliancy)
+  for slot in @leads.slots {
+    Lead { cause, force } = slot else continue
+    charge(edit charges, cause, F64(force.load) / F64(strength) + now.leverage(force) * pliancy)
+  }
+
+  leverage = @before.leverage(@before.force)
+  if @diverter is some(cause) {
+    charge(edit charges, cause, (now.leverage(@before.force) - leverage) * pliancy)
+  }
+
+  if @weakener is some(cause) {
+    charge(edit charges, cause, leverage * (pliancy - F64(@before.pliancy)))
+  }
+
+  charges
+}
+
+fn charge(edit charges: List<Charge>, cause: Cause, stress: F64) {
+  edit known = charges.first_where(other => is_same_suspect(other.cause, cause))
+    else return charges.push(Charge { cause, stress })
+
+  known.stress += stress
 }

@@ -21,3 +21,7 @@ pub fn caused_by(take earlier: Cause, failure: Failure) -> Cause {
 
   Frozen.of(Link { failure, earlier })
 }
+
+// Whether what one cause takes off a block can be set against what the other put on. Each check has
+// its own links, so they're told apart by what happened, and where.
+pub fn is_same_suspect(a: Cause, b: Cause) -> Bool { a.failure == b.failure }

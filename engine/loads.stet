@@ -10,6 +10,7 @@ import ./blame { Blame, Reading }
 import ./cause { Cause }
 import ./cell { Side, opposite }
 import ./grid { Id, put_at }
+import ./leads { Force }
 import ./material { Material, MaterialId, snap_to_limit }
 import ./paths { Paths, overhang, step_count }
 import ./worklists { Agenda }
@@ -83,7 +84,7 @@ pub fn Loads.is_weighing(self) -> Bool { not @unweighed.is_empty() }
 pub fn Loads.add(edit self, id: Id, material: MaterialId, cause: Cause) {
   proved require id <= @id_count() and material < @materials.size
 
-  @blame.add(id, cause, @materials[material].weight)
+  @blame.add(id, cause)
   put_at(edit @bearings, id, Bearing {
     material,
     stress_per_blow: 1.0 / F64(@materials[material].strength),
@@ -102,6 +103,7 @@ pub fn Loads.clear_rubble(edit self, paths: Paths, id: Id) {
   proved require @knows(paths, id)
 
   @bearings[id].rubble = 0
+  @blame.clear_rubble(id)
   @schedule(paths, id)
 }
 
@@ -134,7 +136,7 @@ pub fn Loads.crumble(edit self, paths: Paths, id: Id, cause: Cause) {
   proved require @knows(paths, id)
 
   @bearings[id].stress = 0
-  @blame.withdraw(paths, id, cause)
+  @blame.weaken_neighbors(paths, id, cause)
   @mark_new_reach(paths, id, cause)
 }
 
@@ -142,7 +144,8 @@ pub fn Loads.crumble(edit self, paths: Paths, id: Id, cause: Cause) {
 pub fn Loads.remove(edit self, paths: Paths, id: Id, cause: Cause) {
   proved require @knows(paths, id)
 
-  @blame.withdraw(paths, id, cause)
+  @blame.weaken_neighbors(paths, id, cause)
+  @blame.relieve_supports(paths, id, cause)
   @mark_neighbors(paths, id, cause)
 }
 
@@ -194,7 +197,7 @@ fn Loads.take_turn(edit self, paths: Paths, id: Id, turn: Int) -> Bool {
   after.stress = if paths.is_heap(id) { 0 } else { snap_to_limit(after.stress) }
   @bearings[id] = after
   reading.stress = after.stress
-  has_news = @blame.judge(paths, id, reading)
+  has_news = @blame.judge(paths, id, @materials[after.material], reading)
   if has_news or after.share != before.share {
     for side in Side.all {
       support = paths.grid.neighbor(id, side) else continue
@@ -237,7 +240,11 @@ fn Loads.weigh(self, paths: Paths, id: Id, edit reading: Reading) -> Bearing {
   }
 
   var bearing = Bearing { ..@bearings[id], load }
-  reading = Reading { load: F32(load), burden: bearing.burden }
+  reading = Reading {
+    force: Force { load: F32(load), moment: F32(moment) },
+    burden: bearing.burden,
+  }
+
   if material.is_ground { return bearing }
 
   // A blow acts with the leverage of the whole overhang, so the middle of a span is its weak spot.
@@ -252,6 +259,7 @@ fn Loads.weigh(self, paths: Paths, id: Id, edit reading: Reading) -> Bearing {
   bearing.share.moment = 0
   if reach == 0 { return bearing }
 
+  reading.pliancy = F32(1.0 / bending_limit)
   bearing.share.moment = moment / support_strength
   bearing.stress += (moment + bearing.share.load * sideways_strength) / bending_limit
   bearing

@@ -198,7 +198,7 @@ test "a burden on a new block is blamed, whatever burden the last one there had"
   expect stories(settle(edit world)) == ["burdened 0,0 > overloaded 0,0"]
 }
 
-test "blame goes by weight, even where a cart's leverage gave most of an overload" {
+test "a cart is blamed for its leverage, though it adds no weight" {
   var world = jetty()
   world.set_burden(at(2, 1), 1.5)
   expect stories(settle(edit world)).is_empty()
@@ -207,5 +207,5 @@ test "blame goes by weight, even where a cart's leverage gave most of an overloa
   world.set_burden(at(2, 1), 0)
   world.set_burden(at(3, 1), 1.5)
   world.set_burden(at(1, 1), 0.1)
-  expect stories(settle(edit world)) == ["burdened 1,1 > overloaded 1,1"]
+  expect stories(settle(edit world)) == ["burdened 3,1 > overloaded 1,1"]
 }
