@@ -46,6 +46,8 @@ type Changes {
   direct: List<Lead> = [],
   // What changed where its load goes.
   diverter: Cause? = none,
+  // Whether that took one of its supports away. If so it's sure to have, and a later prop isn't.
+  is_cut: Bool = false,
   // What took away a block above or below it, which helped it to bear leverage.
   weakener: Cause? = none,
   // What has changed its load, once it has been weighed.
@@ -124,19 +126,27 @@ pub fn Blame.divert(edit self, id: Id, cause: Cause) {
   proved require id < @id_count()
 
   @involve(id)
-  @suspects[id].changes.diverter = cause
+  edit changes = @suspects[id].changes
+  if not changes.is_cut { changes.diverter = cause }
 }
 
 // Call this just before a block is taken away or crumbles.
-pub fn Blame.weaken_neighbors(edit self, paths: Paths, id: Id, cause: Cause) {
+pub fn Blame.undermine_neighbors(edit self, paths: Paths, id: Id, cause: Cause, is_gone: Bool) {
   proved require @knows(paths, id)
 
   @involve(id)
-  if @suspects[id].changes.origin is not none or paths.is_heap(id) { return }
-  for side in [Side.below, :above] {
+  if @suspects[id].changes.origin is not none { return }
+  for side in Side.all {
     neighbor = paths.grid.neighbor(id, side) else continue
     @involve(neighbor)
-    @suspects[neighbor].changes.weakener = cause
+    edit changes = @suspects[neighbor].changes
+    if side is :below | :above and not paths.is_heap(id) { changes.weakener = cause }
+
+    // A block that crumbles still holds the one on top.
+    if changes.before.parts[Int(opposite(side))] > 0.0 and (is_gone or side is not :above) {
+      changes.diverter = cause
+      changes.is_cut = true
+    }
   }
 }
 
@@ -215,6 +225,8 @@ fn Blame.find_leads(self, paths: Paths, id: Id, weight: F32, burden: F32) -> Lea
       leads.add(cause, gained.plus(before.pass(before.force, toward).reversed()))
     }
 
+    // A block that replaces another takes over its load, which makes up for the other's removal.
+    if changes.origin is some(cause) { leads.add(cause, before.pass(before.force, toward)) }
     if not is_leaning { continue }
     for slot in other.changes.leads.slots {
       if slot is some(lead) { leads.add(lead.cause, other.now.pass(lead.force, toward)) }

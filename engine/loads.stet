@@ -136,7 +136,7 @@ pub fn Loads.crumble(edit self, paths: Paths, id: Id, cause: Cause) {
   proved require @knows(paths, id)
 
   @bearings[id].stress = 0
-  @blame.weaken_neighbors(paths, id, cause)
+  @blame.undermine_neighbors(paths, id, cause, is_gone: false)
   @mark_new_reach(paths, id, cause)
 }
 
@@ -144,7 +144,7 @@ pub fn Loads.crumble(edit self, paths: Paths, id: Id, cause: Cause) {
 pub fn Loads.remove(edit self, paths: Paths, id: Id, cause: Cause) {
   proved require @knows(paths, id)
 
-  @blame.weaken_neighbors(paths, id, cause)
+  @blame.undermine_neighbors(paths, id, cause, is_gone: true)
   @blame.relieve_supports(paths, id, cause)
   @mark_neighbors(paths, id, cause)
 }

@@ -307,14 +307,29 @@ fn Paths.doubt_dependents(edit self, id: Id, cause: Cause) {
 fn Paths.accept(edit self, id: Id, reach: Reach) {
   proved require @grid.has(id)
 
+  // A lost block is moving because of what cut it off, and not because of what finds it.
+  if @reach(id) is not none and @offerer(id, reach) is some(support) {
+    @footings[id].cause = @cause(support)
+  }
+
   @footings[id].reach = reach
   @offer_to_neighbors(id, reach)
 }
 
+// Returns a neighbor that can give a block this reach.
+fn Paths.offerer(self, id: Id, reach: Reach) -> Id? {
+  proved require @grid.has(id)
+  claim if result is some(neighbor) { @grid.has(neighbor) }
+
+  @grid.neighbor(
+    id,
+    try Side.all.first_where(side => @offer(id, side) == reach and @can_lean(id, side)),
+  )
+}
+
 fn Paths.offer_to_neighbors(edit self, id: Id, reach: Reach) {
   proved require @grid.has(id)
-  claim identical(self, Paths { ..old self, offers: @offers, footings: @footings })
-  claim @has_same_reaches(old self)
+  claim identical(self, Paths { ..old self, offers: @offers })
   claim every other: Id {
     if (old @offers).has(other) { @offers.has(other) }
   }
@@ -338,8 +353,5 @@ fn Paths.offer_to_neighbors(edit self, id: Id, reach: Reach) {
     }
 
     @offers.add(neighbor, @grid.cell(neighbor), offer)
-
-    // A lost block is moving because of what cut it off, and not because of what finds it.
-    if @reach(neighbor) is not none { @footings[neighbor].cause = @cause(id) }
   }
 }

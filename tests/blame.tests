@@ -3,13 +3,14 @@
 import random
 import ./draws {
   Edit, any_cell, any_edit, any_heaping, any_settings, any_weight, apply, build_at_random,
-  is_dead_end,
+  every_cell, is_dead_end,
 }
-import ./helpers { at, chains, fill, lead, marked, plenty, settle, stone }
+import ./helpers { at, chains, fill, lead, marked, materials, plenty, settle, stone }
+import ./plain { PlainBlock, reaches, supports_of }
 import ./yard { heavy_plank, jetty, outcome, plank, usual_allowance }
 import /engine/cell { Cell }
 import /engine/events { Failure }
-import /roof { World }
+import /roof { Block, World }
 
 test "a weight that has come and gone isn't blamed, whatever the allowance was meanwhile" {
   allowance = each(List.filled_by(12, i => u32(i)) + [usual_allowance])
@@ -157,6 +158,27 @@ fn first_verdict(edit world: World) -> (Cell, Failure)? {
   none
 }
 
+fn supports(world: World) -> Map<Cell, List<Cell>> {
+  var blocks = Map<Cell, PlainBlock>()
+  for cell in every_cell() {
+    Block { material, is_heap, .. } = world.block(cell) else continue
+    blocks[cell] = PlainBlock { material: materials[material], rubble: 0, burden: 0, is_heap }
+  }
+
+  reach = reaches(blocks)
+  Map.of(reach.keys(), cell => (cell, supports_of(cell, blocks, reach)))
+}
+
+// Returns the blocks that an edit gives other supports.
+fn rerouted(calm: World, change: Edit) -> Set<Cell> {
+  var world = copy calm
+  apply(edit world, change)
+  after = supports(world)
+  Set.of(
+    supports(calm).filter((cell, before) => after.get(cell) is some(now) and now != before).keys()
+  )
+}
+
 test "of two edits in a tick, the one that adds more stress by itself is blamed" (seed: u64) {
   set_time_limit(120s)
   var rng = random.new(seed)
@@ -174,11 +196,13 @@ test "of two edits in a tick, the one that adds more stress by itself is blamed"
     second = (stress_after(calm, changes[1..], cell) else continue) - start
     both = (stress_after(calm, changes, cell) else continue) - start
 
-    // No answer is right if they tie, or if one changes what the other does.
+    // No answer is right if they tie, if one changes what the other does, or if either alone would
+    // send the same block's load another way.
     if (both - first - second).abs() > 1e-9 * both or (first - second).abs() < 1e-3 * both {
       continue
     }
 
     expect blamed == edits[Int(second > first)]
+      or rerouted(calm, changes[0]).has_any(rerouted(calm, changes[1]))
   }
 }

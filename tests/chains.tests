@@ -69,6 +69,23 @@ test "a prop's removal takes the blame for the weight that it was carrying" {
   expect Set.of(stories(settle(edit world))) == Set.of(["removed 2,0 > overloaded 1,1"])
 }
 
+test "of two props that come together, the one that draws a beam's load is blamed for it" {
+  var world = new_world()
+  fill(edit world, at(0, 0, 2), at(0, 4, 2), stone)
+  fill(edit world, at(1, 4, 2), at(3, 4, 2), stone)
+  fill(edit world, at(3, 0, 1), at(3, 3, 1), stone)
+
+  // This post is a block short of the beam, and has a shelf that falls if its glass breaks.
+  for y, material in [stone, glass, wood] { world.place(at(3, y, 2), material) }
+  world.place(at(4, 1, 2), glass)
+  expect stories(settle(edit world)).is_empty()
+
+  // The first leaves the beam's tip one step from the ground, and the second none.
+  world.place(at(3, 4, 1), wood)
+  world.place(at(3, 3, 2), wood)
+  expect stories(settle(edit world))[0] == "placed 3,3 > overloaded 3,1"
+}
+
 test "a block that's placed on a doomed section doesn't take the blame" {
   var world = propped_beam()
   world.place(at(5, 7), wood)

@@ -23,6 +23,8 @@ pub fn any_heaping(edit rng: random.Rng) -> List<MaterialId> {
 
 pub fn any_cell(edit rng: random.Rng) -> Cell { at(rng.below(6), rng.below(7), rng.below(2)) }
 
+pub fn every_cell() -> List<Cell> { List.filled_by(6 * 7 * 2, i => at(i % 6, i / 6 % 7, i / 42)) }
+
 pub fn any_material(edit rng: random.Rng) -> MaterialId {
   choices = [wood, wood, wood, wood, wood, stone, stone, stone, glass, glass, lead, lead, bedrock]
   choices[rng.below(choices.size)]

@@ -2,7 +2,8 @@
 
 import random
 import ./draws {
-  any_cell, any_heaping, any_material, any_settings, any_weight, build_at_random, is_dead_end,
+  any_cell, any_heaping, any_material, any_settings, any_weight, build_at_random, every_cell,
+  is_dead_end,
 }
 import ./helpers { at, block_at, marked, materials, plenty, settle, stone }
 import ./referee { Referee }
@@ -141,7 +142,7 @@ test "burdens that are taken off in time leave every load and stress as they'd h
 
   for cell in burdened { world.set_burden(cell, 0) }
   _ = settle(edit world)
-  for cell in List.filled_by(6 * 7 * 2, i => at(i % 6, i / 6 % 7, i / 42)) {
+  for cell in every_cell() {
     expect world.block(cell)?.load == untouched.block(cell)?.load
     expect world.block(cell)?.stress == untouched.block(cell)?.stress
   }

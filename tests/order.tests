@@ -1,7 +1,9 @@
 // What goes first within a tick, which mustn't depend on the rest of the world.
 
 import random
-import ./draws { Edit, any_cell, any_edit, any_heaping, any_material, any_settings, apply }
+import ./draws {
+  Edit, any_cell, any_edit, any_heaping, any_material, any_settings, apply, every_cell,
+}
 import ./helpers { at, block_at, census, chains, marked, plenty, settle }
 import ./plain { place_in_line }
 import ./yard { empty_yard, plank, rock, usual_allowance }
@@ -39,9 +41,7 @@ fn history(events: [Event]) -> List<Text> {
 }
 
 fn expect_same_blocks(a: World, b: World) {
-  for cell in List.filled_by(6 * 7 * 2, i => at(i % 6, i / 6 % 7, i / 42)) {
-    expect a.block(cell) == b.block(cell)
-  }
+  for cell in every_cell() { expect a.block(cell) == b.block(cell) }
 }
 
 test "a building has the same history and chains, whatever happens far away" (seed: u64) {
