@@ -5,12 +5,77 @@ import ./draws {
   Edit, any_cell, any_edit, any_heaping, any_settings, any_weight, apply, build_at_random,
   every_cell, is_dead_end,
 }
-import ./helpers { at, chains, fill, lead, marked, materials, plenty, settle, stone }
+import ./helpers { at, block_at, chains, fill, lead, marked, materials, plenty, settle, stone }
 import ./plain { PlainBlock, reaches, supports_of }
 import ./yard { heavy_plank, jetty, outcome, plank, usual_allowance }
 import /engine/cell { Cell }
 import /engine/events { Failure }
-import /roof { Block, World }
+import /engine/material { Material }
+import /roof { Block, World, default_settings }
+
+fn pass_ticks(edit world: World, count: Int) {
+  for _ in 0..count { expect chains(world.tick(usual_allowance).events).is_empty() }
+}
+
+fn move_burden(edit world: World, from: Cell, to: Cell, weight: F32) {
+  world.set_burden(from, 0)
+  world.set_burden(to, weight)
+}
+
+fn has_root_stress(world: World, stress: F64) -> Bool {
+  (block_at(world, at(1, 1)).stress - stress).abs() < 0.001
+}
+
+test "a cart that's filled bit by bit is blamed, and not the player who tipped the beam" {
+  steps_off = each(false, true)
+  var world = jetty()
+  world.set_burden(at(3, 1), 5)
+  expect outcome(edit world).is_empty() and has_root_stress(world, 0.915)
+  world.set_burden(at(2, 1), 1.5)
+  pass_ticks(edit world, 1)
+  expect has_root_stress(world, 1.0475)
+  for tick in 1..=40 {
+    world.set_burden(at(3, 1), 5.0 + 0.25 * F32(tick))
+    pass_ticks(edit world, 1)
+    if steps_off and tick == 10 { world.set_burden(at(2, 1), 0) }
+  }
+
+  expect has_root_stress(world, if steps_off { 2.215 } else { 2.3475 })
+  expect outcome(edit world) == ["burdened 3,1 > overloaded 1,1"]
+}
+
+test "a cart that rolls out bit by bit is blamed, and not the player who tipped the beam" {
+  girder = Material { weight: 1, strength: 2000, bending_strength: 240, endurance: 150 }
+  var world = World.new([girder], default_settings())
+  world.place(at(0, 0), 0)
+  fill(edit world, at(0, 1), at(18, 1), 0)
+  world.set_burden(at(1, 1), 20)
+  expect outcome(edit world).is_empty()
+  world.set_burden(at(18, 1), 4)
+  pass_ticks(edit world, 1)
+  expect has_root_stress(world, 1.117)
+  for x in 2..=17 {
+    move_burden(edit world, at(x - 1, 1), at(x, 1), 20)
+    pass_ticks(edit world, 5)
+  }
+
+  expect has_root_stress(world, 2.45)
+  expect outcome(edit world) == ["burdened 17,1 > overloaded 1,1"]
+}
+
+test "a light player who walks about on a groaning beam isn't blamed" {
+  var world = jetty()
+  world.set_burden(at(3, 1), 8)
+  pass_ticks(edit world, 1)
+  expect has_root_stress(world, 1.305)
+  world.set_burden(at(2, 1), 1.5)
+  for step in 0..15 {
+    pass_ticks(edit world, 5)
+    move_burden(edit world, at(2 - step % 2, 1), at(1 + step % 2, 1), 1.5)
+  }
+
+  expect outcome(edit world) == ["burdened 3,1 > overloaded 1,1"]
+}
 
 test "a weight that has come and gone isn't blamed, whatever the allowance was meanwhile" {
   allowance = each(List.filled_by(12, i => u32(i)) + [usual_allowance])
