@@ -11,7 +11,7 @@ import ./yard { heavy_plank, jetty, outcome, plank, usual_allowance }
 import /engine/cell { Cell }
 import /engine/events { Failure }
 import /engine/material { Material }
-import /roof { Block, World, default_settings }
+import /roof { Block, Settings, World, default_settings }
 
 fn pass_ticks(edit world: World, count: Int) {
   for _ in 0..count { expect chains(world.tick(usual_allowance).events).is_empty() }
@@ -269,5 +269,54 @@ test "of two edits in a tick, the one that adds more stress by itself is blamed"
 
     expect blamed == edits[Int(second > first)]
       or rerouted(calm, changes[0]).has_any(rerouted(calm, changes[1]))
+  }
+}
+
+// A burden that moves about among some cells.
+data Rider { cells: List<Cell>, cell: Cell, weight: F32 }
+
+fn Rider.go(edit self, edit world: World, edit rng: random.Rng, moves: Bool) {
+  world.set_burden(@cell, 0)
+  if moves { @cell = @cells[rng.below(@cells.size)] }
+  world.set_burden(@cell, @weight)
+}
+
+test "whichever of two riders gives a block most of its overload is blamed, however they move" (
+  seed: u64,
+) {
+  set_time_limit(120s)
+  var rng = random.new(seed)
+  var calm = World.new(materials, Settings { ..any_settings(edit rng), warning_ticks: 40 })
+  build_at_random(edit calm, edit rng)
+  var floor = every_cell().filter(cell => calm.is_standing(cell))
+  if floor.size < 6 { return }
+
+  for _ in 0..20 {
+    rng.shuffle(edit floor)
+    var world = copy calm
+    var cart = Rider { cells: floor[..1 + rng.below(3)], cell: floor[0], weight: 0 }
+    var player = Rider {
+      cells: floor[3..6],
+      cell: floor[3],
+      weight: [F32(0.3), 1, 3][rng.below(3)],
+    }
+
+    // This is too short for a warning to run out.
+    for _ in 0..40 {
+      cart.weight += F32(rng.float())
+      cart.go(edit world, edit rng, moves: rng.below(20) == 0)
+      player.go(edit world, edit rng, moves: rng.below(4) == 0)
+      _ = world.tick(plenty)
+    }
+
+    loaded = copy world
+    (cell, blamed) = first_verdict(edit world) else continue
+    overload = block_at(loaded, cell).stress - 1.0
+    for rider in [cart, player] {
+      without = stress_after(loaded, [:burden(rider.cell, 0)], cell) else continue
+      if block_at(loaded, cell).stress - without < 0.49 * overload {
+        expect not rider.cells.has(blamed.cell)
+      }
+    }
   }
 }
