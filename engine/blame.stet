@@ -4,8 +4,9 @@
 // middle of a check and have a block weighed again, and what was found the first time then leaves
 // no trace.
 
-import ./cause { Cause, caused_by_player, is_same_suspect }
+import ./cause { Cause, caused_by_player }
 import ./cell { Side, opposite }
+import ./charges { Charge, add_charge, share_out }
 import ./cracks { is_overloaded }
 import ./grid { Id, put_at }
 import ./leads { Force, Lead, Leads }
@@ -20,7 +21,6 @@ pub data Reading {
   // The stress that each unit of leverage gives it. This is 0 where leverage ends.
   pliancy: F32 = 0,
   burden: F32 = 0,
-  stress: F64 = 0,
 }
 
 // Returns what the block would pass to that side, of a force that was on it.
@@ -36,12 +36,16 @@ fn Reading.leverage(self, force: Force) -> F64 {
   Side.all.sum(side => F64(@pass(force, side).moment))
 }
 
+// Few blocks are overloaded, so the others keep no list.
+type Charges = Frozen<List<Charge>>?
+
 // What has happened to a block in one check.
 type Changes {
   // The block as it was when the last check finished.
   before: Reading = Reading {},
-  // What put it there, if it has come since then.
-  origin: Cause? = none,
+  earlier_charges: Charges = none,
+  // Whether it has come since then.
+  is_new: Bool = false,
   // The rubble that has landed on it, and the blocks that leaned on it and have gone.
   direct: List<Lead> = [],
   // What changed where its load goes.
@@ -54,14 +58,11 @@ type Changes {
   leads: Leads = Leads.new(),
 }
 
-// The stress that a cause has added to a block.
-data Charge { cause: Cause, stress: F64 }
-
 type Suspects {
   now: Reading = Reading {},
-  // What gave the block most of its overload, now and when the last check finished.
-  overloader: Cause,
-  earlier_overloader: Cause,
+  // What put the block there.
+  origin: Cause,
+  charges: Charges = none,
   // The last check that the block had any part in. Its changes mean nothing in a later one.
   check: Size,
   changes: Changes,
@@ -81,7 +82,9 @@ pub fn Blame.new() -> Blame { Blame {} }
 pub fn Blame.overloader(self, id: Id) -> Cause {
   proved require id < @id_count()
 
-  @suspects[id].overloader
+  suspects = @suspects[id]
+  if suspects.charges is some(charges) and charges.first() is some(largest) { return largest.cause }
+  suspects.origin
 }
 
 pub fn Blame.finish_check(edit self) { @check += 1 }
@@ -93,18 +96,16 @@ fn Blame.involve(edit self, id: Id) {
   edit suspects = @suspects[id]
   if suspects.check == @check { return }
   suspects.check = @check
-  suspects.changes = Changes { before: suspects.now }
-  suspects.earlier_overloader = suspects.overloader
+  suspects.changes = Changes { before: suspects.now, earlier_charges: suspects.charges }
 }
 
 pub fn Blame.add(edit self, id: Id, cause: Cause) {
   proved require id <= @id_count()
 
   put_at(edit @suspects, id, Suspects {
-    overloader: cause,
-    earlier_overloader: cause,
+    origin: cause,
     check: @check,
-    changes: Changes { origin: cause },
+    changes: Changes { is_new: true },
   })
 }
 
@@ -135,7 +136,7 @@ pub fn Blame.undermine_neighbors(edit self, paths: Paths, id: Id, cause: Cause, 
   proved require @knows(paths, id)
 
   @involve(id)
-  if @suspects[id].changes.origin is not none { return }
+  if @suspects[id].changes.is_new { return }
   for side in Side.all {
     neighbor = paths.grid.neighbor(id, side) else continue
     @involve(neighbor)
@@ -176,11 +177,16 @@ pub fn Blame.has_leaned(self, id: Id, side: Side) -> Bool {
   @suspects[id].now.parts[Int(side)] > 0.0
 }
 
-// Call this when a block has been weighed, after all that lean on it. A lamp that's hung on a beam
-// that was already groaning doesn't take the blame for it.
-//
-// Returns whether its supports have to be weighed again, even if their loads are the same.
-pub fn Blame.judge(edit self, paths: Paths, id: Id, material: Material, reading: Reading) -> Bool {
+// Call this when a block has been weighed, after all that lean on it. Returns whether its
+// supports have to be weighed again, even if their loads are the same.
+pub fn Blame.judge(
+  edit self,
+  paths: Paths,
+  id: Id,
+  material: Material,
+  reading: Reading,
+  stress: F64,
+) -> Bool {
   proved require @knows(paths, id)
 
   @involve(id)
@@ -189,11 +195,13 @@ pub fn Blame.judge(edit self, paths: Paths, id: Id, material: Material, reading:
   has_news = not suspects.changes.leads.is_empty() or reading.parts != suspects.now.parts
   suspects.now = reading
   suspects.changes.leads = leads
-  suspects.overloader = suspects.earlier_overloader
-  has_doubled = reading.stress - 1.0 > 2.0 * (suspects.changes.before.stress - 1.0)
-  if is_overloaded(reading.stress) and has_doubled {
-    charges = suspects.changes.stresses(reading, material.strength)
-    if charges.max_by(charge => charge.stress) is some(worst) { suspects.overloader = worst.cause }
+  suspects.charges = none
+  if is_overloaded(stress) {
+    changes = suspects.changes.stresses(reading, material.strength)
+    suspects.charges = Frozen.of(match suspects.changes.earlier_charges {
+      some(earlier) => share_out(earlier.value, changes, stress - 1.0)
+      none => share_out([], changes, stress - 1.0)
+    })
   }
 
   has_news
@@ -203,8 +211,9 @@ fn Blame.find_leads(self, paths: Paths, id: Id, weight: F32, burden: F32) -> Lea
   proved require @knows(paths, id)
 
   changes = @suspects[id].changes
+  origin = @suspects[id].origin
   var leads = Leads.new()
-  if changes.origin is some(cause) { leads.add(cause, Force { load: weight }) }
+  if changes.is_new { leads.add(origin, Force { load: weight }) }
   for lead in changes.direct { leads.add(lead.cause, lead.force) }
   if burden != changes.before.burden {
     cause = caused_by_player(paths.grid.cell(id), :burdened)
@@ -226,7 +235,7 @@ fn Blame.find_leads(self, paths: Paths, id: Id, weight: F32, burden: F32) -> Lea
     }
 
     // A block that replaces another takes over its load, which makes up for the other's removal.
-    if changes.origin is some(cause) { leads.add(cause, before.pass(before.force, toward)) }
+    if changes.is_new { leads.add(origin, before.pass(before.force, toward)) }
     if not is_leaning { continue }
     for slot in other.changes.leads.slots {
       if slot is some(lead) { leads.add(lead.cause, other.now.pass(lead.force, toward)) }
@@ -242,24 +251,17 @@ fn Changes.stresses(self, now: Reading, strength: F32) -> List<Charge> {
   pliancy = F64(now.pliancy)
   for slot in @leads.slots {
     Lead { cause, force } = slot else continue
-    charge(edit charges, cause, F64(force.load) / F64(strength) + now.leverage(force) * pliancy)
+    add_charge(edit charges, cause, F64(force.load) / F64(strength) + now.leverage(force) * pliancy)
   }
 
   leverage = @before.leverage(@before.force)
   if @diverter is some(cause) {
-    charge(edit charges, cause, (now.leverage(@before.force) - leverage) * pliancy)
+    add_charge(edit charges, cause, (now.leverage(@before.force) - leverage) * pliancy)
   }
 
   if @weakener is some(cause) {
-    charge(edit charges, cause, leverage * (pliancy - F64(@before.pliancy)))
+    add_charge(edit charges, cause, leverage * (pliancy - F64(@before.pliancy)))
   }
 
   charges
-}
-
-fn charge(edit charges: List<Charge>, cause: Cause, stress: F64) {
-  edit known = charges.first_where(other => is_same_suspect(other.cause, cause))
-    else return charges.push(Charge { cause, stress })
-
-  known.stress += stress
 }

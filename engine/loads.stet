@@ -196,8 +196,7 @@ fn Loads.take_turn(edit self, paths: Paths, id: Id, turn: Int) -> Bool {
   var after = @weigh(paths, id, edit reading)
   after.stress = if paths.is_heap(id) { 0 } else { snap_to_limit(after.stress) }
   @bearings[id] = after
-  reading.stress = after.stress
-  has_news = @blame.judge(paths, id, @materials[after.material], reading)
+  has_news = @blame.judge(paths, id, @materials[after.material], reading, after.stress)
   if has_news or after.share != before.share {
     for side in Side.all {
       support = paths.grid.neighbor(id, side) else continue

@@ -77,6 +77,48 @@ test "a light player who walks about on a groaning beam isn't blamed" {
   expect outcome(edit world) == ["burdened 3,1 > overloaded 1,1"]
 }
 
+test "a cart that's filled bit by bit is blamed after any number of larger edits" {
+  var world = jetty()
+  world.set_burden(at(3, 1), 5)
+  expect outcome(edit world).is_empty()
+  for y in 2..=each(2..9) {
+    world.place(at(2, y), plank)
+    pass_ticks(edit world, 1)
+  }
+
+  for tick in 1..=40 {
+    world.set_burden(at(3, 1), 5.0 + 0.25 * F32(tick))
+    pass_ticks(edit world, 1)
+  }
+
+  expect outcome(edit world) == ["burdened 3,1 > overloaded 1,1"]
+}
+
+test "a light player isn't blamed for a pile of lighter blocks" {
+  is_at_once = each(true, false)
+  var world = jetty()
+  for y in 2..=17 {
+    world.place(at(3, y), plank)
+    if not is_at_once { pass_ticks(edit world, 1) }
+  }
+
+  pass_ticks(edit world, 1)
+  world.set_burden(at(3, 17), 1.5)
+  expect outcome(edit world)[0].starts_with("placed 3,")
+}
+
+test "a block that's taken off a groaning beam takes its blame with it" {
+  var world = jetty()
+  world.set_burden(at(3, 1), 5)
+  expect outcome(edit world).is_empty()
+  world.place(at(3, 2), heavy_plank)
+  pass_ticks(edit world, 1)
+  world.set_burden(at(2, 1), 2)
+  pass_ticks(edit world, 1)
+  world.remove(at(3, 2))
+  expect outcome(edit world) == ["burdened 2,1 > overloaded 1,1"]
+}
+
 test "a weight that has come and gone isn't blamed, whatever the allowance was meanwhile" {
   allowance = each(List.filled_by(12, i => u32(i)) + [usual_allowance])
   var world = jetty()

@@ -21,6 +21,8 @@ type Story =
 data Witness {
   leads: Set<Lead> = Set(),
   suspects: Set<Lead> = Set(),
+  // Those of them that the chain may name, were it to break now.
+  accused: Set<Lead> = Set(),
   // Its stress now, and at the last check.
   stress: F64 = 0,
   checked_stress: F64 = 0,
@@ -42,6 +44,8 @@ pub type Inquest {
   checked: Map<Cell, PlainBlock> = Map(),
   // Whether the player has made an edit while a check was under way.
   is_interrupted: Bool = false,
+  // Whether a burden has been lightened since the last check.
+  is_lightened: Bool = false,
 }
 
 pub fn Inquest.new() -> Inquest { Inquest {} }
@@ -55,18 +59,19 @@ pub fn Inquest.edit_block(edit self, edit_made: Failure, is_mid_check: Bool) {
 
 pub fn Inquest.change_burden(edit self, cell: Cell, before: F64, after: F64, is_mid_check: Bool) {
   if is_mid_check and after != before { @is_interrupted = true }
+  if after < before { @is_lightened = true }
   if after > before { @spread(cell, :known([Failure { cell, reason: :burdened }])) }
 }
 
 pub fn Inquest.change_stress(edit self, cell: Cell, stress: F64) { @standing[cell].stress = stress }
 
 pub fn Inquest.break_by_overload(edit self, failure: Failure) {
-  @spread(failure.cell, :overload(failure, @standing[failure.cell].suspects))
+  @spread(failure.cell, :overload(failure, @standing[failure.cell].accused))
   @standing.swap_remove(failure.cell)
 }
 
 pub fn Inquest.crumble(edit self, cell: Cell) {
-  @spread(cell, :overload(Failure { cell, reason: :overloaded }, @standing[cell].suspects))
+  @spread(cell, :overload(Failure { cell, reason: :overloaded }, @standing[cell].accused))
   @standing[cell].has_crumbled = true
 }
 
@@ -140,17 +145,27 @@ pub fn Inquest.close(edit self, blocks: Map<Cell, PlainBlock>) {
   reach = reaches(blocks)
   for cell, _ in blocks {
     supports = supports_of(cell, blocks, reach)
-    Witness { leads, suspects, stress, checked_stress, .. } = @standing[cell]
-
-    // An overload is blamed on what gave the block most of it.
-    has_doubled = stress > 1.0 and stress - checked_stress > (stress - 1.0) / 2.0
-    @standing[cell] = Witness {
-      suspects: if has_doubled { leads } else { suspects },
-      stress,
-      checked_stress: stress,
-      supports,
-    }
+    @standing[cell] = Witness { ..@standing[cell].after_check(@is_lightened), supports }
   }
+
+  @is_lightened = false
+}
+
+// An overload is blamed on something that changed the block's stress since it was last within its
+// limit. If one thing has just given it most of that overload, it's blamed on that.
+fn Witness.after_check(self, is_lightened: Bool) -> Witness {
+  var after = Witness { stress: @stress, checked_stress: @stress }
+  if @stress <= 1.0 { return after }
+
+  // Two changes may cancel out, as when a cart moves across a beam.
+  if @stress == @checked_stress and @leads.size + Int(is_lightened) <= 1 {
+    return Witness { ..after, suspects: @suspects, accused: @accused }
+  }
+
+  after.suspects = @suspects.union(@leads)
+  has_doubled = @stress - @checked_stress > 0.501 * (@stress - 1.0)
+  after.accused = if has_doubled and @leads.size == 1 { @leads } else { after.suspects }
+  after
 }
 
 fn Inquest.tells(self, lead: Lead, chain: [Failure]) -> Bool {
