@@ -128,7 +128,10 @@ pub fn Blame.divert(edit self, id: Id, cause: Cause) {
 
   @involve(id)
   edit changes = @suspects[id].changes
-  if not changes.is_cut { changes.diverter = cause }
+
+  // A search gives each block the same cause many times, and it's cheaper to compare than to copy.
+  if changes.is_cut or changes.diverter?.failure == cause.failure { return }
+  changes.diverter = cause
 }
 
 // Call this just before a block is taken away or crumbles.
@@ -161,9 +164,6 @@ pub fn Blame.relieve_supports(edit self, paths: Paths, id: Id, cause: Cause) {
   for side in Side.all {
     support = paths.grid.neighbor(id, side) else continue
     if before.parts[Int(side)] == 0.0 { continue }
-
-    // They're falling together.
-    if paths.reach(id) is none and paths.reach(support) is none { continue }
     @involve(support)
     force = before.pass(before.force, side).reversed()
     @suspects[support].changes.direct.push(Lead { cause, force })

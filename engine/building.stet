@@ -130,7 +130,16 @@ pub fn Building.remove(edit self, id: Id, cause: Cause) {
   claim @block_count() == old @block_count() - 1
   claim @is_fair(old self, [], [])
 
-  @loads.remove(@paths, id, cause)
+  @loads.note_removal(@paths, id, cause)
+  @take_out(id, cause)
+}
+
+fn Building.take_out(edit self, id: Id, cause: Cause) {
+  proved require @paths.grid.has(id)
+  claim @block_count() == old @block_count() - 1
+  claim @is_fair(old self, [], [])
+
+  @loads.mark_neighbors(@paths, id, cause)
   @paths.remove(id, cause)
   @cracks.reset(id)
 }
@@ -150,7 +159,7 @@ pub fn Building.loosen(edit self, id: Id) -> Piece {
 
   origin = @paths.grid.cell(id)
   piece = Piece { origin, material: @loads.bearing(id).material, weight: @loads.weight(id) }
-  @remove(id, @paths.cause(id))
+  @take_out(id, @paths.cause(id))
   piece
 }
 

@@ -26,10 +26,6 @@ pub fn Cell.beside(self, side: Side) -> Cell? {
   }
 }
 
-// Settles a tie between two blocks by where they are, so that the rest of the world has no say. The
-// lowest goes first, then the one with the least z, and then the least x.
-pub fn Cell.goes_before(self, other: Cell) -> Bool { (@y, @z, @x) < (other.y, other.z, other.x) }
-
 // Two cells touch if they're one step apart along one axis.
 pub spec fn touches(a: Cell, b: Cell) -> Bool {
   (Int(a.x) - b.x).abs() + (Int(a.y) - b.y).abs() + (Int(a.z) - b.z).abs() == 1

@@ -32,7 +32,7 @@ pub fn Leads.add(edit self, cause: Cause, force: Force) {
     }
 
     if is_same_suspect(lead.cause, cause) {
-      if force.load > lead.force.load { lead.cause = cause }
+      if force.load > lead.force.load and cause.failure != lead.cause.failure { lead.cause = cause }
       lead.force = lead.force.plus(force)
       return
     }

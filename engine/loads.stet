@@ -140,16 +140,15 @@ pub fn Loads.crumble(edit self, paths: Paths, id: Id, cause: Cause) {
   @mark_new_reach(paths, id, cause)
 }
 
-// Call this just before a block is taken away.
-pub fn Loads.remove(edit self, paths: Paths, id: Id, cause: Cause) {
+// Call this just before a block is removed or breaks. One that comes loose holds nothing up.
+pub fn Loads.note_removal(edit self, paths: Paths, id: Id, cause: Cause) {
   proved require @knows(paths, id)
 
   @blame.undermine_neighbors(paths, id, cause, is_gone: true)
   @blame.relieve_supports(paths, id, cause)
-  @mark_neighbors(paths, id, cause)
 }
 
-fn Loads.mark_neighbors(edit self, paths: Paths, id: Id, cause: Cause) {
+pub fn Loads.mark_neighbors(edit self, paths: Paths, id: Id, cause: Cause) {
   proved require @knows(paths, id)
 
   for side in Side.all {

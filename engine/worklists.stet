@@ -54,7 +54,8 @@ pub type Turn = Int where it < unlisted
 
 const unlisted = Int.max_value()
 
-data Entry { turn: Turn, cell: Cell, id: Id }
+// A row is a cell's y and z in one number, which is quicker to compare.
+data Entry { turn: Turn, row: Int, x: i32, id: Id }
 
 // Gives back the block with the lowest turn first. When a block's turn changes, its old entry stays
 // in the heap, and is skipped when it comes up.
@@ -85,7 +86,8 @@ pub fn Agenda.add(edit self, id: Id, cell: Cell, turn: Turn) {
   @turns.grow_to(Int(id) + 1, unlisted)
   if @turns[id] <= turn { return }
   @turns[id] = turn
-  @entries.push(Entry { turn, cell, id }, comes_first)
+  row = Int(cell.y) * (1 << 32) + (Int(cell.z) + (1 << 31))
+  @entries.push(Entry { turn, row, x: cell.x, id }, comes_first)
 }
 
 // Removes one entry, and returns its block and turn. It returns none for an entry that's out of
@@ -102,7 +104,6 @@ pub fn Agenda.pop(edit self) -> (Id, Int)? {
   (entry.id, entry.turn)
 }
 
-// A tie mustn't go by id, since a block's id depends on what has come and gone everywhere else.
-fn comes_first(a: Entry, b: Entry) -> Bool {
-  a.turn < b.turn or (a.turn == b.turn and a.cell.goes_before(b.cell))
-}
+// A tie goes to the lowest block, then to the least z, and then to the least x. It mustn't go by
+// id, since a block's id depends on what has come and gone everywhere else.
+fn comes_first(a: Entry, b: Entry) -> Bool { (a.turn, a.row, a.x) < (b.turn, b.row, b.x) }

@@ -30,3 +30,10 @@ test "an agenda gives each block back once, by turn and then by cell" (turns: Li
   expect popped
     == earliest.map((id, turn) => (id, turn)).sorted_by(((id, turn)) => (turn, -Int(id)))
 }
+
+test "an agenda settles a tie by y, then z, then x, anywhere in the world" (cells: List<Cell>) {
+  var agenda = Agenda.new(), popped = List<Cell>()
+  for id, cell in cells { agenda.add(Id(id), cell, 0) }
+  while agenda.pop() is some((id, _)) { popped.push(cells[id]) }
+  expect popped == cells.sorted_by(cell => (cell.y, cell.z, cell.x))
+}
