@@ -16,6 +16,8 @@ import ./paths { Paths }
 // What weighing a block found.
 pub data Reading {
   force: Force = Force {},
+  // Whether the neighbor on each side leans on it.
+  bears: [Bool; 6] = [false; 6],
   // The part of its load that goes to each side.
   parts: [F32; 6] = [0; 6],
   // The stress that each unit of leverage gives it. This is 0 where leverage ends.
@@ -44,13 +46,13 @@ type Changes {
   // The block as it was when the last check finished.
   before: Reading = Reading {},
   earlier_charges: Charges = none,
-  // Whether it has come since then.
+  // Whether it has been placed or has landed since then.
   is_new: Bool = false,
   // The rubble that has landed on it, and the blocks that leaned on it and have gone.
   direct: List<Lead> = [],
   // What changed where its load goes.
   diverter: Cause? = none,
-  // Whether that took one of its supports away. If so it's sure to have, and a later prop isn't.
+  // Whether that took one of its supports away. If so, no prop in the same check takes its place.
   is_cut: Bool = false,
   // What took away a block above or below it, which helped it to bear leverage.
   weakener: Cause? = none,
@@ -82,6 +84,7 @@ pub fn Blame.new() -> Blame { Blame {} }
 pub fn Blame.overloader(self, id: Id) -> Cause {
   proved require id < @id_count()
 
+  // Only a block that isn't overloaded has no charges.
   suspects = @suspects[id]
   if suspects.charges is some(charges) and charges.first() is some(largest) { return largest.cause }
   suspects.origin
@@ -134,7 +137,8 @@ pub fn Blame.divert(edit self, id: Id, cause: Cause) {
   changes.diverter = cause
 }
 
-// Call this just before a block is taken away or crumbles.
+// Call this just before a block is taken away or crumbles. One that has come since the last
+// finished check was no help to its neighbors then, so they've lost nothing.
 pub fn Blame.undermine_neighbors(edit self, paths: Paths, id: Id, cause: Cause, is_gone: Bool) {
   proved require @knows(paths, id)
 
@@ -190,8 +194,11 @@ pub fn Blame.judge(
   proved require @knows(paths, id)
 
   @involve(id)
-  leads = @find_leads(paths, id, material.weight, reading.burden)
+  leads = @find_leads(paths, id, material.weight, reading)
   edit suspects = @suspects[id]
+
+  // If it already has leads, an edit has come since they were found, and its supports may have
+  // them.
   has_news = not suspects.changes.leads.is_empty() or reading.parts != suspects.now.parts
   suspects.now = reading
   suspects.changes.leads = leads
@@ -207,7 +214,7 @@ pub fn Blame.judge(
   has_news
 }
 
-fn Blame.find_leads(self, paths: Paths, id: Id, weight: F32, burden: F32) -> Leads {
+fn Blame.find_leads(self, paths: Paths, id: Id, weight: F32, now: Reading) -> Leads {
   proved require @knows(paths, id)
 
   changes = @suspects[id].changes
@@ -215,12 +222,14 @@ fn Blame.find_leads(self, paths: Paths, id: Id, weight: F32, burden: F32) -> Lea
   var leads = Leads.new()
   if changes.is_new { leads.add(origin, Force { load: weight }) }
   for lead in changes.direct { leads.add(lead.cause, lead.force) }
-  if burden != changes.before.burden {
+  if now.burden != changes.before.burden {
     cause = caused_by_player(paths.grid.cell(id), :burdened)
-    leads.add(cause, Force { load: burden - changes.before.burden })
+    leads.add(cause, Force { load: now.burden - changes.before.burden })
   }
 
   for side in Side.all {
+    is_leaning = now.bears[Int(side)]
+    if not is_leaning and not changes.before.bears[Int(side)] { continue }
     neighbor = paths.grid.neighbor(id, side) else continue
     other = @suspects[neighbor]
     if other.check != @check { continue }
@@ -228,8 +237,7 @@ fn Blame.find_leads(self, paths: Paths, id: Id, weight: F32, burden: F32) -> Lea
     // The neighbor's old load may have come this way or gone another, and it passes on its leads.
     toward = opposite(side)
     before = other.changes.before
-    is_leaning = paths.leans(neighbor, toward)
-    if other.changes.diverter is some(cause) and (is_leaning or before.parts[Int(toward)] > 0.0) {
+    if other.changes.diverter is some(cause) {
       gained = if is_leaning { other.now.pass(before.force, toward) } else { Force {} }
       leads.add(cause, gained.plus(before.pass(before.force, toward).reversed()))
     }

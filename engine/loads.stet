@@ -227,6 +227,7 @@ fn Loads.weigh(self, paths: Paths, id: Id, edit reading: Reading) -> Bearing {
     neighbor = paths.grid.neighbor(id, side) else continue
     is_sideways = side is not :below | :above
     if paths.leans(neighbor, opposite(side)) {
+      reading.bears[Int(side)] = true
       share = @bearings[neighbor].share
       load += share.load * strength
       moment += (share.moment + if is_sideways { share.load } else { 0.0 }) * strength
@@ -238,11 +239,8 @@ fn Loads.weigh(self, paths: Paths, id: Id, edit reading: Reading) -> Bearing {
   }
 
   var bearing = Bearing { ..@bearings[id], load }
-  reading = Reading {
-    force: Force { load: F32(load), moment: F32(moment) },
-    burden: bearing.burden,
-  }
-
+  reading.force = Force { load: F32(load), moment: F32(moment) }
+  reading.burden = bearing.burden
   if material.is_ground { return bearing }
 
   // A blow acts with the leverage of the whole overhang, so the middle of a span is its weak spot.
