@@ -1,7 +1,7 @@
 # Notes
 
 ## Open questions about the spec
-- **Should blame follow a moving cart's leverage?** The ticket says nothing of chains, so blame still goes by weight, and a move is two edits. A cart that rolls out along a beam adds leverage at its root, but no weight. Alone, it's blamed for that. But if a player steps onto the beam nearer the root in the same tick, the chain names the player's cell, however light they are. Only chains are affected, and not what breaks.
+None.
 
 ## Rules that must always hold
 1. **Nothing floats.** Once checking finishes, every standing block has a connection to the ground. A connection follows the joins, so every heap is on the ground or directly on a standing block, and no block stands by clinging to a heap's side or underside.
@@ -12,9 +12,10 @@
 6. **A tick keeps to its allowance.** A smaller allowance makes things happen later, and doesn't change what happens.
 7. **A collapse can be explained.** Its chain leads back, through failures that really happened, to an edit of the player's. After one edit to a world at rest, every chain ends at that edit.
 8. **No cell changes unannounced.** A tick reports each block that it takes out of its cell, and each that crumbles. It fills a cell only with a heap that it reports, and never one that's occupied.
-9. **The library doesn't end the game.** No edit or allowance makes it panic, short of the limits in README.md.
+9. **The library doesn't end the game.** No edit or allowance makes it panic, short of what README.md says is checked at run time.
 10. **A burden is only weight.** It never fills a cell, turns into rubble or shows in the census.
 11. **A burden leaves no load behind.** If it's taken off before anything breaks or crumbles, every load and stress is as if it had never been there. Cracks stay.
+12. **Nothing far away matters.** With an ample allowance, a building ends the same way, with the same chains, whatever happens to buildings that it never touches. So no order or tie may depend on a block's id, or on a place in a list that the whole world shares.
 
 ## Other rules
 - A block that the player removes is counted as rubble.
@@ -23,7 +24,7 @@
 - Blocks that are ready to break or crumble go one at a time, and the building is checked after each, so one break may save the others. Nothing else moves meanwhile, even if that takes minutes: a solid 50 × 50 tower that's one course too tall at 101 takes 171 million steps. The next to go is the ready block that's most stressed at that moment, and not the one that was when the tick began.
 - A block that breaks is rubble at once. If it was struck, its weight goes on down with the block that struck it, and otherwise it weighs on nothing.
 - A block's overhang is the fewest sideways steps on any path that its weight takes. Hanging steps add none.
-- A blow is judged by the stress and the overhang that the last check found. A block that was placed since then has neither, a prop that was placed since then doesn't help, and a burden counts as it was then.
+- A blow is judged by the stress and the overhang that the last check found, and a block that was placed since then has neither.
 - A falling block that breaks through starts its count of cells dropped again.
 - A blow only breaks the block that it strikes. What's further down feels just the rubble's weight, and warns before it breaks.
 - Rubble takes up no room. It falls with the block that it lies on, stays on one that crumbles, and is scattered if that block is removed or breaks by overload.
@@ -32,8 +33,7 @@
 - Marking a ground material as heaping does nothing, since such a block never falls or breaks.
 - A chunk falls at most one cell in a tick.
 - If a prop comes while a chunk is being loosened over several ticks, it saves only the blocks that are still standing.
-- A chain is a single line. An overload is blamed on what gave the block most of it, and a fall on a failure that took away one of the chunk's last supports, which had its own way to the ground. Where one check finds several changes to a block's load, the one that added the most weight through any one side takes the blame for them all. Weight that's sent another way, as when a prop goes, counts as added. Clearing rubble or lightening a burden is never blamed.
-- A burden that overloads a block starts its chain, as `burdened` at the cell that it was set on. It's blamed for what it has gained since its block was last checked, however many calls that took. So one that's put on and taken off between two checks isn't blamed, and nor is one that's taken off and put back.
-- Blame goes by weight and not by stress. A weight that gave most of an overload keeps the blame after it's taken off, if the block is still overloaded.
+- A chain is a single line. The support whose loss a fall is blamed on had its own way to the ground. Load that's sent another way, as when a prop goes, counts as added by what sent it, and so does the stress that comes of losing a block above or below. Removing a block and placing one in its cell count as one change.
+- A burden is named at the cell that it was set on, and counts for what it has gained since the last finished check, however many calls that took. A cart that moves is named at a cell that it moved onto.
 - A block that loses its support before any check has found it is blamed on what put it there: its placement, or for a heap, the fall that brought it. A game that loads a level can avoid that by waiting for `is_checked`.
-- Edits that need more work than the allowance gives, tick after tick, hold up all cracking and falling until they ease off.
+- Any edits that need more work than the allowance gives, tick after tick, hold up all cracking and falling until they ease off.

@@ -51,9 +51,10 @@ The events are enough to keep the game's picture in step. It can also ask for on
 - **Stress** is load ÷ `strength`, plus leverage ÷ `bending_strength`. Leverage is each weight times its sideways steps so far, and ends at a column that stands on the ground. A block with another above or below it bears 4 times the leverage, and with both, 9 times.
 - **Cracks.** Over a stress of 1, a block warns, and cracks by stress ÷ `endurance` in each tick. It breaks when its cracks get to 1 and it has warned for `warning_ticks`. A prop ends the warning, but the cracks stay.
 - **Falls.** A section that's cut off drops straight down. Each of its blocks strikes with its weight × (1 + `impact` × cells dropped), and with the leverage of the overhang that it hits. If that overloads the block that it strikes, it breaks through, and takes on that block's weight. Otherwise it turns to rubble, which weighs on that block, or to a heap.
+- **Order.** Within a tick, the chunk that came loose earlier lands or strikes first. Of the blocks that are ready to break, the most stressed goes first. A tie goes by position: the lowest block first, then the one with the least z, and then the least x. Chunks that come loose in the same check go by the first of their blocks in that order. So with an ample allowance, a building ends the same way, with the same chains, whatever happens to buildings that it never touches. Only its chunks' numbers differ.
 - **Allowance.** A step deals with one block, one chunk or one link of a chain. If a tick's work doesn't fit, later ticks finish it, and meanwhile nothing else falls or cracks.
 
-With a million blocks and an allowance of 5,000, hosts/cpp/bench.cpp measured under 3 ms for 99% of ticks, up to 10 ms for the worst, and 400 MB of memory. Digging out one block took 900 steps, and a cave-in that took 56,000 blocks took 40 million. A collapse's steps grow faster than its size, and NOTES.md has a worse case. In heaping rock, that cave-in took 39 million steps. Dropping the whole million as heaps took 12 million, about 7 ms for 99% of ticks, and 450 MB. Changing the burdens of a million blocks in columns took a million steps.
+With a million blocks and an allowance of 5,000, hosts/cpp/bench.cpp measured about 7 ms for 99% of ticks on a busy machine, up to 40 ms for the worst, and at most 680 MB of memory. Digging out one block took 900 steps, and a cave-in that took 56,000 blocks took 40 million. A collapse's steps grow faster than its size, and NOTES.md has a worse case. In heaping rock, that cave-in took 39 million steps. Dropping the whole million as heaps took 13 million, and about 17 ms for 99% of ticks. Changing the burdens of a million blocks in columns took a million steps.
 
 ## Heaps
 Set a material's `is_heaping`, and its blocks stay where they end up. **Heaps don't slide sideways or get crushed,** so a column of them stands however tall and thin it is. Mark rock and earth, and not a tower's masonry.
@@ -75,6 +76,29 @@ world.set_burden(to, cart_weight);
 - **It doesn't fall,** since the game moves its own carts. It's gone when its block is removed, breaks or comes loose, and never fills a cell, turns into rubble or shows in the census. A block that crumbles keeps it.
 - **Refusals.** It's refused as `no_block` if no block stands in the cell, or else as `bad_weight` if the weight is negative or not finite.
 
+## Blame
+A chain leads back from a fall to an edit. The fall is blamed on a failure that took away one of the chunk's last supports, and a blow on whatever brought down the chunk that struck. For an overload there's one rule:
+
+**Each bit of stress over a block's limit is charged to the change that added it, leverage included, and the change with the largest charge is blamed.**
+
+A change is an edit, a failure or a landing, and all the burdens that are set on one cell count as one. A weight that's taken off takes its charge with it, and all charges end when the block is back within its limit. If one check finds several changes, the rise is charged first to the one that added the most stress. Only what differs from one finished check to the next counts, so a weight that comes and goes between them is never blamed.
+
+The wrong edit can still be named in these cases.
+- **A move counts as a new weight,** since the library can't know that two burdens are one cart. A cart that rolls inward can be blamed for a lighter edit that overloads the beam in the same check. So can several blocks in a row that are replaced at once.
+- **Small edits don't add up.** A player who steps on a beam can be blamed ahead of several blocks that each added less, and a cart that lies across several cells counts as several weights.
+- **Crowds.** A block follows the three largest changes in each check, and keeps four charges. What doesn't fit goes to the largest. So with five players walking on a beam, or two who move in every tick, a cart that fills slowly may escape.
+- **Two edits that change the same load's path in one check,** such as a cut and a prop. One is charged for both, and it's usually the cut.
+- **Relief that can't be traced,** as when a prop comes, rubble is cleared or a weight falls off, comes off the smallest charges first. So a weight that has gone in that way can keep the blame.
+- **Edits in the middle of a check.** Rarely, a fall is then blamed on the removal of a block that only hung from the same section.
+- **Loads too large for a `float`.** Blame is worked out in floats, so beyond their range any of a check's changes may be named.
+
+## Limits
+- **Many players moving on a huge floor can hold up the whole world.** Each move has all that carries it weighed again, and nothing falls or cracks anywhere until a check finishes. At an allowance of 5,000, 32 players did that on a floor of 150 × 150, and not on one of 60 × 60.
+- **A tall tower's fall takes many steps,** one for each block in each cell that it drops. A solid 30 × 30 × 400 tower takes over 4 minutes at an allowance of 5,000, in place of 10 seconds, and the rest of the world slows down with it.
+- **A blow goes by the last check.** A cart that left since then can still get its floor smashed, a new prop doesn't help, and a block that has only just been placed may stop a blow that an old one can't.
+- **A weight that keeps hopping or moving restarts its warnings.** A block that's eased even for one tick has to give its whole warning again, so it can bear any weight that never stays for `warning_ticks`.
+- **The wrapper needs exceptions.** hosts/cpp/roof.hpp doesn't compile with `-fno-exceptions`, so such a game has to call roof.h directly.
+
 ## What's proved
 These hold for any edits and allowances, in any order.
 - When a tick says that checking has finished, every standing block has a path of touching blocks to y = 0, or to a block whose material `is_ground`. The path only goes into or out of a heap straight down. So every heap is at y = 0 or directly on a standing block, and no block stands by clinging to a heap's side or underside.
@@ -85,13 +109,13 @@ These hold for any edits and allowances, in any order.
 - A block that's reported crumbled, or broken other than by a blow, was reported as warning at least `warning_ticks` ticks earlier.
 - A block is only reported struck if, when the tick began, a falling block was entering its cell or the one above. That the blow was hard enough, and that the falling block was where `drop` showed it, are only tested.
 - In every census, the blocks that were placed equal those that are standing, falling or rubble.
-- Every chain's last link is a placement, a removal or a burden, and the others are overloads or blows. That they really happened, led to each other, and blame the right edit, is only tested. REVIEWS.md has two cases where the wrong edit is blamed.
+- Every chain's last link is a placement, a removal or a burden, and the others are overloads or blows. That they really happened, led to each other, and blame the right edit, is only tested.
 - A tick takes no more steps than its allowance, and takes fewer only if checking has finished.
 - `place` is refused only for an unknown material or a cell that's underground or occupied, and `remove` and `clear_rubble` only for an empty cell. A refusal changes nothing.
 - `place` and `remove` fill or empty just the cell that they're given, and a new block is solid and has no burden. `clear_rubble` moves no block and changes no burden. That it takes the rubble's weight off is only tested.
 - `set_burden` is refused only for an empty cell, or else for a weight that's negative or not finite, each with its own error. A refusal changes nothing, and nor does setting the burden that a block already has. Otherwise it sets that block's burden, and changes nothing else that `block` or `census` says. What the next check makes of it is only tested.
 - When a block comes loose or is smashed, its weight is counted as its own plus its rubble's, without its burden. It's only tested that a smashed block's weight is added to the block that struck it, that the right weight of rubble lands, and that no burden ever gets into the rubble.
-- No index in the library's own code is out of range, and none of its integers overflows, short of the limits below.
+- No index in the library's own code is out of range, and none of its integers overflows, short of what's checked at run time, below.
 
 The proofs say what can't happen. That checking ever finishes, and that an overloaded block does break or crumble, are only tested.
 
@@ -101,11 +125,13 @@ The process aborts if memory runs out, if more than 2^32 blocks stand at once, i
 ## What's only tested
 Random games, with and without heaping materials and burdens, are checked against slow models, and against a copy of the world that's kept from the edits and events alone.
 - **Loads.** Each load and stress is right, and all the weight reaches the ground.
-- **Cracks.** They grow at the right rate, an eased block starts its warning afresh, and every block that's ready breaks, the most stressed first.
+- **Cracks.** They grow at the right rate, an eased block starts its warning afresh, and every block that's ready breaks, the most stressed first and ties by position.
 - **Falls.** Each chunk's drop, each block's weight and run-up, whether each blow breaks through, and the rubble on each floor are right.
 - **Heaps.** Just the blocks that should heap or crumble do, each with the right rubble, and no block passes through a heap of its own chunk.
 - **Burdens.** Each one stays until it's replaced or its block leaves its cell, and none turns into rubble. Once burdens are taken off, with nothing broken or crumbled, every load and stress is exactly as in a world that never had them.
-- **Chains.** A blow leads back to the chunk that struck, an overload to something that happened to the same structure as its stress rose, and a fall to the loss of a support that had its own way to the ground, or to the crumbling of one of its own blocks. A speck of dust is never blamed for weight that another edit added. If an edit came in the middle of a check, a fall only has to lead back to the same structure. After one edit to a world at rest, every chain ends at that edit.
+- **Chains.** A blow leads back to the chunk that struck, an overload to something that happened to the same structure as it went over its limit or since, and a fall to the loss of a support that had its own way to the ground, or to the crumbling of one of its own blocks. If an edit came in the middle of a check, a fall only has to lead back to the same structure. After one edit to a world at rest, every chain ends at that edit.
+- **Blame.** Of two edits in a tick that don't affect each other, the one that adds more stress is blamed. Of two burdens that move about, the one that gives most of an overload is. Weights that come and go before a check finishes change no chain, and a speck of dust is never blamed for weight that another edit added.
+- **Order.** Chunks move in the order that's given above. A building has the same breaks, falls and chains whatever happens far away, and the same breaks and falls in whatever order a tick's blocks were placed or removed.
 - **Time.** A smaller allowance changes only the timing, and the world comes to rest.
 
 Scenes that are built to meet a limit exactly cover columns, beams, shared loads, blows and cracks. Examples cover a cavern that fills with heaps, which of several changes at once gets the blame, the extremes of coordinates and materials, and the C++ wrapper. How long a step takes is only measured.

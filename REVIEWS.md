@@ -1,4 +1,5 @@
 # Reviews
+Bugs 1 to 5 and question 5 have since been fixed. README.md gives bug 6 and the other questions as limits.
 
 ## 2027-01-09, at 62a929d
 Two bugs, both in which edit a chain blames. Nothing was found wrong with what stands, warns, breaks or falls.
