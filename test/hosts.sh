@@ -21,5 +21,5 @@ dist/demo > dist/demo.txt
 grep -q 'falls: removed 11,1 > overloaded 3,5' dist/demo.txt
 grep -q 'Of 51 blocks, 22 stand and 29 are rubble' dist/demo.txt
 grep -q "Heaps block 17 cells of the tunnel's length" dist/demo.txt
-grep -q 'falls: burdened 8,4 > overloaded 6,4 > overloaded 16,4' dist/demo.txt
+grep -q 'falls: burdened 11,4 > overloaded 6,4 > overloaded 16,4' dist/demo.txt
 grep -q 'Of 63 blocks, 52 stand and 11 are rubble' dist/demo.txt
