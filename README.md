@@ -9,7 +9,7 @@ stet build --lib c roof.stet -o dist/c
 c++ -std=c++20 -O2 -Idist/c hosts/cpp/demo.cpp dist/c/libroof.a -pthread -o dist/demo
 dist/demo
 ```
-To ship, write `release` in place of `build`. `sh test/hosts.sh` runs the C++ tests, the benchmark and the demo.
+To ship, write `release` in place of `build`. `sh test/hosts.sh` runs the C++ tests, a small benchmark and the demo, and `sh slow/bench.sh` runs the benchmark with a million blocks.
 
 ## Use it
 Include hosts/cpp/roof.hpp. The generated dist/c/roof.h documents each type, event and call. Build this as you did the demo, with `-Ihosts/cpp` added:

@@ -14,7 +14,7 @@ compile tests -O1
 dist/tests
 
 compile bench -O2
-dist/bench 100
+dist/bench 60
 
 compile demo -O1
 dist/demo > dist/demo.txt
