@@ -5,17 +5,15 @@ import ./draws {
   Edit, any_cell, any_edit, any_heaping, any_settings, any_weight, apply, build_at_random,
   every_cell, is_dead_end,
 }
-import ./helpers { at, block_at, chains, fill, lead, marked, materials, plenty, settle, stone }
+import ./helpers {
+  at, block_at, breaks, chains, fill, lead, marked, materials, plenty, settle, stone,
+}
 import ./plain { PlainBlock, reaches, supports_of }
-import ./yard { heavy_plank, jetty, outcome, plank, usual_allowance }
+import ./yard { heavy_plank, jetty, outcome, pass_ticks, plank, usual_allowance }
 import /engine/cell { Cell }
 import /engine/events { Failure }
 import /engine/material { Material }
 import /roof { Block, Settings, World, default_settings }
-
-fn pass_ticks(edit world: World, count: Int) {
-  for _ in 0..count { expect chains(world.tick(usual_allowance).events).is_empty() }
-}
 
 fn move_burden(edit world: World, from: Cell, to: Cell, weight: F32) {
   world.set_burden(from, 0)
@@ -117,6 +115,17 @@ test "a block that's taken off a groaning beam takes its blame with it" {
   pass_ticks(edit world, 1)
   world.remove(at(3, 2))
   expect outcome(edit world) == ["burdened 2,1 > overloaded 1,1"]
+}
+
+test "a burden's charge ends when a prop eases the beam, so the prop's removal is blamed" {
+  var world = jetty()
+  world.set_burden(at(3, 1), 8)
+  pass_ticks(edit world, 10)
+  expect has_root_stress(world, 1.305)
+  world.place(at(3, 0), plank)
+  expect breaks(settle(edit world, usual_allowance)).is_empty()
+  world.remove(at(3, 0))
+  expect outcome(edit world) == ["removed 3,0 > overloaded 1,1"]
 }
 
 test "a weight that has come and gone isn't blamed, whatever the allowance was meanwhile" {

@@ -1,6 +1,7 @@
 import ./helpers { at, block_at, breaks, fill, glass, lead, new_world, plenty, settle, stone, wood }
+import ./yard { usual_allowance, yard }
 import /engine/cell { Cell }
-import /engine/events { Failure }
+import /engine/events { Event, Failure }
 import /roof { Census, World }
 
 // A beam whose root is at 1.55 times its limit. Wood lasts 7 ticks at that.
@@ -60,6 +61,24 @@ test "a prop at the last moment saves a beam, but its cracks stay" {
   world.remove(at(5, 0))
   expect world.tick(plenty).events.has(:warned(at(1, 1)))
   expect ticks_until_a_break(edit world) == 3
+}
+
+test "a block that's eased for one tick gives its whole warning again, however cracked it is" {
+  cell = at(0, 0)
+  var world = yard([cell])
+  for _ in 0..10 {
+    var events = List<Event>()
+    world.set_burden(cell, 999)
+    for _ in 0..89 { events.extend(world.tick(usual_allowance).events) }
+    world.set_burden(cell, 0)
+    events.extend(world.tick(usual_allowance).events)
+    expect events.filter(event => event is :warned(_) | :eased(_)) == [:warned(cell), :eased(cell)]
+  }
+
+  expect block_at(world, cell).cracks == 1.0
+  world.set_burden(cell, 999)
+  expect world.tick(usual_allowance).events.has(:warned(cell))
+  expect ticks_until_a_break(edit world) == 90
 }
 
 test "a new block doesn't inherit the cracks or the warning of the one that it replaces" {

@@ -1,6 +1,7 @@
 import ./helpers {
-  at, bedrock, block_at, breaks, fill, glass, lead, new_world, plenty, settle, stone, wood,
+  at, bedrock, block_at, breaks, census, fill, glass, lead, new_world, plenty, settle, stone, wood,
 }
+import ./yard { plank, usual_allowance, yard }
 import /engine/events { Failure }
 import /roof { FallingBlock, FallingChunk, World }
 
@@ -64,6 +65,26 @@ test "a blow that takes a block exactly to its limit doesn't break it" {
   expect breaks(settle(edit world)).size == Int(height == 4)
 }
 
+test "a blow goes by the last check, so a burden that has only just gone still counts" {
+  is_in_time = each(false, true)
+  var world = yard([at(0, 0)])
+  world.set_burden(at(0, 0), 195)
+  _ = settle(edit world, usual_allowance)
+  world.place(at(0, 2), plank)
+  for _ in 0..if is_in_time { 26 } else { 27 } {
+    expect breaks(world.tick(usual_allowance).events).is_empty()
+  }
+
+  world.set_burden(at(0, 0), 0)
+  if not is_in_time {
+    expect breaks(world.tick(usual_allowance).events)
+      == [Failure { cell: at(0, 0), reason: :struck }]
+  }
+
+  expect breaks(settle(edit world, usual_allowance)).is_empty()
+  expect world.census() == if is_in_time { census(2, 1, 0, 1) } else { census(2, 0, 0, 2) }
+}
+
 test "a block that breaks a floor takes on its weight, and that of its rubble" {
   var world = new_world()
   world.place(at(0, 0), stone)
@@ -92,6 +113,18 @@ test "rubble falls with the block that it lies on" {
   world.remove(at(0, 5))
   _ = settle(edit world)
   expect block_at(world, at(1, 0)).rubble_weight == 1.0 + 1.0
+}
+
+test "rubble is scattered when the block that it lies on is removed" {
+  var world = yard([at(0, 0), at(0, 1)])
+  world.place(at(0, 3), plank)
+  _ = settle(edit world, usual_allowance)
+  expect block_at(world, at(0, 1)).rubble_weight == 1.0 and block_at(world, at(0, 0)).load == 3.0
+
+  world.remove(at(0, 1))
+  _ = settle(edit world, usual_allowance)
+  expect block_at(world, at(0, 0)).rubble_weight == 0.0 and block_at(world, at(0, 0)).load == 1.0
+  expect world.census() == census(3, 1, 0, 2)
 }
 
 test "rubble weighs on what holds it, and may overload something further down" {

@@ -4,12 +4,39 @@ import random
 import ./draws {
   Edit, any_cell, any_edit, any_heaping, any_material, any_settings, apply, every_cell,
 }
-import ./helpers { at, block_at, census, chains, marked, plenty, settle }
+import ./helpers { at, block_at, breaks, census, chains, is_close, marked, plenty, settle }
 import ./plain { place_in_line }
-import ./yard { empty_yard, plank, rock, usual_allowance }
+import ./yard { empty_yard, plank, rock, usual_allowance, yard }
 import /engine/cell { Cell }
-import /engine/events { Event }
+import /engine/events { Event, Failure }
 import /roof { World }
+
+test "of two ends of a bridge that tie, the one with the least x or z breaks first" {
+  is_along_z = each(false, true)
+  deck = List.filled_by(9, i => if is_along_z { at(0, 1, i) } else { at(i, 1) })
+  legs = [deck[8], deck[0]].map(cell => Cell { ..cell, y: 0 })
+  var world = yard(legs + deck.reversed())
+  world.set_burden(deck[4], 20)
+  _ = world.tick(usual_allowance)
+  for cell in [deck[1], deck[7]] { expect is_close(block_at(world, cell).stress, 2.0675) }
+  for _ in 1..90 { expect breaks(world.tick(usual_allowance).events).is_empty() }
+
+  first = Failure { cell: deck[1], reason: :overloaded }
+  second = Failure { cell: deck[7], reason: :overloaded }
+  events = world.tick(usual_allowance).events
+  expect breaks(events) == [first, second]
+  expect chains(events + settle(edit world, usual_allowance))
+    == [[second, first, Failure { cell: deck[4], reason: :burdened }]]
+  expect world.census() == census(11, 4, 0, 7)
+}
+
+test "chunks that come loose together are numbered by y, then z, then x" {
+  var world = empty_yard()
+  for cell in [at(0, 4, 0), at(0, 3, 1), at(5, 3, 0), at(2, 3, 0)] { world.place(cell, plank) }
+  _ = world.tick(usual_allowance)
+  expect world.falling().map(chunk => (chunk.id, chunk.blocks.map(block => block.origin)))
+    == [(0, [at(2, 3, 0)]), (1, [at(5, 3, 0)]), (2, [at(0, 3, 1)]), (3, [at(0, 4, 0)])]
+}
 
 test "a plank that falls far away doesn't cost a cave-in one of its heaps" {
   far_planks = each(0, 1)

@@ -1,6 +1,7 @@
 // Scenes of planks and rock, with the default settings.
 
-import ./helpers { at, fill, settle, stories }
+import ./helpers { at, chains, fill, settle, stories }
+import /engine/cell { Cell }
 import /engine/material { Material, MaterialId }
 import /roof { World, default_settings }
 
@@ -20,6 +21,14 @@ pub const usual_allowance: u32 = 5000
 
 pub fn empty_yard() -> World { World.new(materials, default_settings()) }
 
+// Returns a world at rest, with planks in these cells.
+pub fn yard(planks: [Cell]) -> World {
+  var world = empty_yard()
+  for cell in planks { world.place(cell, plank) }
+  _ = settle(edit world, usual_allowance)
+  world
+}
+
 // Planks at (0, 0) and from (0, 1) to (3, 1), at rest.
 pub fn jetty() -> World {
   var world = empty_yard()
@@ -27,6 +36,11 @@ pub fn jetty() -> World {
   fill(edit world, at(0, 1), at(3, 1), plank)
   _ = settle(edit world)
   world
+}
+
+// Lets some time pass, in which nothing may come loose.
+pub fn pass_ticks(edit world: World, count: Int) {
+  for _ in 0..count { expect chains(world.tick(usual_allowance).events).is_empty() }
 }
 
 // Lets the world come to rest, and returns its chains.
