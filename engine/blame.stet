@@ -7,10 +7,9 @@
 import ./cause { Cause, caused_by_player }
 import ./cell { Side, opposite }
 import ./charges { Charge, add_charge, share_out }
-import ./cracks { is_overloaded }
 import ./grid { Id, put_at }
 import ./leads { Force, Lead, Leads }
-import ./material { Material }
+import ./material { Material, is_overloaded }
 import ./paths { Paths }
 
 // What weighing a block found.

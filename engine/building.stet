@@ -2,11 +2,11 @@
 
 import ./cause { Cause, caused_by }
 import ./cell { Cell, touches }
-import ./cracks { Cracks, is_overloaded }
+import ./cracks { Cracks }
 import ./events { Contents, Event, Failure, Level, Reason, crushed_cell, follow_all }
 import ./grid { Id }
 import ./loads { Loads }
-import ./material { Material, MaterialId }
+import ./material { Material, MaterialId, is_overloaded }
 import ./paths { Paths }
 import ./sky { Outcome, Piece }
 

@@ -4,7 +4,7 @@ import ./cell { Cell }
 import ./events { Event }
 import ./grid { Grid, Id, put_at }
 import ./loads { Loads }
-import ./material { snap_to_limit }
+import ./material { is_overloaded, snap_to_limit }
 import ./worklists { Agenda, Queue }
 
 type Wear {
@@ -139,5 +139,3 @@ fn Cracks.may_break(self, id: Id) -> Bool {
 
   @damage(id) >= 1.0 and @wear[id].warned_at is some(start) and @round - start >= @warning_rounds
 }
-
-pub fn is_overloaded(stress: F64) -> Bool { stress > 1.0 }

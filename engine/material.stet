@@ -40,6 +40,8 @@ pub fn snap_to_limit(ratio: F64) -> F64 {
   if (ratio - 1.0).abs() <= rounding { 1.0 } else { ratio }
 }
 
+pub fn is_overloaded(stress: F64) -> Bool { stress > 1.0 }
+
 pub fn is_positive(number: F32) -> Bool { number.is_finite() and number > 0.0 }
 
 pub fn is_zero_or_more(number: F32) -> Bool { number.is_finite() and number >= 0.0 }
