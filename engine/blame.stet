@@ -28,13 +28,13 @@ pub data Reading {
 fn Reading.pass(self, force: Force, side: Side) -> Force {
   part = @parts[Int(side)]
   if part == 0.0 { return Force {} }
-  moment = force.moment + if side is :below | :above { 0.0 } else { force.load }
-  Force { load: force.load * part, moment: if @pliancy > 0.0 { moment * part } else { 0.0 } }
+  leverage = force.leverage + if side is :below | :above { 0.0 } else { force.load }
+  Force { load: force.load * part, leverage: if @pliancy > 0.0 { leverage * part } else { 0.0 } }
 }
 
-// Returns the leverage that such a force would have on it.
-fn Reading.leverage(self, force: Force) -> F64 {
-  Side.all.sum(side => F64(@pass(force, side).moment))
+// Returns the leverage that a force on the block would have, with the step to its supports.
+fn Reading.leverage_of(self, force: Force) -> F64 {
+  Side.all.sum(side => F64(@pass(force, side).leverage))
 }
 
 // Few blocks are overloaded, so the others keep no list.
@@ -258,12 +258,16 @@ fn Changes.stresses(self, now: Reading, strength: F32) -> List<Charge> {
   pliancy = F64(now.pliancy)
   for slot in @leads.slots {
     Lead { cause, force } = slot else continue
-    add_charge(edit charges, cause, F64(force.load) / F64(strength) + now.leverage(force) * pliancy)
+    add_charge(
+      edit charges,
+      cause,
+      F64(force.load) / F64(strength) + now.leverage_of(force) * pliancy,
+    )
   }
 
-  leverage = @before.leverage(@before.force)
+  leverage = @before.leverage_of(@before.force)
   if @diverter is some(cause) {
-    add_charge(edit charges, cause, (now.leverage(@before.force) - leverage) * pliancy)
+    add_charge(edit charges, cause, (now.leverage_of(@before.force) - leverage) * pliancy)
   }
 
   if @weakener is some(cause) {

@@ -3,15 +3,15 @@
 
 import ./cause { Cause, is_same_suspect }
 
-pub data Force { load: F32 = 0, moment: F32 = 0 }
+pub data Force { load: F32 = 0, leverage: F32 = 0 }
 
 pub fn Force.plus(self, other: Force) -> Force {
-  Force { load: @load + other.load, moment: @moment + other.moment }
+  Force { load: @load + other.load, leverage: @leverage + other.leverage }
 }
 
-pub fn Force.reversed(self) -> Force { Force { load: -@load, moment: -@moment } }
+pub fn Force.reversed(self) -> Force { Force { load: -@load, leverage: -@leverage } }
 
-fn Force.magnitude(self) -> F32 { @load.abs() + @moment.abs() }
+fn Force.magnitude(self) -> F32 { @load.abs() + @leverage.abs() }
 
 // The force is negative if the cause has taken weight off.
 pub data Lead { cause: Cause, force: Force }

@@ -1,8 +1,8 @@
 // Passes weight down the paths, and works out each block's stress.
 //
 // A block shares its load among its supports, in proportion to their strength. Each sideways step
-// adds that load to a *moment*, which travels with it until it gets to a column that stands on the
-// ground. So the moment at the root of a beam grows with the square of its length.
+// adds that load to its *leverage*, which travels with it until it gets to a column that stands on
+// the ground. So the leverage at the root of a beam grows with the square of its length.
 //
 // Blocks are weighed from the top of the paths down, and only if something near them has changed.
 
@@ -16,7 +16,7 @@ import ./paths { Paths, overhang, step_count }
 import ./worklists { Agenda }
 
 // What a block passes to a support, for each unit of that support's strength.
-data Share { load: F64 = 0, moment: F64 = 0 }
+data Share { load: F64 = 0, leverage: F64 = 0 }
 
 pub type Bearing {
   pub readonly material: MaterialId,
@@ -221,7 +221,7 @@ fn Loads.weigh(self, paths: Paths, id: Id, edit reading: Reading) -> Bearing {
 
   material = @material(id)
   strength = F64(material.strength)
-  var load = @weight(id) + F64(@bearings[id].burden), moment = 0.0
+  var load = @weight(id) + F64(@bearings[id].burden), leverage = 0.0
   var support_strength = 0.0, sideways_strength = 0.0, strengths = [F32(0); 6]
   for side in Side.all {
     neighbor = paths.grid.neighbor(id, side) else continue
@@ -230,7 +230,7 @@ fn Loads.weigh(self, paths: Paths, id: Id, edit reading: Reading) -> Bearing {
       reading.bears[Int(side)] = true
       share = @bearings[neighbor].share
       load += share.load * strength
-      moment += (share.moment + if is_sideways { share.load } else { 0.0 }) * strength
+      leverage += (share.leverage + if is_sideways { share.load } else { 0.0 }) * strength
     } else if paths.leans(id, side) {
       strengths[Int(side)] = @material(neighbor).strength
       support_strength += @material(neighbor).strength
@@ -239,7 +239,7 @@ fn Loads.weigh(self, paths: Paths, id: Id, edit reading: Reading) -> Bearing {
   }
 
   var bearing = Bearing { ..@bearings[id], load }
-  reading.force = Force { load: F32(load), moment: F32(moment) }
+  reading.force = Force { load: F32(load), leverage: F32(leverage) }
   reading.burden = bearing.burden
   if material.is_ground { return bearing }
 
@@ -252,12 +252,12 @@ fn Loads.weigh(self, paths: Paths, id: Id, edit reading: Reading) -> Bearing {
 
   for at, given in strengths { reading.parts[at] = F32(F64(given) / support_strength) }
   bearing.share.load = load / support_strength
-  bearing.share.moment = 0
+  bearing.share.leverage = 0
   if reach == 0 { return bearing }
 
   reading.pliancy = F32(1.0 / bending_limit)
-  bearing.share.moment = moment / support_strength
-  bearing.stress += (moment + bearing.share.load * sideways_strength) / bending_limit
+  bearing.share.leverage = leverage / support_strength
+  bearing.stress += (leverage + bearing.share.load * sideways_strength) / bending_limit
   bearing
 }
 

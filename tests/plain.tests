@@ -8,7 +8,7 @@ pub data PlainBlock { material: Material, rubble: F64, burden: F64, is_heap: Boo
 
 pub data Strain {
   load: F64,
-  moment: F64 = 0,
+  leverage: F64 = 0,
   stress: F64 = 0,
   // The stress that a blow adds, for each unit of its force.
   fragility: F64 = 0,
@@ -97,18 +97,18 @@ pub fn strains(blocks: Map<Cell, PlainBlock>) -> Map<Cell, Strain> {
 
     supports = supports_of(cell, blocks, reach)
     total = supports.sum(next => F64(blocks[next].material.strength))
-    Strain { load, moment, .. } = result[cell]
+    Strain { load, leverage, .. } = result[cell]
     var bending = 0.0
     for next in supports {
       part = F64(blocks[next].material.strength) / total
       passed = if reach[cell] == 0 {
         0.0
       } else {
-        part * (moment + if next.y == cell.y { load } else { 0.0 })
+        part * (leverage + if next.y == cell.y { load } else { 0.0 })
       }
 
       result[next].load += part * load
-      result[next].moment += passed
+      result[next].leverage += passed
       bending += passed
     }
 
