@@ -11,8 +11,9 @@ import ./grid { Id, put_at }
 import ./leads { Force, Lead, Leads }
 import ./material { Material, is_overloaded }
 import ./paths { Paths }
+import ./weighing { Weighing }
 
-// What weighing a block found.
+// What blame keeps of a weighing. Its numbers needn't be exact, so they take half the room.
 pub data Reading {
   force: Force = Force {},
   // Whether the neighbor on each side leans on it.
@@ -22,6 +23,19 @@ pub data Reading {
   // The stress that each unit of leverage gives it. This is 0 where leverage ends.
   pliancy: F32 = 0,
   burden: F32 = 0,
+}
+
+pub fn Reading.of(weighing: Weighing, burden: F32) -> Reading {
+  force = Force { load: F32(weighing.load), leverage: F32(weighing.leverage) }
+  var reading = Reading { force, bears: weighing.bears, burden }
+  if weighing.stance is :column | :bending(_) {
+    for at, strength in weighing.supports {
+      reading.parts[at] = F32(F64(strength) / weighing.support_strength)
+    }
+  }
+
+  if weighing.stance is :bending(limit) { reading.pliancy = F32(1.0 / limit) }
+  reading
 }
 
 // Returns what the block would pass to that side, of a force that was on it.

@@ -1,8 +1,5 @@
-// Passes weight down the paths, and works out each block's stress.
-//
-// A block shares its load among its supports, in proportion to their strength. Each sideways step
-// adds that load to its *leverage*, which travels with it until it gets to a column that stands on
-// the ground. So the leverage at the root of a beam grows with the square of its length.
+// Passes weight down the paths, and works out each block's stress. weighing.stet has the sums for
+// one block.
 //
 // Blocks are weighed from the top of the paths down, and only if something near them has changed.
 
@@ -10,13 +7,10 @@ import ./blame { Blame, Reading }
 import ./cause { Cause }
 import ./cell { Side, opposite }
 import ./grid { Id, put_at }
-import ./leads { Force }
 import ./material { Material, MaterialId, snap_to_limit }
 import ./paths { Paths, overhang, step_count }
+import ./weighing { Share, Stance, Weighing }
 import ./worklists { Agenda }
-
-// What a block passes to a support, for each unit of that support's strength.
-data Share { load: F64 = 0, leverage: F64 = 0 }
 
 pub type Bearing {
   pub readonly material: MaterialId,
@@ -191,10 +185,10 @@ fn Loads.take_turn(edit self, paths: Paths, id: Id, turn: Int) -> Bool {
   }
 
   before = @bearings[id]
-  var reading = Reading {}
-  var after = @weigh(paths, id, edit reading)
-  after.stress = if paths.is_heap(id) { 0 } else { snap_to_limit(after.stress) }
+  weighing = @weigh(paths, id)
+  after = @bearing_after(paths, id, weighing)
   @bearings[id] = after
+  reading = Reading.of(weighing, after.burden)
   has_news = @blame.judge(paths, id, @materials[after.material], reading, after.stress)
   if has_news or after.share != before.share {
     for side in Side.all {
@@ -215,50 +209,51 @@ fn turn_to_weigh(paths: Paths, id: Id) -> Int? {
   -((step_count(reach) << 31) + paths.grid.cell(id).y)
 }
 
-// Returns a block's new bearing, and fills in what blame needs to know.
-fn Loads.weigh(self, paths: Paths, id: Id, edit reading: Reading) -> Bearing {
-  proved require @knows(paths, id) and paths.known_reach(id) is not none
+// Adds up what's on a block, and what holds it up. All that lean on it must have been weighed.
+fn Loads.weigh(self, paths: Paths, id: Id) -> Weighing {
+  proved require @knows(paths, id)
 
-  material = @material(id)
-  strength = F64(material.strength)
-  var load = @weight(id) + F64(@bearings[id].burden), leverage = 0.0
-  var support_strength = 0.0, sideways_strength = 0.0, strengths = [F32(0); 6]
+  strength = F64(@material(id).strength)
+  var found = Weighing { stance: @stance(paths, id), load: @weight(id) + F64(@bearings[id].burden) }
   for side in Side.all {
     neighbor = paths.grid.neighbor(id, side) else continue
     is_sideways = side is not :below | :above
     if paths.leans(neighbor, opposite(side)) {
-      reading.bears[Int(side)] = true
       share = @bearings[neighbor].share
-      load += share.load * strength
-      leverage += (share.leverage + if is_sideways { share.load } else { 0.0 }) * strength
+      found.bears[Int(side)] = true
+      found.load += share.load * strength
+      found.leverage += (share.leverage + if is_sideways { share.load } else { 0.0 }) * strength
     } else if paths.leans(id, side) {
-      strengths[Int(side)] = @material(neighbor).strength
-      support_strength += @material(neighbor).strength
-      if is_sideways { sideways_strength += @material(neighbor).strength }
+      support = @material(neighbor).strength
+      found.supports[Int(side)] = support
+      found.support_strength += support
+      if is_sideways { found.sideways_strength += support }
     }
   }
 
-  var bearing = Bearing { ..@bearings[id], load }
-  reading.force = Force { load: F32(load), leverage: F32(leverage) }
-  reading.burden = bearing.burden
-  if material.is_ground { return bearing }
+  found
+}
 
-  // A blow acts with the leverage of the whole overhang, so the middle of a span is its weak spot.
+fn Loads.bearing_after(self, paths: Paths, id: Id, weighing: Weighing) -> Bearing {
+  proved require @knows(paths, id) and paths.known_reach(id) is not none
+
+  strength = F64(@material(id).strength)
   reach = paths.reach(id) else never
-  bending_limit = @bending_limit(paths, id)
-  bearing.stress_per_blow = 1.0 / strength + F64(overhang(reach)) / bending_limit
-  bearing.stress = load / strength
-  if paths.is_rooted(id) { return bearing }
+  Bearing {
+    ..@bearings[id],
+    load: weighing.load,
+    stress: if paths.is_heap(id) { 0 } else { snap_to_limit(weighing.stress(strength)) },
+    share: weighing.share(),
+    stress_per_blow: weighing.stress_per_blow(strength, overhang(reach)),
+  }
+}
 
-  for at, given in strengths { reading.parts[at] = F32(F64(given) / support_strength) }
-  bearing.share.load = load / support_strength
-  bearing.share.leverage = 0
-  if reach == 0 { return bearing }
+fn Loads.stance(self, paths: Paths, id: Id) -> Stance {
+  proved require @knows(paths, id)
 
-  reading.pliancy = F32(1.0 / bending_limit)
-  bearing.share.leverage = leverage / support_strength
-  bearing.stress += (leverage + bearing.share.load * sideways_strength) / bending_limit
-  bearing
+  if @material(id).is_ground { return :ground }
+  if paths.is_rooted(id) { return :bottom }
+  if paths.reach(id) == 0 { :column } else { :bending(@bending_limit(paths, id)) }
 }
 
 // A deep beam is stiffer than a thin one, by the square of its depth. Only the solid blocks
