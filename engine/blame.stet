@@ -115,7 +115,7 @@ fn Blame.involve(edit self, id: Id) {
   suspects.changes = Changes { before: suspects.now, earlier_charges: suspects.charges }
 }
 
-pub fn Blame.add(edit self, id: Id, cause: Cause) {
+pub fn Blame.note_arrival(edit self, id: Id, cause: Cause) {
   proved require id <= @id_count()
 
   put_at(edit @suspects, id, Suspects {
@@ -125,21 +125,55 @@ pub fn Blame.add(edit self, id: Id, cause: Cause) {
   })
 }
 
-pub fn Blame.add_rubble(edit self, id: Id, cause: Cause, weight: F64) {
+pub fn Blame.note_rubble(edit self, id: Id, cause: Cause, weight: F64) {
   proved require id < @id_count()
 
   @involve(id)
   @suspects[id].changes.direct.push(Lead { cause, force: Force { load: F32(weight) } })
 }
 
-pub fn Blame.clear_rubble(edit self, id: Id) {
+pub fn Blame.note_cleared_rubble(edit self, id: Id) {
   proved require id < @id_count()
 
   @suspects[id].changes.direct.retain(lead => lead.force.load < 0.0)
 }
 
+// Call this when a block has been given a new reach.
+pub fn Blame.note_new_reach(edit self, paths: Paths, id: Id, cause: Cause) {
+  proved require @knows(paths, id)
+
+  @divert(id, cause)
+  @divert_dependents(paths, id, cause)
+}
+
+// Call this just before a block becomes a heap, while it's still joined to its neighbors.
+pub fn Blame.note_crumbling(edit self, paths: Paths, id: Id, cause: Cause) {
+  proved require @knows(paths, id)
+
+  @undermine_neighbors(paths, id, cause, is_gone: false)
+  @divert(id, cause)
+  @divert_dependents(paths, id, cause)
+}
+
+// Call this just before a block is removed or breaks.
+pub fn Blame.note_removal(edit self, paths: Paths, id: Id, cause: Cause) {
+  proved require @knows(paths, id)
+
+  @undermine_neighbors(paths, id, cause, is_gone: true)
+  @relieve_supports(paths, id, cause)
+  @divert_dependents(paths, id, cause)
+}
+
+// Call this just before a block comes loose. It had already lost its way to the ground, so its
+// going undermines and relieves nothing.
+pub fn Blame.note_loosening(edit self, paths: Paths, id: Id, cause: Cause) {
+  proved require @knows(paths, id)
+
+  @divert_dependents(paths, id, cause)
+}
+
 // Records that something may be sending a block's load another way.
-pub fn Blame.divert(edit self, id: Id, cause: Cause) {
+fn Blame.divert(edit self, id: Id, cause: Cause) {
   proved require id < @id_count()
 
   @involve(id)
@@ -150,9 +184,21 @@ pub fn Blame.divert(edit self, id: Id, cause: Cause) {
   changes.diverter = cause
 }
 
-// Call this just before a block is taken away or crumbles. One that has come since the last
-// finished check was no help to its neighbors then, so they've lost nothing.
-pub fn Blame.undermine_neighbors(edit self, paths: Paths, id: Id, cause: Cause, is_gone: Bool) {
+// Does the same for each neighbor that leans on a block, or did when it was last weighed.
+fn Blame.divert_dependents(edit self, paths: Paths, id: Id, cause: Cause) {
+  proved require @knows(paths, id)
+
+  for side in Side.all {
+    neighbor = paths.grid.neighbor(id, side) else continue
+    toward = opposite(side)
+    has_leaned = @suspects[neighbor].now.parts[Int(toward)] > 0.0 and paths.is_joined(id, side)
+    if has_leaned or paths.leans(neighbor, toward) { @divert(neighbor, cause) }
+  }
+}
+
+// Records that a block's neighbors have lost its support, and its help in bearing leverage. One
+// that has come since the last finished check was no help to them then, so they've lost nothing.
+fn Blame.undermine_neighbors(edit self, paths: Paths, id: Id, cause: Cause, is_gone: Bool) {
   proved require @knows(paths, id)
 
   @involve(id)
@@ -171,9 +217,9 @@ pub fn Blame.undermine_neighbors(edit self, paths: Paths, id: Id, cause: Cause, 
   }
 }
 
-// Call this just before a block is taken away. Its load may only go round by another way, so the
-// cause has to be credited with taking that off its supports.
-pub fn Blame.relieve_supports(edit self, paths: Paths, id: Id, cause: Cause) {
+// Credits a cause with taking a block's load off its supports, since it may be charged for sending
+// that load round to them by another way.
+fn Blame.relieve_supports(edit self, paths: Paths, id: Id, cause: Cause) {
   proved require @knows(paths, id)
 
   @involve(id)
@@ -185,13 +231,6 @@ pub fn Blame.relieve_supports(edit self, paths: Paths, id: Id, cause: Cause) {
     force = before.pass(before.force, side).reversed()
     @suspects[support].changes.direct.push(Lead { cause, force })
   }
-}
-
-// Whether a block passed any load to that side when it was last weighed.
-pub fn Blame.has_leaned(self, id: Id, side: Side) -> Bool {
-  proved require id < @id_count()
-
-  @suspects[id].now.parts[Int(side)] > 0.0
 }
 
 // Call this when a block has been weighed, after all that lean on it. Returns whether its

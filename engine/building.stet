@@ -1,5 +1,10 @@
 // All that's known about the standing blocks, kept in step as they come and go.
+//
+// Each change is passed to the parts that it concerns. `paths` finds the ways to the ground,
+// `loads` lists the blocks to weigh again and weighs them, `cracks` warns and breaks, and `blame`
+// takes notes of why. None of the other three depends on blame.
 
+import ./blame { Blame, Reading }
 import ./cause { Cause, caused_by }
 import ./cell { Cell, touches }
 import ./cracks { Cracks }
@@ -14,12 +19,14 @@ pub type Building {
   pub readonly paths: Paths = Paths.new(),
   pub readonly loads: Loads,
   pub readonly cracks: Cracks,
+  blame: Blame = Blame.new(),
 }
   claim @paths.is_sound()
   claim every id: Id {
     if @paths.grid.has(id) { @paths.grid.cell(id).y >= 0 }
   }
   claim @loads.id_count() == @paths.grid.id_count() and @cracks.matches(@loads)
+  claim @blame.id_count() == @loads.id_count()
   // The paths end only at the bottom of the world, and at blocks that the game says are ground.
   claim every id: Id {
     if @paths.grid.has(id) {
@@ -120,31 +127,34 @@ pub fn Building.add(
   claim @block_count() == old @block_count() + 1
 
   id = @paths.add(cell, @loads.materials[material].is_ground, is_heap, cause)
-  @loads.add(id, material, cause)
+  @loads.add(id, material)
+  @blame.note_arrival(id, cause)
   @cracks.reset(id)
   id
 }
 
+// Takes away a block that the player has removed, or that has broken.
 pub fn Building.remove(edit self, id: Id, cause: Cause) {
   proved require @paths.grid.has(id)
   claim @block_count() == old @block_count() - 1
   claim @is_fair(old self, [], [])
 
-  @loads.note_removal(@paths, id, cause)
+  @blame.note_removal(@paths, id, cause)
   @take_out(id, cause)
 }
 
+// Empties a block's cell, for `remove` or `loosen`. Each first tells blame in which way it went.
 fn Building.take_out(edit self, id: Id, cause: Cause) {
   proved require @paths.grid.has(id)
   claim @block_count() == old @block_count() - 1
   claim @is_fair(old self, [], [])
 
-  @loads.mark_neighbors(@paths, id, cause)
+  @loads.schedule_neighbors(@paths, id)
   @paths.remove(id, cause)
   @cracks.reset(id)
 }
 
-// Removes a block, and returns it with its rubble.
+// Takes away a block that has come loose, and returns it with its rubble.
 pub fn Building.loosen(edit self, id: Id) -> Piece {
   // **Nothing falls that's still attached.** This is the only way for a block to start falling.
   proved require @paths.grid.has(id) and not @paths.is_connected(@paths.grid.cell(id))
@@ -159,14 +169,24 @@ pub fn Building.loosen(edit self, id: Id) -> Piece {
 
   origin = @paths.grid.cell(id)
   piece = Piece { origin, material: @loads.bearing(id).material, weight: @loads.weight(id) }
-  @take_out(id, @paths.cause(id))
+  cause = @paths.cause(id)
+  @blame.note_loosening(@paths, id, cause)
+  @take_out(id, cause)
   piece
+}
+
+fn Building.add_rubble(edit self, id: Id, weight: F64, cause: Cause) {
+  proved require @paths.grid.has(id)
+
+  @loads.add_rubble(@paths, id, weight)
+  @blame.note_rubble(id, cause, weight)
 }
 
 pub fn Building.clear_rubble(edit self, id: Id) {
   proved require @paths.grid.has(id)
 
   @loads.clear_rubble(@paths, id)
+  @blame.note_cleared_rubble(id)
 }
 
 pub fn Building.set_burden(edit self, id: Id, weight: F32) {
@@ -212,7 +232,7 @@ pub fn Building.strike(
   is_unbreakable = @loads.material(id).is_ground or @paths.is_heap(id)
   if is_unbreakable or not is_overloaded(@loads.stress_under_blow(id, force)) {
     outcome = @land_on(cell, piece, cause)
-    if outcome is :shattered { @loads.add_rubble(@paths, id, piece.weight, cause) }
+    if outcome is :shattered { @add_rubble(id, piece.weight, cause) }
     return outcome
   }
 
@@ -229,7 +249,7 @@ fn Building.land_on(edit self, floor: Cell, piece: Piece, cause: Cause) -> Outco
   material = @loads.materials[piece.material]
   if not material.makes_heaps() or @find(cell) is not none { return :shattered }
   id = @add(cell, piece.material, is_heap: true, cause: cause)
-  @loads.add_rubble(@paths, id, piece.weight - F64(material.weight), cause)
+  @add_rubble(id, piece.weight - F64(material.weight), cause)
   :heaped
 }
 
@@ -237,7 +257,9 @@ pub fn Building.begin_round(edit self) { @cracks.begin_round() }
 
 pub fn Building.search(edit self) {
   id = @paths.search() else return
-  @loads.mark_new_reach(@paths, id, @paths.cause(id))
+  @blame.note_new_reach(@paths, id, @paths.cause(id))
+  @loads.schedule(@paths, id)
+  @loads.schedule_neighbors(@paths, id)
 }
 
 pub fn Building.find_loose(edit self) -> Id? { @paths.find_loose() }
@@ -246,9 +268,28 @@ pub fn Building.weigh(edit self, edit events: List<Event>) {
   claim @is_fair(old self, events, old events)
   claim @is_told(old self, events, old events)
 
-  id = @loads.weigh_next(@paths) else return
-  cell = @paths.grid.cell(id)
+  if @loads.next_to_weigh(@paths) is some(id) { @weigh_block(id, edit events) }
+
+  // Weighing is the last part of a check.
+  if not @loads.is_weighing() { @blame.finish_check() }
+}
+
+fn Building.weigh_block(edit self, id: Id, edit events: List<Event>) {
+  proved require @paths.grid.has(id) and @paths.known_reach(id) is not none
+  claim @is_fair(old self, events, old events)
+  claim @is_told(old self, events, old events)
+
+  stress_before = @loads.bearing(id).stress
+  weighing = @loads.weigh(@paths, id)
+  has_new_share = @loads.update(@paths, id, weighing)
   stress = @loads.bearing(id).stress
+
+  reading = Reading.of(weighing, @loads.bearing(id).burden)
+  has_news = @blame.judge(@paths, id, @loads.material(id), reading, stress)
+  if has_new_share or has_news { @loads.schedule_supports(@paths, id) }
+
+  if stress == stress_before { return }
+  cell = @paths.grid.cell(id)
   events.push(:stressed(Level { cell, level: stress }))
   @cracks.observe(id, cell, stress, edit events)
 }
@@ -271,7 +312,7 @@ pub fn Building.break_next(edit self, edit events: List<Event>) -> Bool {
   claim @is_told(old self, events, old events)
 
   id = @cracks.next_to_break(@paths.grid, @loads) else return false
-  cause = @loads.blame.overloader(id)
+  cause = @blame.overloader(id)
   if @loads.material(id).makes_heaps() {
     @crumble(id, cause, edit events)
     return false
@@ -287,7 +328,10 @@ fn Building.crumble(edit self, id: Id, cause: Cause, edit events: List<Event>) {
   cell = @paths.grid.cell(id)
   events.push(:crumbled(cell))
   crumbling = caused_by(cause, Failure { cell, reason: :overloaded })
-  @loads.crumble(@paths, id, crumbling)
+  @blame.note_crumbling(@paths, id, crumbling)
+  @loads.clear_stress(id)
+  @loads.schedule(@paths, id)
+  @loads.schedule_neighbors(@paths, id)
   @paths.crumble(id, crumbling)
   @cracks.reset(id)
 }

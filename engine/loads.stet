@@ -3,8 +3,6 @@
 //
 // Blocks are weighed from the top of the paths down, and only if something near them has changed.
 
-import ./blame { Blame, Reading }
-import ./cause { Cause }
 import ./cell { Side, opposite }
 import ./grid { Id, put_at }
 import ./material { Material, MaterialId, snap_to_limit }
@@ -31,9 +29,7 @@ pub type Loads {
   pub readonly materials: List<Material>,
   bearings: List<Bearing> = [],
   unweighed: Agenda = Agenda.new(),
-  pub readonly blame: Blame = Blame.new(),
 }
-  claim @blame.id_count() == @id_count()
   claim every bearing in @bearings { bearing.material < @materials.size }
 
 pub spec fn Loads.id_count(self) -> Size { @bearings.size }
@@ -75,21 +71,19 @@ pub fn Loads.stress_under_blow(self, id: Id, force: F64) -> F64 {
 
 pub fn Loads.is_weighing(self) -> Bool { not @unweighed.is_empty() }
 
-pub fn Loads.add(edit self, id: Id, material: MaterialId, cause: Cause) {
+pub fn Loads.add(edit self, id: Id, material: MaterialId) {
   proved require id <= @id_count() and material < @materials.size
 
-  @blame.add(id, cause)
   put_at(edit @bearings, id, Bearing {
     material,
     stress_per_blow: 1.0 / F64(@materials[material].strength),
   })
 }
 
-pub fn Loads.add_rubble(edit self, paths: Paths, id: Id, weight: F64, cause: Cause) {
+pub fn Loads.add_rubble(edit self, paths: Paths, id: Id, weight: F64) {
   proved require @knows(paths, id)
 
   @bearings[id].rubble += weight
-  @blame.add_rubble(id, cause, weight)
   @schedule(paths, id)
 }
 
@@ -97,7 +91,6 @@ pub fn Loads.clear_rubble(edit self, paths: Paths, id: Id) {
   proved require @knows(paths, id)
 
   @bearings[id].rubble = 0
-  @blame.clear_rubble(id)
   @schedule(paths, id)
 }
 
@@ -109,95 +102,52 @@ pub fn Loads.set_burden(edit self, paths: Paths, id: Id, weight: F32) {
   @schedule(paths, id)
 }
 
+// Call this when a block becomes a heap.
+pub fn Loads.clear_stress(edit self, id: Id) {
+  proved require id < @id_count()
+
+  @bearings[id].stress = 0
+}
+
 // Lists a block to be weighed again. A lost block is left until the search finds it.
-fn Loads.schedule(edit self, paths: Paths, id: Id) {
+pub fn Loads.schedule(edit self, paths: Paths, id: Id) {
   proved require @knows(paths, id)
 
   if turn_to_weigh(paths, id) is some(turn) { @unweighed.add(id, paths.grid.cell(id), turn) }
 }
 
-// Call this when a block has been given a new reach.
-pub fn Loads.mark_new_reach(edit self, paths: Paths, id: Id, cause: Cause) {
-  proved require @knows(paths, id)
-
-  @blame.divert(id, cause)
-  @schedule(paths, id)
-  @mark_neighbors(paths, id, cause)
-}
-
-// Call this just before a block becomes a heap, while it's still joined to its neighbors.
-pub fn Loads.crumble(edit self, paths: Paths, id: Id, cause: Cause) {
-  proved require @knows(paths, id)
-
-  @bearings[id].stress = 0
-  @blame.undermine_neighbors(paths, id, cause, is_gone: false)
-  @mark_new_reach(paths, id, cause)
-}
-
-// Call this just before a block is removed or breaks. One that comes loose holds nothing up.
-pub fn Loads.note_removal(edit self, paths: Paths, id: Id, cause: Cause) {
-  proved require @knows(paths, id)
-
-  @blame.undermine_neighbors(paths, id, cause, is_gone: true)
-  @blame.relieve_supports(paths, id, cause)
-}
-
-pub fn Loads.mark_neighbors(edit self, paths: Paths, id: Id, cause: Cause) {
+// Lists the neighbors that a block is joined to.
+pub fn Loads.schedule_neighbors(edit self, paths: Paths, id: Id) {
   proved require @knows(paths, id)
 
   for side in Side.all {
     neighbor = paths.grid.neighbor(id, side) else continue
-
-    // A heap means nothing to the blocks beside it, so neither is blamed for the other's load.
-    if side is not :above and not paths.can_lean(id, side) { continue }
-    has_leaned = @blame.has_leaned(neighbor, opposite(side))
-    if has_leaned or paths.leans(neighbor, opposite(side)) { @blame.divert(neighbor, cause) }
-    @schedule(paths, neighbor)
+    if paths.is_joined(id, side) { @schedule(paths, neighbor) }
   }
 }
 
-// Takes one step, once no block is lost, and returns the block whose stress it changed, if any.
-pub fn Loads.weigh_next(edit self, paths: Paths) -> Id? {
-  proved require @id_count() == paths.grid.id_count()
-  claim if result is some(id) { paths.grid.has(id) }
+// Lists the neighbors that a block leans on.
+pub fn Loads.schedule_supports(edit self, paths: Paths, id: Id) {
+  proved require @knows(paths, id)
 
-  changed = if @unweighed.pop() is some((id, turn)) and @take_turn(paths, id, turn) {
-    id
-  } else {
-    none
+  for side in Side.all {
+    support = paths.grid.neighbor(id, side) else continue
+    if paths.leans(id, side) { @schedule(paths, support) }
   }
-
-  // Weighing is the last part of a check.
-  if @unweighed.is_empty() { @blame.finish_check() }
-  changed
 }
 
-// Weighs a block if its turn has really come, and returns whether that changed its stress.
-fn Loads.take_turn(edit self, paths: Paths, id: Id, turn: Int) -> Bool {
+// Takes one step, once no block is lost, and returns a block to weigh now, if it finds one.
+pub fn Loads.next_to_weigh(edit self, paths: Paths) -> Id? {
   proved require @id_count() == paths.grid.id_count()
+  claim if result is some(id) { paths.grid.has(id) and paths.known_reach(id) is not none }
 
-  if not paths.grid.has(id) { return false }
+  (id, turn) = try @unweighed.pop()
+  if not paths.grid.has(id) { return none }
+  if turn_to_weigh(paths, id) == turn { return id }
 
   // An edit has moved the block down the paths since it was listed.
-  if turn_to_weigh(paths, id) != turn {
-    @schedule(paths, id)
-    return false
-  }
-
-  before = @bearings[id]
-  weighing = @weigh(paths, id)
-  after = @bearing_after(paths, id, weighing)
-  @bearings[id] = after
-  reading = Reading.of(weighing, after.burden)
-  has_news = @blame.judge(paths, id, @materials[after.material], reading, after.stress)
-  if has_news or after.share != before.share {
-    for side in Side.all {
-      support = paths.grid.neighbor(id, side) else continue
-      if paths.leans(id, side) { @schedule(paths, support) }
-    }
-  }
-
-  after.stress != before.stress
+  @schedule(paths, id)
+  none
 }
 
 // A support has fewer steps to the ground than the block that leans on it, or else is lower. So in
@@ -210,7 +160,7 @@ fn turn_to_weigh(paths: Paths, id: Id) -> Int? {
 }
 
 // Adds up what's on a block, and what holds it up. All that lean on it must have been weighed.
-fn Loads.weigh(self, paths: Paths, id: Id) -> Weighing {
+pub fn Loads.weigh(self, paths: Paths, id: Id) -> Weighing {
   proved require @knows(paths, id)
 
   strength = F64(@material(id).strength)
@@ -234,18 +184,19 @@ fn Loads.weigh(self, paths: Paths, id: Id) -> Weighing {
   found
 }
 
-fn Loads.bearing_after(self, paths: Paths, id: Id, weighing: Weighing) -> Bearing {
+// Brings a block's bearing in line with its weighing. Returns whether its supports now get a
+// different share from it.
+pub fn Loads.update(edit self, paths: Paths, id: Id, weighing: Weighing) -> Bool {
   proved require @knows(paths, id) and paths.known_reach(id) is not none
 
   strength = F64(@material(id).strength)
   reach = paths.reach(id) else never
-  Bearing {
-    ..@bearings[id],
-    load: weighing.load,
-    stress: if paths.is_heap(id) { 0 } else { snap_to_limit(weighing.stress(strength)) },
-    share: weighing.share(),
-    stress_per_blow: weighing.stress_per_blow(strength, overhang(reach)),
-  }
+  edit bearing = @bearings[id]
+  bearing.load = weighing.load
+  bearing.stress = if paths.is_heap(id) { 0 } else { snap_to_limit(weighing.stress(strength)) }
+  bearing.stress_per_blow = weighing.stress_per_blow(strength, overhang(reach))
+  share_before = replace(edit bearing.share, weighing.share())
+  bearing.share != share_before
 }
 
 fn Loads.stance(self, paths: Paths, id: Id) -> Stance {

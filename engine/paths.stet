@@ -202,6 +202,14 @@ pub fn Paths.can_lean(self, id: Id, side: Side) -> Bool {
   side is :below or not (@is_heap(id) or @is_heap(neighbor))
 }
 
+// Whether either of a block and its neighbor on that side could hold the other up. A heap means
+// nothing to the blocks beside it. There has to be a neighbor there.
+pub fn Paths.is_joined(self, id: Id, side: Side) -> Bool {
+  proved require @grid.has(id)
+
+  side is :above or @can_lean(id, side)
+}
+
 // Returns the reach that a block would have by way of its neighbor on that side, if it can lean
 // there.
 fn Paths.offer(self, id: Id, side: Side) -> Reach? {
