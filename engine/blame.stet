@@ -55,7 +55,7 @@ fn Reading.leverage_of(self, force: Force) -> F64 {
 type Charges = Frozen<List<Charge>>?
 
 // What has happened to a block in one check.
-type Changes {
+type Notes {
   // The block as it was when the last check finished.
   before: Reading = Reading {},
   earlier_charges: Charges = none,
@@ -73,21 +73,24 @@ type Changes {
   leads: Leads = Leads.new(),
 }
 
-type Suspects {
+// All that blame knows of one block.
+type BlockRecord {
+  // The block as it was when it was last weighed.
   now: Reading = Reading {},
   // What put the block there.
   origin: Cause,
+  // What its overload is charged to, largest first.
   charges: Charges = none,
-  // The last check that the block had any part in. Its changes mean nothing in a later one.
+  // The last check that the block had any part in. Its notes mean nothing in a later one.
   check: Size,
-  changes: Changes,
+  notes: Notes,
 }
 
-pub type Blame { suspects: List<Suspects> = [], check: Size = 0 }
+pub type Blame { records: List<BlockRecord> = [], check: Size = 0 }
 
-pub spec fn Blame.id_count(self) -> Size { @suspects.size }
+pub spec fn Blame.id_count(self) -> Size { @records.size }
 
-// Whether that's a standing block, and it and its neighbors have suspects.
+// Whether that's a standing block, and it and its neighbors have records.
 pub spec fn Blame.knows(self, paths: Paths, id: Id) -> Bool {
   paths.grid.has(id) and @id_count() == paths.grid.id_count()
 }
@@ -98,9 +101,9 @@ pub fn Blame.overloader(self, id: Id) -> Cause {
   proved require id < @id_count()
 
   // Only a block that isn't overloaded has no charges.
-  suspects = @suspects[id]
-  if suspects.charges is some(charges) and charges.first() is some(largest) { return largest.cause }
-  suspects.origin
+  record = @records[id]
+  if record.charges is some(charges) and charges.first() is some(largest) { return largest.cause }
+  record.origin
 }
 
 pub fn Blame.finish_check(edit self) { @check += 1 }
@@ -109,19 +112,19 @@ pub fn Blame.finish_check(edit self) { @check += 1 }
 fn Blame.involve(edit self, id: Id) {
   proved require id < @id_count()
 
-  edit suspects = @suspects[id]
-  if suspects.check == @check { return }
-  suspects.check = @check
-  suspects.changes = Changes { before: suspects.now, earlier_charges: suspects.charges }
+  edit record = @records[id]
+  if record.check == @check { return }
+  record.check = @check
+  record.notes = Notes { before: record.now, earlier_charges: record.charges }
 }
 
 pub fn Blame.note_arrival(edit self, id: Id, cause: Cause) {
   proved require id <= @id_count()
 
-  put_at(edit @suspects, id, Suspects {
+  put_at(edit @records, id, BlockRecord {
     origin: cause,
     check: @check,
-    changes: Changes { is_new: true },
+    notes: Notes { is_new: true },
   })
 }
 
@@ -129,13 +132,13 @@ pub fn Blame.note_rubble(edit self, id: Id, cause: Cause, weight: F64) {
   proved require id < @id_count()
 
   @involve(id)
-  @suspects[id].changes.direct.push(Lead { cause, force: Force { load: F32(weight) } })
+  @records[id].notes.direct.push(Lead { cause, force: Force { load: F32(weight) } })
 }
 
 pub fn Blame.note_cleared_rubble(edit self, id: Id) {
   proved require id < @id_count()
 
-  @suspects[id].changes.direct.retain(lead => lead.force.load < 0.0)
+  @records[id].notes.direct.retain(lead => lead.force.load < 0.0)
 }
 
 // Call this when a block has been given a new reach.
@@ -177,11 +180,11 @@ fn Blame.divert(edit self, id: Id, cause: Cause) {
   proved require id < @id_count()
 
   @involve(id)
-  edit changes = @suspects[id].changes
+  edit notes = @records[id].notes
 
   // A search gives each block the same cause many times, and it's cheaper to compare than to copy.
-  if changes.is_cut or changes.diverter?.failure == cause.failure { return }
-  changes.diverter = cause
+  if notes.is_cut or notes.diverter?.failure == cause.failure { return }
+  notes.diverter = cause
 }
 
 // Does the same for each neighbor that leans on a block, or did when it was last weighed.
@@ -191,7 +194,7 @@ fn Blame.divert_dependents(edit self, paths: Paths, id: Id, cause: Cause) {
   for side in Side.all {
     neighbor = paths.grid.neighbor(id, side) else continue
     toward = opposite(side)
-    has_leaned = @suspects[neighbor].now.parts[Int(toward)] > 0.0 and paths.is_joined(id, side)
+    has_leaned = @records[neighbor].now.parts[Int(toward)] > 0.0 and paths.is_joined(id, side)
     if has_leaned or paths.leans(neighbor, toward) { @divert(neighbor, cause) }
   }
 }
@@ -202,17 +205,17 @@ fn Blame.undermine_neighbors(edit self, paths: Paths, id: Id, cause: Cause, is_g
   proved require @knows(paths, id)
 
   @involve(id)
-  if @suspects[id].changes.is_new { return }
+  if @records[id].notes.is_new { return }
   for side in Side.all {
     neighbor = paths.grid.neighbor(id, side) else continue
     @involve(neighbor)
-    edit changes = @suspects[neighbor].changes
-    if side is :below | :above and not paths.is_heap(id) { changes.weakener = cause }
+    edit notes = @records[neighbor].notes
+    if side is :below | :above and not paths.is_heap(id) { notes.weakener = cause }
 
     // A block that crumbles still holds the one on top.
-    if changes.before.parts[Int(opposite(side))] > 0.0 and (is_gone or side is not :above) {
-      changes.diverter = cause
-      changes.is_cut = true
+    if notes.before.parts[Int(opposite(side))] > 0.0 and (is_gone or side is not :above) {
+      notes.diverter = cause
+      notes.is_cut = true
     }
   }
 }
@@ -223,13 +226,13 @@ fn Blame.relieve_supports(edit self, paths: Paths, id: Id, cause: Cause) {
   proved require @knows(paths, id)
 
   @involve(id)
-  before = @suspects[id].changes.before
+  before = @records[id].notes.before
   for side in Side.all {
     support = paths.grid.neighbor(id, side) else continue
     if before.parts[Int(side)] == 0.0 { continue }
     @involve(support)
     force = before.pass(before.force, side).reversed()
-    @suspects[support].changes.direct.push(Lead { cause, force })
+    @records[support].notes.direct.push(Lead { cause, force })
   }
 }
 
@@ -247,19 +250,19 @@ pub fn Blame.judge(
 
   @involve(id)
   leads = @find_leads(paths, id, material.weight, reading)
-  edit suspects = @suspects[id]
+  edit record = @records[id]
 
   // If it already has leads, an edit has come since they were found, and its supports may have
   // them.
-  has_news = not suspects.changes.leads.is_empty() or reading.parts != suspects.now.parts
-  suspects.now = reading
-  suspects.changes.leads = leads
-  suspects.charges = none
+  has_news = not record.notes.leads.is_empty() or reading.parts != record.now.parts
+  record.now = reading
+  record.notes.leads = leads
+  record.charges = none
   if is_overloaded(stress) {
-    changes = suspects.changes.stresses(reading, material.strength)
-    suspects.charges = Frozen.of(match suspects.changes.earlier_charges {
-      some(earlier) => share_out(earlier.value, changes, stress - 1.0)
-      none => share_out([], changes, stress - 1.0)
+    added = record.notes.added_stress(reading, material.strength)
+    record.charges = Frozen.of(match record.notes.earlier_charges {
+      some(earlier) => share_out(earlier.value, added, stress - 1.0)
+      none => share_out([], added, stress - 1.0)
     })
   }
 
@@ -269,35 +272,35 @@ pub fn Blame.judge(
 fn Blame.find_leads(self, paths: Paths, id: Id, weight: F32, now: Reading) -> Leads {
   proved require @knows(paths, id)
 
-  changes = @suspects[id].changes
-  origin = @suspects[id].origin
+  notes = @records[id].notes
+  origin = @records[id].origin
   var leads = Leads.new()
-  if changes.is_new { leads.add(origin, Force { load: weight }) }
-  for lead in changes.direct { leads.add(lead.cause, lead.force) }
-  if now.burden != changes.before.burden {
+  if notes.is_new { leads.add(origin, Force { load: weight }) }
+  for lead in notes.direct { leads.add(lead.cause, lead.force) }
+  if now.burden != notes.before.burden {
     cause = caused_by_player(paths.grid.cell(id), :burdened)
-    leads.add(cause, Force { load: now.burden - changes.before.burden })
+    leads.add(cause, Force { load: now.burden - notes.before.burden })
   }
 
   for side in Side.all {
     is_leaning = now.bears[Int(side)]
-    if not is_leaning and not changes.before.bears[Int(side)] { continue }
+    if not is_leaning and not notes.before.bears[Int(side)] { continue }
     neighbor = paths.grid.neighbor(id, side) else continue
-    other = @suspects[neighbor]
+    other = @records[neighbor]
     if other.check != @check { continue }
 
     // The neighbor's old load may have come this way or gone another, and it passes on its leads.
     toward = opposite(side)
-    before = other.changes.before
-    if other.changes.diverter is some(cause) {
+    before = other.notes.before
+    if other.notes.diverter is some(cause) {
       gained = if is_leaning { other.now.pass(before.force, toward) } else { Force {} }
       leads.add(cause, gained.plus(before.pass(before.force, toward).reversed()))
     }
 
     // A block that replaces another takes over its load, which makes up for the other's removal.
-    if changes.is_new { leads.add(origin, before.pass(before.force, toward)) }
+    if notes.is_new { leads.add(origin, before.pass(before.force, toward)) }
     if not is_leaning { continue }
-    for slot in other.changes.leads.slots {
+    for slot in other.notes.leads.slots {
       if slot is some(lead) { leads.add(lead.cause, other.now.pass(lead.force, toward)) }
     }
   }
@@ -306,7 +309,7 @@ fn Blame.find_leads(self, paths: Paths, id: Id, weight: F32, now: Reading) -> Le
 }
 
 // Returns the stress that each cause has added in this check, which may be negative.
-fn Changes.stresses(self, now: Reading, strength: F32) -> List<Charge> {
+fn Notes.added_stress(self, now: Reading, strength: F32) -> List<Charge> {
   var charges = List<Charge>()
   pliancy = F64(now.pliancy)
   for slot in @leads.slots {

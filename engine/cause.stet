@@ -25,7 +25,7 @@ pub fn caused_by(take earlier: Cause, failure: Failure) -> Cause {
 // Whether what one cause takes off a block can be set against what the other put on. Each check has
 // its own links, so they're told apart by what happened, and where. Removing a block and placing
 // one in its cell count as one.
-pub fn is_same_suspect(a: Cause, b: Cause) -> Bool {
+pub fn count_as_one(a: Cause, b: Cause) -> Bool {
   a.failure.cell == b.failure.cell
     and (a.failure.reason == b.failure.reason
       or (a.failure.reason is :placed | :removed and b.failure.reason is :placed | :removed))

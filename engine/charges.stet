@@ -1,7 +1,7 @@
 // The rule for blame. Each bit of a block's overload is charged to the cause that added it, and the
 // cause with the largest charge is blamed.
 
-import ./cause { Cause, is_same_suspect }
+import ./cause { Cause, count_as_one }
 
 // Some of a block's stress, and what added it. It's negative for a cause that took stress off.
 pub data Charge { cause: Cause, stress: F64 }
@@ -11,20 +11,20 @@ const most_charges = 4
 
 // Adds to a cause's charge, or gives it one.
 pub fn add_charge(edit charges: List<Charge>, cause: Cause, stress: F64) {
-  edit known = charges.first_where(other => is_same_suspect(other.cause, cause))
+  edit known = charges.first_where(other => count_as_one(other.cause, cause))
     else return charges.push(Charge { cause, stress })
 
   if stress > known.stress { known.cause = cause }
   known.stress += stress
 }
 
-// Returns a block's charges after a check, largest first. It takes the charges from before, what
-// each cause did to the stress in that check, and how far over its limit the block now is.
-pub fn share_out(earlier: [Charge], changes: [Charge], overload: F64) -> List<Charge> {
+// Returns a block's charges after a check, largest first. It takes the charges from before, the
+// stress that each cause added in that check, and how far over its limit the block now is.
+pub fn share_out(earlier: [Charge], added: [Charge], overload: F64) -> List<Charge> {
   // A weight that comes off takes its charge with it.
   var charges = earlier.map(charge => {
-    change = changes.first_where(other => is_same_suspect(other.cause, charge.cause))
-    Charge { ..charge, stress: charge.stress + min(change?.stress else 0.0, 0.0) }
+    latest = added.first_where(other => count_as_one(other.cause, charge.cause))
+    Charge { ..charge, stress: charge.stress + min(latest?.stress else 0.0, 0.0) }
   })
 
   // Any other relief comes off the smallest charges.
@@ -36,7 +36,7 @@ pub fn share_out(earlier: [Charge], changes: [Charge], overload: F64) -> List<Ch
   }
 
   // The rest goes first to the cause that added the most. No other gets more than it added.
-  var gains = copy changes
+  var gains = copy added
   put_in_order(edit gains)
   for at, gain in gains {
     stress = max(min(gain.stress, left), left - gains[at + 1..].sum(other => other.stress))
@@ -50,7 +50,7 @@ pub fn share_out(earlier: [Charge], changes: [Charge], overload: F64) -> List<Ch
 
   // An overload always has a cause, even one that added too little to measure.
   if charges.is_empty()
-      and (earlier.first() else changes.max_by(change => change.stress)) is some(last_resort) {
+      and (earlier.first() else added.max_by(other => other.stress)) is some(last_resort) {
     charges.push(Charge { ..last_resort, stress: overload })
   }
 
@@ -61,7 +61,7 @@ pub fn share_out(earlier: [Charge], changes: [Charge], overload: F64) -> List<Ch
 // isn't refused, however small it is, since it may be a cart that has only begun to fill.
 fn make_room(edit charges: List<Charge>, cause: Cause) {
   put_in_order(edit charges)
-  if charges.size < most_charges or charges.any(other => is_same_suspect(other.cause, cause)) {
+  if charges.size < most_charges or charges.any(other => count_as_one(other.cause, cause)) {
     return
   }
 

@@ -1,7 +1,7 @@
 // The causes that have changed a block's load the most in one check, and how much each has. These
 // numbers are only for blame, so they needn't be exact.
 
-import ./cause { Cause, is_same_suspect }
+import ./cause { Cause, count_as_one }
 
 pub data Force { load: F32 = 0, leverage: F32 = 0 }
 
@@ -31,7 +31,7 @@ pub fn Leads.add(edit self, cause: Cause, force: Force) {
       return
     }
 
-    if is_same_suspect(lead.cause, cause) {
+    if count_as_one(lead.cause, cause) {
       if force.load > lead.force.load and cause.failure != lead.cause.failure { lead.cause = cause }
       lead.force = lead.force.plus(force)
       return

@@ -1,8 +1,8 @@
 // Works out which chains of failures could explain each collapse, from the edits and the events
 // alone. It calls none of the library's code.
 //
-// Each edit, break and landing leaves a *lead* on every block of the structure that it touches. The
-// next finished check has found all that follows from it, so the leads are then forgotten. Only a
+// Each edit, break and landing leaves a *clue* on every block of the structure that it touches. The
+// next finished check has found all that follows from it, so the clues are then forgotten. Only a
 // block that has been overloaded in the meantime keeps its own, as its *suspects*.
 
 import ./plain { PlainBlock, around, holders, reaches, supports_of }
@@ -10,19 +10,19 @@ import /engine/cell { Cell }
 import /engine/events { ChunkBlock, ChunkId, Collapse, Failure }
 
 // A position in `Inquest.stories`.
-type Lead = Int
+type Clue = Int
 
 type Story =
   // An edit, or a blow or a landing by a chunk, whose whole chain is known.
   | known(List<Failure>)
   // A break by overload, which has to go on with one of the block's suspects.
-  | overload(Failure, Set<Lead>)
+  | overload(Failure, Set<Clue>)
 
 data Witness {
-  leads: Set<Lead> = Set(),
-  suspects: Set<Lead> = Set(),
+  clues: Set<Clue> = Set(),
+  suspects: Set<Clue> = Set(),
   // Those of them that the chain may name, were it to break now.
-  accused: Set<Lead> = Set(),
+  accused: Set<Clue> = Set(),
   // Its stress now, and at the last check.
   stress: F64 = 0,
   checked_stress: F64 = 0,
@@ -95,7 +95,7 @@ pub fn Inquest.loosen(edit self, block: ChunkBlock) {
 
 pub fn Inquest.release(edit self, collapse: Collapse) {
   blocks = replace(edit @loosened, Map())
-  expect blocks.any((_, block) => block.leads.any(lead => @tells(lead, collapse.chain)))
+  expect blocks.any((_, block) => block.clues.any(clue => @tells(clue, collapse.chain)))
   @chains[collapse.chunk] = collapse.chain
 
   // A fall is blamed on a failure that took away one of the chunk's last supports. It's only blamed
@@ -158,31 +158,31 @@ fn Witness.after_check(self, is_lightened: Bool) -> Witness {
   if @stress <= 1.0 { return after }
 
   // Two changes may cancel out, as when a cart moves across a beam.
-  if @stress == @checked_stress and @leads.size + Int(is_lightened) <= 1 {
+  if @stress == @checked_stress and @clues.size + Int(is_lightened) <= 1 {
     return Witness { ..after, suspects: @suspects, accused: @accused }
   }
 
-  after.suspects = @suspects.union(@leads)
+  after.suspects = @suspects.union(@clues)
   has_doubled = @stress - @checked_stress > 0.501 * (@stress - 1.0)
-  after.accused = if has_doubled and @leads.size == 1 { @leads } else { after.suspects }
+  after.accused = if has_doubled and @clues.size == 1 { @clues } else { after.suspects }
   after
 }
 
-fn Inquest.tells(self, lead: Lead, chain: [Failure]) -> Bool {
-  match @stories[lead] {
+fn Inquest.tells(self, clue: Clue, chain: [Failure]) -> Bool {
+  match @stories[clue] {
     :known(whole) => chain == whole
     :overload(failure, suspects) =>
       chain.first() == failure and suspects.any(suspect => @tells(suspect, chain[1..]))
   }
 }
 
-// Gives a new lead to the structure that a block is in. A new block may have joined several
-// structures, so they pool the leads that they had.
+// Gives a new clue to the structure that a block is in. A new block may have joined several
+// structures, so they pool the clues that they had.
 fn Inquest.spread(edit self, start: Cell, take story: Story) {
-  var leads = Set.of([@stories.size]), structure = Set.of([start]), unvisited: List<Cell> = [start]
+  var clues = Set.of([@stories.size]), structure = Set.of([start]), unvisited: List<Cell> = [start]
   @stories.push(story)
   while unvisited.pop() is some(cell) {
-    leads.add_all(@standing[cell].leads)
+    clues.add_all(@standing[cell].clues)
     for next in around(cell) {
       if not @standing.has(next) or structure.has(next) { continue }
       structure.add(next)
@@ -190,5 +190,5 @@ fn Inquest.spread(edit self, start: Cell, take story: Story) {
     }
   }
 
-  for cell in structure { @standing[cell].leads = leads }
+  for cell in structure { @standing[cell].clues = clues }
 }
