@@ -1,55 +1,31 @@
-// Works out what to blame for each overload, by the stress that each cause has added.
+// Works out what to blame for each overload, by the stress that each cause has added. A *cause*
+// is an edit, a failure or a landing, and it gets from there to the blame in four stages.
 //
-// It only ever compares a block with how it was at the last finished check. An edit may come in the
-// middle of a check and have a block weighed again, and what was found the first time then leaves
-// no trace.
+// 1. As the building changes, the `note_` methods write *notes* on the blocks that are next to each
+//    change, such as that rubble has landed on one, or that its support has gone.
+// 2. When a block is weighed, `find_leads` turns its notes, and those of the blocks that lean on
+//    it, into *leads* (leads.stet). A lead is the force that one cause has put on the block, or
+//    taken off it. Each block passes its leads on with its load, so they get to blocks far from the
+//    cause.
+// 3. If the block is overloaded, `added_stress` works out the stress that each lead's force gives
+//    it, and adds any that came of a longer path or a lost stiffener.
+// 4. `share_out` (charges.stet) divides the overload into *charges*, among those causes and the
+//    ones that were charged before. If the block fails, `overloader` names the largest.
+//
+// Notes and leads last for one check. Charges last for as long as the block is overloaded.
+//
+// Blame only ever compares a block with how it was at the last finished check. An edit may come in
+// the middle of a check and have a block weighed again, and what was found the first time then
+// leaves no trace.
 
 import ./cause { Cause, caused_by_player }
-import ./cell { Side, opposite }
+import ./cell { Cell, Side, opposite }
 import ./charges { Charge, add_charge, share_out }
 import ./grid { Id, put_at }
-import ./leads { Force, Lead, Leads }
+import ./leads { Lead, Leads }
 import ./material { Material, is_overloaded }
 import ./paths { Paths }
-import ./weighing { Weighing }
-
-// What blame keeps of a weighing. Its numbers needn't be exact, so they take half the room.
-pub data Reading {
-  force: Force = Force {},
-  // Whether the neighbor on each side leans on it.
-  bears: [Bool; 6] = [false; 6],
-  // The part of its load that goes to each side.
-  parts: [F32; 6] = [0; 6],
-  // The stress that each unit of leverage gives it. This is 0 where leverage ends.
-  pliancy: F32 = 0,
-  burden: F32 = 0,
-}
-
-pub fn Reading.of(weighing: Weighing, burden: F32) -> Reading {
-  force = Force { load: F32(weighing.load), leverage: F32(weighing.leverage) }
-  var reading = Reading { force, bears: weighing.bears, burden }
-  if weighing.stance is :column | :bending(_) {
-    for at, strength in weighing.supports {
-      reading.parts[at] = F32(F64(strength) / weighing.support_strength)
-    }
-  }
-
-  if weighing.stance is :bending(limit) { reading.pliancy = F32(1.0 / limit) }
-  reading
-}
-
-// Returns what the block would pass to that side, of a force that was on it.
-fn Reading.pass(self, force: Force, side: Side) -> Force {
-  part = @parts[Int(side)]
-  if part == 0.0 { return Force {} }
-  leverage = force.leverage + if side is :below | :above { 0.0 } else { force.load }
-  Force { load: force.load * part, leverage: if @pliancy > 0.0 { leverage * part } else { 0.0 } }
-}
-
-// Returns the leverage that a force on the block would have, with the step to its supports.
-fn Reading.leverage_of(self, force: Force) -> F64 {
-  Side.all.sum(side => F64(@pass(force, side).leverage))
-}
+import ./readings { Force, Reading }
 
 // Few blocks are overloaded, so the others keep no list.
 type Charges = Frozen<List<Charge>>?
@@ -97,6 +73,7 @@ pub spec fn Blame.knows(self, paths: Paths, id: Id) -> Bool {
 
 pub fn Blame.new() -> Blame { Blame {} }
 
+// Returns what to blame if a block fails by overload.
 pub fn Blame.overloader(self, id: Id) -> Cause {
   proved require id < @id_count()
 
@@ -194,7 +171,7 @@ fn Blame.divert_dependents(edit self, paths: Paths, id: Id, cause: Cause) {
   for side in Side.all {
     neighbor = paths.grid.neighbor(id, side) else continue
     toward = opposite(side)
-    has_leaned = @records[neighbor].now.parts[Int(toward)] > 0.0 and paths.is_joined(id, side)
+    has_leaned = @records[neighbor].now.leans(toward) and paths.is_joined(id, side)
     if has_leaned or paths.leans(neighbor, toward) { @divert(neighbor, cause) }
   }
 }
@@ -213,7 +190,7 @@ fn Blame.undermine_neighbors(edit self, paths: Paths, id: Id, cause: Cause, is_g
     if side is :below | :above and not paths.is_heap(id) { notes.weakener = cause }
 
     // A block that crumbles still holds the one on top.
-    if notes.before.parts[Int(opposite(side))] > 0.0 and (is_gone or side is not :above) {
+    if notes.before.leans(opposite(side)) and (is_gone or side is not :above) {
       notes.diverter = cause
       notes.is_cut = true
     }
@@ -231,13 +208,29 @@ fn Blame.relieve_supports(edit self, paths: Paths, id: Id, cause: Cause) {
     support = paths.grid.neighbor(id, side) else continue
     if before.parts[Int(side)] == 0.0 { continue }
     @involve(support)
-    force = before.pass(before.force, side).reversed()
+    force = before.passed(side).reversed()
     @records[support].notes.direct.push(Lead { cause, force })
   }
 }
 
-// Call this when a block has been weighed, after all that lean on it. Returns whether its
-// supports have to be weighed again, even if their loads are the same.
+// Whether a new reading means that a block's supports have to be judged again, even if their loads
+// are the same. Ask this before the block is judged.
+pub fn Blame.unsettles_supports(self, id: Id, reading: Reading) -> Bool {
+  proved require id < @id_count()
+
+  record = @records[id]
+
+  // An edit has come since the block was last judged in this check, so the leads that its supports
+  // took from it may be out of date.
+  has_passed_leads = record.check == @check and not record.notes.leads.is_empty()
+
+  // It can lean on different blocks and still pass the same share for each unit of their strength,
+  // and those blocks have yet to be given its leads.
+  has_new_parts = reading.parts != record.now.parts
+  has_passed_leads or has_new_parts
+}
+
+// Finds a block's leads and charges. Call this when it has been weighed, after all that lean on it.
 pub fn Blame.judge(
   edit self,
   paths: Paths,
@@ -245,67 +238,77 @@ pub fn Blame.judge(
   material: Material,
   reading: Reading,
   stress: F64,
-) -> Bool {
+) {
   proved require @knows(paths, id)
 
   @involve(id)
   leads = @find_leads(paths, id, material.weight, reading)
   edit record = @records[id]
-
-  // If it already has leads, an edit has come since they were found, and its supports may have
-  // them.
-  has_news = not record.notes.leads.is_empty() or reading.parts != record.now.parts
   record.now = reading
   record.notes.leads = leads
   record.charges = none
-  if is_overloaded(stress) {
-    added = record.notes.added_stress(reading, material.strength)
-    record.charges = Frozen.of(match record.notes.earlier_charges {
-      some(earlier) => share_out(earlier.value, added, stress - 1.0)
-      none => share_out([], added, stress - 1.0)
-    })
-  }
-
-  has_news
+  if is_overloaded(stress) { record.charge(stress - 1.0, material.strength) }
 }
 
+// Leads only has room for a few, so the order in which they're added can decide which are kept.
 fn Blame.find_leads(self, paths: Paths, id: Id, weight: F32, now: Reading) -> Leads {
   proved require @knows(paths, id)
 
-  notes = @records[id].notes
-  origin = @records[id].origin
+  record = @records[id]
   var leads = Leads.new()
-  if notes.is_new { leads.add(origin, Force { load: weight }) }
-  for lead in notes.direct { leads.add(lead.cause, lead.force) }
-  if now.burden != notes.before.burden {
-    cause = caused_by_player(paths.grid.cell(id), :burdened)
-    leads.add(cause, Force { load: now.burden - notes.before.burden })
-  }
-
+  record.add_own_leads(edit leads, paths.grid.cell(id), weight, now.burden)
   for side in Side.all {
     is_leaning = now.bears[Int(side)]
-    if not is_leaning and not notes.before.bears[Int(side)] { continue }
-    neighbor = paths.grid.neighbor(id, side) else continue
-    other = @records[neighbor]
-    if other.check != @check { continue }
+    if not is_leaning and not record.notes.before.bears[Int(side)] { continue }
+    neighbor = @records[paths.grid.neighbor(id, side) else continue]
+    if neighbor.check != @check { continue }
 
-    // The neighbor's old load may have come this way or gone another, and it passes on its leads.
     toward = opposite(side)
-    before = other.notes.before
-    if other.notes.diverter is some(cause) {
-      gained = if is_leaning { other.now.pass(before.force, toward) } else { Force {} }
-      leads.add(cause, gained.plus(before.pass(before.force, toward).reversed()))
-    }
+    neighbor.add_diverted_load(edit leads, toward, is_leaning)
 
     // A block that replaces another takes over its load, which makes up for the other's removal.
-    if notes.is_new { leads.add(origin, before.pass(before.force, toward)) }
-    if not is_leaning { continue }
-    for slot in other.notes.leads.slots {
-      if slot is some(lead) { leads.add(lead.cause, other.now.pass(lead.force, toward)) }
+    if record.notes.is_new {
+      leads.add(record.origin, neighbor.notes.before.passed(toward))
     }
+
+    if is_leaning { neighbor.pass_leads(edit leads, toward) }
   }
 
   leads
+}
+
+// Adds what has happened at the block itself: its arrival, its rubble, the blocks that have gone
+// from it, and its burden.
+fn BlockRecord.add_own_leads(self, edit leads: Leads, cell: Cell, weight: F32, burden: F32) {
+  if @notes.is_new { leads.add(@origin, Force { load: weight }) }
+  for lead in @notes.direct { leads.add(lead.cause, lead.force) }
+  if burden != @notes.before.burden {
+    leads.add(caused_by_player(cell, :burdened), Force { load: burden - @notes.before.burden })
+  }
+}
+
+// If something has changed where this block's old load goes, adds how much more or less of it goes
+// to that side.
+fn BlockRecord.add_diverted_load(self, edit leads: Leads, side: Side, is_leaning: Bool) {
+  cause = @notes.diverter else return
+  gained = if is_leaning { @now.pass(@notes.before.force, side) } else { Force {} }
+  leads.add(cause, gained.plus(@notes.before.passed(side).reversed()))
+}
+
+// Adds the part of each of this block's leads that goes to that side.
+fn BlockRecord.pass_leads(self, edit leads: Leads, side: Side) {
+  for slot in @notes.leads.slots {
+    if slot is some(lead) { leads.add(lead.cause, @now.pass(lead.force, side)) }
+  }
+}
+
+// Divides the stress by which the block is over its limit among the causes.
+fn BlockRecord.charge(edit self, overload: F64, strength: F32) {
+  added = @notes.added_stress(@now, strength)
+  @charges = Frozen.of(match @notes.earlier_charges {
+    some(earlier) => share_out(earlier.value, added, overload)
+    none => share_out([], added, overload)
+  })
 }
 
 // Returns the stress that each cause has added in this check, which may be negative.
@@ -314,13 +317,11 @@ fn Notes.added_stress(self, now: Reading, strength: F32) -> List<Charge> {
   pliancy = F64(now.pliancy)
   for slot in @leads.slots {
     Lead { cause, force } = slot else continue
-    add_charge(
-      edit charges,
-      cause,
-      F64(force.load) / F64(strength) + now.leverage_of(force) * pliancy,
-    )
+    stress = F64(force.load) / F64(strength) + now.leverage_of(force) * pliancy
+    add_charge(edit charges, cause, stress)
   }
 
+  // The load that it already had may now go sideways, or bend a block that has lost a stiffener.
   leverage = @before.leverage_of(@before.force)
   if @diverter is some(cause) {
     add_charge(edit charges, cause, (now.leverage_of(@before.force) - leverage) * pliancy)

@@ -4,7 +4,7 @@
 // `loads` lists the blocks to weigh again and weighs them, `cracks` warns and breaks, and `blame`
 // takes notes of why. None of the other three depends on blame.
 
-import ./blame { Blame, Reading }
+import ./blame { Blame }
 import ./cause { Cause, caused_by }
 import ./cell { Cell, touches }
 import ./cracks { Cracks }
@@ -13,6 +13,7 @@ import ./grid { Id }
 import ./loads { Loads }
 import ./material { Material, MaterialId, is_overloaded }
 import ./paths { Paths }
+import ./readings { Reading }
 import ./sky { Outcome, Piece }
 
 pub type Building {
@@ -285,8 +286,11 @@ fn Building.weigh_block(edit self, id: Id, edit events: List<Event>) {
   stress = @loads.bearing(id).stress
 
   reading = Reading.of(weighing, @loads.bearing(id).burden)
-  has_news = @blame.judge(@paths, id, @loads.material(id), reading, stress)
-  if has_new_share or has_news { @loads.schedule_supports(@paths, id) }
+  if has_new_share or @blame.unsettles_supports(id, reading) {
+    @loads.schedule_supports(@paths, id)
+  }
+
+  @blame.judge(@paths, id, @loads.material(id), reading, stress)
 
   if stress == stress_before { return }
   cell = @paths.grid.cell(id)

@@ -1,5 +1,6 @@
 // The rule for blame. Each bit of a block's overload is charged to the cause that added it, and the
-// cause with the largest charge is blamed.
+// cause with the largest charge is blamed. blame.stet says how the stress that a cause added is
+// found.
 
 import ./cause { Cause, count_as_one }
 

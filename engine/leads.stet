@@ -1,17 +1,8 @@
-// The causes that have changed a block's load the most in one check, and how much each has. These
-// numbers are only for blame, so they needn't be exact.
+// The causes that have changed a block's load the most in one check, and how much each has.
+// blame.stet says how they're found, and how they become charges.
 
 import ./cause { Cause, count_as_one }
-
-pub data Force { load: F32 = 0, leverage: F32 = 0 }
-
-pub fn Force.plus(self, other: Force) -> Force {
-  Force { load: @load + other.load, leverage: @leverage + other.leverage }
-}
-
-pub fn Force.reversed(self) -> Force { Force { load: -@load, leverage: -@leverage } }
-
-fn Force.magnitude(self) -> F32 { @load.abs() + @leverage.abs() }
+import ./readings { Force }
 
 // The force is negative if the cause has taken weight off.
 pub data Lead { cause: Cause, force: Force }
