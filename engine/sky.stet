@@ -44,21 +44,21 @@ pub type Sky {
   pub readonly block_count: Size = 0,
   // How many chunks haven't moved in this round.
   chunks_left: Size = 0,
-  // How many pieces of the last chunk haven't been tried.
+  // How many pieces of the moving chunk haven't been tried.
   pieces_left: Size = 0,
 }
   claim @block_count == @chunks.items().sum(chunk => chunk.pieces.size)
   claim @chunks_left <= @chunks.size
   claim if @pieces_left > 0 {
     @chunks_left < @chunks.size
-      and @pieces_left <= @chunks[@chunks.size - 1].pieces.size
-      and @chunks[@chunks.size - 1].cells_entered > 0
+      and @pieces_left <= @chunks[@moving_place()].pieces.size
+      and @chunks[@moving_place()].cells_entered > 0
   }
   // A piece is above the ground, unless it has only just got to it and is about to be tried.
   claim every at, chunk in @chunks.items() {
     every place, piece in chunk.pieces {
       piece.origin.y - chunk.cells_entered
-        >= if at == @chunks.size - 1 and place < @pieces_left { -1 } else { 0 }
+        >= if at == @moving_place() and place < @pieces_left { -1 } else { 0 }
     }
   }
 
@@ -92,7 +92,7 @@ pub spec fn Sky.threatens(self, cell: Cell) -> Bool {
     at < @chunks_left and any piece in chunk.pieces { piece.is_at(cell, chunk.cells_entered + 1) }
   })
     or any at in 0..@pieces_left {
-      @chunks[@chunks.size - 1].pieces[at].is_at(cell, @chunks[@chunks.size - 1].cells_entered)
+      @moving_chunk().pieces[at].is_at(cell, @moving_chunk().cells_entered)
     }
 }
 
@@ -155,10 +155,13 @@ pub fn Sky.move_chunk(edit self, gravity: F64, edit events: List<Event>) {
   @chunks.push_back(chunk)
 }
 
+// The chunk whose pieces are being tried has just moved, and so is at the back.
+fn Sky.moving_place(self) -> Int { @chunks.size - 1 }
+
 pub fn Sky.moving_chunk(self) -> read Chunk {
   proved require @has_piece_to_try()
 
-  @chunks[@chunks.size - 1]
+  @chunks[@moving_place()]
 }
 
 pub fn Sky.next_piece(self) -> read Piece {
@@ -184,7 +187,7 @@ pub fn Sky.bring_forward(edit self, origin: Cell, side: Side) -> Bool {
   claim @block_count == old @block_count
 
   next = @pieces_left - 1
-  edit chunk = @chunks[@chunks.size - 1]
+  edit chunk = @chunks[@moving_place()]
   cell = origin.beside(side) else return false
   place = chunk.heaping.get(cell) else return false
   if place >= next { return false }
@@ -203,7 +206,7 @@ pub inline fn Sky.resolve(edit self, outcome: Outcome, edit events: List<Event>)
   claim @threatens_no_more_than(old self)
 
   target = @target()
-  edit piece = @chunks[@chunks.size - 1].pieces[@pieces_left - 1]
+  edit piece = @chunks[@moving_place()].pieces[@pieces_left - 1]
   match outcome {
     :clear => piece.run_up += 1
     :broke_through(weight) => {
@@ -219,8 +222,8 @@ pub inline fn Sky.resolve(edit self, outcome: Outcome, edit events: List<Event>)
 fn Sky.stop(edit self, cell: Cell, outcome: Outcome, edit events: List<Event>) {
   proved require @has_piece_to_try()
 
+  edit chunk = @chunks[@moving_place()]
   @pieces_left -= 1
-  edit chunk = @chunks[@chunks.size - 1]
   piece = chunk.pieces.swap_remove(@pieces_left)
   if not chunk.heaping.is_empty() {
     chunk.heaping.swap_remove(piece.origin)
