@@ -77,8 +77,7 @@ fn World.do_step(edit self, job: Job, edit events: List<Event>) {
   }
 
   match job {
-    :try_piece if @sky.moving_chunk().heaping.is_empty() => @try_piece(edit events)
-    :try_piece => @try_column(edit events)
+    :try_piece => if not @sky.step_down_column() { @try_piece(edit events) }
     :move_chunk => @sky.move_chunk(@settings.gravity, edit events)
     :search => @building.search()
     :loosen => @loosen(edit events)
@@ -104,19 +103,6 @@ fn World.try_piece(edit self, edit events: List<Event>) {
 
   if outcome is :shattered | :broke_through(_) { @rubble += 1 }
   @sky.resolve(outcome, edit events)
-}
-
-// Takes a step down a column, toward its lowest piece that hasn't been tried, or else tries that
-// one.
-fn World.try_column(edit self, edit events: List<Event>) {
-  proved require @is_behind and @sky.has_piece_to_try()
-
-  origin = @sky.next_piece().origin
-  if @sky.bring_forward(origin, :below) { return }
-  @try_piece(edit events)
-
-  // Going straight back up the column saves going down it again for each of its pieces.
-  if @sky.has_piece_to_try() { _ = @sky.bring_forward(origin, :above) }
 }
 
 fn World.find_loose(edit self) {

@@ -1,6 +1,8 @@
 // The falling chunks. A chunk drops straight down and comes apart as it goes: each block that's
 // stopped turns to rubble or a heap, and the others fall on.
 
+part columns
+
 import ./cause { Cause }
 import ./cell { Cell, Side }
 import ./events { ChunkId, Debris, Event, Fall }
@@ -20,7 +22,7 @@ pub data Chunk {
   id: ChunkId,
   cause: Cause,
   pieces: List<Piece> = [],
-  // Where each piece of heaping material is in that list, by its origin.
+  // Where each piece of heaping material is in that list, by its origin. Only columns.stet uses it.
   heaping: Map<Cell, Size> = Map(),
   speed: F64 = 0,
   drop: F64 = 0,
@@ -36,8 +38,7 @@ pub fn Outcome.is_stopped(self) -> Bool { self is :shattered | :heaped }
 
 // A round moves each chunk once, in the order in which they came loose. When a chunk gets to the
 // next cell down, each of its pieces is tried against that cell before another chunk moves. They go
-// last first, but a piece of heaping material goes before the one on top of it, which its heap may
-// stop.
+// last first, apart from the pieces of a heaping column, which columns.stet puts in order.
 pub type Sky {
   // A chunk goes from the front to the back as it moves, so a whole round keeps their order.
   pub readonly chunks: Deque<Chunk> = Deque(),
@@ -105,17 +106,6 @@ pub spec fn Sky.threatens_no_more_than(self, before: Sky) -> Bool {
 // A chunk never skips a cell, so it can't pass through a floor.
 const top_speed = 1.0
 
-pub fn Chunk.add(edit self, piece: Piece, makes_heap: Bool) {
-  if makes_heap { @heaping[piece.origin] = @pieces.size }
-  @pieces.push(piece)
-}
-
-// Call this when a piece has been moved to a new place in the list.
-fn Chunk.note_place(edit self, place: Size) {
-  origin = @pieces.get(place)?.origin else return
-  if edit @heaping.get(origin) is some(noted) { noted = place }
-}
-
 pub fn Sky.new() -> Sky { Sky {} }
 
 // Adds a chunk, which first moves in the next round.
@@ -179,25 +169,6 @@ pub fn Sky.target(self) -> Cell {
   Cell { ..origin, y: i32(origin.y - @moving_chunk().cells_entered) }
 }
 
-// If the piece on that side of an origin is of heaping material and hasn't been tried, makes it the
-// next. Returns whether the next piece is now a different one.
-pub fn Sky.bring_forward(edit self, origin: Cell, side: Side) -> Bool {
-  proved require @has_piece_to_try()
-  claim @threatens_no_more_than(old self) and @has_piece_to_try()
-  claim @block_count == old @block_count
-
-  next = @pieces_left - 1
-  edit chunk = @chunks[@moving_place()]
-  cell = origin.beside(side) else return false
-  place = chunk.heaping.get(cell) else return false
-  if place >= next { return false }
-
-  chunk.pieces.swap(place, next)
-  chunk.note_place(place)
-  chunk.note_place(next)
-  true
-}
-
 // Applies what the next piece met, and goes on to the piece after it. It's inlined because it runs
 // for every piece in every cell.
 pub inline fn Sky.resolve(edit self, outcome: Outcome, edit events: List<Event>) {
@@ -205,31 +176,33 @@ pub inline fn Sky.resolve(edit self, outcome: Outcome, edit events: List<Event>)
   claim @block_count == old @block_count - Int(outcome.is_stopped())
   claim @threatens_no_more_than(old self)
 
-  target = @target()
+  origin = @next_piece().origin
+  if outcome.is_stopped() { @stop(outcome, edit events) } else { @fall_on(outcome) }
+  @step_up_column(origin)
+}
+
+inline fn Sky.fall_on(edit self, outcome: Outcome) {
+  proved require @has_piece_to_try() and @target().y >= 0
+
   edit piece = @chunks[@moving_place()].pieces[@pieces_left - 1]
-  match outcome {
-    :clear => piece.run_up += 1
-    :broke_through(weight) => {
-      piece.weight += weight
-      piece.run_up = 0
-    }
-    :shattered | :heaped => return @stop(Cell { ..target, y: target.y + 1 }, outcome, edit events)
+  if outcome is :broke_through(weight) {
+    piece.weight += weight
+    piece.run_up = 0
+  } else {
+    piece.run_up += 1
   }
 
   @pieces_left -= 1
 }
 
-fn Sky.stop(edit self, cell: Cell, outcome: Outcome, edit events: List<Event>) {
+fn Sky.stop(edit self, outcome: Outcome, edit events: List<Event>) {
   proved require @has_piece_to_try()
 
+  target = @target()
+  cell = Cell { ..target, y: target.y + 1 }
   edit chunk = @chunks[@moving_place()]
   @pieces_left -= 1
-  piece = chunk.pieces.swap_remove(@pieces_left)
-  if not chunk.heaping.is_empty() {
-    chunk.heaping.swap_remove(piece.origin)
-    chunk.note_place(@pieces_left)
-  }
-
+  piece = chunk.swap_remove(@pieces_left)
   @block_count -= 1
   debris = Debris { chunk: chunk.id, origin: piece.origin, cell }
   events.push(if outcome is :heaped { :heaped(debris) } else { :shattered(debris) })
