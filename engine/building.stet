@@ -263,6 +263,8 @@ pub fn Building.search(edit self) {
   @loads.schedule_neighbors(@paths, id)
 }
 
+pub fn Building.sift_stray(edit self) { @paths.sift_stray() }
+
 pub fn Building.find_loose(edit self) -> Id? { @paths.find_loose() }
 
 pub fn Building.weigh(edit self, edit events: List<Event>) {

@@ -145,7 +145,8 @@ pub proof fn found_means_connected(paths: Paths, cell: Cell) {
 }
 
 pub proof fn nothing_floats(paths: Paths) {
-  require paths.is_sound() and not paths.is_searching() and not paths.has_strays()
+  require paths.is_sound() and not paths.is_searching()
+  require not paths.has_strays() and not paths.may_have_loose()
   claim every cell: Cell {
     if paths.grid.find(cell) is not none { paths.is_connected(cell) }
   } by {

@@ -7,7 +7,16 @@
 
 part of roof
 
-type Job = try_piece | move_chunk | search | loosen | find_loose | weigh | crack | break_next
+type Job =
+  | try_piece
+  | move_chunk
+  | search
+  | loosen
+  | sift_stray
+  | find_loose
+  | weigh
+  | crack
+  | break_next
 
 // A chunk whose blocks are still being taken out of the building.
 type Loosening {
@@ -50,7 +59,8 @@ fn World.next_job(self) -> Job? {
 fn World.checking_job(self) -> Job? {
   if @building.paths.is_searching() { return :search }
   if @loosening is not none { return :loosen }
-  if @building.paths.has_strays() { return :find_loose }
+  if @building.paths.has_strays() { return :sift_stray }
+  if @building.paths.may_have_loose() { return :find_loose }
   if @building.loads.is_weighing() { return :weigh }
   none
 }
@@ -81,6 +91,7 @@ fn World.do_step(edit self, job: Job, edit events: List<Event>) {
     :move_chunk => @sky.move_chunk(@settings.gravity, edit events)
     :search => @building.search()
     :loosen => @loosen(edit events)
+    :sift_stray => @building.sift_stray()
     :find_loose => @find_loose()
     :weigh => @building.weigh(edit events)
     :crack => @building.crack(edit events)

@@ -56,7 +56,7 @@ pub type Paths {
   offers: Agenda = Agenda.new(),
   // Blocks that have been lost. Most are found again.
   strays: Queue = Queue.new(),
-  // Strays that the search didn't find. They all have the same turn, so the lowest comes first.
+  // Strays that the search didn't find, which are waiting to fall.
   loose: Agenda = Agenda.new(),
 }
   claim @footings.size == @grid.id_count()
@@ -118,8 +118,11 @@ pub fn Paths.is_searching(self) -> Bool {
   not (@doubted.is_empty() and @seeking.is_empty() and @offers.is_empty())
 }
 
+// Whether `sift_stray` has more to do.
+pub fn Paths.has_strays(self) -> Bool { not @strays.is_empty() }
+
 // Whether `find_loose` has more to do.
-pub fn Paths.has_strays(self) -> Bool { not (@strays.is_empty() and @loose.is_empty()) }
+pub fn Paths.may_have_loose(self) -> Bool { not @loose.is_empty() }
 
 // Adds a block in an empty cell. It's lost until the search finds it.
 pub fn Paths.add(edit self, cell: Cell, is_ground: Bool, is_heap: Bool, cause: Cause) -> Id {
@@ -180,17 +183,38 @@ pub fn Paths.search(edit self) -> Id? {
   id
 }
 
-// Takes one step, once the search is over, and returns the lowest block that has no connection to
-// the ground, if it finds one. That block stays listed until it's removed.
+// Takes one step, once the search is over. It takes a block off `strays`, and moves it to `loose`
+// if the search didn't find it.
+pub fn Paths.sift_stray(edit self) {
+  proved require @is_sound()
+  claim @is_sound() and identical(@grid, old @grid)
+
+  id = @strays.pop() else return
+  if @is_lost(id) { @list_as_loose(id) }
+}
+
+// Takes one step, once `strays` is empty. It returns the lowest block in `loose`, or drops it from
+// that list if it has gone or been found since.
 pub fn Paths.find_loose(edit self) -> Id? {
   proved require @is_sound()
   claim @is_sound() and identical(@grid, old @grid)
 
-  stray = @strays.pop()
-  id = stray else (try @loose.pop()).0
-  if not @grid.has(id) or @reach(id) is not none { return none }
+  (id, _) = try @loose.pop()
+  if not @is_lost(id) { return none }
+
+  // An edit may stop its chunk from taking it, so it stays listed for as long as it stands. It's
+  // listed afresh because its id may have been another block's, in another cell, when it was added.
+  @list_as_loose(id)
+  id
+}
+
+fn Paths.is_lost(self, id: Id) -> Bool { @grid.has(id) and @reach(id) is none }
+
+// They all have the same turn, so the lowest comes first.
+fn Paths.list_as_loose(edit self, id: Id) {
+  proved require @grid.has(id)
+
   @loose.add(id, @grid.cell(id), 0)
-  if stray is none { id } else { none }
 }
 
 // Whether a block is joined to a neighbor on that side in a way that could hold it up. Most offers

@@ -65,7 +65,8 @@ test "the search agrees with a plain one, whenever the edits come" (toggles: Lis
     expect paths.reach(id).map(reach => (step_count(reach), overhang(reach))) == expected.get(cell)
   }
 
-  while paths.has_strays() {
+  while paths.has_strays() { paths.sift_stray() }
+  while paths.may_have_loose() {
     id = paths.find_loose() else continue
     expect not expected.has(paths.grid.cell(id))
     paths.remove(id, paths.cause(id))
