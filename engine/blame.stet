@@ -119,11 +119,18 @@ pub fn Blame.note_cleared_rubble(edit self, id: Id) {
 }
 
 // Call this when a block has been given a new reach.
-pub fn Blame.note_new_reach(edit self, paths: Paths, id: Id, cause: Cause) {
-  proved require @knows(paths, id)
+pub fn Blame.note_new_reach(edit self, id: Id, cause: Cause) {
+  proved require id < @id_count()
 
   @divert(id, cause)
-  @divert_dependents(paths, id, cause)
+}
+
+// Call this when the neighbor on that side of a block has a new reach, or is about to crumble or
+// go. It only matters if the block leans there, or did when it was last weighed.
+pub fn Blame.note_neighbor_change(edit self, paths: Paths, id: Id, side: Side, cause: Cause) {
+  proved require @knows(paths, id)
+
+  if @records[id].now.leans(side) or paths.leans(id, side) { @divert(id, cause) }
 }
 
 // Call this just before a block becomes a heap, while it's still joined to its neighbors.
@@ -132,7 +139,6 @@ pub fn Blame.note_crumbling(edit self, paths: Paths, id: Id, cause: Cause) {
 
   @undermine_neighbors(paths, id, cause, is_gone: false)
   @divert(id, cause)
-  @divert_dependents(paths, id, cause)
 }
 
 // Call this just before a block is removed or breaks.
@@ -141,15 +147,6 @@ pub fn Blame.note_removal(edit self, paths: Paths, id: Id, cause: Cause) {
 
   @undermine_neighbors(paths, id, cause, is_gone: true)
   @relieve_supports(paths, id, cause)
-  @divert_dependents(paths, id, cause)
-}
-
-// Call this just before a block comes loose. It had already lost its way to the ground, so its
-// going undermines and relieves nothing.
-pub fn Blame.note_loosening(edit self, paths: Paths, id: Id, cause: Cause) {
-  proved require @knows(paths, id)
-
-  @divert_dependents(paths, id, cause)
 }
 
 // Records that something may be sending a block's load another way.
@@ -162,18 +159,6 @@ fn Blame.divert(edit self, id: Id, cause: Cause) {
   // A search gives each block the same cause many times, and it's cheaper to compare than to copy.
   if notes.is_cut or notes.diverter?.failure == cause.failure { return }
   notes.diverter = cause
-}
-
-// Does the same for each neighbor that leans on a block, or did when it was last weighed.
-fn Blame.divert_dependents(edit self, paths: Paths, id: Id, cause: Cause) {
-  proved require @knows(paths, id)
-
-  for side in Side.all {
-    neighbor = paths.grid.neighbor(id, side) else continue
-    toward = opposite(side)
-    has_leaned = @records[neighbor].now.leans(toward) and paths.is_joined(id, side)
-    if has_leaned or paths.leans(neighbor, toward) { @divert(neighbor, cause) }
-  }
 }
 
 // Records that a block's neighbors have lost its support, and its help in bearing leverage. One

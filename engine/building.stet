@@ -2,11 +2,11 @@
 //
 // Each change is passed to the parts that it concerns. `paths` finds the ways to the ground,
 // `loads` lists the blocks to weigh again and weighs them, `cracks` warns and breaks, and `blame`
-// takes notes of why. None of the other three depends on blame.
+// takes notes of why. None of the other three knows of blame.
 
 import ./blame { Blame }
 import ./cause { Cause, caused_by }
-import ./cell { Cell, touches }
+import ./cell { Cell, Side, opposite, touches }
 import ./cracks { Cracks }
 import ./events { Contents, Event, Failure, Level, Reason, crushed_cell, follow_all }
 import ./grid { Id }
@@ -144,15 +144,27 @@ pub fn Building.remove(edit self, id: Id, cause: Cause) {
   @take_out(id, cause)
 }
 
-// Empties a block's cell, for `remove` or `loosen`. Each first tells blame in which way it went.
+// Empties a block's cell, however the block went.
 fn Building.take_out(edit self, id: Id, cause: Cause) {
   proved require @paths.grid.has(id)
   claim @block_count() == old @block_count() - 1
   claim @is_fair(old self, [], [])
 
-  @loads.schedule_neighbors(@paths, id)
+  @disturb_neighbors(id, cause)
   @paths.remove(id, cause)
   @cracks.reset(id)
+}
+
+// Call this when a block has a new reach, or is about to crumble or go. Blame and loads share the
+// one pass, since a pass for each makes digging in a large world measurably slower.
+inline fn Building.disturb_neighbors(edit self, id: Id, cause: Cause) {
+  proved require @paths.grid.has(id)
+
+  for side in Side.all {
+    neighbor = @paths.joined_neighbor(id, side) else continue
+    @blame.note_neighbor_change(@paths, neighbor, opposite(side), cause)
+    @loads.schedule(@paths, neighbor)
+  }
 }
 
 // Takes away a block that has come loose, and returns it with its rubble.
@@ -170,9 +182,9 @@ pub fn Building.loosen(edit self, id: Id) -> Piece {
 
   origin = @paths.grid.cell(id)
   piece = Piece { origin, material: @loads.bearing(id).material, weight: @loads.weight(id) }
-  cause = @paths.cause(id)
-  @blame.note_loosening(@paths, id, cause)
-  @take_out(id, cause)
+
+  // Unlike a block that's removed, it holds nothing up, so there's no removal for blame to note.
+  @take_out(id, @paths.cause(id))
   piece
 }
 
@@ -258,9 +270,10 @@ pub fn Building.begin_round(edit self) { @cracks.begin_round() }
 
 pub fn Building.search(edit self) {
   id = @paths.search() else return
-  @blame.note_new_reach(@paths, id, @paths.cause(id))
+  cause = @paths.cause(id)
+  @blame.note_new_reach(id, cause)
   @loads.schedule(@paths, id)
-  @loads.schedule_neighbors(@paths, id)
+  @disturb_neighbors(id, cause)
 }
 
 pub fn Building.sift_stray(edit self) { @paths.sift_stray() }
@@ -288,11 +301,9 @@ fn Building.weigh_block(edit self, id: Id, edit events: List<Event>) {
   stress = @loads.bearing(id).stress
 
   reading = Reading.of(weighing, @loads.bearing(id).burden)
-  if has_new_share or @blame.unsettles_supports(id, reading) {
-    @loads.schedule_supports(@paths, id)
-  }
-
+  is_unsettling = @blame.unsettles_supports(id, reading)
   @blame.judge(@paths, id, @loads.material(id), reading, stress)
+  if has_new_share or is_unsettling { @loads.schedule_supports(@paths, id) }
 
   if stress == stress_before { return }
   cell = @paths.grid.cell(id)
@@ -335,9 +346,9 @@ fn Building.crumble(edit self, id: Id, cause: Cause, edit events: List<Event>) {
   events.push(:crumbled(cell))
   crumbling = caused_by(cause, Failure { cell, reason: :overloaded })
   @blame.note_crumbling(@paths, id, crumbling)
-  @loads.clear_stress(id)
   @loads.schedule(@paths, id)
-  @loads.schedule_neighbors(@paths, id)
+  @disturb_neighbors(id, crumbling)
+  @loads.clear_stress(id)
   @paths.crumble(id, crumbling)
   @cracks.reset(id)
 }

@@ -17,22 +17,17 @@ part of sky
 pub inline fn Sky.step_down_column(edit self) -> Bool {
   proved require @has_piece_to_try()
 
-  @is_moving_columns() and @bring_forward(@next_piece().origin, :below)
+  @has_columns and @bring_forward(@next_piece().origin, :below)
 }
 
 // Takes the origin of the piece that has just been tried.
 inline fn Sky.step_up_column(edit self, origin: Cell) {
-  if @is_moving_columns() { _ = @bring_forward(origin, :above) }
-}
-
-// Most chunks have no heaping material, and this spares them the search.
-fn Sky.is_moving_columns(self) -> Bool {
-  @has_piece_to_try() and not @moving_chunk().heaping.is_empty()
+  if @has_columns and @has_piece_to_try() { _ = @bring_forward(origin, :above) }
 }
 
 // If the piece on that side of an origin is of heaping material and hasn't been tried, makes it the
 // next. Returns whether the next piece is now a different one.
-fn Sky.bring_forward(edit self, origin: Cell, side: Side) -> Bool {
+inline fn Sky.bring_forward(edit self, origin: Cell, side: Side) -> Bool {
   proved require @has_piece_to_try()
   claim @threatens_no_more_than(old self) and @has_piece_to_try()
   claim @block_count == old @block_count
@@ -46,6 +41,8 @@ fn Sky.bring_forward(edit self, origin: Cell, side: Side) -> Bool {
   chunk.swap(place, next)
   true
 }
+
+fn Chunk.has_heaping(self) -> Bool { not @heaping.is_empty() }
 
 // Pieces only come, move and go by the next three methods, which keep `heaping` in step.
 pub fn Chunk.add(edit self, piece: Piece, makes_heap: Bool) {
@@ -66,7 +63,7 @@ fn Chunk.swap_remove(edit self, place: Size) -> Piece {
   proved require place < @pieces.size
 
   piece = @pieces.swap_remove(place)
-  if not @heaping.is_empty() {
+  if @has_heaping() {
     @heaping.swap_remove(piece.origin)
     @update_heaping(place)
   }

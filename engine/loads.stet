@@ -3,7 +3,7 @@
 //
 // Blocks are weighed from the top of the paths down, and only if something near them has changed.
 
-import ./cell { Side, opposite }
+import ./cell { Side }
 import ./grid { Id, put_at }
 import ./material { Material, MaterialId, snap_to_limit }
 import ./paths { Paths, overhang, step_count }
@@ -116,16 +116,6 @@ pub fn Loads.schedule(edit self, paths: Paths, id: Id) {
   if turn_to_weigh(paths, id) is some(turn) { @unweighed.add(id, paths.grid.cell(id), turn) }
 }
 
-// Lists the neighbors that a block is joined to.
-pub fn Loads.schedule_neighbors(edit self, paths: Paths, id: Id) {
-  proved require @knows(paths, id)
-
-  for side in Side.all {
-    neighbor = paths.grid.neighbor(id, side) else continue
-    if paths.is_joined(id, side) { @schedule(paths, neighbor) }
-  }
-}
-
 // Lists the neighbors that a block leans on.
 pub fn Loads.schedule_supports(edit self, paths: Paths, id: Id) {
   proved require @knows(paths, id)
@@ -160,7 +150,7 @@ fn turn_to_weigh(paths: Paths, id: Id) -> Int? {
 }
 
 // Adds up what's on a block, and what holds it up. All that lean on it must have been weighed.
-pub fn Loads.weigh(self, paths: Paths, id: Id) -> Weighing {
+pub inline fn Loads.weigh(self, paths: Paths, id: Id) -> Weighing {
   proved require @knows(paths, id)
 
   strength = F64(@material(id).strength)
@@ -168,7 +158,7 @@ pub fn Loads.weigh(self, paths: Paths, id: Id) -> Weighing {
   for side in Side.all {
     neighbor = paths.grid.neighbor(id, side) else continue
     is_sideways = side is not :below | :above
-    if paths.leans(neighbor, opposite(side)) {
+    if paths.bears(id, side) {
       share = @bearings[neighbor].share
       found.bears[Int(side)] = true
       found.load += share.load * strength

@@ -113,6 +113,20 @@ pub fn Paths.leans(self, id: Id, side: Side) -> Bool {
     and @can_lean(id, side)
 }
 
+// Whether the neighbor on that side leans on the block. This is quicker than asking the neighbor,
+// whose links are seldom in the cache.
+pub inline fn Paths.bears(self, id: Id, side: Side) -> Bool {
+  proved require @grid.has(id)
+  claim result == (@grid.neighbor(id, side) is some(neighbor) and @leans(neighbor, opposite(side)))
+
+  proof sides_are_mutual()
+  @grid.neighbor(id, side) is some(neighbor)
+    and @reach(neighbor) is some(neighbor_reach)
+    and @reach(id) is some(reach)
+    and step_count(one_further(reach, opposite(side))) <= step_count(neighbor_reach)
+    and (side is :above or not (@is_heap(id) or @is_heap(neighbor)))
+}
+
 // Whether `search` has more to do. If it hasn't, every reach is right.
 pub fn Paths.is_searching(self) -> Bool {
   not (@doubted.is_empty() and @seeking.is_empty() and @offers.is_empty())
@@ -226,12 +240,13 @@ pub fn Paths.can_lean(self, id: Id, side: Side) -> Bool {
   side is :below or not (@is_heap(id) or @is_heap(neighbor))
 }
 
-// Whether either of a block and its neighbor on that side could hold the other up. A heap means
-// nothing to the blocks beside it. There has to be a neighbor there.
-pub fn Paths.is_joined(self, id: Id, side: Side) -> Bool {
+// Returns the neighbor on that side, if either of the two could hold the other up. A heap means
+// nothing to the blocks beside it.
+pub fn Paths.joined_neighbor(self, id: Id, side: Side) -> Id? {
   proved require @grid.has(id)
 
-  side is :above or @can_lean(id, side)
+  neighbor = try @grid.neighbor(id, side)
+  if side is :above or @can_lean(id, side) { neighbor } else { none }
 }
 
 // Returns the reach that a block would have by way of its neighbor on that side, if it can lean
@@ -317,6 +332,9 @@ fn Paths.doubt_dependents(edit self, id: Id, cause: Cause) {
   }
 
   proof sides_are_mutual()
+
+  // A lost block supports nothing.
+  if @reach(id) is none { return }
   for done, side in Side.all {
     invariant @has_same_reaches(old self)
     invariant every other: Id {

@@ -47,6 +47,8 @@ pub type Sky {
   chunks_left: Size = 0,
   // How many pieces of the moving chunk haven't been tried.
   pieces_left: Size = 0,
+  // Whether it had any heaping material when it moved. Most have none, and needn't be searched.
+  has_columns: Bool = false,
 }
   claim @block_count == @chunks.items().sum(chunk => chunk.pieces.size)
   claim @chunks_left <= @chunks.size
@@ -140,6 +142,7 @@ pub fn Sky.move_chunk(edit self, gravity: F64, edit events: List<Event>) {
   if chunk.drop > F64(chunk.cells_entered) {
     chunk.cells_entered += 1
     @pieces_left = chunk.pieces.size
+    @has_columns = chunk.has_heaping()
   }
 
   @chunks.push_back(chunk)
