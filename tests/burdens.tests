@@ -1,24 +1,8 @@
 import ./helpers { at, block_at, breaks, census, fill, is_close, plenty, settle, ticks_of_warning }
+import ./yard { chalk, empty_yard, fixed_plank, plank, shelf, yard }
 import /engine/cell { Cell }
 import /engine/events { Debris, Event, Failure }
-import /engine/material { Material, MaterialId }
-import /roof { World, default_settings }
-
-const plank: MaterialId = 0
-const chalk: MaterialId = 1
-const bedrock: MaterialId = 2
-
-// Returns a world at rest, with planks in these cells.
-fn yard(planks: [Cell]) -> World {
-  wood = Material { weight: 1, strength: 200, bending_strength: 24, endurance: 150 }
-  soft = Material { weight: 2, strength: 5, bending_strength: 40, endurance: 100, is_heaping: true }
-  var world = World.new([wood, soft, Material { ..wood, is_ground: true }], default_settings())
-  for cell in planks { world.place(cell, plank) }
-  _ = settle(edit world)
-  world
-}
-
-fn shelf() -> World { yard([at(0, 0), at(0, 1), at(1, 1), at(2, 1)]) }
+import /roof { World }
 
 fn weigh_down(edit world: World, cell: Cell, weight: F32) -> List<Event> {
   world.set_burden(cell, weight)
@@ -26,7 +10,7 @@ fn weigh_down(edit world: World, cell: Cell, weight: F32) -> List<Event> {
 }
 
 test "a burden is passed on with leverage, and a new one replaces it" {
-  var world = shelf()
+  var world = shelf(2)
   _ = weigh_down(edit world, at(2, 1), 5)
   tip = block_at(world, at(2, 1))
   expect tip.burden == 5.0 and tip.rubble_weight == 0.0
@@ -38,7 +22,7 @@ test "a burden is passed on with leverage, and a new one replaces it" {
 }
 
 test "setting the burden that a block already has costs no steps" {
-  var world = shelf()
+  var world = shelf(2)
   weight = each(F32(2), 0.1, 0)
   _ = weigh_down(edit world, at(2, 1), weight)
   world.set_burden(at(2, 1), weight)
@@ -47,7 +31,7 @@ test "setting the burden that a block already has costs no steps" {
 }
 
 test "taking a burden off in time eases a beam, but its cracks stay" {
-  var world = shelf()
+  var world = shelf(2)
   world.set_burden(at(2, 1), 12)
   expect world.tick(plenty).events.has(:warned(at(1, 1)))
   expect is_close(block_at(world, at(1, 1)).stress, 1.195)
@@ -116,7 +100,7 @@ test "a burden doesn't fall with its block" {
 }
 
 test "a block that crumbles keeps its burden, and its heap bears any" {
-  var world = yard([])
+  var world = empty_yard()
   world.place(at(0, 0), chalk)
   _ = settle(edit world)
   world.set_burden(at(0, 0), 4)
@@ -130,8 +114,8 @@ test "a block that crumbles keeps its burden, and its heap bears any" {
 }
 
 test "a ground block can have a burden, and so can one with another on top" {
-  var world = yard([])
-  world.place(at(0, 5), bedrock)
+  var world = empty_yard()
+  world.place(at(0, 5), fixed_plank)
   fill(edit world, at(0, 6), at(0, 7), plank)
   world.set_burden(at(0, 5), 1000)
   _ = weigh_down(edit world, at(0, 6), 8)
@@ -140,7 +124,7 @@ test "a ground block can have a burden, and so can one with another on top" {
 }
 
 test "a burden is refused for an empty cell, or else for a bad weight" {
-  var world = shelf()
+  var world = shelf(2)
   _ = weigh_down(edit world, at(2, 1), 5)
   bad = each(F32(-1), F32.infinity(), -F32.infinity(), F32(0) / F32(0))
   expect world.set_burden(at(2, 1), bad) fails :bad_weight

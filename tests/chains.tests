@@ -1,6 +1,7 @@
 import ./helpers {
   at, fill, glass, lead, materials, new_world, plenty, settings, settle, stone, stories, wood,
 }
+import ./yard { heavy_plank, jetty, plank }
 import /engine/material { Material, MaterialId }
 import /roof { World }
 
@@ -142,26 +143,17 @@ test "an overload that comes with less load is still blamed on the edit that cau
   expect Set.of(stories(settle(edit world))) == Set.of(["placed 12,2 > overloaded 1,1"])
 }
 
-// A wooden beam at y = 1 that sticks out 3 cells from a stone post. Its root is at 0.63.
-fn jetty() -> World {
-  var world = new_world()
-  fill(edit world, at(0, 0), at(0, 1), stone)
-  fill(edit world, at(1, 1), at(3, 1), wood)
-  expect stories(settle(edit world)).is_empty()
-  world
-}
-
 test "an overload leads back to the burden that was set" {
   var world = jetty()
-  world.set_burden(at(3, 1), 2)
+  world.set_burden(at(3, 1), 10)
   expect stories(settle(edit world)) == ["burdened 3,1 > overloaded 1,1"]
 }
 
 test "a cart that rolls out along a beam is blamed where it got to" {
   var world = jetty()
-  world.set_burden(at(1, 1), 2)
+  world.set_burden(at(1, 1), 10)
   expect stories(settle(edit world)).is_empty()
-  for (x, weight) in each([(1, F32(0)), (3, F32(2))], [(3, F32(2)), (1, F32(0))]) {
+  for (x, weight) in each([(1, F32(0)), (3, F32(10))], [(3, F32(10)), (1, F32(0))]) {
     world.set_burden(at(x, 1), weight)
   }
 
@@ -170,19 +162,22 @@ test "a cart that rolls out along a beam is blamed where it got to" {
 
 test "a burden is blamed for all that it has gained since the last check" {
   var world = jetty()
-  for weight in [F32(0.5), 1, 1.5] { world.set_burden(at(3, 1), weight) }
-  world.place(at(3, 2), wood)
+  for weight in [F32(2.5), 5, 7.5] { world.set_burden(at(3, 1), weight) }
+  world.place(at(3, 2), heavy_plank)
   expect stories(settle(edit world)) == ["burdened 3,1 > overloaded 1,1"]
 }
 
 test "a burden that has gained nothing since the last check isn't blamed" {
   var world = jetty()
-  world.set_burden(at(1, 1), 2)
+  world.set_burden(at(1, 1), 10)
   expect stories(settle(edit world)).is_empty()
 
   // Each of these goes up by more than the new block weighs, but ends no higher than it began.
-  for weight in each([F32(0), 2], [F32(50), 2], [F32(50), 1]) { world.set_burden(at(1, 1), weight) }
-  world.place(at(4, 1), wood)
+  for weight in each([F32(0), 10], [F32(250), 10], [F32(250), 5]) {
+    world.set_burden(at(1, 1), weight)
+  }
+
+  world.place(at(4, 1), heavy_plank)
   expect stories(settle(edit world)) == ["placed 4,1 > overloaded 1,1"]
 }
 
@@ -196,8 +191,8 @@ test "a player who steps on a groaning beam doesn't take the blame" {
 
 test "a prop's removal takes the blame for the burden that it was carrying" {
   var world = jetty()
-  world.place(at(3, 0), wood)
-  world.set_burden(at(3, 1), 20)
+  world.place(at(3, 0), plank)
+  world.set_burden(at(3, 1), 100)
   expect stories(settle(edit world)).is_empty()
   world.remove(at(3, 0))
   expect stories(settle(edit world)) == ["removed 3,0 > overloaded 1,1"]
@@ -217,12 +212,12 @@ test "a burden on a new block is blamed, whatever burden the last one there had"
 
 test "a cart is blamed for its leverage, though it adds no weight" {
   var world = jetty()
-  world.set_burden(at(2, 1), 1.5)
+  world.set_burden(at(2, 1), 7.5)
   expect stories(settle(edit world)).is_empty()
 
   // The cart rolls outward, which adds no weight at the root, and a player steps on there.
   world.set_burden(at(2, 1), 0)
-  world.set_burden(at(3, 1), 1.5)
-  world.set_burden(at(1, 1), 0.1)
+  world.set_burden(at(3, 1), 7.5)
+  world.set_burden(at(1, 1), 0.5)
   expect stories(settle(edit world)) == ["burdened 3,1 > overloaded 1,1"]
 }

@@ -2,22 +2,11 @@ import random
 import ./helpers {
   at, block_at, breaks, census, chains, fill, is_close, plenty, settle, ticks_of_warning,
 }
+import ./yard { chalk, empty_yard, plank, rock, shelf }
 import /engine/cell { Cell }
 import /engine/events { Debris, Event, Failure }
 import /engine/material { Material, MaterialId }
 import /roof { World, default_settings }
-
-const rock: MaterialId = 0
-const plank: MaterialId = 1
-
-// A material like rock, with a strength of 5.
-const chalk: MaterialId = 2
-
-fn quarry(is_heaping: Bool = true) -> World {
-  hard = Material { weight: 2, strength: 600, bending_strength: 40, endurance: 100, is_heaping }
-  wood = Material { weight: 1, strength: 200, bending_strength: 24, endurance: 150 }
-  World.new([hard, wood, Material { ..hard, strength: 5 }], default_settings())
-}
 
 fn heaps(events: [Event]) -> List<Cell> {
   events.filter_map(event => if event is :heaped(debris) { debris.cell } else { none })
@@ -28,16 +17,8 @@ fn drop_block(edit world: World, cell: Cell, material: MaterialId) -> List<Event
   settle(edit world)
 }
 
-fn shelf(length: Int = 2) -> World {
-  var world = quarry()
-  world.place(at(0, 0), plank)
-  fill(edit world, at(0, 1), at(length, 1), plank)
-  _ = settle(edit world)
-  world
-}
-
 test "a heap weighs on the shelf that stops it, and doesn't stiffen it" {
-  var world = shelf()
+  var world = shelf(2)
   events = drop_block(edit world, at(2, 3), rock)
   expect events.has(:heaped(Debris { chunk: 0, origin: at(2, 3), cell: at(2, 2) }))
   expect events.has(:landed(0)) and block_at(world, at(2, 2)).is_heap
@@ -47,7 +28,7 @@ test "a heap weighs on the shelf that stops it, and doesn't stiffen it" {
 }
 
 test "what a block smashes on its way down lies on its heap, and can be cleared" {
-  var world = shelf()
+  var world = shelf(2)
   events = drop_block(edit world, at(2, 4), rock)
   expect breaks(events) == [Failure { cell: at(2, 1), reason: :struck }]
   expect heaps(events) == [at(2, 0)] and world.census() == census(5, 4, 0, 1)
@@ -59,7 +40,7 @@ test "what a block smashes on its way down lies on its heap, and can be cleared"
 }
 
 test "a block shatters if its cell has been filled" {
-  var world = quarry()
+  var world = empty_yard()
   world.place(at(0, 3), rock)
   while not world.falling().any(chunk => chunk.drop > 2.0) { _ = world.tick(plenty) }
   expect heaps(drop_block(edit world, at(0, 0), plank)).is_empty()
@@ -68,7 +49,7 @@ test "a block shatters if its cell has been filled" {
 
 test "a heap stops any blow, though a solid block of its material is smashed" {
   height = each(0, 1)
-  var world = quarry()
+  var world = empty_yard()
   _ = drop_block(edit world, at(0, height), chalk)
   events = drop_block(edit world, at(0, 200), rock)
   expect breaks(events).size == 1 - height and heaps(events) == [at(0, height)]
@@ -76,7 +57,7 @@ test "a heap stops any blow, though a solid block of its material is smashed" {
 }
 
 test "a block that's placed where a heap was dug out is solid" {
-  var world = quarry()
+  var world = empty_yard()
   _ = drop_block(edit world, at(0, 1), rock)
   world.remove(at(0, 0))
   _ = drop_block(edit world, at(0, 0), rock)
@@ -106,7 +87,7 @@ fn drop_column(edit world: World, column: [MaterialId]) -> List<Event> {
 }
 
 test "a column lands whole, in one tick" {
-  var world = quarry(), landed = List<Cell>()
+  var world = empty_yard(), landed = List<Cell>()
   fill(edit world, at(0, 5), at(0, 7), rock)
   while landed.is_empty() { landed = heaps(world.tick(plenty).events) }
   expect landed == [at(0, 0), at(0, 1), at(0, 2)] and world.census() == census(3, 3, 0, 0)
@@ -116,13 +97,13 @@ test "a column lands whole, in one tick" {
 }
 
 test "a column that isn't of heaping material shatters" {
-  var world = quarry(is_heaping: false)
+  var world = empty_yard(is_heaping: false)
   _ = drop_column(edit world, [rock, rock, rock])
   expect world.census() == census(3, 0, 0, 3)
 }
 
 test "heaps fall when they're dug under, and only hold what's on top" {
-  var world = quarry()
+  var world = empty_yard()
   _ = drop_column(edit world, [rock, rock, rock])
   world.remove(at(0, 0))
   events = settle(edit world)
@@ -136,14 +117,14 @@ test "heaps fall when they're dug under, and only hold what's on top" {
 }
 
 test "a plank in a column shatters on the heap beneath it" {
-  var world = quarry()
+  var world = empty_yard()
   expect heaps(drop_column(edit world, [rock, plank, rock])) == [at(0, 0), at(0, 1)]
   expect block_at(world, at(0, 0)).rubble_weight == 1.0 and block_at(world, at(0, 0)).load == 5.0
   expect world.census() == census(3, 2, 0, 1)
 }
 
 test "a block whose cell was filled shatters, though the next one smashes what filled it" {
-  var world = quarry()
+  var world = empty_yard()
   for y in each([3, 4], [4, 3]) { world.place(at(0, y), rock) }
   while not world.falling().any(chunk => chunk.drop > 2.0) { _ = world.tick(plenty) }
   events = drop_block(edit world, at(0, 0), chalk)
@@ -154,7 +135,7 @@ test "a block whose cell was filled shatters, though the next one smashes what f
 test "a wall falls for two steps a block and lands whole, however it was built" (seed: u64) {
   var rng = random.new(seed), cells = List.filled_by(200, i => at(i % 4, 1 + i / 4))
   rng.shuffle(edit cells)
-  var world = quarry()
+  var world = empty_yard()
   for cell in cells { world.place(cell, rock) }
   _ = world.tick(plenty)
 
@@ -165,7 +146,7 @@ test "a wall falls for two steps a block and lands whole, however it was built" 
 }
 
 fn rock_ledge(is_heaping: Bool) -> World {
-  var world = quarry(is_heaping)
+  var world = empty_yard(is_heaping)
   world.place(at(0, 0), rock)
   fill(edit world, at(0, 1), at(5, 1), rock)
   _ = settle(edit world)
@@ -186,7 +167,7 @@ test "a ledge's root crumbles when it would have broken, and falls with the rest
 }
 
 test "a crushed block stays where it is, and still holds what's on top" {
-  var world = quarry()
+  var world = empty_yard()
   fill(edit world, at(0, 0), at(0, 2), chalk)
   (ticks, events) = ticks_of_warning(edit world, at(0, 0), 1.2, :crumbled(at(0, 0)))
   expect ticks == 90 and chains(events + settle(edit world)).is_empty()
@@ -198,7 +179,7 @@ test "a crushed block stays where it is, and still holds what's on top" {
 }
 
 test "a block that crumbles keeps its rubble, and lets go of what's beside it" {
-  var world = quarry()
+  var world = empty_yard()
   world.place(at(0, 0), rock)
 
   // The chalk comes just under a plank that has hardly begun to fall, so the blow is soft.
@@ -230,7 +211,7 @@ test "a cavern's roof fills it, and the cave-in doesn't eat outward" {
 }
 
 fn cavern(is_heaping: Bool) -> World {
-  var world = quarry(is_heaping)
+  var world = empty_yard(is_heaping)
   fill(edit world, at(0, 0), at(59, 39), rock)
   _ = settle(edit world)
   for y in 5..=8 {
@@ -255,7 +236,7 @@ test "a heap that lands beside a beam as it's weakened doesn't take the blame" {
 }
 
 test "a heap doesn't stop another chunk's block that has already entered its cell" {
-  var world = quarry()
+  var world = empty_yard()
   world.place(at(0, 5), rock)
   _ = world.tick(plenty)
   world.place(at(0, 5), rock)

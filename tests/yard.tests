@@ -1,6 +1,7 @@
-// Scenes of planks and rock, with the default settings.
+// The yard's materials and scenes, which use the default settings. helpers.tests has the materials
+// that fail faster.
 
-import ./helpers { at, chains, fill, settle, stories }
+import ./helpers { at, chains, settle, stories }
 import /engine/cell { Cell }
 import /engine/material { Material, MaterialId }
 import /roof { World, default_settings }
@@ -11,15 +12,28 @@ pub const rock: MaterialId = 1
 // This is like a plank, but weighs 5.
 pub const heavy_plank: MaterialId = 2
 
-const materials: List<Material> = [
-  Material { weight: 1, strength: 200, bending_strength: 24, endurance: 150 },
-  Material { weight: 2, strength: 600, bending_strength: 40, endurance: 100, is_heaping: true },
-  Material { weight: 5, strength: 200, bending_strength: 24, endurance: 150 },
-]
+// This is like rock, with a strength of 5.
+pub const chalk: MaterialId = 3
+
+// This is like a plank, but is part of the ground.
+pub const fixed_plank: MaterialId = 4
 
 pub const usual_allowance: u32 = 5000
 
-pub fn empty_yard() -> World { World.new(materials, default_settings()) }
+// Rock and chalk heap, unless a test says otherwise.
+pub fn empty_yard(is_heaping: Bool = true) -> World {
+  wood = Material { weight: 1, strength: 200, bending_strength: 24, endurance: 150 }
+  stone = Material { weight: 2, strength: 600, bending_strength: 40, endurance: 100, is_heaping }
+  materials = [
+    wood,
+    stone,
+    Material { ..wood, weight: 5 },
+    Material { ..stone, strength: 5 },
+    Material { ..wood, is_ground: true },
+  ]
+
+  World.new(materials, default_settings())
+}
 
 // Returns a world at rest, with planks in these cells.
 pub fn yard(planks: [Cell]) -> World {
@@ -29,14 +43,11 @@ pub fn yard(planks: [Cell]) -> World {
   world
 }
 
-// Planks at (0, 0) and from (0, 1) to (3, 1), at rest.
-pub fn jetty() -> World {
-  var world = empty_yard()
-  world.place(at(0, 0), plank)
-  fill(edit world, at(0, 1), at(3, 1), plank)
-  _ = settle(edit world)
-  world
-}
+// Planks at (0, 0) and from (0, 1) to (length, 1), at rest.
+pub fn shelf(length: Int) -> World { yard([at(0, 0)] + List.filled_by(length + 1, x => at(x, 1))) }
+
+// The shelf that most tests of blame use. The stress at its root, (1, 1), is 0.265.
+pub fn jetty() -> World { shelf(3) }
 
 // Lets some time pass, in which nothing may come loose.
 pub fn pass_ticks(edit world: World, count: Int) {
