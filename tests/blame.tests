@@ -2,8 +2,7 @@
 
 import random
 import ./draws {
-  Edit, any_cell, any_edit, any_heaping, any_settings, any_weight, apply, build_at_random,
-  every_cell, is_dead_end,
+  Edit, any_calm_world, any_cell, any_edit, any_weight, apply, every_cell, failure_of, is_dead_end,
 }
 import ./helpers {
   at, block_at, breaks, chains, fill, lead, marked, materials, plenty, settle, stone,
@@ -187,13 +186,6 @@ test "replacing a plank doesn't take the blame from a burden, however light that
   expect outcome(edit world) == ["burdened 1,1 > overloaded 1,1"]
 }
 
-fn any_calm_world(edit rng: random.Rng) -> World {
-  settings = any_settings(edit rng)
-  var world = World.new(marked(any_heaping(edit rng)), settings)
-  build_at_random(edit world, edit rng)
-  world
-}
-
 // Puts a few burdens and blocks on a world, and returns the edits that take them off again.
 fn add_weights(edit world: World, edit rng: random.Rng) -> List<Edit> {
   var undoing = List<Edit>()
@@ -233,16 +225,6 @@ test "weights that come and go before a check has finished change no chain" (see
     }
 
     expect chains(settle(edit world)) == chains(settle(edit untouched))
-  }
-}
-
-fn failure_of(world: World, change: Edit) -> Failure {
-  match change {
-    :toggle(cell, _) => Failure {
-      cell,
-      reason: if world.is_standing(cell) { :removed } else { :placed },
-    }
-    :burden(cell, _) => Failure { cell, reason: :burdened }
   }
 }
 
@@ -337,8 +319,7 @@ test "whichever of two riders gives a block most of its overload is blamed, howe
 ) {
   set_time_limit(120s)
   var rng = random.new(seed)
-  var calm = World.new(materials, Settings { ..any_settings(edit rng), warning_ticks: 40 })
-  build_at_random(edit calm, edit rng)
+  calm = any_calm_world(edit rng, warning_ticks: 40, may_heap: false)
   var floor = every_cell().filter(cell => calm.is_standing(cell))
   if floor.size < 6 { return }
 

@@ -1,9 +1,10 @@
 // What random games are made of.
 
 import random
-import ./helpers { at, bedrock, glass, lead, settle, stone, wood }
+import ./helpers { at, bedrock, glass, lead, marked, settle, stone, wood }
 import ./plain { around }
 import /engine/cell { Cell }
+import /engine/events { Failure }
 import /engine/material { MaterialId }
 import /roof { Settings, World }
 
@@ -34,22 +35,56 @@ pub fn any_weight(edit rng: random.Rng) -> F32 {
   [F32(0), 0, 0.1, 1, 3, 20, 90, 5000][rng.below(8)]
 }
 
-// Places blocks one at a time, and leaves the world at rest.
-pub fn build_at_random(edit world: World, edit rng: random.Rng) {
+// A test that needs time before anything breaks gives its own `warning_ticks`.
+pub fn any_empty_world(
+  edit rng: random.Rng,
+  warning_ticks: u32? = none,
+  may_heap: Bool = true,
+) -> World {
+  drawn = any_settings(edit rng)
+  settings = Settings { ..drawn, warning_ticks: warning_ticks else drawn.warning_ticks }
+  World.new(marked(if may_heap { any_heaping(edit rng) } else { [] }), settings)
+}
+
+// Places blocks in such a world one at a time, and leaves it at rest.
+pub fn any_calm_world(
+  edit rng: random.Rng,
+  warning_ticks: u32? = none,
+  may_heap: Bool = true,
+) -> World {
+  var world = any_empty_world(edit rng, warning_ticks, may_heap)
   for _ in 0..150 {
     cell = any_cell(edit rng)
     if not world.is_standing(cell) { world.place(cell, any_material(edit rng)) }
     _ = settle(edit world)
   }
+
+  world
 }
 
+// A toggle removes the block that's in a cell, or places one if it's empty. A burden on an empty
+// cell does nothing.
 pub type Edit = toggle(Cell, MaterialId) | burden(Cell, F32)
+
+pub fn any_edit_at(edit rng: random.Rng, cell: Cell, is_burden: Bool) -> Edit {
+  if is_burden { return :burden(cell, any_weight(edit rng)) }
+  :toggle(cell, any_material(edit rng))
+}
+
+pub fn any_toggle(edit rng: random.Rng) -> Edit {
+  cell = any_cell(edit rng)
+  any_edit_at(edit rng, cell, is_burden: false)
+}
+
+pub fn any_burden(edit rng: random.Rng) -> Edit {
+  cell = any_cell(edit rng)
+  any_edit_at(edit rng, cell, is_burden: true)
+}
 
 pub fn any_edit(edit rng: random.Rng, offset: i32 = 0) -> Edit {
   near = any_cell(edit rng)
-  cell = Cell { ..near, x: near.x + offset }
-  if rng.below(4) == 0 { return :burden(cell, any_weight(edit rng)) }
-  :toggle(cell, any_material(edit rng))
+  is_burden = rng.below(4) == 0
+  any_edit_at(edit rng, Cell { ..near, x: near.x + offset }, is_burden)
 }
 
 pub fn apply(edit world: World, change: Edit) {
@@ -57,6 +92,17 @@ pub fn apply(edit world: World, change: Edit) {
     :toggle(cell, _) if world.is_standing(cell) => world.remove(cell)
     :toggle(cell, material) => world.place(cell, material)
     :burden(cell, weight) => if world.is_standing(cell) { world.set_burden(cell, weight) }
+  }
+}
+
+// Returns the link that would name an edit in a chain. Call this before the edit is made.
+pub fn failure_of(world: World, change: Edit) -> Failure {
+  match change {
+    :toggle(cell, _) => Failure {
+      cell,
+      reason: if world.is_standing(cell) { :removed } else { :placed },
+    }
+    :burden(cell, _) => Failure { cell, reason: :burdened }
   }
 }
 

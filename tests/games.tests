@@ -2,27 +2,25 @@
 
 import random
 import ./draws {
-  any_cell, any_heaping, any_material, any_settings, any_weight, build_at_random, every_cell,
-  is_dead_end,
+  Edit, any_burden, any_calm_world, any_cell, any_edit_at, any_heaping, any_settings, any_toggle,
+  any_weight, apply, every_cell, failure_of, is_dead_end,
 }
-import ./helpers { at, block_at, marked, materials, plenty, settle, stone }
+import ./helpers { at, block_at, dust, plenty, settle, stone }
 import ./referee { Referee }
 import /engine/cell { Cell }
-import /engine/events { Event, Failure, Reason }
-import /engine/material { Material, MaterialId }
-import /roof { Settings, World }
+import /engine/events { Event }
 
 fn any_referee(edit rng: random.Rng) -> Referee {
   settings = any_settings(edit rng)
   Referee.new(settings, any_heaping(edit rng))
 }
 
-fn edit_at_random(edit referee: Referee, edit rng: random.Rng, count: Int) {
-  for _ in 0..count { referee.toggle(any_cell(edit rng), any_material(edit rng)) }
+fn toggle_at_random(edit referee: Referee, edit rng: random.Rng, count: Int) {
+  for _ in 0..count { referee.apply(any_toggle(edit rng)) }
 }
 
 fn burden_at_random(edit referee: Referee, edit rng: random.Rng, count: Int) {
-  for _ in 0..count { referee.set_burden(any_cell(edit rng), any_weight(edit rng)) }
+  for _ in 0..count { referee.apply(any_burden(edit rng)) }
 }
 
 fn finish(edit referee: Referee, allowance: u32) -> List<Event> {
@@ -39,12 +37,12 @@ fn finish(edit referee: Referee, allowance: u32) -> List<Event> {
 test "every rule holds, however edits and ticks are mixed" (seed: u64) {
   set_time_limit(120s)
   var rng = random.new(seed), referee = any_referee(edit rng)
-  edit_at_random(edit referee, edit rng, rng.below(90))
+  toggle_at_random(edit referee, edit rng, rng.below(90))
   most_work = [5, 30, 200, 1000][rng.below(4)]
   has_burdens = each(false, true)
   for _ in 0..80 {
     if has_burdens { burden_at_random(edit referee, edit rng, rng.below(4)) }
-    if rng.below(3) == 0 { edit_at_random(edit referee, edit rng, 1 + rng.below(3)) }
+    if rng.below(3) == 0 { toggle_at_random(edit referee, edit rng, 1 + rng.below(3)) }
     if rng.below(8) == 0 { referee.clear_rubble(any_cell(edit rng)) }
     _ = referee.tick(u32(rng.below(most_work)))
   }
@@ -59,16 +57,12 @@ test "the allowance changes when things happen, and not what happens" (seed: u64
   has_burdens = each(false, true)
   for count in [50, 5, 20] {
     for _ in 0..count {
-      cell = any_cell(edit rng)
-      material = any_material(edit rng)
-      fast.toggle(cell, material)
-      slow.toggle(cell, material)
-      if not has_burdens { continue }
-
-      burdened = any_cell(edit rng)
-      weight = any_weight(edit rng)
-      fast.set_burden(burdened, weight)
-      slow.set_burden(burdened, weight)
+      var changes: List<Edit> = [any_toggle(edit rng)]
+      if has_burdens { changes.push(any_burden(edit rng)) }
+      for change in changes {
+        fast.apply(change)
+        slow.apply(change)
+      }
     }
 
     expect finish(edit slow, allowance) == finish(edit fast, plenty)
@@ -81,13 +75,13 @@ test "every rule holds when many blocks go at once, as in a blast" (seed: u64) {
   for _ in 0..6 {
     for _ in 0..40 {
       cell = any_cell(edit rng)
-      if not referee.world.is_standing(cell) { referee.toggle(cell, stone) }
+      if not referee.world.is_standing(cell) { referee.apply(:toggle(cell, stone)) }
     }
 
     _ = finish(edit referee, plenty)
     for _ in 0..25 {
       cell = any_cell(edit rng)
-      if referee.world.is_standing(cell) { referee.toggle(cell, stone) }
+      if referee.world.is_standing(cell) { referee.apply(:toggle(cell, stone)) }
     }
 
     _ = finish(edit referee, plenty)
@@ -98,21 +92,17 @@ test "after one edit to a world at rest, every chain ends at that edit" (seed: u
   set_time_limit(120s)
   var rng = random.new(seed), referee = any_referee(edit rng)
   allowance = [u32(7), plenty][rng.below(2)]
-  edit_at_random(edit referee, edit rng, 60)
+  toggle_at_random(edit referee, edit rng, 60)
   _ = finish(edit referee, plenty)
   has_burdens = each(false, true)
   for _ in 0..40 {
     cell = any_cell(edit rng)
-    var reason: Reason = if referee.world.is_standing(cell) { :removed } else { :placed }
-    if has_burdens and reason is :removed and rng.below(3) > 0 {
-      reason = :burdened
-      referee.set_burden(cell, any_weight(edit rng))
-    } else {
-      referee.toggle(cell, any_material(edit rng))
-    }
-
+    is_burden = has_burdens and referee.world.is_standing(cell) and rng.below(3) > 0
+    change = any_edit_at(edit rng, cell, is_burden)
+    last_link = failure_of(referee.world, change)
+    referee.apply(change)
     for event in finish(edit referee, allowance) {
-      if event is :released(collapse) { expect collapse.chain.last() == Failure { cell, reason } }
+      if event is :released(collapse) { expect collapse.chain.last() == last_link }
     }
   }
 }
@@ -122,9 +112,7 @@ test "burdens that are taken off in time leave every load and stress as they'd h
 ) {
   set_time_limit(120s)
   var rng = random.new(seed)
-  patient = Settings { ..any_settings(edit rng), warning_ticks: 30 }
-  var world = World.new(marked(any_heaping(edit rng)), patient)
-  build_at_random(edit world, edit rng)
+  var world = any_calm_world(edit rng, warning_ticks: 30)
 
   // There are too few ticks for a warning to run out, and some of them stop in mid-check.
   untouched = copy world
@@ -150,11 +138,8 @@ test "burdens that are taken off in time leave every load and stress as they'd h
 
 test "a speck of dust isn't blamed for weight that another edit put on a block" (seed: u64) {
   set_time_limit(120s)
-  dust = Material { weight: 1e-6, strength: 1, bending_strength: 1, endurance: 1 }
   var rng = random.new(seed)
-  kinds = marked(any_heaping(edit rng)) + [dust]
-  var calm = World.new(kinds, any_settings(edit rng))
-  build_at_random(edit calm, edit rng)
+  calm = any_calm_world(edit rng)
   has_burdens = each(false, true)
   for _ in 0..400 {
     cell = any_cell(edit rng)
@@ -162,16 +147,9 @@ test "a speck of dust isn't blamed for weight that another edit put on a block" 
     if not is_dead_end(calm, speck) { continue }
 
     var world = copy calm
-    if not world.is_standing(cell) {
-      world.place(cell, any_material(edit rng))
-    } else if has_burdens {
-      world.set_burden(cell, any_weight(edit rng))
-    } else {
-      world.remove(cell)
-    }
-
+    apply(edit world, any_edit_at(edit rng, cell, has_burdens and world.is_standing(cell)))
     if not is_dead_end(world, speck) { continue }
-    world.place(speck, MaterialId(materials.size))
+    world.place(speck, dust)
     _ = world.tick(plenty)
     checked = copy world
     for event in settle(edit world) {

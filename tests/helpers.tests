@@ -10,6 +10,7 @@ pub const wood: MaterialId = 1
 pub const glass: MaterialId = 2
 pub const lead: MaterialId = 3
 pub const bedrock: MaterialId = 4
+pub const dust: MaterialId = 5
 
 pub const materials: List<Material> = [
   Material { weight: 4, strength: 4000, bending_strength: 2000, endurance: 20 },
@@ -17,6 +18,7 @@ pub const materials: List<Material> = [
   Material { weight: 1, strength: 4, bending_strength: 2, endurance: 1 },
   Material { weight: 50, strength: 1000, bending_strength: 100, endurance: 5 },
   Material { weight: 4, strength: 100, bending_strength: 100, endurance: 1, is_ground: true },
+  Material { weight: 1e-6, strength: 1, bending_strength: 1, endurance: 1 },
 ]
 
 // Returns those materials, with these ones marked as heaping.

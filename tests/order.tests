@@ -1,9 +1,7 @@
 // What goes first within a tick, which mustn't depend on the rest of the world.
 
 import random
-import ./draws {
-  Edit, any_cell, any_edit, any_heaping, any_material, any_settings, apply, every_cell,
-}
+import ./draws { Edit, any_cell, any_edit, any_empty_world, any_material, apply, every_cell }
 import ./helpers { at, block_at, breaks, census, chains, is_close, marked, plenty, settle }
 import ./plain { place_in_line }
 import ./yard { empty_yard, plank, rock, usual_allowance, yard }
@@ -74,8 +72,7 @@ fn expect_same_blocks(a: World, b: World) {
 test "a building has the same history and chains, whatever happens far away" (seed: u64) {
   set_time_limit(120s)
   var rng = random.new(seed)
-  settings = any_settings(edit rng)
-  var alone = World.new(marked(any_heaping(edit rng)), settings), crowded = copy alone
+  var alone = any_empty_world(edit rng), crowded = copy alone
   for tick in 0..60 {
     for _ in 0..if tick % 20 == 0 { 60 } else { rng.below(3) } {
       for _ in 0..rng.below(3) {
@@ -99,8 +96,7 @@ test "a building has the same history and chains, whatever happens far away" (se
 test "ties don't depend on the order in which a tick's blocks were placed or removed" (seed: u64) {
   set_time_limit(120s)
   var rng = random.new(seed)
-  settings = any_settings(edit rng)
-  var world = World.new(marked(any_heaping(edit rng)), settings), shuffled = copy world
+  var world = any_empty_world(edit rng), shuffled = copy world
   for count in [70, 20, 20] {
     cells = Set.of(List.filled_by(count, _ => any_cell(edit rng))).keys()
     var changes = cells.map(cell => Edit.toggle(cell, any_material(edit rng)))

@@ -1,6 +1,7 @@
 // Plays the game's part. It keeps its own copy of the world from the edits and the events alone,
 // and checks each rule in NOTES.md against that copy.
 
+import ./draws { Edit }
 import ./helpers { block_at, is_close, marked, materials }
 import ./inquest { Inquest }
 import ./plain { PlainBlock, Strain, place_in_line, reaches, rounded, strains }
@@ -58,8 +59,14 @@ pub fn Referee.new(settings: Settings, heaping: [MaterialId]) -> Referee {
   }
 }
 
-// Removes the block that's in a cell, or places one if it's empty.
-pub fn Referee.toggle(edit self, cell: Cell, material: MaterialId) {
+pub fn Referee.apply(edit self, change: Edit) {
+  match change {
+    :toggle(cell, material) => @toggle(cell, material)
+    :burden(cell, weight) => @set_burden(cell, weight)
+  }
+}
+
+fn Referee.toggle(edit self, cell: Cell, material: MaterialId) {
   if @standing.swap_remove(cell) is none {
     @world.place(cell, material)
     @standing[cell] = Standing { material, fragility: 1.0 / F64(materials[material].strength) }
@@ -79,7 +86,7 @@ pub fn Referee.clear_rubble(edit self, cell: Cell) {
   @world.clear_rubble(cell)
 }
 
-pub fn Referee.set_burden(edit self, cell: Cell, weight: F32) {
+fn Referee.set_burden(edit self, cell: Cell, weight: F32) {
   edit block = @standing.get(cell) else return
   @world.set_burden(cell, weight)
   @inquest.change_burden(cell, block.burden, weight, not @is_checked)
