@@ -1,18 +1,16 @@
-// Which edit an overload is blamed on, when there are several.
+// Which edit gets the blame, when the player has made several. Any scene that asks that belongs
+// here. blame_games.tests asks it of random buildings, and chains.tests follows one edit's chain.
 
-import random
-import ./draws {
-  Edit, any_calm_world, any_cell, any_edit, any_weight, apply, every_cell, failure_of, is_dead_end,
-}
+import ./draws { Edit, apply }
 import ./helpers {
-  at, block_at, breaks, chains, fill, lead, marked, materials, plenty, settle, stone,
+  at, block_at, breaks, chains, fill, glass, heaps, lead, materials, new_world, plenty,
+  propped_beam, settings, settle, stone, stories, wood,
 }
-import ./plain { PlainBlock, reaches, supports_of }
-import ./yard { heavy_plank, jetty, outcome, pass_ticks, plank, usual_allowance }
+import ./yard { heavy_plank, jetty, outcome, pass_ticks, plank, rock, shelf, usual_allowance }
 import /engine/cell { Cell }
 import /engine/events { Failure }
-import /engine/material { Material }
-import /roof { Block, Settings, World, default_settings }
+import /engine/material { Material, MaterialId }
+import /roof { World, default_settings }
 
 fn move_burden(edit world: World, from: Cell, to: Cell, weight: F32) {
   world.set_burden(from, 0)
@@ -21,6 +19,255 @@ fn move_burden(edit world: World, from: Cell, to: Cell, weight: F32) {
 
 fn has_root_stress(world: World, stress: F64) -> Bool {
   (block_at(world, at(1, 1)).stress - stress).abs() < 0.001
+}
+
+fn apply_in_either_order(edit world: World, changes: [Edit]) {
+  for change in each(copy changes, changes.reversed()) { apply(edit world, change) }
+}
+
+// ---- Falls
+
+test "a section that's cut off falls because of the last cut" {
+  var world = propped_beam()
+  world.remove(at(3, 6))
+  _ = settle(edit world)
+  world.remove(at(6, 5))
+  expect stories(settle(edit world)) == ["removed 6,5"]
+}
+
+test "a block that's placed on a doomed section doesn't take the blame" {
+  var world = propped_beam()
+  world.place(at(5, 7), wood)
+  for cell in [at(3, 6), at(6, 5)] { world.remove(cell) }
+  expect stories(settle(edit world)) == ["removed 6,5"]
+}
+
+test "a block that's dug out of a doomed section doesn't take the blame" {
+  var world = new_world()
+  fill(edit world, at(0, 0), at(0, 5), stone)
+  fill(edit world, at(1, 5), at(6, 6), stone)
+  _ = settle(edit world)
+  for cell in [at(4, 5), at(0, 1)] { world.remove(cell) }
+  expect stories(settle(edit world)) == ["removed 0,1"]
+}
+
+// ---- Overloads, when one check finds several edits
+
+test "an overload leads back to the heaviest block that was added" {
+  var world = propped_beam()
+  world.remove(at(3, 6))
+  _ = settle(edit world)
+  world.place(at(3, 7), wood)
+  world.place(at(2, 7), lead)
+  world.place(at(2, 8), wood)
+  expect stories(settle(edit world)) == ["placed 2,7 > overloaded 1,6"]
+}
+
+test "other edits at the same time don't take the blame" {
+  var world = propped_beam()
+  world.place(at(20, 0), wood)
+  world.remove(at(6, 5))
+  world.place(at(0, 7), lead)
+  world.remove(at(20, 0))
+  _ = world.tick(plenty)
+
+  // This adds a little to the overload of a beam that's already groaning.
+  world.place(at(2, 6, 1), glass)
+  expect stories(settle(edit world)) == ["removed 6,5 > overloaded 1,6"]
+}
+
+test "a prop's removal takes the blame for the weight that it was carrying" {
+  var world = new_world()
+  for cell in [at(0, 0), at(0, 1), at(1, 1), at(2, 0)] { world.place(cell, wood) }
+  world.place(at(2, 1), lead)
+  expect stories(settle(edit world)).is_empty()
+
+  // The lead now leans on the beam, and the glass adds a fiftieth as much.
+  world.remove(at(2, 0))
+  world.place(each(at(1, 1, 1), at(2, 1, 1)), glass)
+  expect Set.of(stories(settle(edit world))) == Set.of(["removed 2,0 > overloaded 1,1"])
+}
+
+test "of two props that come together, the one that draws a beam's load is blamed for it" {
+  var world = new_world()
+  fill(edit world, at(0, 0, 2), at(0, 4, 2), stone)
+  fill(edit world, at(1, 4, 2), at(3, 4, 2), stone)
+  fill(edit world, at(3, 0, 1), at(3, 3, 1), stone)
+
+  // This post is a block short of the beam, and has a shelf that falls if its glass breaks.
+  for y, material in [stone, glass, wood] { world.place(at(3, y, 2), material) }
+  world.place(at(4, 1, 2), glass)
+  expect stories(settle(edit world)).is_empty()
+
+  // The first leaves the beam's tip one step from the ground, and the second none.
+  world.place(at(3, 4, 1), wood)
+  world.place(at(3, 3, 2), wood)
+  expect stories(settle(edit world))[0] == "placed 3,3 > overloaded 3,1"
+}
+
+test "an overload that comes with less load is still blamed on the edit that caused it" {
+  weightless = Material { weight: 0, strength: 1e6, bending_strength: 1e6, endurance: 1 }
+  rod = MaterialId(materials.size)
+  var world = World.new(materials + [weightless], settings)
+
+  // A long arm is held by one wooden block, which also carries a cap with some rubble on it.
+  fill(edit world, at(0, 0), at(0, 1), stone)
+  world.place(at(1, 1), wood)
+  world.place(at(1, 2), rod)
+  fill(edit world, at(2, 1), at(12, 1), rod)
+  fill(edit world, at(3, 2), at(3, 3), stone)
+  world.place(at(1, 4), wood)
+  expect stories(settle(edit world)) == ["placed 1,4"]
+
+  // Two stones near the root make way for one at the tip, which has more leverage.
+  for y in 2..=3 { world.remove(at(3, y)) }
+  world.place(at(12, 2), stone)
+  if each(false, true) { world.clear_rubble(at(1, 2)) }
+  expect Set.of(stories(settle(edit world))) == Set.of(["placed 12,2 > overloaded 1,1"])
+}
+
+test "a prop's removal is blamed, and not a lighter burden that comes on with it" {
+  var world = jetty()
+  world.place(at(3, 0), plank)
+  for x in [2, 3] { world.set_burden(at(x, 1), 6) }
+  expect outcome(edit world).is_empty()
+  apply_in_either_order(edit world, [:toggle(at(3, 0), plank), :burden(at(1, 1), 8)])
+  expect outcome(edit world) == ["removed 3,0 > overloaded 1,1"]
+}
+
+test "the player who cuts a beam is blamed, and not the one who shores it up" {
+  var world = jetty()
+  fill(edit world, at(0, 2), at(3, 2), plank)
+  world.set_burden(at(3, 2), 14)
+  expect outcome(edit world).is_empty()
+  apply_in_either_order(edit world, [:toggle(at(2, 2), plank), :toggle(at(1, 0), plank)])
+  expect outcome(edit world) == ["removed 2,2 > overloaded 2,1"]
+}
+
+test "replacing a plank doesn't take the blame from a burden, however light that is" {
+  (cart, burden) = each((F32(4), F32(5)), (F32(5.5), F32(1)))
+  var world = jetty()
+  world.set_burden(at(3, 1), cart)
+  expect outcome(edit world).is_empty()
+  swap = Edit.toggle(at(2, 1), plank)
+  apply_in_either_order(edit world, [swap, swap, :burden(at(1, 1), burden)])
+  expect outcome(edit world) == ["burdened 1,1 > overloaded 1,1"]
+}
+
+test "a heap that lands beside a beam as it's weakened doesn't take the blame" {
+  var world = shelf(6)
+  for cell in [at(1, 2), at(7, 1), at(1, 0, 1)] { world.place(cell, plank) }
+  expect chains(settle(edit world)).is_empty()
+
+  // The plank that stiffens the root is taken off just before the tick in which the rock lands.
+  world.place(at(1, 3, 1), rock)
+  var ahead = copy world
+  while heaps(ahead.tick(plenty).events).is_empty() { _ = world.tick(plenty) }
+  world.remove(at(1, 2))
+  root = Failure { cell: at(1, 1), reason: :overloaded }
+  expect chains(settle(edit world)) == [[root, Failure { cell: at(1, 2), reason: :removed }]]
+}
+
+test "a cart that rolls out along a beam is blamed where it got to" {
+  var world = jetty()
+  world.set_burden(at(1, 1), 10)
+  expect stories(settle(edit world)).is_empty()
+  for (x, weight) in each([(1, F32(0)), (3, F32(10))], [(3, F32(10)), (1, F32(0))]) {
+    world.set_burden(at(x, 1), weight)
+  }
+
+  expect stories(settle(edit world)) == ["burdened 3,1 > overloaded 1,1"]
+}
+
+test "a cart is blamed for its leverage, though it adds no weight" {
+  var world = jetty()
+  world.set_burden(at(2, 1), 7.5)
+  expect stories(settle(edit world)).is_empty()
+
+  // The cart rolls outward, which adds no weight at the root, and a player steps on there.
+  world.set_burden(at(2, 1), 0)
+  world.set_burden(at(3, 1), 7.5)
+  world.set_burden(at(1, 1), 0.5)
+  expect stories(settle(edit world)) == ["burdened 3,1 > overloaded 1,1"]
+}
+
+test "a speck isn't blamed for a cart's move" {
+  var world = jetty()
+  world.place(at(4, 1), plank)
+  world.set_burden(at(2, 1), 6)
+  expect outcome(edit world).is_empty()
+  changes: List<Edit> = [:burden(at(2, 1), 0), :burden(at(3, 1), 6), :burden(at(1, 1), 0.001)]
+  apply_in_either_order(edit world, changes)
+  expect outcome(edit world) == ["burdened 3,1 > overloaded 1,1"]
+}
+
+test "a burden is blamed for all that it has gained since the last check" {
+  var world = jetty()
+  for weight in [F32(2.5), 5, 7.5] { world.set_burden(at(3, 1), weight) }
+  world.place(at(3, 2), heavy_plank)
+  expect stories(settle(edit world)) == ["burdened 3,1 > overloaded 1,1"]
+}
+
+test "a burden that has gained nothing since the last check isn't blamed" {
+  var world = jetty()
+  world.set_burden(at(1, 1), 10)
+  expect stories(settle(edit world)).is_empty()
+
+  // Each of these goes up by more than the new block weighs, but ends no higher than it began.
+  for weight in each([F32(0), 10], [F32(250), 10], [F32(250), 5]) {
+    world.set_burden(at(1, 1), weight)
+  }
+
+  world.place(at(4, 1), heavy_plank)
+  expect stories(settle(edit world)) == ["placed 4,1 > overloaded 1,1"]
+}
+
+test "a burden on a new block is blamed, whatever burden the last one there had" {
+  var world = new_world()
+  world.place(at(0, 0), stone)
+  world.set_burden(at(0, 0), 1000)
+  expect stories(settle(edit world)).is_empty()
+  world.remove(at(0, 0))
+  world.place(at(0, 0), glass)
+  world.place(at(0, 1), wood)
+  world.set_burden(at(0, 0), 5)
+  expect stories(settle(edit world)) == ["burdened 0,0 > overloaded 0,0"]
+}
+
+test "a weight that has come and gone isn't blamed, whatever the allowance was meanwhile" {
+  allowance = each(List.filled_by(12, i => u32(i)) + [usual_allowance])
+  var world = jetty()
+  if each(true, false) {
+    world.set_burden(at(2, 1), 5)
+    _ = world.tick(allowance)
+    world.set_burden(at(2, 1), 0)
+  } else {
+    world.place(at(2, 2), heavy_plank)
+    _ = world.tick(allowance)
+    world.remove(at(2, 2))
+  }
+
+  fill(edit world, at(4, 1), at(7, 1), plank)
+  expect outcome(edit world) == ["placed 7,1 > overloaded 1,1"]
+}
+
+// ---- Overloads, when the edits come in different checks
+
+test "a prop's removal takes the blame for the burden that it was carrying" {
+  var world = jetty()
+  world.place(at(3, 0), plank)
+  world.set_burden(at(3, 1), 100)
+  expect stories(settle(edit world)).is_empty()
+  world.remove(at(3, 0))
+  expect stories(settle(edit world)) == ["removed 3,0 > overloaded 1,1"]
+}
+
+test "a player who steps on a groaning beam doesn't take the blame" {
+  var world = propped_beam()
+  world.remove(at(6, 5))
+  if each(false, true) { _ = world.tick(plenty) }
+  world.set_burden(at(3, 6), 0.5)
+  expect stories(settle(edit world)) == ["removed 6,5 > overloaded 1,6"]
 }
 
 test "a cart that's filled bit by bit is blamed, and not the player who tipped the beam" {
@@ -125,230 +372,4 @@ test "a burden's charge ends when a prop eases the beam, so the prop's removal i
   expect breaks(settle(edit world, usual_allowance)).is_empty()
   world.remove(at(3, 0))
   expect outcome(edit world) == ["removed 3,0 > overloaded 1,1"]
-}
-
-test "a weight that has come and gone isn't blamed, whatever the allowance was meanwhile" {
-  allowance = each(List.filled_by(12, i => u32(i)) + [usual_allowance])
-  var world = jetty()
-  if each(true, false) {
-    world.set_burden(at(2, 1), 5)
-    _ = world.tick(allowance)
-    world.set_burden(at(2, 1), 0)
-  } else {
-    world.place(at(2, 2), heavy_plank)
-    _ = world.tick(allowance)
-    world.remove(at(2, 2))
-  }
-
-  fill(edit world, at(4, 1), at(7, 1), plank)
-  expect outcome(edit world) == ["placed 7,1 > overloaded 1,1"]
-}
-
-fn apply_in_either_order(edit world: World, changes: [Edit]) {
-  for change in each(copy changes, changes.reversed()) { apply(edit world, change) }
-}
-
-test "a prop's removal is blamed, and not a lighter burden that comes on with it" {
-  var world = jetty()
-  world.place(at(3, 0), plank)
-  for x in [2, 3] { world.set_burden(at(x, 1), 6) }
-  expect outcome(edit world).is_empty()
-  apply_in_either_order(edit world, [:toggle(at(3, 0), plank), :burden(at(1, 1), 8)])
-  expect outcome(edit world) == ["removed 3,0 > overloaded 1,1"]
-}
-
-test "the player who cuts a beam is blamed, and not the one who shores it up" {
-  var world = jetty()
-  fill(edit world, at(0, 2), at(3, 2), plank)
-  world.set_burden(at(3, 2), 14)
-  expect outcome(edit world).is_empty()
-  apply_in_either_order(edit world, [:toggle(at(2, 2), plank), :toggle(at(1, 0), plank)])
-  expect outcome(edit world) == ["removed 2,2 > overloaded 2,1"]
-}
-
-test "a speck isn't blamed for a cart's move" {
-  var world = jetty()
-  world.place(at(4, 1), plank)
-  world.set_burden(at(2, 1), 6)
-  expect outcome(edit world).is_empty()
-  changes: List<Edit> = [:burden(at(2, 1), 0), :burden(at(3, 1), 6), :burden(at(1, 1), 0.001)]
-  apply_in_either_order(edit world, changes)
-  expect outcome(edit world) == ["burdened 3,1 > overloaded 1,1"]
-}
-
-test "replacing a plank doesn't take the blame from a burden, however light that is" {
-  (cart, burden) = each((F32(4), F32(5)), (F32(5.5), F32(1)))
-  var world = jetty()
-  world.set_burden(at(3, 1), cart)
-  expect outcome(edit world).is_empty()
-  swap = Edit.toggle(at(2, 1), plank)
-  apply_in_either_order(edit world, [swap, swap, :burden(at(1, 1), burden)])
-  expect outcome(edit world) == ["burdened 1,1 > overloaded 1,1"]
-}
-
-// Puts a few burdens and blocks on a world, and returns the edits that take them off again.
-fn add_weights(edit world: World, edit rng: random.Rng) -> List<Edit> {
-  var undoing = List<Edit>()
-  for _ in 0..6 {
-    cell = any_cell(edit rng)
-    if world.block(cell) is some(block) {
-      world.set_burden(cell, any_weight(edit rng))
-      undoing.push(:burden(cell, F32(block.burden)))
-    } else if is_dead_end(world, cell) {
-      world.place(cell, [stone, lead][rng.below(2)])
-      undoing.push(:toggle(cell, stone))
-    }
-  }
-
-  undoing.reversed()
-}
-
-test "weights that come and go before a check has finished change no chain" (seed: u64) {
-  set_time_limit(120s)
-  var rng = random.new(seed)
-  calm = any_calm_world(edit rng)
-  for _ in 0..60 {
-    var untouched = copy calm, world = copy calm
-    undoing = add_weights(edit world, edit rng)
-
-    // A block that's placed beside a heap falls, and can't be taken off again.
-    var ahead = copy world
-    if not chains(ahead.tick(plenty).events).is_empty() { continue }
-    report = world.tick(u32(rng.below(30)))
-    if report.is_checked or report.events.any(event => event is :warned(_)) { continue }
-
-    for change in undoing { apply(edit world, change) }
-    for _ in 0..6 {
-      change = any_edit(edit rng)
-      apply(edit world, change)
-      apply(edit untouched, change)
-    }
-
-    expect chains(settle(edit world)) == chains(settle(edit untouched))
-  }
-}
-
-fn stress_after(calm: World, changes: [Edit], cell: Cell) -> F64? {
-  var world = copy calm
-  for change in changes { apply(edit world, change) }
-  if not chains(world.tick(plenty).events).is_empty() { return none }
-  world.block(cell)?.stress
-}
-
-// Lets the world come to rest. Returns the first block to fail by overload and the edit that's
-// blamed for it, if a chain says.
-fn first_verdict(edit world: World) -> (Cell, Failure)? {
-  events = settle(edit world)
-  cell = try events
-    .filter_map(event => match event {
-      :broke(failure) => failure.cell
-      :crumbled(crumbled) => crumbled
-      else => none
-    })
-    .first()
-
-  for chain in chains(events) {
-    if chain is [.., first, last] and first == Failure { cell, reason: :overloaded } {
-      return (cell, last)
-    }
-  }
-
-  none
-}
-
-fn supports(world: World) -> Map<Cell, List<Cell>> {
-  var blocks = Map<Cell, PlainBlock>()
-  for cell in every_cell() {
-    Block { material, is_heap, .. } = world.block(cell) else continue
-    blocks[cell] = PlainBlock { material: materials[material], rubble: 0, burden: 0, is_heap }
-  }
-
-  reach = reaches(blocks)
-  Map.of(reach.keys(), cell => (cell, supports_of(cell, blocks, reach)))
-}
-
-// Returns the blocks that an edit gives other supports.
-fn rerouted(calm: World, change: Edit) -> Set<Cell> {
-  var world = copy calm
-  apply(edit world, change)
-  after = supports(world)
-  Set.of(
-    supports(calm).filter((cell, before) => after.get(cell) is some(now) and now != before).keys()
-  )
-}
-
-test "of two edits in a tick, the one that adds more stress by itself is blamed" (seed: u64) {
-  set_time_limit(120s)
-  var rng = random.new(seed)
-  calm = any_calm_world(edit rng)
-  for _ in 0..500 {
-    changes = [any_edit(edit rng), any_edit(edit rng)]
-    edits = changes.map(change => failure_of(calm, change))
-    if edits[0].cell == edits[1].cell { continue }
-
-    var world = copy calm
-    for change in changes { apply(edit world, change) }
-    (cell, blamed) = first_verdict(edit world) else continue
-    start = calm.block(cell)?.stress else continue
-    first = (stress_after(calm, changes[..1], cell) else continue) - start
-    second = (stress_after(calm, changes[1..], cell) else continue) - start
-    both = (stress_after(calm, changes, cell) else continue) - start
-
-    // No answer is right if they tie, if one changes what the other does, or if either alone would
-    // send the same block's load another way.
-    if (both - first - second).abs() > 1e-9 * both or (first - second).abs() < 1e-3 * both {
-      continue
-    }
-
-    expect blamed == edits[Int(second > first)]
-      or rerouted(calm, changes[0]).has_any(rerouted(calm, changes[1]))
-  }
-}
-
-// A burden that moves about among some cells.
-data Rider { cells: List<Cell>, cell: Cell, weight: F32 }
-
-fn Rider.go(edit self, edit world: World, edit rng: random.Rng, moves: Bool) {
-  world.set_burden(@cell, 0)
-  if moves { @cell = @cells[rng.below(@cells.size)] }
-  world.set_burden(@cell, @weight)
-}
-
-test "whichever of two riders gives a block most of its overload is blamed, however they move" (
-  seed: u64,
-) {
-  set_time_limit(120s)
-  var rng = random.new(seed)
-  calm = any_calm_world(edit rng, warning_ticks: 40, may_heap: false)
-  var floor = every_cell().filter(cell => calm.is_standing(cell))
-  if floor.size < 6 { return }
-
-  for _ in 0..20 {
-    rng.shuffle(edit floor)
-    var world = copy calm
-    var cart = Rider { cells: floor[..1 + rng.below(3)], cell: floor[0], weight: 0 }
-    var player = Rider {
-      cells: floor[3..6],
-      cell: floor[3],
-      weight: [F32(0.3), 1, 3][rng.below(3)],
-    }
-
-    // This is too short for a warning to run out.
-    for _ in 0..40 {
-      cart.weight += F32(rng.float())
-      cart.go(edit world, edit rng, moves: rng.below(20) == 0)
-      player.go(edit world, edit rng, moves: rng.below(4) == 0)
-      _ = world.tick(plenty)
-    }
-
-    loaded = copy world
-    (cell, blamed) = first_verdict(edit world) else continue
-    overload = block_at(loaded, cell).stress - 1.0
-    for rider in [cart, player] {
-      without = stress_after(loaded, [:burden(rider.cell, 0)], cell) else continue
-      if block_at(loaded, cell).stress - without < 0.49 * overload {
-        expect not rider.cells.has(blamed.cell)
-      }
-    }
-  }
 }

@@ -1,3 +1,7 @@
+// Setting a burden, and what it does to loads and blows.
+
+import random
+import ./draws { any_calm_world, any_cell, any_weight, every_cell }
 import ./helpers { at, block_at, breaks, census, fill, is_close, plenty, settle, ticks_of_warning }
 import ./yard { chalk, empty_yard, fixed_plank, plank, shelf, yard }
 import /engine/cell { Cell }
@@ -130,4 +134,33 @@ test "a burden is refused for an empty cell, or else for a bad weight" {
   expect world.set_burden(at(2, 1), bad) fails :bad_weight
   expect world.set_burden(at(3, 1), each(F32(5), bad)) fails :no_block
   expect block_at(world, at(2, 1)).burden == 5.0 and world.tick(plenty).work == 0
+}
+
+test "burdens that are taken off in time leave every load and stress as they'd have been" (
+  seed: u64,
+) {
+  set_time_limit(120s)
+  var rng = random.new(seed)
+  var world = any_calm_world(edit rng, warning_ticks: 30)
+
+  // There are too few ticks for a warning to run out, and some of them stop in mid-check.
+  untouched = copy world
+  var burdened = List<Cell>()
+  for _ in 0..25 {
+    cell = any_cell(edit rng)
+    if world.is_standing(cell) {
+      world.set_burden(cell, if rng.below(8) == 0 { F32.max_value() } else { any_weight(edit rng) })
+      burdened.push(cell)
+    }
+
+    _ = world.tick(u32(rng.below(12)))
+    expect world.census() == untouched.census()
+  }
+
+  for cell in burdened { world.set_burden(cell, 0) }
+  _ = settle(edit world)
+  for cell in every_cell() {
+    expect world.block(cell)?.load == untouched.block(cell)?.load
+    expect world.block(cell)?.stress == untouched.block(cell)?.stress
+  }
 }

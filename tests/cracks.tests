@@ -1,6 +1,7 @@
+// Warnings, cracks, and when a block breaks. order.tests has which block goes first.
+
 import ./helpers { at, block_at, breaks, fill, glass, lead, new_world, plenty, settle, stone, wood }
 import ./yard { usual_allowance, yard }
-import /engine/cell { Cell }
 import /engine/events { Event, Failure }
 import /roof { Census, World }
 
@@ -92,50 +93,4 @@ test "a new block doesn't inherit the cracks or the warning of the one that it r
 
   // The next block along was overloaded too, and has been cracking all the while.
   expect breaks(settle(edit world)) == [Failure { cell: at(2, 1), reason: :overloaded }]
-}
-
-test "the most stressed block breaks first, which may save the others" {
-  var world = new_world()
-  fill(edit world, at(0, 0), at(0, 1), stone)
-  fill(edit world, at(1, 1), at(2, 1), wood)
-  world.place(at(3, 1), glass)
-  world.place(at(4, 1), lead)
-  expect breaks(settle(edit world)) == [Failure { cell: at(3, 1), reason: :overloaded }]
-  expect block_at(world, at(1, 1)).cracks == 1.0
-}
-
-// Lead on glass, far from anything else. Its stress is 12.75.
-fn add_bystander(edit world: World) {
-  world.place(at(20, 0), glass)
-  world.place(at(20, 1), lead)
-}
-
-fn first_to_break(edit world: World) -> List<Cell> {
-  breaks(settle(edit world)).first_items(3).map(failure => failure.cell)
-}
-
-test "a block that a break relieves goes after those that are now more stressed" {
-  var world = new_world()
-  add_bystander(edit world)
-
-  // When the glass breaks, the stress at the beam's root drops from 37 to 1.55.
-  fill(edit world, at(0, 0), at(0, 1), stone)
-  fill(edit world, at(1, 1), at(5, 1), wood)
-  world.place(at(6, 1), glass)
-  world.place(at(7, 1), lead)
-  expect first_to_break(edit world) == [at(6, 1), at(20, 0), at(1, 1)]
-}
-
-test "a block that a break burdens goes before those that are now less stressed" {
-  var world = new_world()
-  add_bystander(edit world)
-
-  // When the first leg breaks, the stress in the second goes from 6.75 to 25.75.
-  for x in [0, 2] {
-    world.place(at(x, 0), glass)
-    world.place(at(x, 1), wood)
-  }
-
-  for cell in [at(1, 1), at(0, 2)] { world.place(cell, lead) }
-  expect first_to_break(edit world) == [at(0, 0), at(2, 0), at(20, 0)]
 }

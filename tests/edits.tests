@@ -1,3 +1,5 @@
+// What edits and settings are accepted or refused.
+
 import ./helpers { at, fill, materials, new_world, settings, stone, wood }
 import /engine/material { Material }
 import /roof { Census, Settings, World, default_settings }

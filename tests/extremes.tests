@@ -1,3 +1,5 @@
+// The largest and smallest worlds, numbers and allowances.
+
 import ./helpers { at, bedrock, breaks, fill, new_world, plenty, settle, stone }
 import /engine/material { Material }
 import /roof { Settings, World }

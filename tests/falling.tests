@@ -1,3 +1,5 @@
+// What comes loose, and in which chunks.
+
 import ./helpers { at, bedrock, fill, new_world, plenty, settle, stone }
 import /engine/cell { Cell }
 import /engine/events { Event }

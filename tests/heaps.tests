@@ -1,21 +1,15 @@
+// How heaps land, crumble and hold things up.
+
 import random
 import ./helpers {
-  at, block_at, breaks, census, chains, fill, is_close, plenty, settle, ticks_of_warning,
+  at, block_at, breaks, census, chains, drop_block, fill, heaps, is_close, plenty, settle,
+  ticks_of_warning,
 }
 import ./yard { chalk, empty_yard, plank, rock, shelf }
 import /engine/cell { Cell }
 import /engine/events { Debris, Event, Failure }
 import /engine/material { Material, MaterialId }
 import /roof { World, default_settings }
-
-fn heaps(events: [Event]) -> List<Cell> {
-  events.filter_map(event => if event is :heaped(debris) { debris.cell } else { none })
-}
-
-fn drop_block(edit world: World, cell: Cell, material: MaterialId) -> List<Event> {
-  world.place(cell, material)
-  settle(edit world)
-}
 
 test "a heap weighs on the shelf that stops it, and doesn't stiffen it" {
   var world = shelf(2)
@@ -62,22 +56,6 @@ test "a block that's placed where a heap was dug out is solid" {
   world.remove(at(0, 0))
   _ = drop_block(edit world, at(0, 0), rock)
   expect not block_at(world, at(0, 0)).is_heap and world.census() == census(2, 1, 0, 1)
-}
-
-test "a floor that a heap's weight breaks leads back through the fall that brought it" {
-  var world = shelf(6)
-  world.place(at(2, 2), plank)
-
-  // The rock is held over the shelf by a bracket on a post.
-  fill(edit world, at(2, 0, 2), at(2, 4, 2), plank)
-  world.place(at(2, 4, 1), plank)
-  expect chains(drop_block(edit world, at(2, 4), rock)).is_empty()
-
-  world.remove(at(2, 4, 1))
-  events = settle(edit world)
-  cut = Failure { cell: at(2, 4, 1), reason: :removed }
-  expect chains(events) == [[cut], [Failure { cell: at(1, 1), reason: :overloaded }, cut]]
-  expect heaps(events) == [at(2, 3), at(2, 0)]
 }
 
 // Places blocks from (0, 5) up, all at once.
@@ -219,20 +197,6 @@ fn cavern(is_heaping: Bool) -> World {
   }
 
   world
-}
-
-test "a heap that lands beside a beam as it's weakened doesn't take the blame" {
-  var world = shelf(6)
-  for cell in [at(1, 2), at(7, 1), at(1, 0, 1)] { world.place(cell, plank) }
-  expect chains(settle(edit world)).is_empty()
-
-  // The plank that stiffens the root is taken off just before the tick in which the rock lands.
-  world.place(at(1, 3, 1), rock)
-  var ahead = copy world
-  while heaps(ahead.tick(plenty).events).is_empty() { _ = world.tick(plenty) }
-  world.remove(at(1, 2))
-  root = Failure { cell: at(1, 1), reason: :overloaded }
-  expect chains(settle(edit world)) == [[root, Failure { cell: at(1, 2), reason: :removed }]]
 }
 
 test "a heap doesn't stop another chunk's block that has already entered its cell" {

@@ -55,6 +55,11 @@ pub fn settle(edit world: World, allowance: u32 = plenty) -> List<Event> {
   panic("the world never came to rest")
 }
 
+pub fn drop_block(edit world: World, cell: Cell, material: MaterialId) -> List<Event> {
+  world.place(cell, material)
+  settle(edit world)
+}
+
 pub fn block_at(world: World, cell: Cell) -> Block {
   world.block(cell) else panic("no block stands at {cell}")
 }
@@ -63,6 +68,10 @@ pub fn is_close(a: F64, b: F64) -> Bool { (a - b).abs() <= 1e-9 * max(a.abs(), b
 
 pub fn breaks(events: [Event]) -> List<Failure> {
   events.filter_map(event => if event is :broke(failure) { failure } else { none })
+}
+
+pub fn heaps(events: [Event]) -> List<Cell> {
+  events.filter_map(event => if event is :heaped(debris) { debris.cell } else { none })
 }
 
 pub fn chains(events: [Event]) -> List<List<Failure>> {
@@ -75,6 +84,16 @@ pub fn stories(events: [Event]) -> List<Text> {
     :released(collapse) = event else return none
     collapse.chain.reversed().map(link => "{link.reason} {link.cell.x},{link.cell.y}").join(" > ")
   })
+}
+
+// A wooden beam at y = 6, from a stone post at x = 0 to a prop at x = 6.
+pub fn propped_beam() -> World {
+  var world = new_world()
+  fill(edit world, at(0, 0), at(0, 6), stone)
+  fill(edit world, at(6, 0), at(6, 5), stone)
+  fill(edit world, at(1, 6), at(6, 6), wood)
+  expect stories(settle(edit world)).is_empty()
+  world
 }
 
 pub fn census(placed: Size, standing: Size, falling: Size, rubble: Size) -> Census {

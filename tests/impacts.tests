@@ -1,3 +1,5 @@
+// Blows from falling blocks, and the rubble that they leave.
+
 import ./helpers {
   at, bedrock, block_at, breaks, census, fill, glass, lead, new_world, plenty, settle, stone, wood,
 }

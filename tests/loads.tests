@@ -1,3 +1,5 @@
+// How weight and leverage are passed to the ground.
+
 import ./helpers { at, bedrock, block_at, fill, is_close, lead, new_world, plenty, stone, wood }
 import /engine/events { Level }
 import /roof { World }

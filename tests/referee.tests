@@ -1,7 +1,8 @@
 // Plays the game's part. It keeps its own copy of the world from the edits and the events alone,
 // and checks each rule in NOTES.md against that copy.
 
-import ./draws { Edit }
+import random
+import ./draws { Edit, any_heaping, any_settings }
 import ./helpers { block_at, is_close, marked, materials }
 import ./inquest { Inquest }
 import ./plain { PlainBlock, Strain, place_in_line, reaches, rounded, strains }
@@ -57,6 +58,11 @@ pub fn Referee.new(settings: Settings, heaping: [MaterialId]) -> Referee {
     world: World.new(marked(heaping), settings),
     sky: PlainSky.new(settings),
   }
+}
+
+pub fn any_referee(edit rng: random.Rng) -> Referee {
+  settings = any_settings(edit rng)
+  Referee.new(settings, any_heaping(edit rng))
 }
 
 pub fn Referee.apply(edit self, change: Edit) {
@@ -127,6 +133,18 @@ pub fn Referee.tick(edit self, allowance: u32) -> Report {
   }
 
   report
+}
+
+// Ticks until nothing more will happen, and returns all that did.
+pub fn Referee.settle(edit self, allowance: u32) -> List<Event> {
+  var events = List<Event>()
+  for _ in 0..100_000 {
+    report = @tick(allowance)
+    events.extend(report.events)
+    if report.is_at_rest { return events }
+  }
+
+  panic("the world never came to rest")
 }
 
 // A tick moves each chunk and cracks each block once at most, and moves chunks in the order in
