@@ -30,7 +30,7 @@ test "a chunk speeds up to a cell for each round" {
   }
 }
 
-test "chunks crumble from the bottom, and each lands once" {
+test "chunks shatter from the bottom, and each lands once" {
   var sky = Sky.new(), counts = List<Int>(), landed = List<ChunkId>()
   sky.release(chunk_at(0, [1, 2, 3]))
   sky.release(chunk_at(1, [2]))

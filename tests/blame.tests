@@ -53,7 +53,7 @@ test "a block that's dug out of a doomed section doesn't take the blame" {
 
 // ---- Overloads, when one check finds several edits
 
-test "an overload leads back to the heaviest block that was added" {
+test "of blocks that are placed together, the one that adds the most stress is blamed" {
   var world = propped_beam()
   world.remove(at(3, 6))
   _ = settle(edit world)

@@ -11,7 +11,7 @@ type Climb = Int where -5 <= it <= 5
 type Climbs = List<Climb> where 1 <= it.size <= 6
 
 const subject: MaterialId = 0
-const burden: MaterialId = 1
+const ballast: MaterialId = 1
 const frame: MaterialId = 2
 const cliff: MaterialId = 3
 
@@ -19,8 +19,8 @@ const sturdy = Material { weight: 0, strength: 1e9, bending_strength: 1e9, endur
 
 fn tenths(count: Int) -> F32 { F32(count) / 10.0 }
 
-fn world_of(tested: Material, burden_weight: F32, rules: Settings = settings) -> World {
-  heavy = Material { ..sturdy, weight: burden_weight }
+fn world_of(tested: Material, ballast_weight: F32, rules: Settings = settings) -> World {
+  heavy = Material { ..sturdy, weight: ballast_weight }
   World.new([tested, heavy, sturdy, Material { ..sturdy, is_ground: true }], rules)
 }
 
@@ -32,7 +32,7 @@ test "a column carries its strength, and no more" (weight: Amount, height: Amoun
   fill(edit world, at(0, 0), at(0, height - 1), subject)
   expect not groans(edit world) and block_at(world, at(0, 0)).stress == 1.0
 
-  world.place(at(0, height), burden)
+  world.place(at(0, height), ballast)
   expect groans(edit world)
 }
 
@@ -50,7 +50,7 @@ test "a beam bears its leverage, and no more" (weight: Amount, length: Amount) {
   fill(edit world, at(1, 1), at(length, 1), subject)
   expect not groans(edit world) and block_at(world, at(1, 1)).stress == 1.0
 
-  world.place(at(length + 1, 1), burden)
+  world.place(at(length + 1, 1), ballast)
   expect groans(edit world)
 }
 
@@ -60,7 +60,7 @@ test "legs that share a load each carry their strength" (strength: Amount, count
     fill(edit world, at(x, 0, z), at(x, 1, z), subject)
   }
 
-  world.place(at(0, 1), burden)
+  world.place(at(0, 1), ballast)
   expect not groans(edit world) and block_at(world, at(1, 0)).stress == 1.0
 }
 
@@ -70,7 +70,7 @@ test "a block stops a blow of its strength, and no more" (weight: Amount, impact
   var world = world_of(tested, F32(weight), Settings { ..settings, impact: tenths(impact) })
   extra = each(0, 1)
   world.place(at(0, 0), subject)
-  world.place(at(0, 1 + drop + extra), burden)
+  world.place(at(0, 1 + drop + extra), ballast)
   expect breaks(settle(edit world)).size == extra
 }
 
@@ -91,7 +91,7 @@ test "a blow's leverage is its sideways steps, however the path climbs and hangs
     world.place(at(x, y), if x == overhang { subject } else { frame })
   }
 
-  world.place(at(x, y + 2), burden)
+  world.place(at(x, y + 2), ballast)
   struck = breaks(settle(edit world)).count(failure => failure.reason is :struck)
   expect struck == Int(weight > 1.0)
 }
@@ -100,7 +100,7 @@ test "a block lasts for its endurance, divided by its stress" (ticks: Amount, ex
   tested = Material { ..sturdy, strength: 1, endurance: tenths((10 + excess) * ticks) }
   var world = world_of(tested, tenths(10 + excess), Settings { ..settings, warning_ticks: 1 })
   world.place(at(0, 0), subject)
-  world.place(at(0, 1), burden)
+  world.place(at(0, 1), ballast)
   for _ in 0..ticks { expect breaks(world.tick(plenty).events).is_empty() }
   expect breaks(world.tick(plenty).events).size == 1
 }

@@ -66,7 +66,7 @@ test "supports share a load in proportion to their strength" {
   expect is_close(block_at(world, at(2, 1)).load, 4.0 + 50.0 * 4000.0 / 4100.0)
 }
 
-test "a chain hangs from a ground block, which feels no stress" {
+test "a rope hangs from a ground block, which feels no stress" {
   var world = new_world()
   world.place(at(0, 9), bedrock)
   fill(edit world, at(0, 5), at(0, 8), lead)

@@ -44,7 +44,7 @@ test "a block that a break relieves goes after those that are now more stressed"
   expect first_to_break(edit world) == [at(6, 1), at(20, 0), at(1, 1)]
 }
 
-test "a block that a break burdens goes before those that are now less stressed" {
+test "a block that a break loads further goes before those that are now less stressed" {
   var world = new_world()
   add_bystander(edit world)
 
