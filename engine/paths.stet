@@ -119,7 +119,6 @@ pub inline fn Paths.bears(self, id: Id, side: Side) -> Bool {
   proved require @grid.has(id)
   claim result == (@grid.neighbor(id, side) is some(neighbor) and @leans(neighbor, opposite(side)))
 
-  proof sides_are_mutual()
   @grid.neighbor(id, side) is some(neighbor)
     and @reach(neighbor) is some(neighbor_reach)
     and @reach(id) is some(reach)
