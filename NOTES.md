@@ -18,22 +18,17 @@ None.
 12. **Nothing far away matters.** With an ample allowance, a building ends the same way, with the same chains, whatever happens to buildings that it never touches. So no order or tie may depend on a block's id, or on a place in a list that the whole world shares.
 
 ## Other rules
-- A block that the player removes is counted as rubble.
-- A falling block never stands again, except as a heap.
+These are the ones that neither SPEC.md nor README.md gives.
 - A stress, a blow or a block's cracks that come within one part in four million of 1 count as exactly 1. So a block that's loaded to its limit holds, however its numbers round.
-- Blocks that are ready to break or crumble go one at a time, and the building is checked after each, so one break may save the others. Nothing else moves meanwhile, even if that takes minutes: a solid 50 × 50 tower that's one course too tall at 101 takes 171 million steps. The next to go is the ready block that's most stressed at that moment, and not the one that was when the tick began.
-- A block that breaks is rubble at once. If it was struck, its weight goes on down with the block that struck it, and otherwise it weighs on nothing.
-- A block's overhang is the fewest sideways steps on any path that its weight takes. Hanging steps add none.
-- A blow is judged by the stress and the overhang that the last check found, and a block that was placed since then has neither.
-- A falling block that breaks through starts its count of cells dropped again.
+- A block that breaks is rubble at once, and if it broke by overload, it weighs on nothing.
+- Rubble falls with the block that it lies on, stays on one that crumbles, and is scattered if that block is removed or breaks by overload.
 - A blow only breaks the block that it strikes. What's further down feels just the rubble's weight, and warns before it breaks.
-- Rubble takes up no room. It falls with the block that it lies on, stays on one that crumbles, and is scattered if that block is removed or breaks by overload.
+- A falling block that breaks through starts its count of cells dropped again.
+- A chunk falls at most one cell in a tick.
 - Chunks don't tip over or hit each other. A block that's placed, or lands as a heap, in a cell that a falling block has already entered isn't struck by it. So where one chunk falls right on the heels of another, the later one's lowest blocks may find their cells filled, and shatter.
 - A falling block of heaping material meets what's beneath it before the block directly above it in its chunk does. So if its cell has been filled, it shatters, even if the next block then smashes what filled it.
 - Marking a ground material as heaping does nothing, since such a block never falls or breaks.
-- A chunk falls at most one cell in a tick.
 - If a prop comes while a chunk is being loosened over several ticks, it saves only the blocks that are still standing.
-- A chain is a single line. The support whose loss a fall is blamed on had its own way to the ground. Load that's sent another way, as when a prop goes, counts as added by what sent it, and so does the stress that comes of losing a block above or below. Removing a block and placing one in its cell count as one change.
+- A chain is a single line. Load that's sent another way, as when a prop goes, counts as added by what sent it, and so does the stress that comes of losing a block above or below.
 - A burden is named at the cell that it was set on, and counts for what it has gained since the last finished check, however many calls that took. A cart that moves is named at a cell that it moved onto.
 - A block that loses its support before any check has found it is blamed on what put it there: its placement, or for a heap, the fall that brought it. A game that loads a level can avoid that by waiting for `is_checked`.
-- Any edits that need more work than the allowance gives, tick after tick, hold up all cracking and falling until they ease off.
