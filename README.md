@@ -130,7 +130,7 @@ The wrong edit can still be named in these cases.
 | The whole cube is dropped as heaps | 13 million | 6 ms | 23 ms |
 | Every block's burden is changed | 1 million | 3 ms | 4 ms |
 
-The benchmark needs at most 674 MiB of memory. On a busier machine, ticks have taken about three times as long.
+The benchmark needs at most 674 MiB of memory.
 
 ## What's proved
 The compiler proves the rules in this section, so they hold for any edits and allowances, in any order.
