@@ -118,7 +118,7 @@ The wrong edit can still be named in these cases.
 - **The wrapper needs exceptions.** hosts/cpp/roof.hpp doesn't compile with `-fno-exceptions`, so such a game has to call roof.h directly.
 
 ## Speed
-`sh slow/bench.sh` times a cube of a million blocks, with an allowance of 5,000. These figures are from five runs on a shared machine with four cores. The time for 99% of ticks is from the middle run, and the worst tick is the worst of all five.
+`sh slow/bench.sh` times a cube of a million blocks, with an allowance of 5,000. These figures are from six runs on a shared machine with four cores. The time for 99% of ticks is a typical run's, and the worst tick is the worst of them all.
 
 | What happens | Steps | 99% of ticks take at most | Worst tick |
 |-|-:|-:|-:|
@@ -127,7 +127,7 @@ The wrong edit can still be named in these cases.
 | A cavern is dug and caves in, which costs 57,000 blocks | 40 million | 2 ms | 5 ms |
 | The same cavern caves in as heaps | 39 million | 2 ms | 5 ms |
 | The whole cube is dropped, and turns to rubble | 53 million | 2 ms | 7 ms |
-| The whole cube is dropped as heaps | 13 million | 6 ms | 23 ms |
+| The whole cube is dropped as heaps | 13 million | 6 ms | 25 ms |
 | Every block's burden is changed | 1 million | 3 ms | 4 ms |
 
 The benchmark needs at most 674 MiB of memory.
